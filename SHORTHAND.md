@@ -1,0 +1,27 @@
+# The shorthand
+
+A scoresheet is a UTF-8 text file with one entry on each line, in the order that things happened.
+Words are separated by spaces or tabs. A `#` begins a comment, which runs to the end of the line.
+Blank lines are skipped, but count toward line numbers. Upper and lower case are the same, except in
+names. Any line that this page doesn't describe is a mistake.
+
+A **team** is `H` (home) or `A` (away). A **player** is a team's letter and a jersey number of one or
+two digits, such as `H4` or `A23`. Numbers are compared as written, so `H0` and `H00` are two players.
+
+## Teams and lineups
+| Entry | Meaning |
+|-|-|
+| `H = Harbor Hawks` | Names a team, at most once. Otherwise it's Home or Away. |
+| `H4 = Ada Okafor` | Adds a player to the roster, once, before any other entry names that player. |
+| `five H4 H7 H11 H23 H32` | These five different teammates are now on court. A team's first five are its starters. |
+| `H12 for H4` | H12 comes off the bench for H4, a teammate who is on court. |
+
+Both teams need a `five` before any of the entries below, and before the file ends.
+
+## Play
+The players in these entries must be on court.
+
+| Entry | Meaning |
+|-|-|
+| `H4 2+`, `H4 3+` | H4 makes a two or a three. Its plus-minus goes to the ten players on court. |
+| `H4 2-`, `H4 3-` | H4 misses a two or a three. |

@@ -1,0 +1,43 @@
+// What a line of a scoresheet can say. SHORTHAND.md defines how each entry is written.
+
+pub table Side | letter: Str | default_name: Str {
+  home         | "H"         | "Home"
+  away         | "A"         | "Away"
+}
+
+pub fn Side.opponent(self) -> Side {
+  claim result != self
+
+  if self == :home { :away } else { :home }
+}
+
+// This is text because 0 and 00 are different jerseys.
+pub type Jersey = Text where 1 <= it.size <= 2 and it.bytes.all(byte => byte.is_digit())
+
+pub data PlayerId { side: Side, jersey: Jersey }
+
+pub PlayerId is Shown {
+  fn text(self) -> Text { "{@side.letter}{@jersey}" }
+}
+
+// Five different players of one team.
+pub type Five = List<Jersey> where it.size == 5 and are_different(it)
+
+pub fn are_different(jerseys: [Jersey]) -> Bool {
+  every i in 0..jerseys.size {
+    every j in 0..i { jerseys[i] != jerseys[j] }
+  }
+}
+
+pub type FieldGoal = two | three
+
+pub data Shot { shooter: PlayerId, kind: FieldGoal, is_made: Bool }
+
+pub data Substitution { side: Side, entering: Jersey, leaving: Jersey }
+
+pub type Entry =
+  | team_name(Side, Text)
+  | player_name(PlayerId, Text)
+  | five(Side, Five)
+  | substitution(Substitution)
+  | shot(Shot)

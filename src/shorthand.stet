@@ -1,0 +1,94 @@
+// Reads one line of the shorthand that SHORTHAND.md defines. Whether the entry could have happened
+// is for the game to decide.
+import ./entry { Entry, FieldGoal, Five, Jersey, PlayerId, Shot, Side, Substitution }
+
+// Why a line isn't shorthand.
+pub data Unreadable { message: Text }
+
+// Returns none for a line that's blank or only a comment.
+pub fn parse(line: [u8]) -> Entry? {
+  text = line.utf8() else fail Unreadable { message: "the line isn't UTF-8" }
+  (before_comment, _) = text.cut('#')
+  words = before_comment.words().list()
+  [first, ..] = words else return none
+  if first.equals_no_case_ascii("five") { return parse_five(words[1..]) }
+
+  code = words.get(1) else fail Unreadable { message: "expected a code after \"{first}\"" }
+  parse_coded(first, code, words[2..])
+}
+
+// Most entries are a team or a player, then a code, and then any details.
+fn parse_coded(subject: Str, code: Str, details: [Str]) -> Entry {
+  match code.lower_ascii() {
+    "=" => parse_name(subject, details)
+    "for" => parse_substitution(subject, details)
+    "2+" => parse_shot(subject, :two, true, details)
+    "2-" => parse_shot(subject, :two, false, details)
+    "3+" => parse_shot(subject, :three, true, details)
+    "3-" => parse_shot(subject, :three, false, details)
+    else => fail Unreadable { message: "\"{code}\" isn't a code" }
+  }
+}
+
+fn parse_name(subject: Str, words: [Str]) -> Entry {
+  if words.is_empty() { fail Unreadable { message: "expected a name after \"=\"" } }
+  name = words.join(" ")
+  if to_side(subject) is some(side) { return :team_name(side, name) }
+  :player_name(parse_player(subject), name)
+}
+
+fn parse_five(words: [Str]) -> Entry {
+  if words.size != 5 {
+    fail Unreadable { message: "expected 5 players, but found {words.size}" }
+  }
+
+  first = parse_player(words[0])
+  jerseys = words.map(word => parse_teammate(word, first))
+  five = Five.of(jerseys) else fail Unreadable { message: "a player is listed twice" }
+  :five(first.side, five)
+}
+
+fn parse_substitution(subject: Str, details: [Str]) -> Entry {
+  entering = parse_player(subject)
+  word = optional_detail(details) else fail Unreadable { message: "expected the player who leaves" }
+  leaving = parse_teammate(word, entering)
+  :substitution(Substitution { side: entering.side, entering: entering.jersey, leaving })
+}
+
+fn parse_shot(subject: Str, kind: FieldGoal, is_made: Bool, details: [Str]) -> Entry {
+  shooter = parse_player(subject)
+  expect_end(details)
+  :shot(Shot { shooter, kind, is_made })
+}
+
+fn optional_detail(details: [Str]) -> Str? {
+  [detail, ..] = details else return none
+  expect_end(details[1..])
+  detail
+}
+
+fn expect_end(words: [Str]) {
+  if words is [extra, ..] { fail Unreadable { message: "unexpected \"{extra}\"" } }
+}
+
+fn parse_teammate(word: Str, of: PlayerId) -> Jersey {
+  player = parse_player(word)
+  if player.side != of.side {
+    fail Unreadable { message: "{player} isn't a teammate of {of}" }
+  }
+
+  player.jersey
+}
+
+fn parse_player(word: Str) -> PlayerId {
+  to_player(word) else fail Unreadable { message: "expected a player such as H4, not \"{word}\"" }
+}
+
+fn to_player(word: Str) -> PlayerId? {
+  side = try to_side(word.first_bytes(1))
+  PlayerId { side, jersey: try Jersey.of(word[1..]) }
+}
+
+fn to_side(word: Str) -> Side? {
+  Side.all.first_where(side => word.equals_no_case_ascii(side.letter))
+}

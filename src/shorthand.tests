@@ -1,0 +1,56 @@
+const h4 = PlayerId { side: :home, jersey: "4" }
+
+fn complaint(line: [u8]) -> Text {
+  _ = parse(line) catch e { return e.message }
+  "no complaint"
+}
+
+test "blank lines and comments hold no entry" {
+  expect parse(each("", " \t", "# H4 2+", "  #")) is none
+}
+
+test "case, spacing and comments don't change an entry" {
+  expect parse(each("h4 2+", "  H4\t 2+  ", "H4 2+# layup")) == parse("H4 2+")
+  expect parse("h12 FOR h4") == parse("H12 for H4")
+  expect parse("FIVE a1 a2 a3 a4 a5") == parse("five A1 A2 A3 A4 A5")
+}
+
+test "names" {
+  expect parse("a = Ridge  Owls # visitors") == Entry.team_name(:away, "Ridge Owls")
+  expect parse("H4 = Zoë Okafor") == Entry.player_name(h4, "Zoë Okafor")
+  expect complaint("H4 =") == "expected a name after \"=\""
+}
+
+test "lineups" {
+  expect parse("five A0 A00 A7 A07 A99") == Entry.five(:away, ["0", "00", "7", "07", "99"])
+  expect complaint("five") == "expected 5 players, but found 0"
+  expect complaint("five H1 H2 H3 H4 H5 H6") == "expected 5 players, but found 6"
+  expect complaint("five H1 H2 H3 H4 H1") == "a player is listed twice"
+  expect complaint("five H1 H2 H3 H4 A5") == "A5 isn't a teammate of H1"
+}
+
+test "substitutions" {
+  expect parse("H12 for H4")
+    == Entry.substitution(Substitution { side: :home, entering: "12", leaving: "4" })
+  expect complaint("H12 for") == "expected the player who leaves"
+  expect complaint("H12 for A4") == "A4 isn't a teammate of H12"
+  expect complaint("H12 for H4 H5") == "unexpected \"H5\""
+}
+
+test "shots" {
+  expect parse("H4 2+") == Entry.shot(Shot { shooter: h4, kind: :two, is_made: true })
+  expect parse("H4 2-") == Entry.shot(Shot { shooter: h4, kind: :two, is_made: false })
+  expect parse("H4 3+") == Entry.shot(Shot { shooter: h4, kind: :three, is_made: true })
+  expect parse("H4 3-") == Entry.shot(Shot { shooter: h4, kind: :three, is_made: false })
+}
+
+test "a player is a team's letter and one or two digits" {
+  word = each("H", "4", "X4", "H100", "H-4", "H+4", "H4x", "é4", "Hé")
+  expect complaint("{word} 2+") == "expected a player such as H4, not \"{word}\""
+}
+
+test "anything else is a mistake" {
+  expect complaint("H4") == "expected a code after \"H4\""
+  expect complaint("H4 4+") == "\"4+\" isn't a code"
+  expect complaint([0xff]) == "the line isn't UTF-8"
+}
