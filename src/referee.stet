@@ -1,0 +1,68 @@
+// Decides whether an entry could have happened, given the game so far.
+import ./entry { Entry, PlayerId, Side, Substitution }
+import ./game { Game }
+
+pub type Impossible =
+  | team_named_twice(Side)
+  | listed_twice(PlayerId)
+  | not_on_roster(PlayerId)
+  | no_starters(Side)
+  | on_bench(PlayerId)
+  | already_on_court(PlayerId)
+
+pub fn Impossible.message(self) -> Text {
+  match self {
+    :team_named_twice(side) => "team {side.letter} already has a name"
+    :listed_twice(player) => "{player} is already on the roster"
+    :not_on_roster(player) => "{player} isn't on the roster"
+    :no_starters(side) => "team {side.letter} has no starting five"
+    :on_bench(player) => "{player} is on the bench"
+    :already_on_court(player) => "{player} is already on court"
+  }
+}
+
+pub fn check(game: Game, entry: Entry) {
+  match entry {
+    :team_name(side, _) => if game.team(side).name is not none {
+      fail Impossible.team_named_twice(side)
+    }
+    :player_name(player, _) => if is_on_roster(game, player) {
+      fail Impossible.listed_twice(player)
+    }
+    :five(side, five) => for jersey in five { check_on_roster(game, PlayerId { side, jersey }) }
+    :substitution(change) => check_substitution(game, change)
+    :shot(shot) => {
+      check_started(game)
+      check_on_court(game, shot.shooter)
+    }
+  }
+}
+
+fn check_substitution(game: Game, change: Substitution) {
+  entering = PlayerId { side: change.side, jersey: change.entering }
+  check_on_roster(game, entering)
+  check_on_court(game, PlayerId { side: change.side, jersey: change.leaving })
+  if is_on_court(game, entering) { fail Impossible.already_on_court(entering) }
+}
+
+pub fn check_started(game: Game) {
+  if game.home.court.is_empty() { fail Impossible.no_starters(:home) }
+  if game.away.court.is_empty() { fail Impossible.no_starters(:away) }
+}
+
+fn check_on_roster(game: Game, player: PlayerId) {
+  if not is_on_roster(game, player) { fail Impossible.not_on_roster(player) }
+}
+
+fn check_on_court(game: Game, player: PlayerId) {
+  check_on_roster(game, player)
+  if not is_on_court(game, player) { fail Impossible.on_bench(player) }
+}
+
+fn is_on_roster(game: Game, player: PlayerId) -> Bool {
+  game.team(player.side).players.has(player.jersey)
+}
+
+fn is_on_court(game: Game, player: PlayerId) -> Bool {
+  game.team(player.side).court.has(player.jersey)
+}

@@ -1,0 +1,34 @@
+import ./helpers { opening, play_from, rosters }
+
+fn ruling_from(start: [Text], entries: Str) -> Text {
+  _ = play_from(start, entries) catch e { return e.message() }
+  "allowed"
+}
+
+fn ruling(entries: Str) -> Text { ruling_from(opening(), entries) }
+
+test "teams and players are named once" {
+  expect ruling("H = Hawks; A = Owls; H8 = Late Arrival; H8 for H1; H8 2+") == "allowed"
+  expect ruling("H = Hawks; H = Owls") == "team H already has a name"
+  expect ruling("A7 = Twin") == "A7 is already on the roster"
+}
+
+test "only players on the roster take part" {
+  expect ruling(each("H9 2+", "H9 for H1", "H6 for H9", "five H1 H2 H3 H4 H9"))
+    == "H9 isn't on the roster"
+}
+
+test "play waits for both starting fives" {
+  expect ruling_from(rosters(), "H1 2+") == "team H has no starting five"
+  expect ruling_from(rosters(), "five H1 H2 H3 H4 H5; H1 2+") == "team A has no starting five"
+}
+
+test "nobody shoots from the bench" {
+  expect ruling("H6 {each("2+", "2-", "3+", "3-")}") == "H6 is on the bench"
+  expect ruling("H6 for H1; H1 2+") == "H1 is on the bench"
+}
+
+test "a substitute comes off the bench for a player on court" {
+  expect ruling("H6 for H7") == "H7 is on the bench"
+  expect ruling(each("H2 for H1", "H2 for H2")) == "H2 is already on court"
+}

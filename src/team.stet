@@ -1,0 +1,110 @@
+// One team's roster, lineup and totals.
+import ./entry { Five, Jersey, are_different }
+import ./stats { Stats }
+
+pub type Role = starter | substitute | did_not_play
+
+pub data Player {
+  name: Text,
+  role: Role = :did_not_play,
+  points: Int = 0,
+  plus_minus: Int = 0,
+  stats: Stats = Stats {},
+}
+
+pub type Team {
+  pub readonly name: Text? = none,
+  pub readonly players: Map<Jersey, Player> = Map(),
+  pub readonly court: List<Jersey> = [],  // This is empty until the starters are named.
+  pub readonly score: Int = 0,
+}
+  claim @court.size == 0 or @court.size == 5
+  claim are_different(@court)
+  claim every jersey in @court { @players.has(jersey) }
+  claim @score == @players.values().sum(player => player.points)
+
+pub fn Team.new() -> Team { Team {} }
+
+pub spec fn Team.points_of(self, jersey: Jersey) -> Int { @players.get(jersey)?.points else 0 }
+
+pub spec fn Team.plus_minus_of(self, jersey: Jersey) -> Int {
+  @players.get(jersey)?.plus_minus else 0
+}
+
+pub spec fn Team.total_plus_minus(self) -> Int {
+  @players.values().sum(player => player.plus_minus)
+}
+
+// Whether the roster, points and plus-minus are the same as they were `before`.
+pub spec fn Team.has_figures_of(self, before: Team) -> Bool {
+  @total_plus_minus() == before.total_plus_minus() and every jersey: Jersey {
+    @players.has(jersey) == before.players.has(jersey)
+      and @points_of(jersey) == before.points_of(jersey)
+      and @plus_minus_of(jersey) == before.plus_minus_of(jersey)
+  }
+}
+
+pub fn Team.set_name(edit self, name: Str) { @name = name }
+
+pub fn Team.add_player(edit self, jersey: Jersey, name: Str) {
+  require not @players.has(jersey)
+
+  @players[jersey] = Player { name }
+}
+
+pub fn Team.set_five(edit self, five: Five) {
+  proved require every jersey in five { @players.has(jersey) }
+
+  role: Role = if @court.is_empty() { :starter } else { :substitute }
+  for jersey in five { @players[jersey].take_court(role) }
+  @court = five
+}
+
+pub fn Team.substitute(edit self, entering: Jersey, leaving: Jersey) {
+  proved require @players.has(entering), not @court.has(entering)
+
+  position = @court.find(leaving) else panic("the player who leaves is on court")
+  @court[position] = entering
+  @players[entering].take_court(:substitute)
+}
+
+fn Player.take_court(edit self, role: Role) {
+  if @role == :did_not_play { @role = role }
+}
+
+pub fn Team.add_points(edit self, shooter: Jersey, points: Int) {
+  require @players.has(shooter)
+
+  @players[shooter].points += points
+  @score += points
+}
+
+// Adds `swing` to the plus-minus of each of `five`, who needn't be on court now.
+pub fn Team.add_plus_minus(edit self, five: Five, swing: Int) {
+  proved require every jersey in five { @players.has(jersey) }
+  claim @total_plus_minus() == (old self).total_plus_minus() + 5 * swing
+  claim every jersey: Jersey {
+    @plus_minus_of(jersey)
+      == (old self).plus_minus_of(jersey) + if five.has(jersey) { swing } else { 0 }
+  }
+
+  claim every jersey: Jersey { @points_of(jersey) == (old self).points_of(jersey) }
+  claim every jersey: Jersey { @players.has(jersey) == (old @players).has(jersey) }
+
+  for at, jersey in five {
+    invariant @total_plus_minus() == (old self).total_plus_minus() + at * swing
+    invariant every other: Jersey {
+      @plus_minus_of(other)
+        == (old self).plus_minus_of(other) + if five[..at].has(other) { swing } else { 0 }
+    }
+
+    @players[jersey].plus_minus += swing
+  }
+}
+
+pub fn Team.edit_stats(edit self, jersey: Jersey, change: fn(edit Stats)) {
+  require @players.has(jersey)
+  claim @has_figures_of(old self)
+
+  change(edit @players[jersey].stats)
+}
