@@ -7,7 +7,17 @@ pub fn Shooting.record(edit self, is_made: Bool) {
   if is_made { @made += 1 }
 }
 
+fn Shooting.add(edit self, other: Shooting) {
+  @made += other.made
+  @attempts += other.attempts
+}
+
 pub data Stats {
   field_goals: Shooting = Shooting {},  // These include the threes.
   threes: Shooting = Shooting {},
+}
+
+pub fn Stats.add(edit self, other: Stats) {
+  @field_goals.add(other.field_goals)
+  @threes.add(other.threes)
 }

@@ -1,0 +1,26 @@
+# A short scrimmage that uses every kind of entry.
+H = Harbor Hawks
+H4 = Ada Okafor
+H7 = Mei Tanaka
+H11 = Zoë Laurent
+H23 = Priya Nair
+H32 = Jo Whitfield
+H12 = Sam Rivera
+H00 = Lena Fischer
+
+A = Ridge Owls
+A1 = Tess Morgan
+A5 = Imani Cole
+A10 = Rosa Delgado
+A21 = Hana Novak
+A44 = Bea Lindqvist
+A3 = Kit Adeyemi
+
+five H4 H7 H11 H23 H32
+five A1 A5 A10 A21 A44
+
+H4 2+
+A5 3-
+A44 2+
+H12 for H4
+H7 3+

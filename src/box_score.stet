@@ -1,0 +1,55 @@
+// Lays out a game's box score. Names only appear in tables, which replace any control characters.
+import unicode
+import ./entry { Side }
+import ./game { Game }
+import ./stats { Shooting, Stats }
+import ./team { Player }
+
+const stat_headings: List<Text> = ["PTS", "FG", "3P", "+/-"]
+
+pub fn render(game: Game) -> Text {
+  [scoreboard(game), team_table(game, :home), team_table(game, :away), "* starter\n"].join("\n")
+}
+
+fn scoreboard(game: Game) -> Text {
+  var rows = List<List<Text>>()
+  for side in Side.all {
+    rows.push([team_name(game, side), "{game.team(side).score}"])
+  }
+
+  unicode.format_table(rows, [:left, :right])
+}
+
+fn team_table(game: Game, side: Side) -> Text {
+  team = game.team(side)
+  var rows: List<List<Text>> = [["#", team_name(game, side)] + stat_headings]
+  var total_stats = Stats {}, total_plus_minus = 0
+  for jersey, player in team.players {
+    rows.push(player_row(jersey, player))
+    total_stats.add(player.stats)
+    total_plus_minus += player.plus_minus
+  }
+
+  rows.push(["", "Total"] + stat_cells(team.score, total_stats, total_plus_minus))
+  alignments: List<unicode.Align> = [:right, :left]
+  unicode.format_table(rows, alignments + List.filled(stat_headings.size, unicode.Align.right))
+}
+
+fn player_row(jersey: Str, player: Player) -> List<Text> {
+  if player.role == :did_not_play { return [jersey, player.name, "DNP"] }
+  name: Text = if player.role == :starter { "{player.name} *" } else { player.name }
+  [Text(jersey), name] + stat_cells(player.points, player.stats, player.plus_minus)
+}
+
+// These are in the order of `stat_headings`.
+fn stat_cells(points: Int, stats: Stats, plus_minus: Int) -> List<Text> {
+  ["{points}", made_of(stats.field_goals), made_of(stats.threes), signed(plus_minus)]
+}
+
+fn team_name(game: Game, side: Side) -> Text { game.team(side).name else side.default_name }
+
+fn made_of(shooting: Shooting) -> Text { "{shooting.made}-{shooting.attempts}" }
+
+fn signed(number: Int) -> Text {
+  if number > 0 { "+{number}" } else { "{number}" }
+}

@@ -1,0 +1,74 @@
+// These tests run the real main on a simulated machine.
+import server/scenarios { CommandResult, run_command, start_command }
+import ./helpers { opening }
+
+const sample: Str = embed "../samples/scrimmage.txt"
+const sample_box_score: Str = embed "../samples/scrimmage.out"
+
+fn with_tool(scene: fn()) {
+  scenarios.run(main, autostart: false, files: [("game.txt", sample)], scene)
+}
+
+fn mistake(message: Str) -> CommandResult {
+  CommandResult { exit_code: 1, stderr: "courtside: {message}\n" }
+}
+
+// The opening takes 16 lines, so `rest` begins on line 17.
+fn run_after_opening(rest: Str) -> CommandResult {
+  run_command("-", input: "{opening().join("\n")}\n{rest}")
+}
+
+test "prints the box score of a file or of standard input" with scenarios {
+  with_tool(() => {
+    expect run_command("game.txt") == CommandResult { stdout: sample_box_score }
+    expect run_command("-", input: sample) == CommandResult { stdout: sample_box_score }
+  })
+}
+
+test "reads a file that was saved on Windows" with scenarios {
+  with_tool(() => {
+    input = "\u{feff}{sample.replace("\n", "\r\n")}"
+    expect run_command("-", input: input) == CommandResult { stdout: sample_box_score }
+  })
+}
+
+test "reports the first mistake with its line number, and prints nothing else" with scenarios {
+  with_tool(() => {
+    expect run_after_opening("H6 2+\nH7 2+\n") == mistake("line 17: H6 is on the bench")
+    expect run_after_opening("\n# timeout\nH1 2+\nH1 4+") == mistake("line 20: \"4+\" isn't a code")
+  })
+}
+
+test "a file can't end without both starting fives" with scenarios {
+  with_tool(() => {
+    expect run_command("-", input: "")
+      == mistake("line 1: the file ends, but team H has no starting five")
+    expect run_command("-", input: opening()[..15].join("\n"))
+      == mistake("line 15: the file ends, but team A has no starting five")
+  })
+}
+
+test "control characters in a file don't reach the terminal" with scenarios {
+  with_tool(() => {
+    report = run_after_opening("H = \u{1b}[2J\nH8 = \u{1b}[2J")
+    expect report.exit_code == 0 and not report.stdout.contains("\u{1b}")
+    complaint = run_after_opening("H1 \u{1b}[2J")
+    expect complaint.exit_code == 1 and not complaint.stderr.contains("\u{1b}")
+  })
+}
+
+test "wrong arguments exit with 2" with scenarios {
+  with_tool(() => {
+    expect run_command("x")
+      == CommandResult { exit_code: 2, stderr: "courtside: \"x\": no such file or folder\n" }
+    expect run_command("").exit_code == 2
+  })
+}
+
+test "lost output exits with 3" with scenarios {
+  with_tool(() => {
+    process = start_command("game.txt")
+    process.close_output()
+    expect process.wait_for_exit(1m) == 3
+  })
+}
