@@ -22,5 +22,9 @@ five A1 A5 A10 A21 A44
 H4 2+
 A5 3-
 A44 2+
-H12 for H4
+A10 foul 2
+H7 ft+
+H12 for H4      # H4 still gets the plus-minus for the second free throw.
+H7 ft+
+A1 2-
 H7 3+

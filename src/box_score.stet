@@ -5,7 +5,7 @@ import ./game { Game }
 import ./stats { Shooting, Stats }
 import ./team { Player }
 
-const stat_headings: List<Text> = ["PTS", "FG", "3P", "+/-"]
+const stat_headings: List<Text> = ["PTS", "FG", "3P", "FT", "PF", "+/-"]
 
 pub fn render(game: Game) -> Text {
   [scoreboard(game), team_table(game, :home), team_table(game, :away), "* starter\n"].join("\n")
@@ -43,7 +43,14 @@ fn player_row(jersey: Str, player: Player) -> List<Text> {
 
 // These are in the order of `stat_headings`.
 fn stat_cells(points: Int, stats: Stats, plus_minus: Int) -> List<Text> {
-  ["{points}", made_of(stats.field_goals), made_of(stats.threes), signed(plus_minus)]
+  [
+    "{points}",
+    made_of(stats.field_goals),
+    made_of(stats.threes),
+    made_of(stats.free_throws),
+    "{stats.personal_fouls}",
+    signed(plus_minus),
+  ]
 }
 
 fn team_name(game: Game, side: Side) -> Text { game.team(side).name else side.default_name }

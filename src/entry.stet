@@ -33,6 +33,18 @@ pub type FieldGoal = two | three
 
 pub data Shot { shooter: PlayerId, kind: FieldGoal, is_made: Bool }
 
+// The free throws that a foul awards.
+pub table Award | free_throws: Int {
+  nothing       | 0
+  one           | 1
+  two           | 2
+  three         | 3
+}
+
+pub data Foul { by: PlayerId, award: Award }
+
+pub data FreeThrow { shooter: PlayerId, is_made: Bool }
+
 pub data Substitution { side: Side, entering: Jersey, leaving: Jersey }
 
 pub type Entry =
@@ -41,3 +53,5 @@ pub type Entry =
   | five(Side, Five)
   | substitution(Substitution)
   | shot(Shot)
+  | foul(Foul)
+  | free_throw(FreeThrow)

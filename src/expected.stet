@@ -1,7 +1,9 @@
 // What each entry should do to a game, stated for the claims on `Game.apply`. None of this runs,
 // and it shares no logic with the code that it checks.
-import ./entry { Entry, PlayerId, Side }
-import ./game { Court, Game }
+import ./entry { Entry, Foul, FreeThrow, PlayerId, Side }
+import ./game { Game }
+import ./team { Team }
+import ./trip { Court, Trip }
 
 pub spec fn points_of(game: Game, player: PlayerId) -> Int {
   team = if player.side == :home { game.home } else { game.away }
@@ -21,6 +23,7 @@ pub spec fn is_playing(game: Game, player: PlayerId) -> Bool {
 pub spec fn shooter(entry: Entry) -> PlayerId? {
   match entry {
     :shot(shot) => shot.shooter
+    :free_throw(attempt) => attempt.shooter
     else => none
   }
 }
@@ -28,6 +31,7 @@ pub spec fn shooter(entry: Entry) -> PlayerId? {
 spec fn points_scored(entry: Entry) -> Int {
   match entry {
     :shot(shot) if shot.is_made => if shot.kind == :two { 2 } else { 3 }
+    :free_throw(attempt) if attempt.is_made => 1
     else => 0
   }
 }
@@ -43,9 +47,18 @@ pub spec fn swing(credited: Court, scorer: Side, points: Int, player: PlayerId) 
 }
 
 pub spec fn plus_minus_gained(before: Game, entry: Entry, player: PlayerId) -> Int {
-  scorer = shooter(entry) else return 0
-  if not is_playing(before, player) { return 0 }
-  if scorer.side == player.side { points_scored(entry) } else { -points_scored(entry) }
+  match entry {
+    :shot(shot) if is_playing(before, player) => if shot.shooter.side == player.side {
+      points_scored(entry)
+    } else {
+      -points_scored(entry)
+    }
+    :free_throw(attempt) => {
+      position = trip_position(before, attempt) else return 0
+      swing(before.owed[position].court_at_foul, attempt.shooter.side, points_scored(entry), player)
+    }
+    else => 0
+  }
 }
 
 pub spec fn is_playing_after(before: Game, entry: Entry, player: PlayerId) -> Bool {
@@ -55,4 +68,47 @@ pub spec fn is_playing_after(before: Game, entry: Entry, player: PlayerId) -> Bo
       or (is_playing(before, player) and player.jersey != change.leaving)
     else => is_playing(before, player)
   }
+}
+
+pub spec fn is_from_rosters(court: Court, home: Team, away: Team) -> Bool {
+  (every jersey in court.home { home.players.has(jersey) })
+    and (every jersey in court.away { away.players.has(jersey) })
+}
+
+// A free throw belongs to the earliest foul that still owes the shooter's team one.
+pub spec fn trip_position(game: Game, attempt: FreeThrow) -> Int? {
+  game.owed.find_where(trip => trip.shooting_side == attempt.shooter.side)
+}
+
+// Only fouls and free throws change what's owed. In particular, a change of lineup doesn't change
+// who is remembered as being on court at a foul.
+pub spec fn is_owed_after(before: Game, entry: Entry, owed: [Trip]) -> Bool {
+  match entry {
+    :foul(foul) => is_owed_after_foul(before, foul, owed)
+    :free_throw(attempt) => is_owed_after_free_throw(before, attempt, owed)
+    else => owed == before.owed
+  }
+}
+
+// A foul that awards free throws adds a trip for the other team, with the ten who are on court.
+pub spec fn is_owed_after_foul(before: Game, foul: Foul, owed: [Trip]) -> Bool {
+  if foul.award == :nothing { return owed == before.owed }
+  added = owed.last() else return false
+  owed == before.owed + [added]
+    and added.court_at_foul.home == before.home.court
+    and added.court_at_foul.away == before.away.court
+    and added.shooting_side != foul.by.side
+    and added.left == foul.award.free_throws
+}
+
+// A free throw uses up one of its own trip's, and leaves the other trips alone.
+pub spec fn is_owed_after_free_throw(before: Game, attempt: FreeThrow, owed: [Trip]) -> Bool {
+  position = trip_position(before, attempt) else return false
+  trip = before.owed[position]
+  if trip.left == 1 { return owed == before.owed.without(position) }
+  rest = owed.get(position) else return false
+  owed == before.owed.with_item_at(position, rest)
+    and rest.court_at_foul == trip.court_at_foul
+    and rest.shooting_side == trip.shooting_side
+    and rest.left == trip.left - 1
 }

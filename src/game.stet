@@ -1,15 +1,18 @@
 // The state of a game, and how each entry changes it.
-import ./entry { Entry, Five, Jersey, PlayerId, Shot, Side }
+import ./entry { Entry, Foul, FreeThrow, PlayerId, Shot, Side }
 import ./expected
 import ./referee
 import ./team { Team }
+import ./trip { Court, Trip }
 
-// The ten players who are on court at some moment.
-pub data Court { home: Five, away: Five }
-
-pub type Game { pub readonly home: Team, pub readonly away: Team }
+pub type Game {
+  pub readonly home: Team,
+  pub readonly away: Team,
+  pub readonly owed: List<Trip> = [],  // The unfinished trips to the line, earliest foul first.
+}
   claim @home.total_plus_minus() == 5 * (@home.score - @away.score)
   claim @away.total_plus_minus() == 5 * (@away.score - @home.score)
+  claim every trip in @owed { expected.is_from_rosters(trip.court_at_foul, @home, @away) }
 
 pub fn Game.new() -> Game { Game { home: Team(), away: Team() } }
 
@@ -22,8 +25,13 @@ fn Game.editable_team(self, side: Side) -> edit Team {
   if side == :home { @home } else { @away }
 }
 
+// Returns the position in `owed` of the trip that a team's next free throw belongs to.
+pub fn Game.find_trip(self, side: Side) -> Int? {
+  @owed.find_where(trip => trip.shooting_side == side)
+}
+
 // Fails with a `referee.Impossible` if the entry couldn't have happened.
-pub fn Game.apply(edit self, entry: Entry) {
+pub fn Game.apply(edit self, entry: Entry, line: Int) {
   claim if succeeds {
     every player: PlayerId {
       expected.points_of(self, player)
@@ -45,6 +53,13 @@ pub fn Game.apply(edit self, entry: Entry) {
     }
   }
 
+  claim if succeeds { expected.is_owed_after(old self, entry, @owed) }
+
+  // Nobody shoots a free throw that no foul awarded.
+  claim if entry is :free_throw(attempt) and expected.trip_position(old self, attempt) is none {
+    fails
+  }
+
   // Nobody shoots from the bench.
   claim if expected.shooter(entry) is some(shooter) and not expected.is_playing(old self, shooter) {
     fails
@@ -57,6 +72,8 @@ pub fn Game.apply(edit self, entry: Entry) {
     :five(side, five) => @editable_team(side).set_five(five)
     :substitution(change) => @editable_team(change.side).substitute(change.entering, change.leaving)
     :shot(shot) => @record_shot(shot)
+    :foul(foul) => @record_foul(foul, line)
+    :free_throw(attempt) => @record_free_throw(attempt)
   }
 }
 
@@ -71,12 +88,36 @@ fn Game.record_shot(edit self, shot: Shot) {
   }
 }
 
+fn Game.record_foul(edit self, foul: Foul, line: Int) {
+  @editable_team(foul.by.side).edit_stats(foul.by.jersey, stats => { stats.personal_fouls += 1 })
+  if foul.award == :nothing { return }
+  @owed.push(Trip {
+    foul_line: line,
+    court_at_foul: @court(),
+    shooting_side: foul.by.side.opponent(),
+    left: foul.award.free_throws,
+  })
+}
+
+fn Game.record_free_throw(edit self, attempt: FreeThrow) {
+  shooter = attempt.shooter
+  position = @find_trip(shooter.side) else panic("a foul awarded the free throw")
+  trip = @owed[position]
+  @editable_team(shooter.side)
+    .edit_stats(shooter.jersey, stats => stats.free_throws.record(attempt.is_made))
+  if attempt.is_made { @score(shooter, 1, trip.court_at_foul) }
+
+  match trip.after_attempt(shooter.jersey) {
+    some(rest) => @owed[position] = rest
+    none => _ = @owed.remove(position)
+  }
+}
+
 fn Game.court(self) -> Court { Court { home: @home.court, away: @away.court } }
 
 // Gives the points to the shooter, and their plus-minus to the ten players in `credited`.
 fn Game.score(edit self, shooter: PlayerId, points: Int, credited: Court) {
-  proved require every jersey in credited.home { @home.players.has(jersey) }
-  proved require every jersey in credited.away { @away.players.has(jersey) }
+  proved require expected.is_from_rosters(credited, @home, @away)
   claim every player: PlayerId {
     expected.points_of(self, player)
       == expected.points_of(old self, player) + if player == shooter { points } else { 0 }

@@ -26,3 +26,28 @@ test "a later five changes the lineup, but not the starters" {
   expect game.home.players["6"].role == :substitute
   expect game.home.players["7"].role == :did_not_play
 }
+
+test "substitutions before or between free throws don't move their plus-minus" {
+  game = play("A1 foul 2; H6 for H2; A6 for A1; H1 ft+; H7 for H3; five A3 A4 A5 A6 A7; H1 ft+")
+  expect game.home.points() == [2, 0, 0, 0, 0, 0, 0]
+  expect game.home.plus_minus() == [2, 2, 2, 2, 2, 0, 0]
+  expect game.away.plus_minus() == [-2, -2, -2, -2, -2, 0, 0]
+}
+
+test "the basket after the free throws goes to the new lineup" {
+  game = play("H1 2+; A1 foul 1; H6 for H2; H1 ft+; A1 2+")
+  expect game.home.plus_minus() == [1, 3, 1, 1, 1, -2, 0]
+}
+
+test "a substitute who shoots gets the points, and none of their plus-minus" {
+  game = play("A1 foul 3; H1 ft+; H6 for H1; H6 ft-; H6 ft+")
+  expect game.home.points() == [1, 0, 0, 0, 0, 1, 0]
+  expect game.home.plus_minus() == [2, 2, 2, 2, 2, 0, 0]
+  expect game.home.players["6"].stats.free_throws == Shooting { made: 1, attempts: 2 }
+}
+
+test "each of several fouls keeps its own ten, and a team's are shot in order" {
+  game =
+    play("A1 foul 2; H6 for H5; H2 foul 1; H7 for H4; A2 foul 1; A3 ft+; H1 ft+; H1 ft+; H2 ft-")
+  expect game.home.plus_minus() == [1, 1, 1, 1, 2, -1, 0]
+}

@@ -18,9 +18,9 @@ pub fn opening() -> List<Text> { rosters() + ["five H1 H2 H3 H4 H5", "five A1 A2
 // Plays the `start` lines, and then `entries`, which are separated by semicolons.
 pub fn play_from(start: [Text], entries: Str) -> Game {
   var game = Game()
-  for line in start + entries.split(';').map(line => Text(line)) {
+  for index, line in start + entries.split(';').map(line => Text(line)) {
     parsed = shorthand.parse(line) catch e { panic("a test's entry is unreadable: {e.message}") }
-    if parsed is some(entry) { game.apply(entry) }
+    if parsed is some(entry) { game.apply(entry, index + 1) }
   }
 
   game

@@ -48,6 +48,13 @@ test "a file can't end without both starting fives" with scenarios {
   })
 }
 
+test "a file that ends with a free throw owed is reported at the foul" with scenarios {
+  with_tool(() => {
+    expect run_after_opening("H1 2+\nA1 foul 2\nH1 ft+\n")
+      == mistake("line 18: the file ends, but this foul still owes a free throw")
+  })
+}
+
 test "control characters in a file don't reach the terminal" with scenarios {
   with_tool(() => {
     report = run_after_opening("H = \u{1b}[2J\nH8 = \u{1b}[2J")

@@ -1,5 +1,5 @@
 // Decides whether an entry could have happened, given the game so far.
-import ./entry { Entry, PlayerId, Side, Substitution }
+import ./entry { Entry, FreeThrow, PlayerId, Side, Substitution }
 import ./game { Game }
 
 pub type Impossible =
@@ -9,6 +9,9 @@ pub type Impossible =
   | no_starters(Side)
   | on_bench(PlayerId)
   | already_on_court(PlayerId)
+  | no_foul(Side)
+  | wrong_shooter(PlayerId)
+  | free_throws_owed(foul_line: Int)
 
 pub fn Impossible.message(self) -> Text {
   match self {
@@ -18,6 +21,9 @@ pub fn Impossible.message(self) -> Text {
     :no_starters(side) => "team {side.letter} has no starting five"
     :on_bench(player) => "{player} is on the bench"
     :already_on_court(player) => "{player} is already on court"
+    :no_foul(side) => "no foul has left team {side.letter} a free throw to shoot"
+    :wrong_shooter(player) => "{player} began these free throws, and is still on court"
+    :free_throws_owed(foul_line) => "a free throw is still owed for the foul on line {foul_line}"
   }
 }
 
@@ -32,9 +38,14 @@ pub fn check(game: Game, entry: Entry) {
     :five(side, five) => for jersey in five { check_on_roster(game, PlayerId { side, jersey }) }
     :substitution(change) => check_substitution(game, change)
     :shot(shot) => {
-      check_started(game)
+      check_ball_is_live(game)
       check_on_court(game, shot.shooter)
     }
+    :foul(foul) => {
+      check_started(game)
+      check_on_court(game, foul.by)
+    }
+    :free_throw(attempt) => check_free_throw(game, attempt)
   }
 }
 
@@ -43,6 +54,23 @@ fn check_substitution(game: Game, change: Substitution) {
   check_on_roster(game, entering)
   check_on_court(game, PlayerId { side: change.side, jersey: change.leaving })
   if is_on_court(game, entering) { fail Impossible.already_on_court(entering) }
+}
+
+fn check_free_throw(game: Game, attempt: FreeThrow) {
+  side = attempt.shooter.side
+  position = game.find_trip(side) else fail Impossible.no_foul(side)
+  check_on_court(game, attempt.shooter)
+
+  jersey = game.owed[position].last_shooter else return
+  last_shooter = PlayerId { side, jersey }
+  if last_shooter != attempt.shooter and is_on_court(game, last_shooter) {
+    fail Impossible.wrong_shooter(last_shooter)
+  }
+}
+
+fn check_ball_is_live(game: Game) {
+  check_started(game)
+  if game.owed.first() is some(trip) { fail Impossible.free_throws_owed(trip.foul_line) }
 }
 
 pub fn check_started(game: Game) {

@@ -32,3 +32,23 @@ test "a substitute comes off the bench for a player on court" {
   expect ruling("H6 for H7") == "H7 is on the bench"
   expect ruling(each("H2 for H1", "H2 for H2")) == "H2 is already on court"
 }
+
+test "every free throw needs a foul by the other team that awarded it" {
+  before = each("", "A1 foul", "H2 foul 2", "A1 foul 1; H1 ft-", "A1 foul 2; H1 ft+; H1 ft+")
+  expect ruling("{before}; H1 {each("ft+", "ft-")}")
+    == "no foul has left team H a free throw to shoot"
+}
+
+test "nobody fouls or shoots a free throw from the bench" {
+  expect ruling("A6 foul") == "A6 is on the bench"
+  expect ruling("A1 foul 2; H6 for H1; H1 ft+") == "H1 is on the bench"
+}
+
+test "the shooter changes only if the first one has left" {
+  expect ruling("A1 foul 2; H1 ft+; H2 ft+") == "H1 began these free throws, and is still on court"
+  expect ruling("A1 foul 2; H1 ft+; H6 for H1; H2 ft+") == "allowed"
+}
+
+test "play waits for the free throws" {
+  expect ruling("A1 foul 2; H1 ft+; A2 2+") == "a free throw is still owed for the foul on line 17"
+}

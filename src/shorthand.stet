@@ -1,6 +1,8 @@
 // Reads one line of the shorthand that SHORTHAND.md defines. Whether the entry could have happened
 // is for the game to decide.
-import ./entry { Entry, FieldGoal, Five, Jersey, PlayerId, Shot, Side, Substitution }
+import ./entry {
+  Award, Entry, FieldGoal, Five, Foul, FreeThrow, Jersey, PlayerId, Shot, Side, Substitution,
+}
 
 // Why a line isn't shorthand.
 pub data Unreadable { message: Text }
@@ -26,6 +28,9 @@ fn parse_coded(subject: Str, code: Str, details: [Str]) -> Entry {
     "2-" => parse_shot(subject, :two, false, details)
     "3+" => parse_shot(subject, :three, true, details)
     "3-" => parse_shot(subject, :three, false, details)
+    "foul" => parse_foul(subject, details)
+    "ft+" => parse_free_throw(subject, true, details)
+    "ft-" => parse_free_throw(subject, false, details)
     else => fail Unreadable { message: "\"{code}\" isn't a code" }
   }
 }
@@ -59,6 +64,26 @@ fn parse_shot(subject: Str, kind: FieldGoal, is_made: Bool, details: [Str]) -> E
   shooter = parse_player(subject)
   expect_end(details)
   :shot(Shot { shooter, kind, is_made })
+}
+
+fn parse_foul(subject: Str, details: [Str]) -> Entry {
+  :foul(Foul { by: parse_player(subject), award: parse_award(details) })
+}
+
+fn parse_award(details: [Str]) -> Award {
+  word = optional_detail(details) else return :nothing
+  match word {
+    "1" => :one
+    "2" => :two
+    "3" => :three
+    else => fail Unreadable { message: "expected 1, 2 or 3 free throws, not \"{word}\"" }
+  }
+}
+
+fn parse_free_throw(subject: Str, is_made: Bool, details: [Str]) -> Entry {
+  shooter = parse_player(subject)
+  expect_end(details)
+  :free_throw(FreeThrow { shooter, is_made })
 }
 
 fn optional_detail(details: [Str]) -> Str? {

@@ -44,6 +44,21 @@ test "shots" {
   expect parse("H4 3-") == Entry.shot(Shot { shooter: h4, kind: :three, is_made: false })
 }
 
+test "fouls" {
+  expect parse("H4 foul") == Entry.foul(Foul { by: h4, award: :nothing })
+  expect parse("H4 foul 1") == Entry.foul(Foul { by: h4, award: :one })
+  expect parse("H4 foul 2") == Entry.foul(Foul { by: h4, award: :two })
+  expect parse("H4 foul 3") == Entry.foul(Foul { by: h4, award: :three })
+  count = each("0", "4", "02", "A5")
+  expect complaint("H4 foul {count}") == "expected 1, 2 or 3 free throws, not \"{count}\""
+}
+
+test "free throws" {
+  expect parse("H4 ft+") == Entry.free_throw(FreeThrow { shooter: h4, is_made: true })
+  expect parse("H4 FT-") == Entry.free_throw(FreeThrow { shooter: h4, is_made: false })
+  expect complaint("H4 ft+ ft+") == "unexpected \"ft+\""
+}
+
 test "a player is a team's letter and one or two digits" {
   word = each("H", "4", "X4", "H100", "H-4", "H+4", "H4x", "é4", "Hé")
   expect complaint("{word} 2+") == "expected a player such as H4, not \"{word}\""

@@ -15,9 +15,13 @@ fn Shooting.add(edit self, other: Shooting) {
 pub data Stats {
   field_goals: Shooting = Shooting {},  // These include the threes.
   threes: Shooting = Shooting {},
+  free_throws: Shooting = Shooting {},
+  personal_fouls: Int = 0,
 }
 
 pub fn Stats.add(edit self, other: Stats) {
   @field_goals.add(other.field_goals)
   @threes.add(other.threes)
+  @free_throws.add(other.free_throws)
+  @personal_fouls += other.personal_fouls
 }
