@@ -31,13 +31,16 @@ The players in these entries must be on court.
 |-|-|
 | `A10 foul` | A personal foul by A10, who is on court, with no free throws. |
 | `A10 foul 2` | The same, awarding the other team `1`, `2` or `3` free throws. |
-| `H4 ft+`, `H4 ft-` | H4, who is on court, makes or misses a free throw. |
+| `H4 ft+`, `H4 ft-` | H4, who is on court, makes or misses a free throw for a personal foul. |
+| `A10 tech`, `A10 tech 1` | A technical foul by A10, who may be on the bench, with no free throws or with `1`, `2` or `3`. |
+| `A tech`, `A tech 1` | The same, by the team or its coach. |
+| `H4 tf+`, `H4 tf-` | H4, who is on court, makes or misses a free throw for a technical foul. |
 
-- A free throw belongs to the earliest foul that still owes the shooter's team one. If there's no
-  such foul, it's a mistake.
+- A free throw belongs to the earliest foul of its kind, personal or technical, that still owes the
+  shooter's team one. If there's no such foul, it's a mistake.
 - Its point goes to the shooter. Its plus-minus goes to **the ten players who were on court at that
   foul**, whoever has come on since.
-- One player shoots all of a foul's free throws. A teammate may take over only while that player is
-  on the bench, as after an injury.
+- One player shoots all of a personal foul's free throws. A teammate may take over only while that
+  player is on the bench, as after an injury.
 - While free throws are owed, lineups may change and more fouls may be called, but there can be no
   entry from "Play", and the file can't end. So write a basket before the foul on it.

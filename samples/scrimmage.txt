@@ -28,3 +28,9 @@ H12 for H4      # H4 still gets the plus-minus for the second free throw.
 H7 ft+
 A1 2-
 H7 3+
+H23 foul 2
+A3 for A21      # A3 is on court for the technical, but wasn't for the first foul.
+H tech 1
+A5 tf+
+A44 ft+
+A44 ft-

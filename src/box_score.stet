@@ -5,7 +5,7 @@ import ./game { Game }
 import ./stats { Shooting, Stats }
 import ./team { Player }
 
-const stat_headings: List<Text> = ["PTS", "FG", "3P", "FT", "PF", "+/-"]
+const stat_headings: List<Text> = ["PTS", "FG", "3P", "FT", "PF", "TF", "+/-"]
 
 pub fn render(game: Game) -> Text {
   [scoreboard(game), team_table(game, :home), team_table(game, :away), "* starter\n"].join("\n")
@@ -23,20 +23,25 @@ fn scoreboard(game: Game) -> Text {
 fn team_table(game: Game, side: Side) -> Text {
   team = game.team(side)
   var rows: List<List<Text>> = [["#", team_name(game, side)] + stat_headings]
-  var total_stats = Stats {}, total_plus_minus = 0
+  var total_stats = copy team.own_stats, total_plus_minus = 0
   for jersey, player in team.players {
     rows.push(player_row(jersey, player))
     total_stats.add(player.stats)
     total_plus_minus += player.plus_minus
   }
 
+  if team.own_stats != Stats {} { rows.push(["", "Team"] + stat_cells(0, team.own_stats, 0)) }
   rows.push(["", "Total"] + stat_cells(team.score, total_stats, total_plus_minus))
   alignments: List<unicode.Align> = [:right, :left]
   unicode.format_table(rows, alignments + List.filled(stat_headings.size, unicode.Align.right))
 }
 
 fn player_row(jersey: Str, player: Player) -> List<Text> {
-  if player.role == :did_not_play { return [jersey, player.name, "DNP"] }
+  // A technical foul on the bench still has to be shown.
+  if player.role == :did_not_play and player.stats == Stats {} {
+    return [jersey, player.name, "DNP"]
+  }
+
   name: Text = if player.role == :starter { "{player.name} *" } else { player.name }
   [Text(jersey), name] + stat_cells(player.points, player.stats, player.plus_minus)
 }
@@ -49,6 +54,7 @@ fn stat_cells(points: Int, stats: Stats, plus_minus: Int) -> List<Text> {
     made_of(stats.threes),
     made_of(stats.free_throws),
     "{stats.personal_fouls}",
+    "{stats.technical_fouls}",
     signed(plus_minus),
   ]
 }

@@ -20,6 +20,13 @@ pub PlayerId is Shown {
   fn text(self) -> Text { "{@side.letter}{@jersey}" }
 }
 
+// A player, or the team itself if there's no jersey.
+pub data Party { side: Side, jersey: Jersey? }
+
+pub fn Party.player(self) -> PlayerId? { PlayerId { side: @side, jersey: try @jersey } }
+
+pub fn PlayerId.party(self) -> Party { Party { side: @side, jersey: @jersey } }
+
 // Five different players of one team.
 pub type Five = List<Jersey> where it.size == 5 and are_different(it)
 
@@ -41,9 +48,11 @@ pub table Award | free_throws: Int {
   three         | 3
 }
 
-pub data Foul { by: PlayerId, award: Award }
+pub type FoulKind = personal | technical
 
-pub data FreeThrow { shooter: PlayerId, is_made: Bool }
+pub data Foul { by: Party, kind: FoulKind, award: Award }
+
+pub data FreeThrow { shooter: PlayerId, kind: FoulKind, is_made: Bool }
 
 pub data Substitution { side: Side, entering: Jersey, leaving: Jersey }
 

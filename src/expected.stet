@@ -75,9 +75,11 @@ pub spec fn is_from_rosters(court: Court, home: Team, away: Team) -> Bool {
     and (every jersey in court.away { away.players.has(jersey) })
 }
 
-// A free throw belongs to the earliest foul that still owes the shooter's team one.
+// A free throw belongs to the earliest foul of its kind that still owes the shooter's team one.
 pub spec fn trip_position(game: Game, attempt: FreeThrow) -> Int? {
-  game.owed.find_where(trip => trip.shooting_side == attempt.shooter.side)
+  game.owed.find_where(
+    trip => trip.shooting_side == attempt.shooter.side and trip.kind == attempt.kind
+  )
 }
 
 // Only fouls and free throws change what's owed. In particular, a change of lineup doesn't change
@@ -98,6 +100,7 @@ pub spec fn is_owed_after_foul(before: Game, foul: Foul, owed: [Trip]) -> Bool {
     and added.court_at_foul.home == before.home.court
     and added.court_at_foul.away == before.away.court
     and added.shooting_side != foul.by.side
+    and added.kind == foul.kind
     and added.left == foul.award.free_throws
 }
 
@@ -110,5 +113,6 @@ pub spec fn is_owed_after_free_throw(before: Game, attempt: FreeThrow, owed: [Tr
   owed == before.owed.with_item_at(position, rest)
     and rest.court_at_foul == trip.court_at_foul
     and rest.shooting_side == trip.shooting_side
+    and rest.kind == trip.kind
     and rest.left == trip.left - 1
 }

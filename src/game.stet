@@ -1,5 +1,5 @@
 // The state of a game, and how each entry changes it.
-import ./entry { Entry, Foul, FreeThrow, PlayerId, Shot, Side }
+import ./entry { Entry, Foul, FoulKind, FreeThrow, PlayerId, Shot, Side }
 import ./expected
 import ./referee
 import ./team { Team }
@@ -26,8 +26,8 @@ fn Game.editable_team(self, side: Side) -> edit Team {
 }
 
 // Returns the position in `owed` of the trip that a team's next free throw belongs to.
-pub fn Game.find_trip(self, side: Side) -> Int? {
-  @owed.find_where(trip => trip.shooting_side == side)
+pub fn Game.find_trip(self, side: Side, kind: FoulKind) -> Int? {
+  @owed.find_where(trip => trip.shooting_side == side and trip.kind == kind)
 }
 
 // Fails with a `referee.Impossible` if the entry couldn't have happened.
@@ -89,19 +89,24 @@ fn Game.record_shot(edit self, shot: Shot) {
 }
 
 fn Game.record_foul(edit self, foul: Foul, line: Int) {
-  @editable_team(foul.by.side).edit_stats(foul.by.jersey, stats => { stats.personal_fouls += 1 })
+  @editable_team(foul.by.side).edit_stats(foul.by.jersey, stats => match foul.kind {
+    :personal => stats.personal_fouls += 1
+    :technical => stats.technical_fouls += 1
+  })
+
   if foul.award == :nothing { return }
   @owed.push(Trip {
     foul_line: line,
     court_at_foul: @court(),
     shooting_side: foul.by.side.opponent(),
+    kind: foul.kind,
     left: foul.award.free_throws,
   })
 }
 
 fn Game.record_free_throw(edit self, attempt: FreeThrow) {
   shooter = attempt.shooter
-  position = @find_trip(shooter.side) else panic("a foul awarded the free throw")
+  position = @find_trip(shooter.side, attempt.kind) else panic("a foul awarded the free throw")
   trip = @owed[position]
   @editable_team(shooter.side)
     .edit_stats(shooter.jersey, stats => stats.free_throws.record(attempt.is_made))

@@ -51,3 +51,10 @@ test "each of several fouls keeps its own ten, and a team's are shot in order" {
     play("A1 foul 2; H6 for H5; H2 foul 1; H7 for H4; A2 foul 1; A3 ft+; H1 ft+; H1 ft+; H2 ft-")
   expect game.home.plus_minus() == [1, 1, 1, 1, 2, -1, 0]
 }
+
+test "a technical's free throw has its own ten, whichever is shot first" {
+  shots = each("H2 tf+; H1 ft+; H1 ft+", "H1 ft+; H2 tf+; H1 ft+", "H1 ft+; H1 ft+; H2 tf+")
+  game = play("A1 foul 2; H6 for H5; A7 tech 1; H7 for H4; {shots}")
+  expect game.home.plus_minus() == [3, 3, 3, 3, 2, 1, 0]
+  expect game.away.plus_minus() == [-3, -3, -3, -3, -3, 0, 0]
+}

@@ -1,5 +1,5 @@
 // Decides whether an entry could have happened, given the game so far.
-import ./entry { Entry, FreeThrow, PlayerId, Side, Substitution }
+import ./entry { Entry, Foul, FoulKind, FreeThrow, PlayerId, Side, Substitution }
 import ./game { Game }
 
 pub type Impossible =
@@ -9,7 +9,7 @@ pub type Impossible =
   | no_starters(Side)
   | on_bench(PlayerId)
   | already_on_court(PlayerId)
-  | no_foul(Side)
+  | no_foul(Side, FoulKind)
   | wrong_shooter(PlayerId)
   | free_throws_owed(foul_line: Int)
 
@@ -21,7 +21,7 @@ pub fn Impossible.message(self) -> Text {
     :no_starters(side) => "team {side.letter} has no starting five"
     :on_bench(player) => "{player} is on the bench"
     :already_on_court(player) => "{player} is already on court"
-    :no_foul(side) => "no foul has left team {side.letter} a free throw to shoot"
+    :no_foul(side, kind) => "no {kind.name} foul has left team {side.letter} a free throw to shoot"
     :wrong_shooter(player) => "{player} began these free throws, and is still on court"
     :free_throws_owed(foul_line) => "a free throw is still owed for the foul on line {foul_line}"
   }
@@ -41,10 +41,7 @@ pub fn check(game: Game, entry: Entry) {
       check_ball_is_live(game)
       check_on_court(game, shot.shooter)
     }
-    :foul(foul) => {
-      check_started(game)
-      check_on_court(game, foul.by)
-    }
+    :foul(foul) => check_foul(game, foul)
     :free_throw(attempt) => check_free_throw(game, attempt)
   }
 }
@@ -56,10 +53,20 @@ fn check_substitution(game: Game, change: Substitution) {
   if is_on_court(game, entering) { fail Impossible.already_on_court(entering) }
 }
 
+fn check_foul(game: Game, foul: Foul) {
+  check_started(game)
+  player = foul.by.player() else return
+  match foul.kind {
+    :personal => check_on_court(game, player)
+    :technical => check_on_roster(game, player)
+  }
+}
+
 fn check_free_throw(game: Game, attempt: FreeThrow) {
   side = attempt.shooter.side
-  position = game.find_trip(side) else fail Impossible.no_foul(side)
+  position = game.find_trip(side, attempt.kind) else fail Impossible.no_foul(side, attempt.kind)
   check_on_court(game, attempt.shooter)
+  if attempt.kind == :technical { return }
 
   jersey = game.owed[position].last_shooter else return
   last_shooter = PlayerId { side, jersey }

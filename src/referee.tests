@@ -36,7 +36,7 @@ test "a substitute comes off the bench for a player on court" {
 test "every free throw needs a foul by the other team that awarded it" {
   before = each("", "A1 foul", "H2 foul 2", "A1 foul 1; H1 ft-", "A1 foul 2; H1 ft+; H1 ft+")
   expect ruling("{before}; H1 {each("ft+", "ft-")}")
-    == "no foul has left team H a free throw to shoot"
+    == "no personal foul has left team H a free throw to shoot"
 }
 
 test "nobody fouls or shoots a free throw from the bench" {
@@ -51,4 +51,15 @@ test "the shooter changes only if the first one has left" {
 
 test "play waits for the free throws" {
   expect ruling("A1 foul 2; H1 ft+; A2 2+") == "a free throw is still owed for the foul on line 17"
+}
+
+test "a free throw has to match its foul's kind" {
+  expect ruling("A1 foul 2; H1 tf+") == "no technical foul has left team H a free throw to shoot"
+  expect ruling("A1 tech 1; H1 ft+") == "no personal foul has left team H a free throw to shoot"
+}
+
+test "the bench can be given a technical, and anyone on court may shoot it" {
+  expect ruling("{each("A", "A6")} tech 2; H1 tf+; H2 tf-") == "allowed"
+  expect ruling("A9 tech") == "A9 isn't on the roster"
+  expect ruling("A tech 1; H6 tf+") == "H6 is on the bench"
 }

@@ -1,7 +1,8 @@
 // Reads one line of the shorthand that SHORTHAND.md defines. Whether the entry could have happened
 // is for the game to decide.
 import ./entry {
-  Award, Entry, FieldGoal, Five, Foul, FreeThrow, Jersey, PlayerId, Shot, Side, Substitution,
+  Award, Entry, FieldGoal, Five, Foul, FoulKind, FreeThrow, Jersey, Party, PlayerId, Shot, Side,
+  Substitution,
 }
 
 // Why a line isn't shorthand.
@@ -28,9 +29,12 @@ fn parse_coded(subject: Str, code: Str, details: [Str]) -> Entry {
     "2-" => parse_shot(subject, :two, false, details)
     "3+" => parse_shot(subject, :three, true, details)
     "3-" => parse_shot(subject, :three, false, details)
-    "foul" => parse_foul(subject, details)
-    "ft+" => parse_free_throw(subject, true, details)
-    "ft-" => parse_free_throw(subject, false, details)
+    "foul" => parse_foul(parse_player(subject).party(), :personal, details)
+    "tech" => parse_foul(parse_party(subject), :technical, details)
+    "ft+" => parse_free_throw(subject, :personal, true, details)
+    "ft-" => parse_free_throw(subject, :personal, false, details)
+    "tf+" => parse_free_throw(subject, :technical, true, details)
+    "tf-" => parse_free_throw(subject, :technical, false, details)
     else => fail Unreadable { message: "\"{code}\" isn't a code" }
   }
 }
@@ -38,8 +42,12 @@ fn parse_coded(subject: Str, code: Str, details: [Str]) -> Entry {
 fn parse_name(subject: Str, words: [Str]) -> Entry {
   if words.is_empty() { fail Unreadable { message: "expected a name after \"=\"" } }
   name = words.join(" ")
-  if to_side(subject) is some(side) { return :team_name(side, name) }
-  :player_name(parse_player(subject), name)
+  party = parse_party(subject)
+  if party.player() is some(player) {
+    :player_name(player, name)
+  } else {
+    :team_name(party.side, name)
+  }
 }
 
 fn parse_five(words: [Str]) -> Entry {
@@ -66,8 +74,8 @@ fn parse_shot(subject: Str, kind: FieldGoal, is_made: Bool, details: [Str]) -> E
   :shot(Shot { shooter, kind, is_made })
 }
 
-fn parse_foul(subject: Str, details: [Str]) -> Entry {
-  :foul(Foul { by: parse_player(subject), award: parse_award(details) })
+fn parse_foul(by: Party, kind: FoulKind, details: [Str]) -> Entry {
+  :foul(Foul { by, kind, award: parse_award(details) })
 }
 
 fn parse_award(details: [Str]) -> Award {
@@ -80,10 +88,10 @@ fn parse_award(details: [Str]) -> Award {
   }
 }
 
-fn parse_free_throw(subject: Str, is_made: Bool, details: [Str]) -> Entry {
+fn parse_free_throw(subject: Str, kind: FoulKind, is_made: Bool, details: [Str]) -> Entry {
   shooter = parse_player(subject)
   expect_end(details)
-  :free_throw(FreeThrow { shooter, is_made })
+  :free_throw(FreeThrow { shooter, kind, is_made })
 }
 
 fn optional_detail(details: [Str]) -> Str? {
@@ -103,6 +111,11 @@ fn parse_teammate(word: Str, of: PlayerId) -> Jersey {
   }
 
   player.jersey
+}
+
+fn parse_party(word: Str) -> Party {
+  if to_side(word) is some(side) { return Party { side, jersey: none } }
+  parse_player(word).party()
 }
 
 fn parse_player(word: Str) -> PlayerId {

@@ -45,18 +45,31 @@ test "shots" {
 }
 
 test "fouls" {
-  expect parse("H4 foul") == Entry.foul(Foul { by: h4, award: :nothing })
-  expect parse("H4 foul 1") == Entry.foul(Foul { by: h4, award: :one })
-  expect parse("H4 foul 2") == Entry.foul(Foul { by: h4, award: :two })
-  expect parse("H4 foul 3") == Entry.foul(Foul { by: h4, award: :three })
+  expect parse("H4 foul") == Entry.foul(Foul { by: h4.party(), kind: :personal, award: :nothing })
+  expect parse("H4 foul 1") == Entry.foul(Foul { by: h4.party(), kind: :personal, award: :one })
+  expect parse("H4 foul 2") == Entry.foul(Foul { by: h4.party(), kind: :personal, award: :two })
+  expect parse("H4 foul 3") == Entry.foul(Foul { by: h4.party(), kind: :personal, award: :three })
   count = each("0", "4", "02", "A5")
   expect complaint("H4 foul {count}") == "expected 1, 2 or 3 free throws, not \"{count}\""
 }
 
 test "free throws" {
-  expect parse("H4 ft+") == Entry.free_throw(FreeThrow { shooter: h4, is_made: true })
-  expect parse("H4 FT-") == Entry.free_throw(FreeThrow { shooter: h4, is_made: false })
+  expect parse("H4 ft+")
+    == Entry.free_throw(FreeThrow { shooter: h4, kind: :personal, is_made: true })
+  expect parse("H4 FT-")
+    == Entry.free_throw(FreeThrow { shooter: h4, kind: :personal, is_made: false })
   expect complaint("H4 ft+ ft+") == "unexpected \"ft+\""
+}
+
+test "technical fouls and their free throws" {
+  coach = Party { side: :away, jersey: none }
+  expect parse("H4 tech") == Entry.foul(Foul { by: h4.party(), kind: :technical, award: :nothing })
+  expect parse("A tech 2") == Entry.foul(Foul { by: coach, kind: :technical, award: :two })
+  expect parse("H4 tf+")
+    == Entry.free_throw(FreeThrow { shooter: h4, kind: :technical, is_made: true })
+  expect parse("H4 tf-")
+    == Entry.free_throw(FreeThrow { shooter: h4, kind: :technical, is_made: false })
+  expect complaint("A foul") == "expected a player such as H4, not \"A\""
 }
 
 test "a player is a team's letter and one or two digits" {

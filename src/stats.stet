@@ -17,6 +17,7 @@ pub data Stats {
   threes: Shooting = Shooting {},
   free_throws: Shooting = Shooting {},
   personal_fouls: Int = 0,
+  technical_fouls: Int = 0,
 }
 
 pub fn Stats.add(edit self, other: Stats) {
@@ -24,4 +25,5 @@ pub fn Stats.add(edit self, other: Stats) {
   @threes.add(other.threes)
   @free_throws.add(other.free_throws)
   @personal_fouls += other.personal_fouls
+  @technical_fouls += other.technical_fouls
 }

@@ -17,6 +17,7 @@ pub type Team {
   pub readonly players: Map<Jersey, Player> = Map(),
   pub readonly court: List<Jersey> = [],  // This is empty until the starters are named.
   pub readonly score: Int = 0,
+  pub readonly own_stats: Stats = Stats {},  // What's charged to the team and not to a player.
 }
   claim @court.size == 0 or @court.size == 5
   claim are_different(@court)
@@ -102,9 +103,12 @@ pub fn Team.add_plus_minus(edit self, five: Five, swing: Int) {
   }
 }
 
-pub fn Team.edit_stats(edit self, jersey: Jersey, change: fn(edit Stats)) {
-  require @players.has(jersey)
+// Changes a player's statistics, or the team's own if there's no jersey.
+pub fn Team.edit_stats(edit self, jersey: Jersey?, change: fn(edit Stats)) {
   claim @has_figures_of(old self)
 
-  change(edit @players[jersey].stats)
+  match jersey {
+    some(number) => change(edit @players[number].stats)
+    none => change(edit @own_stats)
+  }
 }

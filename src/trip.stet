@@ -1,5 +1,5 @@
 // A trip to the line is the free throws that one foul awards.
-import ./entry { Five, Jersey, Side }
+import ./entry { Five, FoulKind, Jersey, Side }
 
 // The ten players who are on court at some moment.
 pub data Court { home: Five, away: Five }
@@ -10,6 +10,7 @@ pub data Trip {
   foul_line: Int,  // The foul's line in the scoresheet.
   court_at_foul: Court,
   shooting_side: Side,
+  kind: FoulKind,
   left: FreeThrowsLeft,
   last_shooter: Jersey? = none,
 }
