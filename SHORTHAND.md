@@ -31,10 +31,12 @@ The players in these entries must be on court.
 |-|-|
 | `A10 foul` | A personal foul by A10, who is on court, with no free throws. |
 | `A10 foul 2` | The same, awarding the other team `1`, `2` or `3` free throws. |
+| `A10 foul 1+1` | The same, awarding a one-and-one: a second free throw is owed only if the first is made. |
 | `H4 ft+`, `H4 ft-` | H4, who is on court, makes or misses a free throw for a personal foul. |
 | `A10 tech`, `A10 tech 1` | A technical foul by A10, who may be on the bench, with no free throws or with `1`, `2` or `3`. |
 | `A tech`, `A tech 1` | The same, by the team or its coach. |
 | `H4 tf+`, `H4 tf-` | H4, who is on court, makes or misses a free throw for a technical foul. |
+| `H ftx`, `H tfx` | One free throw that the team is owed isn't shot, as after a lane violation or at the end of a game. It's used up like a miss, but isn't an attempt. |
 
 - A free throw belongs to the earliest foul of its kind, personal or technical, that still owes the
   shooter's team one. If there's no such foul, it's a mistake.

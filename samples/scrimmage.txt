@@ -34,3 +34,6 @@ H tech 1
 A5 tf+
 A44 ft+
 A44 ft-
+A1 foul 1+1
+H11 ft+
+H ftx           # H11 stepped over the line before shooting.

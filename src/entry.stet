@@ -45,6 +45,7 @@ pub table Award | free_throws: Int {
   nothing       | 0
   one           | 1
   two           | 2
+  one_and_one   | 2  // The second has to be earned by making the first.
   three         | 3
 }
 
@@ -64,3 +65,4 @@ pub type Entry =
   | shot(Shot)
   | foul(Foul)
   | free_throw(FreeThrow)
+  | forfeit(Side, FoulKind)  // A free throw that is owed, but not shot.

@@ -1,9 +1,28 @@
 // What each entry should do to a game, stated for the claims on `Game.apply`. None of this runs,
 // and it shares no logic with the code that it checks.
-import ./entry { Entry, Foul, FreeThrow, PlayerId, Side }
+import ./entry { Entry, Foul, FoulKind, PlayerId, Side }
 import ./game { Game }
 import ./team { Team }
 import ./trip { Court, Trip }
+
+pub spec fn are_points_right(before: Game, entry: Entry, after: Game) -> Bool {
+  every player: PlayerId {
+    points_of(after, player) == points_of(before, player) + points_gained(entry, player)
+  }
+}
+
+pub spec fn is_plus_minus_right(before: Game, entry: Entry, after: Game) -> Bool {
+  every player: PlayerId {
+    plus_minus_of(after, player)
+      == plus_minus_of(before, player) + plus_minus_gained(before, entry, player)
+  }
+}
+
+pub spec fn are_lineups_right(before: Game, entry: Entry, after: Game) -> Bool {
+  every player: PlayerId {
+    is_playing(after, player) == is_playing_after(before, entry, player)
+  }
+}
 
 pub spec fn points_of(game: Game, player: PlayerId) -> Int {
   team = if player.side == :home { game.home } else { game.away }
@@ -36,7 +55,7 @@ spec fn points_scored(entry: Entry) -> Int {
   }
 }
 
-pub spec fn points_gained(entry: Entry, player: PlayerId) -> Int {
+spec fn points_gained(entry: Entry, player: PlayerId) -> Int {
   if shooter(entry) == player { points_scored(entry) } else { 0 }
 }
 
@@ -46,7 +65,7 @@ pub spec fn swing(credited: Court, scorer: Side, points: Int, player: PlayerId) 
   if not five.has(player.jersey) { 0 } else if player.side == scorer { points } else { -points }
 }
 
-pub spec fn plus_minus_gained(before: Game, entry: Entry, player: PlayerId) -> Int {
+spec fn plus_minus_gained(before: Game, entry: Entry, player: PlayerId) -> Int {
   match entry {
     :shot(shot) if is_playing(before, player) => if shot.shooter.side == player.side {
       points_scored(entry)
@@ -54,14 +73,14 @@ pub spec fn plus_minus_gained(before: Game, entry: Entry, player: PlayerId) -> I
       -points_scored(entry)
     }
     :free_throw(attempt) => {
-      position = trip_position(before, attempt) else return 0
+      position = trip_position(before, attempt.shooter.side, attempt.kind) else return 0
       swing(before.owed[position].court_at_foul, attempt.shooter.side, points_scored(entry), player)
     }
     else => 0
   }
 }
 
-pub spec fn is_playing_after(before: Game, entry: Entry, player: PlayerId) -> Bool {
+spec fn is_playing_after(before: Game, entry: Entry, player: PlayerId) -> Bool {
   match entry {
     :five(side, five) if side == player.side => five.has(player.jersey)
     :substitution(change) if change.side == player.side => player.jersey == change.entering
@@ -76,10 +95,8 @@ pub spec fn is_from_rosters(court: Court, home: Team, away: Team) -> Bool {
 }
 
 // A free throw belongs to the earliest foul of its kind that still owes the shooter's team one.
-pub spec fn trip_position(game: Game, attempt: FreeThrow) -> Int? {
-  game.owed.find_where(
-    trip => trip.shooting_side == attempt.shooter.side and trip.kind == attempt.kind
-  )
+pub spec fn trip_position(game: Game, side: Side, kind: FoulKind) -> Int? {
+  game.owed.find_where(trip => trip.shooting_side == side and trip.kind == kind)
 }
 
 // Only fouls and free throws change what's owed. In particular, a change of lineup doesn't change
@@ -87,13 +104,15 @@ pub spec fn trip_position(game: Game, attempt: FreeThrow) -> Int? {
 pub spec fn is_owed_after(before: Game, entry: Entry, owed: [Trip]) -> Bool {
   match entry {
     :foul(foul) => is_owed_after_foul(before, foul, owed)
-    :free_throw(attempt) => is_owed_after_free_throw(before, attempt, owed)
+    :free_throw(attempt) =>
+      is_owed_after_free_throw(before, attempt.shooter.side, attempt.kind, attempt.is_made, owed)
+    :forfeit(side, kind) => is_owed_after_free_throw(before, side, kind, false, owed)
     else => owed == before.owed
   }
 }
 
 // A foul that awards free throws adds a trip for the other team, with the ten who are on court.
-pub spec fn is_owed_after_foul(before: Game, foul: Foul, owed: [Trip]) -> Bool {
+spec fn is_owed_after_foul(before: Game, foul: Foul, owed: [Trip]) -> Bool {
   if foul.award == :nothing { return owed == before.owed }
   added = owed.last() else return false
   owed == before.owed + [added]
@@ -102,17 +121,28 @@ pub spec fn is_owed_after_foul(before: Game, foul: Foul, owed: [Trip]) -> Bool {
     and added.shooting_side != foul.by.side
     and added.kind == foul.kind
     and added.left == foul.award.free_throws
+    and added.ends_on_miss == (foul.award == :one_and_one)
 }
 
 // A free throw uses up one of its own trip's, and leaves the other trips alone.
-pub spec fn is_owed_after_free_throw(before: Game, attempt: FreeThrow, owed: [Trip]) -> Bool {
-  position = trip_position(before, attempt) else return false
+spec fn is_owed_after_free_throw(
+  before: Game,
+  side: Side,
+  kind: FoulKind,
+  is_made: Bool,
+  owed: [Trip],
+) -> Bool {
+  position = trip_position(before, side, kind) else return false
   trip = before.owed[position]
-  if trip.left == 1 { return owed == before.owed.without(position) }
+  if trip.left == 1 or (trip.ends_on_miss and not is_made) {
+    return owed == before.owed.without(position)
+  }
+
   rest = owed.get(position) else return false
   owed == before.owed.with_item_at(position, rest)
     and rest.court_at_foul == trip.court_at_foul
     and rest.shooting_side == trip.shooting_side
     and rest.kind == trip.kind
     and rest.left == trip.left - 1
+    and not rest.ends_on_miss
 }

@@ -1,5 +1,5 @@
 // The state of a game, and how each entry changes it.
-import ./entry { Entry, Foul, FoulKind, FreeThrow, PlayerId, Shot, Side }
+import ./entry { Entry, Foul, FoulKind, FreeThrow, Jersey, PlayerId, Shot, Side }
 import ./expected
 import ./referee
 import ./team { Team }
@@ -32,31 +32,14 @@ pub fn Game.find_trip(self, side: Side, kind: FoulKind) -> Int? {
 
 // Fails with a `referee.Impossible` if the entry couldn't have happened.
 pub fn Game.apply(edit self, entry: Entry, line: Int) {
-  claim if succeeds {
-    every player: PlayerId {
-      expected.points_of(self, player)
-        == expected.points_of(old self, player) + expected.points_gained(entry, player)
-    }
-  }
-
-  claim if succeeds {
-    every player: PlayerId {
-      expected.plus_minus_of(self, player)
-        == expected.plus_minus_of(old self, player)
-          + expected.plus_minus_gained(old self, entry, player)
-    }
-  }
-
-  claim if succeeds {
-    every player: PlayerId {
-      expected.is_playing(self, player) == expected.is_playing_after(old self, entry, player)
-    }
-  }
-
+  claim if succeeds { expected.are_points_right(old self, entry, self) }
+  claim if succeeds { expected.is_plus_minus_right(old self, entry, self) }
+  claim if succeeds { expected.are_lineups_right(old self, entry, self) }
   claim if succeeds { expected.is_owed_after(old self, entry, @owed) }
 
   // Nobody shoots a free throw that no foul awarded.
-  claim if entry is :free_throw(attempt) and expected.trip_position(old self, attempt) is none {
+  claim if entry is :free_throw(attempt)
+      and expected.trip_position(old self, attempt.shooter.side, attempt.kind) is none {
     fails
   }
 
@@ -74,10 +57,14 @@ pub fn Game.apply(edit self, entry: Entry, line: Int) {
     :shot(shot) => @record_shot(shot)
     :foul(foul) => @record_foul(foul, line)
     :free_throw(attempt) => @record_free_throw(attempt)
+    :forfeit(side, kind) => _ = @use_free_throw(side, kind, false, none)
   }
 }
 
 fn Game.record_shot(edit self, shot: Shot) {
+  claim expected.are_points_right(old self, :shot(shot), self)
+  claim expected.is_plus_minus_right(old self, :shot(shot), self)
+
   @editable_team(shot.shooter.side).edit_stats(shot.shooter.jersey, stats => {
     stats.field_goals.record(shot.is_made)
     if shot.kind == :three { stats.threes.record(shot.is_made) }
@@ -101,21 +88,37 @@ fn Game.record_foul(edit self, foul: Foul, line: Int) {
     shooting_side: foul.by.side.opponent(),
     kind: foul.kind,
     left: foul.award.free_throws,
+    ends_on_miss: foul.award == :one_and_one,
   })
 }
 
 fn Game.record_free_throw(edit self, attempt: FreeThrow) {
+  claim expected.are_points_right(old self, :free_throw(attempt), self)
+  claim expected.is_plus_minus_right(old self, :free_throw(attempt), self)
+
   shooter = attempt.shooter
-  position = @find_trip(shooter.side, attempt.kind) else panic("a foul awarded the free throw")
-  trip = @owed[position]
+  court_at_foul = @use_free_throw(shooter.side, attempt.kind, attempt.is_made, shooter.jersey)
   @editable_team(shooter.side)
     .edit_stats(shooter.jersey, stats => stats.free_throws.record(attempt.is_made))
-  if attempt.is_made { @score(shooter, 1, trip.court_at_foul) }
+  if attempt.is_made { @score(shooter, 1, court_at_foul) }
+}
 
-  match trip.after_attempt(shooter.jersey) {
+// Takes one free throw off the trip that it belongs to, and returns who was on court at its foul.
+fn Game.use_free_throw(
+  edit self,
+  side: Side,
+  kind: FoulKind,
+  is_made: Bool,
+  shooter: Jersey?,
+) -> Court {
+  position = @find_trip(side, kind) else panic("a foul awarded the free throw")
+  trip = @owed[position]
+  match trip.after_free_throw(is_made, shooter) {
     some(rest) => @owed[position] = rest
     none => _ = @owed.remove(position)
   }
+
+  trip.court_at_foul
 }
 
 fn Game.court(self) -> Court { Court { home: @home.court, away: @away.court } }

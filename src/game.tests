@@ -58,3 +58,15 @@ test "a technical's free throw has its own ten, whichever is shot first" {
   expect game.home.plus_minus() == [3, 3, 3, 3, 2, 1, 0]
   expect game.away.plus_minus() == [-3, -3, -3, -3, -3, 0, 0]
 }
+
+test "a one-and-one's second free throw has to be earned" {
+  expect play("A1 foul 1+1; {each("H1 ft-", "H ftx")}").owed.is_empty()
+  game = play("A1 foul 1+1; H1 ft+; H6 for H2; H1 ft+")
+  expect game.owed.is_empty() and game.home.plus_minus() == [2, 2, 2, 2, 2, 0, 0]
+}
+
+test "a forfeited free throw is used up, but isn't an attempt" {
+  game = play("A1 foul 2; H ftx; H1 ft+")
+  expect game.owed.is_empty()
+  expect game.home.players["1"].stats.free_throws == Shooting { made: 1, attempts: 1 }
+}

@@ -43,6 +43,9 @@ pub fn check(game: Game, entry: Entry) {
     }
     :foul(foul) => check_foul(game, foul)
     :free_throw(attempt) => check_free_throw(game, attempt)
+    :forfeit(side, kind) => if game.find_trip(side, kind) is none {
+      fail Impossible.no_foul(side, kind)
+    }
   }
 }
 

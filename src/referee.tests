@@ -63,3 +63,14 @@ test "the bench can be given a technical, and anyone on court may shoot it" {
   expect ruling("A9 tech") == "A9 isn't on the roster"
   expect ruling("A tech 1; H6 tf+") == "H6 is on the bench"
 }
+
+test "only a free throw that's owed can be forfeited" {
+  expect ruling("A1 foul 1; H ftx; H ftx")
+    == "no personal foul has left team H a free throw to shoot"
+  expect ruling("A1 foul 1; H tfx") == "no technical foul has left team H a free throw to shoot"
+}
+
+test "a forfeit doesn't let the shooter change" {
+  expect ruling("A1 foul 3; H1 ft+; H ftx; H2 ft+")
+    == "H1 began these free throws, and is still on court"
+}

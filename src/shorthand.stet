@@ -35,6 +35,8 @@ fn parse_coded(subject: Str, code: Str, details: [Str]) -> Entry {
     "ft-" => parse_free_throw(subject, :personal, false, details)
     "tf+" => parse_free_throw(subject, :technical, true, details)
     "tf-" => parse_free_throw(subject, :technical, false, details)
+    "ftx" => parse_forfeit(subject, :personal, details)
+    "tfx" => parse_forfeit(subject, :technical, details)
     else => fail Unreadable { message: "\"{code}\" isn't a code" }
   }
 }
@@ -75,16 +77,18 @@ fn parse_shot(subject: Str, kind: FieldGoal, is_made: Bool, details: [Str]) -> E
 }
 
 fn parse_foul(by: Party, kind: FoulKind, details: [Str]) -> Entry {
-  :foul(Foul { by, kind, award: parse_award(details) })
+  :foul(Foul { by, kind, award: parse_award(kind, details) })
 }
 
-fn parse_award(details: [Str]) -> Award {
+fn parse_award(kind: FoulKind, details: [Str]) -> Award {
   word = optional_detail(details) else return :nothing
   match word {
     "1" => :one
     "2" => :two
     "3" => :three
-    else => fail Unreadable { message: "expected 1, 2 or 3 free throws, not \"{word}\"" }
+    "1+1" if kind == :personal => :one_and_one
+    "1+1" => fail Unreadable { message: "a technical foul can't award a one-and-one" }
+    else => fail Unreadable { message: "expected 1, 2, 3 or 1+1 free throws, not \"{word}\"" }
   }
 }
 
@@ -92,6 +96,12 @@ fn parse_free_throw(subject: Str, kind: FoulKind, is_made: Bool, details: [Str])
   shooter = parse_player(subject)
   expect_end(details)
   :free_throw(FreeThrow { shooter, kind, is_made })
+}
+
+fn parse_forfeit(subject: Str, kind: FoulKind, details: [Str]) -> Entry {
+  side = to_side(subject) else fail Unreadable { message: "expected H or A, not \"{subject}\"" }
+  expect_end(details)
+  :forfeit(side, kind)
 }
 
 fn optional_detail(details: [Str]) -> Str? {

@@ -50,7 +50,7 @@ test "fouls" {
   expect parse("H4 foul 2") == Entry.foul(Foul { by: h4.party(), kind: :personal, award: :two })
   expect parse("H4 foul 3") == Entry.foul(Foul { by: h4.party(), kind: :personal, award: :three })
   count = each("0", "4", "02", "A5")
-  expect complaint("H4 foul {count}") == "expected 1, 2 or 3 free throws, not \"{count}\""
+  expect complaint("H4 foul {count}") == "expected 1, 2, 3 or 1+1 free throws, not \"{count}\""
 }
 
 test "free throws" {
@@ -70,6 +70,16 @@ test "technical fouls and their free throws" {
   expect parse("H4 tf-")
     == Entry.free_throw(FreeThrow { shooter: h4, kind: :technical, is_made: false })
   expect complaint("A foul") == "expected a player such as H4, not \"A\""
+}
+
+test "one-and-ones and forfeits" {
+  expect parse("H4 foul 1+1")
+    == Entry.foul(Foul { by: h4.party(), kind: :personal, award: :one_and_one })
+  expect complaint("H4 tech 1+1") == "a technical foul can't award a one-and-one"
+  expect parse("H ftx") == Entry.forfeit(:home, :personal)
+  expect parse("A tfx") == Entry.forfeit(:away, :technical)
+  expect complaint("H4 ftx") == "expected H or A, not \"H4\""
+  expect complaint("H ftx 2") == "unexpected \"2\""
 }
 
 test "a player is a team's letter and one or two digits" {

@@ -12,11 +12,13 @@ pub data Trip {
   shooting_side: Side,
   kind: FoulKind,
   left: FreeThrowsLeft,
+  ends_on_miss: Bool,  // The next free throw is the first of a one-and-one.
   last_shooter: Jersey? = none,
 }
 
-// Returns what remains of the trip after one free throw, or none if that was its last.
-pub fn Trip.after_attempt(self, shooter: Jersey) -> Trip? {
-  if @left == 1 { return none }
-  Trip { ..self, left: @left - 1, last_shooter: shooter }
+// Returns what remains of the trip after one free throw, or none if that was its last. A free throw
+// that's forfeited has no shooter.
+pub fn Trip.after_free_throw(self, is_made: Bool, shooter: Jersey?) -> Trip? {
+  if @left == 1 or (@ends_on_miss and not is_made) { return none }
+  Trip { ..self, left: @left - 1, ends_on_miss: false, last_shooter: shooter else @last_shooter }
 }
