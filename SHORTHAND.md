@@ -25,6 +25,10 @@ The players in these entries must be on court.
 |-|-|
 | `H4 2+`, `H4 3+` | H4 makes a two or a three. Its plus-minus goes to the ten players on court. |
 | `H4 2-`, `H4 3-` | H4 misses a two or a three. |
+| `H4 2+ H7`, `H4 3+ H7` | The basket is assisted by H7, a teammate other than the shooter. |
+| `H4 2- A10`, `H4 3- A10` | The shot is blocked by A10, an opponent. |
+| `H4 to`, `H to` | A turnover by H4, or by the team, as for a shot clock violation. |
+| `H4 to A10`, `H to A10` | The same, with a steal by A10, an opponent. |
 
 ## Fouls and free throws
 | Entry | Meaning |
@@ -45,4 +49,5 @@ The players in these entries must be on court.
 - One player shoots all of a personal foul's free throws. A teammate may take over only while that
   player is on the bench, as after an injury.
 - While free throws are owed, lineups may change and more fouls may be called, but there can be no
-  entry from "Play", and the file can't end. So write a basket before the foul on it.
+  entry from "Play", and the file can't end. So write a basket or a turnover before the foul that
+  goes with it.

@@ -21,13 +21,15 @@ five A1 A5 A10 A21 A44
 
 H4 2+
 A5 3-
-A44 2+
+A44 2+ A1
+H11 to A5
+A to
 A10 foul 2
 H7 ft+
 H12 for H4      # H4 still gets the plus-minus for the second free throw.
 H7 ft+
-A1 2-
-H7 3+
+A1 2- H32
+H7 3+ H12
 H23 foul 2
 A3 for A21      # A3 is on court for the technical, but wasn't for the first foul.
 H tech 1

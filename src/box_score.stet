@@ -5,7 +5,9 @@ import ./game { Game }
 import ./stats { Shooting, Stats }
 import ./team { Player }
 
-const stat_headings: List<Text> = ["PTS", "FG", "3P", "FT", "PF", "TF", "+/-"]
+const stat_headings: List<Text> = [
+  "PTS", "FG", "3P", "FT", "AST", "STL", "BLK", "TO", "PF", "TF", "+/-",
+]
 
 pub fn render(game: Game) -> Text {
   [scoreboard(game), team_table(game, :home), team_table(game, :away), "* starter\n"].join("\n")
@@ -53,6 +55,10 @@ fn stat_cells(points: Int, stats: Stats, plus_minus: Int) -> List<Text> {
     made_of(stats.field_goals),
     made_of(stats.threes),
     made_of(stats.free_throws),
+    "{stats.assists}",
+    "{stats.steals}",
+    "{stats.blocks}",
+    "{stats.turnovers}",
     "{stats.personal_fouls}",
     "{stats.technical_fouls}",
     signed(plus_minus),

@@ -38,7 +38,13 @@ pub fn are_different(jerseys: [Jersey]) -> Bool {
 
 pub type FieldGoal = two | three
 
-pub data Shot { shooter: PlayerId, kind: FieldGoal, is_made: Bool }
+pub data Shot { shooter: PlayerId, kind: FieldGoal, outcome: Outcome }
+
+// An assist is by one of the shooter's teammates, and a block is by an opponent.
+pub type Outcome = made(assist: Jersey?) | missed(block: Jersey?)
+
+// A steal is by an opponent.
+pub data Turnover { by: Party, steal: Jersey? }
 
 // The free throws that a foul awards.
 pub table Award | free_throws: Int {
@@ -63,6 +69,7 @@ pub type Entry =
   | five(Side, Five)
   | substitution(Substitution)
   | shot(Shot)
+  | turnover(Turnover)
   | foul(Foul)
   | free_throw(FreeThrow)
   | forfeit(Side, FoulKind)  // A free throw that is owed, but not shot.

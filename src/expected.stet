@@ -49,7 +49,7 @@ pub spec fn shooter(entry: Entry) -> PlayerId? {
 
 spec fn points_scored(entry: Entry) -> Int {
   match entry {
-    :shot(shot) if shot.is_made => if shot.kind == :two { 2 } else { 3 }
+    :shot(shot) if shot.outcome is :made(_) => if shot.kind == :two { 2 } else { 3 }
     :free_throw(attempt) if attempt.is_made => 1
     else => 0
   }

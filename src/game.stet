@@ -1,5 +1,5 @@
 // The state of a game, and how each entry changes it.
-import ./entry { Entry, Foul, FoulKind, FreeThrow, Jersey, PlayerId, Shot, Side }
+import ./entry { Entry, Foul, FoulKind, FreeThrow, Jersey, PlayerId, Shot, Side, Turnover }
 import ./expected
 import ./referee
 import ./team { Team }
@@ -55,6 +55,7 @@ pub fn Game.apply(edit self, entry: Entry, line: Int) {
     :five(side, five) => @editable_team(side).set_five(five)
     :substitution(change) => @editable_team(change.side).substitute(change.entering, change.leaving)
     :shot(shot) => @record_shot(shot)
+    :turnover(turnover) => @record_turnover(turnover)
     :foul(foul) => @record_foul(foul, line)
     :free_throw(attempt) => @record_free_throw(attempt)
     :forfeit(side, kind) => _ = @use_free_throw(side, kind, false, none)
@@ -65,13 +66,37 @@ fn Game.record_shot(edit self, shot: Shot) {
   claim expected.are_points_right(old self, :shot(shot), self)
   claim expected.is_plus_minus_right(old self, :shot(shot), self)
 
-  @editable_team(shot.shooter.side).edit_stats(shot.shooter.jersey, stats => {
-    stats.field_goals.record(shot.is_made)
-    if shot.kind == :three { stats.threes.record(shot.is_made) }
+  @count_shot(shot)
+  if shot.outcome is :made(_) {
+    @score(shot.shooter, if shot.kind == :three { 3 } else { 2 }, @court())
+  }
+}
+
+fn Game.count_shot(edit self, shot: Shot) {
+  claim @home.has_figures_of(old @home) and @away.has_figures_of(old @away)
+
+  side = shot.shooter.side
+  is_made = shot.outcome is :made(_)
+  @editable_team(side).edit_stats(shot.shooter.jersey, stats => {
+    stats.field_goals.record(is_made)
+    if shot.kind == :three { stats.threes.record(is_made) }
   })
 
-  if shot.is_made {
-    @score(shot.shooter, if shot.kind == :three { 3 } else { 2 }, @court())
+  match shot.outcome {
+    :made(some(passer)) => @editable_team(side).edit_stats(passer, stats => { stats.assists += 1 })
+    :missed(some(blocker)) =>
+      @editable_team(side.opponent()).edit_stats(blocker, stats => { stats.blocks += 1 })
+    :made(none) | :missed(none) => {}
+  }
+}
+
+fn Game.record_turnover(edit self, turnover: Turnover) {
+  claim @home.has_figures_of(old @home) and @away.has_figures_of(old @away)
+
+  side = turnover.by.side
+  @editable_team(side).edit_stats(turnover.by.jersey, stats => { stats.turnovers += 1 })
+  if turnover.steal is some(stealer) {
+    @editable_team(side.opponent()).edit_stats(stealer, stats => { stats.steals += 1 })
   }
 }
 

@@ -1,5 +1,5 @@
 import ./helpers { play }
-import ./stats { Shooting }
+import ./stats { Shooting, Stats }
 
 fn Team.points(self) -> List<Int> { @players.map((_, player) => player.points) }
 fn Team.plus_minus(self) -> List<Int> { @players.map((_, player) => player.plus_minus) }
@@ -69,4 +69,13 @@ test "a forfeited free throw is used up, but isn't an attempt" {
   game = play("A1 foul 2; H ftx; H1 ft+")
   expect game.owed.is_empty()
   expect game.home.players["1"].stats.free_throws == Shooting { made: 1, attempts: 1 }
+}
+
+test "assists, blocks, steals and turnovers go to the players named" {
+  game = play("H1 2+ H2; H1 3- A3; H4 to A5; A to")
+  expect game.home.players["2"].stats == Stats { assists: 1 }
+  expect game.away.players["3"].stats == Stats { blocks: 1 }
+  expect game.home.players["4"].stats == Stats { turnovers: 1 }
+  expect game.away.players["5"].stats == Stats { steals: 1 }
+  expect game.away.own_stats == Stats { turnovers: 1 }
 }

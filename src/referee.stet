@@ -1,5 +1,5 @@
 // Decides whether an entry could have happened, given the game so far.
-import ./entry { Entry, Foul, FoulKind, FreeThrow, PlayerId, Side, Substitution }
+import ./entry { Entry, Foul, FoulKind, FreeThrow, PlayerId, Shot, Side, Substitution, Turnover }
 import ./game { Game }
 
 pub type Impossible =
@@ -37,10 +37,8 @@ pub fn check(game: Game, entry: Entry) {
     }
     :five(side, five) => for jersey in five { check_on_roster(game, PlayerId { side, jersey }) }
     :substitution(change) => check_substitution(game, change)
-    :shot(shot) => {
-      check_ball_is_live(game)
-      check_on_court(game, shot.shooter)
-    }
+    :shot(shot) => check_shot(game, shot)
+    :turnover(turnover) => check_turnover(game, turnover)
     :foul(foul) => check_foul(game, foul)
     :free_throw(attempt) => check_free_throw(game, attempt)
     :forfeit(side, kind) => if game.find_trip(side, kind) is none {
@@ -54,6 +52,25 @@ fn check_substitution(game: Game, change: Substitution) {
   check_on_roster(game, entering)
   check_on_court(game, PlayerId { side: change.side, jersey: change.leaving })
   if is_on_court(game, entering) { fail Impossible.already_on_court(entering) }
+}
+
+fn check_shot(game: Game, shot: Shot) {
+  side = shot.shooter.side
+  check_ball_is_live(game)
+  check_on_court(game, shot.shooter)
+  match shot.outcome {
+    :made(some(jersey)) => check_on_court(game, PlayerId { side, jersey })
+    :missed(some(jersey)) => check_on_court(game, PlayerId { side: side.opponent(), jersey })
+    :made(none) | :missed(none) => {}
+  }
+}
+
+fn check_turnover(game: Game, turnover: Turnover) {
+  check_ball_is_live(game)
+  if turnover.by.player() is some(player) { check_on_court(game, player) }
+  if turnover.steal is some(jersey) {
+    check_on_court(game, PlayerId { side: turnover.by.side.opponent(), jersey })
+  }
 }
 
 fn check_foul(game: Game, foul: Foul) {

@@ -50,7 +50,8 @@ test "the shooter changes only if the first one has left" {
 }
 
 test "play waits for the free throws" {
-  expect ruling("A1 foul 2; H1 ft+; A2 2+") == "a free throw is still owed for the foul on line 17"
+  expect ruling("A1 foul 2; H1 ft+; {each("A2 2+", "H to")}")
+    == "a free throw is still owed for the foul on line 17"
 }
 
 test "a free throw has to match its foul's kind" {
@@ -73,4 +74,8 @@ test "only a free throw that's owed can be forfeited" {
 test "a forfeit doesn't let the shooter change" {
   expect ruling("A1 foul 3; H1 ft+; H ftx; H2 ft+")
     == "H1 began these free throws, and is still on court"
+}
+
+test "nobody assists, blocks, steals or loses the ball from the bench" {
+  expect ruling(each("H1 2+ H6", "A1 2- H6", "A1 to H6", "H6 to")) == "H6 is on the bench"
 }

@@ -1,8 +1,8 @@
 // Reads one line of the shorthand that SHORTHAND.md defines. Whether the entry could have happened
 // is for the game to decide.
 import ./entry {
-  Award, Entry, FieldGoal, Five, Foul, FoulKind, FreeThrow, Jersey, Party, PlayerId, Shot, Side,
-  Substitution,
+  Award, Entry, FieldGoal, Five, Foul, FoulKind, FreeThrow, Jersey, Outcome, Party, PlayerId, Shot,
+  Side, Substitution, Turnover,
 }
 
 // Why a line isn't shorthand.
@@ -29,6 +29,7 @@ fn parse_coded(subject: Str, code: Str, details: [Str]) -> Entry {
     "2-" => parse_shot(subject, :two, false, details)
     "3+" => parse_shot(subject, :three, true, details)
     "3-" => parse_shot(subject, :three, false, details)
+    "to" => parse_turnover(subject, details)
     "foul" => parse_foul(parse_player(subject).party(), :personal, details)
     "tech" => parse_foul(parse_party(subject), :technical, details)
     "ft+" => parse_free_throw(subject, :personal, true, details)
@@ -72,8 +73,37 @@ fn parse_substitution(subject: Str, details: [Str]) -> Entry {
 
 fn parse_shot(subject: Str, kind: FieldGoal, is_made: Bool, details: [Str]) -> Entry {
   shooter = parse_player(subject)
-  expect_end(details)
-  :shot(Shot { shooter, kind, is_made })
+  outcome: Outcome = if is_made {
+    :made(parse_assist(details, shooter))
+  } else {
+    :missed(parse_defender(details, shooter.side))
+  }
+
+  :shot(Shot { shooter, kind, outcome })
+}
+
+fn parse_turnover(subject: Str, details: [Str]) -> Entry {
+  by = parse_party(subject)
+  :turnover(Turnover { by, steal: parse_defender(details, by.side) })
+}
+
+fn parse_assist(details: [Str], shooter: PlayerId) -> Jersey? {
+  passer = parse_teammate(try optional_detail(details), shooter)
+  if passer == shooter.jersey {
+    fail Unreadable { message: "{shooter} can't assist their own basket" }
+  }
+
+  passer
+}
+
+// Reads who made the block or the steal, if anyone did.
+fn parse_defender(details: [Str], offense: Side) -> Jersey? {
+  defender = parse_player(try optional_detail(details))
+  if defender.side == offense {
+    fail Unreadable { message: "a block or a steal is by an opponent, not by {defender}" }
+  }
+
+  defender.jersey
 }
 
 fn parse_foul(by: Party, kind: FoulKind, details: [Str]) -> Entry {

@@ -38,10 +38,26 @@ test "substitutions" {
 }
 
 test "shots" {
-  expect parse("H4 2+") == Entry.shot(Shot { shooter: h4, kind: :two, is_made: true })
-  expect parse("H4 2-") == Entry.shot(Shot { shooter: h4, kind: :two, is_made: false })
-  expect parse("H4 3+") == Entry.shot(Shot { shooter: h4, kind: :three, is_made: true })
-  expect parse("H4 3-") == Entry.shot(Shot { shooter: h4, kind: :three, is_made: false })
+  expect parse("H4 2+") == Entry.shot(Shot { shooter: h4, kind: :two, outcome: :made(none) })
+  expect parse("H4 2-") == Entry.shot(Shot { shooter: h4, kind: :two, outcome: :missed(none) })
+  expect parse("H4 3+") == Entry.shot(Shot { shooter: h4, kind: :three, outcome: :made(none) })
+  expect parse("H4 3-") == Entry.shot(Shot { shooter: h4, kind: :three, outcome: :missed(none) })
+}
+
+test "assists and blocks" {
+  expect parse("H4 2+ H7") == Entry.shot(Shot { shooter: h4, kind: :two, outcome: :made("7") })
+  expect parse("H4 3- A4") == Entry.shot(Shot { shooter: h4, kind: :three, outcome: :missed("4") })
+  expect complaint("H4 2+ H4") == "H4 can't assist their own basket"
+  expect complaint("H4 2+ A7") == "A7 isn't a teammate of H4"
+  expect complaint("H4 2- H7") == "a block or a steal is by an opponent, not by H7"
+  expect complaint("H4 2+ H7 H11") == "unexpected \"H11\""
+}
+
+test "turnovers and steals" {
+  expect parse("H4 to A10") == Entry.turnover(Turnover { by: h4.party(), steal: "10" })
+  expect parse("H to")
+    == Entry.turnover(Turnover { by: Party { side: :home, jersey: none }, steal: none })
+  expect complaint("H4 to H7") == "a block or a steal is by an opponent, not by H7"
 }
 
 test "fouls" {

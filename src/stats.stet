@@ -16,6 +16,10 @@ pub data Stats {
   field_goals: Shooting = Shooting {},  // These include the threes.
   threes: Shooting = Shooting {},
   free_throws: Shooting = Shooting {},
+  assists: Int = 0,
+  steals: Int = 0,
+  blocks: Int = 0,
+  turnovers: Int = 0,
   personal_fouls: Int = 0,
   technical_fouls: Int = 0,
 }
@@ -24,6 +28,10 @@ pub fn Stats.add(edit self, other: Stats) {
   @field_goals.add(other.field_goals)
   @threes.add(other.threes)
   @free_throws.add(other.free_throws)
+  @assists += other.assists
+  @steals += other.steals
+  @blocks += other.blocks
+  @turnovers += other.turnovers
   @personal_fouls += other.personal_fouls
   @technical_fouls += other.technical_fouls
 }
