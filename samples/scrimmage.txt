@@ -21,6 +21,7 @@ five A1 A5 A10 A21 A44
 
 H4 2+
 A5 3-
+A44 reb
 A44 2+ A1
 H11 to A5
 A to
@@ -29,6 +30,7 @@ H7 ft+
 H12 for H4      # H4 still gets the plus-minus for the second free throw.
 H7 ft+
 A1 2- H32
+H reb
 H7 3+ H12
 H23 foul 2
 A3 for A21      # A3 is on court for the technical, but wasn't for the first foul.
@@ -36,6 +38,7 @@ H tech 1
 A5 tf+
 A44 ft+
 A44 ft-
+H11 reb
 A1 foul 1+1
 H11 ft+
 H ftx           # H11 stepped over the line before shooting.

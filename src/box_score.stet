@@ -6,11 +6,13 @@ import ./stats { Shooting, Stats }
 import ./team { Player }
 
 const stat_headings: List<Text> = [
-  "PTS", "FG", "3P", "FT", "AST", "STL", "BLK", "TO", "PF", "TF", "+/-",
+  "PTS", "FG", "3P", "FT", "OR", "REB", "AST", "STL", "BLK", "TO", "PF", "TF", "+/-",
 ]
 
+const legend = "* starter   OR offensive rebounds   REB all rebounds   DNP did not play\n"
+
 pub fn render(game: Game) -> Text {
-  [scoreboard(game), team_table(game, :home), team_table(game, :away), "* starter\n"].join("\n")
+  [scoreboard(game), team_table(game, :home), team_table(game, :away), legend].join("\n")
 }
 
 fn scoreboard(game: Game) -> Text {
@@ -55,6 +57,8 @@ fn stat_cells(points: Int, stats: Stats, plus_minus: Int) -> List<Text> {
     made_of(stats.field_goals),
     made_of(stats.threes),
     made_of(stats.free_throws),
+    "{stats.offensive_rebounds}",
+    "{stats.offensive_rebounds + stats.defensive_rebounds}",
     "{stats.assists}",
     "{stats.steals}",
     "{stats.blocks}",

@@ -69,6 +69,7 @@ pub type Entry =
   | five(Side, Five)
   | substitution(Substitution)
   | shot(Shot)
+  | rebound(Party)
   | turnover(Turnover)
   | foul(Foul)
   | free_throw(FreeThrow)

@@ -1,5 +1,5 @@
 // The state of a game, and how each entry changes it.
-import ./entry { Entry, Foul, FoulKind, FreeThrow, Jersey, PlayerId, Shot, Side, Turnover }
+import ./entry { Entry, Foul, FoulKind, FreeThrow, Jersey, Party, PlayerId, Shot, Side, Turnover }
 import ./expected
 import ./referee
 import ./team { Team }
@@ -8,7 +8,8 @@ import ./trip { Court, Trip }
 pub type Game {
   pub readonly home: Team,
   pub readonly away: Team,
-  pub readonly owed: List<Trip> = [],  // The unfinished trips to the line, earliest foul first.
+  pub readonly owed: List<Trip> = [],    // The unfinished trips to the line, earliest foul first.
+  pub readonly missed_by: Side? = none,  // Whose miss the next entry may rebound.
 }
   claim @home.total_plus_minus() == 5 * (@home.score - @away.score)
   claim @away.total_plus_minus() == 5 * (@away.score - @home.score)
@@ -55,10 +56,23 @@ pub fn Game.apply(edit self, entry: Entry, line: Int) {
     :five(side, five) => @editable_team(side).set_five(five)
     :substitution(change) => @editable_team(change.side).substitute(change.entering, change.leaving)
     :shot(shot) => @record_shot(shot)
+    :rebound(by) => @record_rebound(by)
     :turnover(turnover) => @record_turnover(turnover)
     :foul(foul) => @record_foul(foul, line)
     :free_throw(attempt) => @record_free_throw(attempt)
     :forfeit(side, kind) => _ = @use_free_throw(side, kind, false, none)
+  }
+
+  @missed_by = @live_miss(entry)
+}
+
+// Returns the team that missed, if the entry that was just recorded leaves a rebound to be had.
+fn Game.live_miss(self, entry: Entry) -> Side? {
+  match entry {
+    :shot(Shot { shooter, outcome: :missed(_), .. }) => shooter.side
+    :free_throw(FreeThrow { shooter, kind: :personal, is_made: false }) if @owed.is_empty() =>
+      shooter.side
+    else => none
   }
 }
 
@@ -88,6 +102,15 @@ fn Game.count_shot(edit self, shot: Shot) {
       @editable_team(side.opponent()).edit_stats(blocker, stats => { stats.blocks += 1 })
     :made(none) | :missed(none) => {}
   }
+}
+
+fn Game.record_rebound(edit self, by: Party) {
+  claim @home.has_figures_of(old @home) and @away.has_figures_of(old @away)
+
+  is_offensive = @missed_by == by.side
+  @editable_team(by.side).edit_stats(by.jersey, stats => {
+    if is_offensive { stats.offensive_rebounds += 1 } else { stats.defensive_rebounds += 1 }
+  })
 }
 
 fn Game.record_turnover(edit self, turnover: Turnover) {

@@ -79,3 +79,10 @@ test "assists, blocks, steals and turnovers go to the players named" {
   expect game.away.players["5"].stats == Stats { steals: 1 }
   expect game.away.own_stats == Stats { turnovers: 1 }
 }
+
+test "a rebound is offensive if the same team missed" {
+  game = play("H1 2-; H2 reb; H1 3- A1; A2 reb; H1 foul 2; A1 ft+; A1 ft-; A reb")
+  expect game.home.players["2"].stats == Stats { offensive_rebounds: 1 }
+  expect game.away.players["2"].stats == Stats { defensive_rebounds: 1 }
+  expect game.away.own_stats == Stats { offensive_rebounds: 1 }
+}

@@ -1,5 +1,7 @@
 // Decides whether an entry could have happened, given the game so far.
-import ./entry { Entry, Foul, FoulKind, FreeThrow, PlayerId, Shot, Side, Substitution, Turnover }
+import ./entry {
+  Entry, Foul, FoulKind, FreeThrow, Party, PlayerId, Shot, Side, Substitution, Turnover,
+}
 import ./game { Game }
 
 pub type Impossible =
@@ -9,6 +11,7 @@ pub type Impossible =
   | no_starters(Side)
   | on_bench(PlayerId)
   | already_on_court(PlayerId)
+  | no_miss
   | no_foul(Side, FoulKind)
   | wrong_shooter(PlayerId)
   | free_throws_owed(foul_line: Int)
@@ -21,6 +24,7 @@ pub fn Impossible.message(self) -> Text {
     :no_starters(side) => "team {side.letter} has no starting five"
     :on_bench(player) => "{player} is on the bench"
     :already_on_court(player) => "{player} is already on court"
+    :no_miss => "a rebound has to come right after a miss that stays in play"
     :no_foul(side, kind) => "no {kind.name} foul has left team {side.letter} a free throw to shoot"
     :wrong_shooter(player) => "{player} began these free throws, and is still on court"
     :free_throws_owed(foul_line) => "a free throw is still owed for the foul on line {foul_line}"
@@ -38,6 +42,7 @@ pub fn check(game: Game, entry: Entry) {
     :five(side, five) => for jersey in five { check_on_roster(game, PlayerId { side, jersey }) }
     :substitution(change) => check_substitution(game, change)
     :shot(shot) => check_shot(game, shot)
+    :rebound(by) => check_rebound(game, by)
     :turnover(turnover) => check_turnover(game, turnover)
     :foul(foul) => check_foul(game, foul)
     :free_throw(attempt) => check_free_throw(game, attempt)
@@ -63,6 +68,11 @@ fn check_shot(game: Game, shot: Shot) {
     :missed(some(jersey)) => check_on_court(game, PlayerId { side: side.opponent(), jersey })
     :made(none) | :missed(none) => {}
   }
+}
+
+fn check_rebound(game: Game, by: Party) {
+  if game.missed_by is none { fail Impossible.no_miss }
+  if by.player() is some(player) { check_on_court(game, player) }
 }
 
 fn check_turnover(game: Game, turnover: Turnover) {

@@ -76,6 +76,21 @@ test "a forfeit doesn't let the shooter change" {
     == "H1 began these free throws, and is still on court"
 }
 
-test "nobody assists, blocks, steals or loses the ball from the bench" {
-  expect ruling(each("H1 2+ H6", "A1 2- H6", "A1 to H6", "H6 to")) == "H6 is on the bench"
+test "nobody assists, blocks, rebounds, steals or loses the ball from the bench" {
+  expect ruling(each("H1 2+ H6", "A1 2- H6", "A1 2-; H6 reb", "A1 to H6", "H6 to"))
+    == "H6 is on the bench"
+}
+
+test "a rebound needs a miss that stays in play" {
+  before = each(
+    "",
+    "H1 2+",
+    "H1 2-; A1 reb",
+    "H1 2-; A1 foul",
+    "A1 foul 2; H1 ft-",
+    "A tech 1; H1 tf-",
+    "A1 foul 1; H ftx",
+  )
+  expect ruling("{before}; H2 reb") == "a rebound has to come right after a miss that stays in play"
+  expect ruling("A1 foul 1+1; H1 ft-; H2 reb") == "allowed"
 }

@@ -29,6 +29,7 @@ fn parse_coded(subject: Str, code: Str, details: [Str]) -> Entry {
     "2-" => parse_shot(subject, :two, false, details)
     "3+" => parse_shot(subject, :three, true, details)
     "3-" => parse_shot(subject, :three, false, details)
+    "reb" => parse_rebound(subject, details)
     "to" => parse_turnover(subject, details)
     "foul" => parse_foul(parse_player(subject).party(), :personal, details)
     "tech" => parse_foul(parse_party(subject), :technical, details)
@@ -80,6 +81,12 @@ fn parse_shot(subject: Str, kind: FieldGoal, is_made: Bool, details: [Str]) -> E
   }
 
   :shot(Shot { shooter, kind, outcome })
+}
+
+fn parse_rebound(subject: Str, details: [Str]) -> Entry {
+  by = parse_party(subject)
+  expect_end(details)
+  :rebound(by)
 }
 
 fn parse_turnover(subject: Str, details: [Str]) -> Entry {

@@ -53,6 +53,12 @@ test "assists and blocks" {
   expect complaint("H4 2+ H7 H11") == "unexpected \"H11\""
 }
 
+test "rebounds" {
+  expect parse("H4 reb") == Entry.rebound(h4.party())
+  expect parse("A reb") == Entry.rebound(Party { side: :away, jersey: none })
+  expect complaint("H4 reb 2") == "unexpected \"2\""
+}
+
 test "turnovers and steals" {
   expect parse("H4 to A10") == Entry.turnover(Turnover { by: h4.party(), steal: "10" })
   expect parse("H to")

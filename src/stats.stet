@@ -16,6 +16,8 @@ pub data Stats {
   field_goals: Shooting = Shooting {},  // These include the threes.
   threes: Shooting = Shooting {},
   free_throws: Shooting = Shooting {},
+  offensive_rebounds: Int = 0,
+  defensive_rebounds: Int = 0,
   assists: Int = 0,
   steals: Int = 0,
   blocks: Int = 0,
@@ -28,6 +30,8 @@ pub fn Stats.add(edit self, other: Stats) {
   @field_goals.add(other.field_goals)
   @threes.add(other.threes)
   @free_throws.add(other.free_throws)
+  @offensive_rebounds += other.offensive_rebounds
+  @defensive_rebounds += other.defensive_rebounds
   @assists += other.assists
   @steals += other.steals
   @blocks += other.blocks
