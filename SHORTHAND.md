@@ -30,6 +30,7 @@ The players in these entries must be on court.
 | `H4 to`, `H to` | A turnover by H4, or by the team, as for a shot clock violation. |
 | `H4 to A10`, `H to A10` | The same, with a steal by A10, an opponent. |
 | `H4 reb`, `H reb` | A rebound by H4, or by the team. It's offensive if that team missed, and otherwise defensive. |
+| `period 2` | The next period begins, with the same players on court. The game begins in period 1 with no entry, and the numbers go up by one, through any overtime. |
 
 A rebound may be left out. If it's written, it has to be the very next entry after a missed two or
 three, or after an `ft-` that leaves no free throws owed.

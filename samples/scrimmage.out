@@ -1,5 +1,6 @@
-Harbor Hawks  8
-Ridge Owls    4
+Period        1  2  Final
+Harbor Hawks  7  1      8
+Ridge Owls    2  2      4
 
  #  Harbor Hawks    PTS   FG   3P   FT  OR  REB  AST  STL  BLK  TO  PF  TF  +/-
  4  Ada Okafor *      2  1-1  0-0  0-0   0    0    0    0    0   0   0   0   +2

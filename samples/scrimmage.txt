@@ -32,6 +32,8 @@ H7 ft+
 A1 2- H32
 H reb
 H7 3+ H12
+
+period 2
 H23 foul 2
 A3 for A21      # A3 is on court for the technical, but wasn't for the first foul.
 H tech 1

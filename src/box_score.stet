@@ -16,12 +16,17 @@ pub fn render(game: Game) -> Text {
 }
 
 fn scoreboard(game: Game) -> Text {
-  var rows = List<List<Text>>()
+  var rows: List<List<Text>> = [
+    [Text("Period")] + List.filled_by(game.period(), index => "{index + 1}") + ["Final"],
+  ]
   for side in Side.all {
-    rows.push([team_name(game, side), "{game.team(side).score}"])
+    team = game.team(side)
+    rows.push(
+      [team_name(game, side)] + team.points_by_period().map(points => "{points}") + ["{team.score}"]
+    )
   }
 
-  unicode.format_table(rows, [:left, :right])
+  format_table(rows, name_column: 0)
 }
 
 fn team_table(game: Game, side: Side) -> Text {
@@ -36,8 +41,18 @@ fn team_table(game: Game, side: Side) -> Text {
 
   if team.own_stats != Stats {} { rows.push(["", "Team"] + stat_cells(0, team.own_stats, 0)) }
   rows.push(["", "Total"] + stat_cells(team.score, total_stats, total_plus_minus))
-  alignments: List<unicode.Align> = [:right, :left]
-  unicode.format_table(rows, alignments + List.filled(stat_headings.size, unicode.Align.right))
+  format_table(rows, name_column: 1)
+}
+
+// Aligns the names to the left, and every other column to the right. The first row is the headings.
+fn format_table(rows: [List<Text>], name_column: Int) -> Text {
+  alignments = List.filled_by(rows[0].size, column => if column == name_column {
+    unicode.Align.left
+  } else {
+    :right
+  })
+
+  unicode.format_table(rows, alignments)
 }
 
 fn player_row(jersey: Str, player: Player) -> List<Text> {

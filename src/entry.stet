@@ -68,6 +68,7 @@ pub type Entry =
   | player_name(PlayerId, Text)
   | five(Side, Five)
   | substitution(Substitution)
+  | period(Int)
   | shot(Shot)
   | rebound(Party)
   | turnover(Turnover)

@@ -26,6 +26,8 @@ fn Game.editable_team(self, side: Side) -> edit Team {
   if side == :home { @home } else { @away }
 }
 
+pub fn Game.period(self) -> Int { @home.finished_periods.size + 1 }
+
 // Returns the position in `owed` of the trip that a team's next free throw belongs to.
 pub fn Game.find_trip(self, side: Side, kind: FoulKind) -> Int? {
   @owed.find_where(trip => trip.shooting_side == side and trip.kind == kind)
@@ -55,6 +57,10 @@ pub fn Game.apply(edit self, entry: Entry, line: Int) {
     :player_name(player, name) => @editable_team(player.side).add_player(player.jersey, name)
     :five(side, five) => @editable_team(side).set_five(five)
     :substitution(change) => @editable_team(change.side).substitute(change.entering, change.leaving)
+    :period(_) => {
+      @home.finish_period()
+      @away.finish_period()
+    }
     :shot(shot) => @record_shot(shot)
     :rebound(by) => @record_rebound(by)
     :turnover(turnover) => @record_turnover(turnover)

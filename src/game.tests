@@ -86,3 +86,9 @@ test "a rebound is offensive if the same team missed" {
   expect game.away.players["2"].stats == Stats { defensive_rebounds: 1 }
   expect game.away.own_stats == Stats { offensive_rebounds: 1 }
 }
+
+test "points are split by period" {
+  game = play("H1 2+; period 2; A1 3+; period 3; H tech 1; A1 tf+; H1 3+")
+  expect game.home.points_by_period() == [2, 0, 3]
+  expect game.away.points_by_period() == [0, 3, 1]
+}

@@ -11,6 +11,7 @@ pub type Impossible =
   | no_starters(Side)
   | on_bench(PlayerId)
   | already_on_court(PlayerId)
+  | wrong_period(next: Int)
   | no_miss
   | no_foul(Side, FoulKind)
   | wrong_shooter(PlayerId)
@@ -24,6 +25,7 @@ pub fn Impossible.message(self) -> Text {
     :no_starters(side) => "team {side.letter} has no starting five"
     :on_bench(player) => "{player} is on the bench"
     :already_on_court(player) => "{player} is already on court"
+    :wrong_period(next) => "the next period is {next}"
     :no_miss => "a rebound has to come right after a miss that stays in play"
     :no_foul(side, kind) => "no {kind.name} foul has left team {side.letter} a free throw to shoot"
     :wrong_shooter(player) => "{player} began these free throws, and is still on court"
@@ -41,6 +43,7 @@ pub fn check(game: Game, entry: Entry) {
     }
     :five(side, five) => for jersey in five { check_on_roster(game, PlayerId { side, jersey }) }
     :substitution(change) => check_substitution(game, change)
+    :period(number) => check_period(game, number)
     :shot(shot) => check_shot(game, shot)
     :rebound(by) => check_rebound(game, by)
     :turnover(turnover) => check_turnover(game, turnover)
@@ -59,9 +62,15 @@ fn check_substitution(game: Game, change: Substitution) {
   if is_on_court(game, entering) { fail Impossible.already_on_court(entering) }
 }
 
+fn check_period(game: Game, number: Int) {
+  check_play_can_go_on(game)
+  next = game.period() + 1
+  if number != next { fail Impossible.wrong_period(next) }
+}
+
 fn check_shot(game: Game, shot: Shot) {
   side = shot.shooter.side
-  check_ball_is_live(game)
+  check_play_can_go_on(game)
   check_on_court(game, shot.shooter)
   match shot.outcome {
     :made(some(jersey)) => check_on_court(game, PlayerId { side, jersey })
@@ -76,7 +85,7 @@ fn check_rebound(game: Game, by: Party) {
 }
 
 fn check_turnover(game: Game, turnover: Turnover) {
-  check_ball_is_live(game)
+  check_play_can_go_on(game)
   if turnover.by.player() is some(player) { check_on_court(game, player) }
   if turnover.steal is some(jersey) {
     check_on_court(game, PlayerId { side: turnover.by.side.opponent(), jersey })
@@ -105,7 +114,7 @@ fn check_free_throw(game: Game, attempt: FreeThrow) {
   }
 }
 
-fn check_ball_is_live(game: Game) {
+fn check_play_can_go_on(game: Game) {
   check_started(game)
   if game.owed.first() is some(trip) { fail Impossible.free_throws_owed(trip.foul_line) }
 }

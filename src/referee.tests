@@ -50,7 +50,7 @@ test "the shooter changes only if the first one has left" {
 }
 
 test "play waits for the free throws" {
-  expect ruling("A1 foul 2; H1 ft+; {each("A2 2+", "H to")}")
+  expect ruling("A1 foul 2; H1 ft+; {each("A2 2+", "H to", "period 2")}")
     == "a free throw is still owed for the foul on line 17"
 }
 
@@ -93,4 +93,9 @@ test "a rebound needs a miss that stays in play" {
   )
   expect ruling("{before}; H2 reb") == "a rebound has to come right after a miss that stays in play"
   expect ruling("A1 foul 1+1; H1 ft-; H2 reb") == "allowed"
+}
+
+test "periods go up by one" {
+  expect ruling("period {each(0, 1, 3)}") == "the next period is 2"
+  expect ruling("period 2; period 2") == "the next period is 3"
 }

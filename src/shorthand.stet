@@ -15,6 +15,7 @@ pub fn parse(line: [u8]) -> Entry? {
   words = before_comment.words().list()
   [first, ..] = words else return none
   if first.equals_no_case_ascii("five") { return parse_five(words[1..]) }
+  if first.equals_no_case_ascii("period") { return parse_period(words[1..]) }
 
   code = words.get(1) else fail Unreadable { message: "expected a code after \"{first}\"" }
   parse_coded(first, code, words[2..])
@@ -63,6 +64,11 @@ fn parse_five(words: [Str]) -> Entry {
   jerseys = words.map(word => parse_teammate(word, first))
   five = Five.of(jerseys) else fail Unreadable { message: "a player is listed twice" }
   :five(first.side, five)
+}
+
+fn parse_period(details: [Str]) -> Entry {
+  word = optional_detail(details) else ""
+  :period(word.parse_digits(10) else fail Unreadable { message: "expected the period's number" })
 }
 
 fn parse_substitution(subject: Str, details: [Str]) -> Entry {

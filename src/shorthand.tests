@@ -37,6 +37,13 @@ test "substitutions" {
   expect complaint("H12 for H4 H5") == "unexpected \"H5\""
 }
 
+test "periods" {
+  expect parse("Period 2") == Entry.period(2)
+  expect complaint("period {each("", "two", "-2", "99999999999999999999")}")
+    == "expected the period's number"
+  expect complaint("period 2 3") == "unexpected \"3\""
+}
+
 test "shots" {
   expect parse("H4 2+") == Entry.shot(Shot { shooter: h4, kind: :two, outcome: :made(none) })
   expect parse("H4 2-") == Entry.shot(Shot { shooter: h4, kind: :two, outcome: :missed(none) })

@@ -17,12 +17,15 @@ pub type Team {
   pub readonly players: Map<Jersey, Player> = Map(),
   pub readonly court: List<Jersey> = [],  // This is empty until the starters are named.
   pub readonly score: Int = 0,
+  pub readonly finished_periods: List<Int> = [],  // The points in each period before this one.
+  score_at_period_start: Int = 0,
   pub readonly own_stats: Stats = Stats {},  // What's charged to the team and not to a player.
 }
   claim @court.size == 0 or @court.size == 5
   claim are_different(@court)
   claim every jersey in @court { @players.has(jersey) }
   claim @score == @players.values().sum(player => player.points)
+  claim @score_at_period_start == @finished_periods.sum()
 
 pub fn Team.new() -> Team { Team {} }
 
@@ -46,6 +49,18 @@ pub spec fn Team.has_figures_of(self, before: Team) -> Bool {
 }
 
 pub fn Team.set_name(edit self, name: Str) { @name = name }
+
+// The points in each period, including the one that's being played.
+pub fn Team.points_by_period(self) -> List<Int> {
+  claim result.sum() == @score
+
+  @finished_periods + [@score - @score_at_period_start]
+}
+
+pub fn Team.finish_period(edit self) {
+  @finished_periods.push(@score - @score_at_period_start)
+  @score_at_period_start = @score
+}
 
 pub fn Team.add_player(edit self, jersey: Jersey, name: Str) {
   require not @players.has(jersey)
