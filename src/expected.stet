@@ -89,6 +89,27 @@ spec fn is_playing_after(before: Game, entry: Entry, player: PlayerId) -> Bool {
   }
 }
 
+// The ordinary ways to score. Without this, refusing every entry would satisfy the other claims.
+pub spec fn must_be_accepted(game: Game, entry: Entry) -> Bool {
+  has_started = game.home.court.size == 5 and game.away.court.size == 5
+  match entry {
+    :shot(shot) => has_started
+      and game.owed.size == 0
+      and is_playing(game, shot.shooter)
+      and (shot.outcome is :made(none) | :missed(none))
+    :foul(foul) => has_started
+      and foul.by.jersey is some(jersey)
+      and is_playing(game, PlayerId { side: foul.by.side, jersey })
+    :free_throw(attempt) => {
+      position = trip_position(game, attempt.shooter.side, attempt.kind) else return false
+      last_shooter = game.owed[position].last_shooter
+      is_playing(game, attempt.shooter)
+        and (last_shooter is none or last_shooter == attempt.shooter.jersey)
+    }
+    else => false
+  }
+}
+
 pub spec fn is_from_rosters(court: Court, home: Team, away: Team) -> Bool {
   (every jersey in court.home { home.players.has(jersey) })
     and (every jersey in court.away { away.players.has(jersey) })

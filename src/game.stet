@@ -51,6 +51,8 @@ pub fn Game.apply(edit self, entry: Entry, line: Int) {
     fails
   }
 
+  claim if expected.must_be_accepted(old self, entry) { succeeds }
+
   referee.check(self, entry)
   match entry {
     :team_name(side, name) => @editable_team(side).set_name(name)
