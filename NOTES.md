@@ -17,3 +17,12 @@
 5. Nobody scores from the bench, and nobody shoots a free throw that no foul awarded.
 6. An impossible or unreadable entry is reported with its line number, and no box score is printed.
 7. The program reads exactly the shorthand that SHORTHAND.md defines.
+
+## Other rules that a user would notice
+- Players are listed in the order that they were added to the roster.
+- A player who was never on court is shown as DNP, unless they were given a technical foul.
+- A team's own rebounds, turnovers and technicals are in a Team row, which is left out if there are
+  none. They count toward the Total row.
+- PF doesn't include technical fouls.
+- A file that ends with a free throw owed is reported at the line of its foul. One that ends without
+  both starting fives is reported at its last line.

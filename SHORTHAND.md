@@ -1,9 +1,10 @@
 # The shorthand
 
 A scoresheet is a UTF-8 text file with one entry on each line, in the order that things happened.
-Words are separated by spaces or tabs. A `#` begins a comment, which runs to the end of the line.
+Lines end with LF or CR LF, and a byte-order mark is ignored. Words are separated by white space:
+spaces, tabs, form feeds or stray CRs. A `#` begins a comment, which runs to the end of the line.
 Blank lines are skipped, but count toward line numbers. Upper and lower case are the same, except in
-names. Any line that this page doesn't describe is a mistake.
+names, which are one or more words. Any line that this page doesn't describe is a mistake.
 
 A **team** is `H` (home) or `A` (away). A **player** is a team's letter and a jersey number of one or
 two digits, such as `H4` or `A23`. Numbers are compared as written, so `H0` and `H00` are two players.
@@ -13,7 +14,7 @@ two digits, such as `H4` or `A23`. Numbers are compared as written, so `H0` and 
 |-|-|
 | `H = Harbor Hawks` | Names a team, at most once. Otherwise it's Home or Away. |
 | `H4 = Ada Okafor` | Adds a player to the roster, once, before any other entry names that player. |
-| `five H4 H7 H11 H23 H32` | These five different teammates are now on court. A team's first five are its starters. |
+| `five H4 H7 H11 H23 H32` | These five different teammates are now on court, whoever was before. A team's first five are its starters. |
 | `H12 for H4` | H12 comes off the bench for H4, a teammate who is on court. |
 
 Both teams need a `five` before any of the entries below, and before the file ends.
