@@ -5,6 +5,35 @@ import ./helpers { opening }
 const sample: Str = embed "../samples/scrimmage.txt"
 const sample_box_score: Str = embed "../samples/scrimmage.out"
 
+const unnamed_box_score: Str = """
+  Period  1  Final
+  Home    3      3
+  Away    0      0
+
+  #  Home        PTS   FG   3P   FT  OR  REB  AST  STL  BLK  TO  PF  TF  +/-
+  1  Player 1 *    3  1-1  1-1  0-0   0    0    0    0    0   0   0   0   +3
+  2  Player 2 *    0  0-0  0-0  0-0   0    0    0    0    0   0   0   0   +3
+  3  Player 3 *    0  0-0  0-0  0-0   0    0    0    0    0   0   0   0   +3
+  4  Player 4 *    0  0-0  0-0  0-0   0    0    0    0    0   0   0   0   +3
+  5  Player 5 *    0  0-0  0-0  0-0   0    0    0    0    0   0   0   0   +3
+  6  Player 6    DNP
+  7  Player 7    DNP
+     Total         3  1-1  1-1  0-0   0    0    0    0    0   0   0   0  +15
+
+  #  Away        PTS   FG   3P   FT  OR  REB  AST  STL  BLK  TO  PF  TF  +/-
+  1  Player 1 *    0  0-0  0-0  0-0   0    0    0    0    0   0   0   0   -3
+  2  Player 2 *    0  0-0  0-0  0-0   0    0    0    0    0   0   0   0   -3
+  3  Player 3 *    0  0-0  0-0  0-0   0    0    0    0    0   0   0   0   -3
+  4  Player 4 *    0  0-0  0-0  0-0   0    0    0    0    0   0   0   0   -3
+  5  Player 5 *    0  0-0  0-0  0-0   0    0    0    0    0   0   0   0   -3
+  6  Player 6    DNP
+  7  Player 7      0  0-0  0-0  0-0   0    0    0    0    0   0   0   1    0
+     Total         0  0-0  0-0  0-0   0    0    0    0    0   0   0   1  -15
+
+  * starter   OR offensive rebounds   REB all rebounds   DNP did not play
+
+  """
+
 fn with_tool(scene: fn()) {
   scenarios.run(main, autostart: false, files: [("game.txt", sample)], scene)
 }
@@ -52,6 +81,14 @@ test "a file that ends with a free throw owed is reported at the foul" with scen
   with_tool(() => {
     expect run_after_opening("H1 2+\nA1 foul 2\nH1 ft+\n")
       == mistake("line 18: the file ends, but this foul still owes a free throw")
+    expect run_after_opening("A1 foul 2\nH1 foul 1\n")
+      == mistake("line 17: the file ends, but this foul still owes a free throw")
+  })
+}
+
+test "unnamed teams are Home and Away, and an empty Team row is left out" with scenarios {
+  with_tool(() => {
+    expect run_after_opening("H1 3+\nA7 tech\n") == CommandResult { stdout: unnamed_box_score }
   })
 }
 

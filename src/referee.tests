@@ -19,8 +19,10 @@ test "only players on the roster take part" {
 }
 
 test "play waits for both starting fives" {
-  expect ruling_from(rosters(), "H1 2+") == "team H has no starting five"
-  expect ruling_from(rosters(), "five H1 H2 H3 H4 H5; H1 2+") == "team A has no starting five"
+  play = each("H1 2+", "H1 foul", "H1 foul 2", "H6 tech", "H tech 1", "H to", "period 2")
+  expect ruling_from(rosters(), play) == "team H has no starting five"
+  expect ruling_from(rosters(), "five H1 H2 H3 H4 H5; {play}") == "team A has no starting five"
+  expect ruling_from(rosters(), "five A1 A2 A3 A4 A5; {play}") == "team H has no starting five"
 }
 
 test "nobody shoots from the bench" {
@@ -52,6 +54,13 @@ test "the shooter changes only if the first one has left" {
 test "play waits for the free throws" {
   expect ruling("A1 foul 2; H1 ft+; {each("A2 2+", "H to", "period 2")}")
     == "a free throw is still owed for the foul on line 17"
+}
+
+test "of several fouls that owe free throws, the earliest is named" {
+  expect ruling("A1 foul 2; H1 foul 1; H2 2+")
+    == "a free throw is still owed for the foul on line 17"
+  expect ruling("A1 foul 1; H1 foul 1; A tech 1; H1 ft+; H2 2+")
+    == "a free throw is still owed for the foul on line 18"
 }
 
 test "a free throw has to match its foul's kind" {
