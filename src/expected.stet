@@ -24,19 +24,24 @@ pub spec fn are_lineups_right(before: Game, entry: Entry, after: Game) -> Bool {
   }
 }
 
+pub spec fn team_of(game: Game, side: Side) -> Team {
+  if side == :home { game.home } else { game.away }
+}
+
 pub spec fn points_of(game: Game, player: PlayerId) -> Int {
-  team = if player.side == :home { game.home } else { game.away }
-  team.points_of(player.jersey)
+  team_of(game, player.side).points_of(player.jersey)
 }
 
 pub spec fn plus_minus_of(game: Game, player: PlayerId) -> Int {
-  team = if player.side == :home { game.home } else { game.away }
-  team.plus_minus_of(player.jersey)
+  team_of(game, player.side).plus_minus_of(player.jersey)
+}
+
+pub spec fn is_listed(game: Game, player: PlayerId) -> Bool {
+  team_of(game, player.side).players.has(player.jersey)
 }
 
 pub spec fn is_playing(game: Game, player: PlayerId) -> Bool {
-  team = if player.side == :home { game.home } else { game.away }
-  team.court.has(player.jersey)
+  team_of(game, player.side).court.has(player.jersey)
 }
 
 pub spec fn shooter(entry: Entry) -> PlayerId? {

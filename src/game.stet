@@ -2,6 +2,7 @@
 import ./entry { Entry, Foul, FoulKind, FreeThrow, Jersey, Party, PlayerId, Shot, Side, Turnover }
 import ./expected
 import ./referee
+import ./rulebook
 import ./team { Team }
 import ./trip { Court, Trip }
 
@@ -14,6 +15,10 @@ pub type Game {
   claim @home.total_plus_minus() == 5 * (@home.score - @away.score)
   claim @away.total_plus_minus() == 5 * (@away.score - @home.score)
   claim every trip in @owed { expected.is_from_rosters(trip.court_at_foul, @home, @away) }
+  // Nothing is owed or missed until both teams have a five.
+  claim if @owed.size > 0 or @missed_by is not none {
+    @home.court.size == 5 and @away.court.size == 5
+  }
 
 pub fn Game.new() -> Game { Game { home: Team(), away: Team() } }
 
@@ -35,6 +40,8 @@ pub fn Game.find_trip(self, side: Side, kind: FoulKind) -> Int? {
 
 // Fails with a `referee.Impossible` if the entry couldn't have happened.
 pub fn Game.apply(edit self, entry: Entry, line: Int) {
+  claim succeeds == rulebook.allows(old self, entry)
+  claim if fails reason { rulebook.is_true_of(old self, reason) }
   claim if succeeds { expected.are_points_right(old self, entry, self) }
   claim if succeeds { expected.is_plus_minus_right(old self, entry, self) }
   claim if succeeds { expected.are_lineups_right(old self, entry, self) }
@@ -54,6 +61,17 @@ pub fn Game.apply(edit self, entry: Entry, line: Int) {
   claim if expected.must_be_accepted(old self, entry) { succeeds }
 
   referee.check(self, entry)
+  @record(entry, line)
+  @missed_by = @live_miss(entry)
+}
+
+fn Game.record(edit self, entry: Entry, line: Int) {
+  proved require rulebook.allows(self, entry)
+  claim expected.are_points_right(old self, entry, self)
+  claim expected.is_plus_minus_right(old self, entry, self)
+  claim expected.are_lineups_right(old self, entry, self)
+  claim expected.is_owed_after(old self, entry, @owed)
+
   match entry {
     :team_name(side, name) => @editable_team(side).set_name(name)
     :player_name(player, name) => @editable_team(player.side).add_player(player.jersey, name)
@@ -70,8 +88,6 @@ pub fn Game.apply(edit self, entry: Entry, line: Int) {
     :free_throw(attempt) => @record_free_throw(attempt)
     :forfeit(side, kind) => _ = @use_free_throw(side, kind, false, none)
   }
-
-  @missed_by = @live_miss(entry)
 }
 
 // Returns the team that missed, if the entry that was just recorded leaves a rebound to be had.

@@ -3,6 +3,7 @@ import ./entry {
   Entry, Foul, FoulKind, FreeThrow, Party, PlayerId, Shot, Side, Substitution, Turnover,
 }
 import ./game { Game }
+import ./rulebook
 
 pub type Impossible =
   | team_named_twice(Side)
@@ -34,6 +35,9 @@ pub fn Impossible.message(self) -> Text {
 }
 
 pub fn check(game: Game, entry: Entry) {
+  claim succeeds == rulebook.allows(game, entry)
+  claim if fails reason { rulebook.is_true_of(game, reason) }
+
   match entry {
     :team_name(side, _) => if game.team(side).name is not none {
       fail Impossible.team_named_twice(side)

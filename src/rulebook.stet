@@ -1,0 +1,84 @@
+// Which entries SHORTHAND.md allows at each point in a game, stated for the claims on the referee.
+// None of this runs, and it shares no logic with the code that it checks.
+import ./entry { Entry, FreeThrow, Jersey, PlayerId, Shot, Side }
+import ./expected { is_listed, is_playing, team_of, trip_position }
+import ./game { Game }
+import ./referee { Impossible }
+
+pub spec fn allows(game: Game, entry: Entry) -> Bool {
+  match entry {
+    :team_name(side, _) => team_of(game, side).name is none
+    :player_name(player, _) => not is_listed(game, player)
+    :five(side, five) => every jersey in five { is_listed(game, PlayerId { side, jersey }) }
+    :substitution(change) => is_listed(game, PlayerId {
+      side: change.side,
+      jersey: change.entering,
+    })
+      and not is_playing(game, PlayerId { side: change.side, jersey: change.entering })
+      and is_playing(game, PlayerId { side: change.side, jersey: change.leaving })
+    :period(number) => is_in_play(game) and number == game.home.finished_periods.size + 2
+    :shot(shot) => is_in_play(game) and are_on_court_for_shot(game, shot)
+    :rebound(by) => has_started(game)
+      and game.missed_by is not none
+      and is_on_court_if_named(game, by.side, by.jersey)
+    :turnover(turnover) => is_in_play(game)
+      and is_on_court_if_named(game, turnover.by.side, turnover.by.jersey)
+      and is_on_court_if_named(game, other(turnover.by.side), turnover.steal)
+    :foul(foul) if foul.kind == :personal =>
+      has_started(game) and is_on_court_if_named(game, foul.by.side, foul.by.jersey)
+    :foul(foul) => has_started(game)
+      and if foul.by.jersey is some(jersey) {
+        is_listed(game, PlayerId { side: foul.by.side, jersey })
+      }
+    :free_throw(attempt) => has_started(game) and may_shoot(game, attempt)
+    :forfeit(side, kind) => has_started(game) and trip_position(game, side, kind) is not none
+  }
+}
+
+pub spec fn has_started(game: Game) -> Bool {
+  game.home.court.size == 5 and game.away.court.size == 5
+}
+
+// Whether there can be an entry from "Play", or the file can end.
+pub spec fn is_in_play(game: Game) -> Bool { has_started(game) and game.owed.size == 0 }
+
+spec fn are_on_court_for_shot(game: Game, shot: Shot) -> Bool {
+  is_playing(game, shot.shooter) and match shot.outcome {
+    :made(assist) => is_on_court_if_named(game, shot.shooter.side, assist)
+    :missed(block) => is_on_court_if_named(game, other(shot.shooter.side), block)
+  }
+}
+
+// A teammate may take over a personal foul's free throws only while their shooter is on the bench.
+spec fn may_shoot(game: Game, attempt: FreeThrow) -> Bool {
+  side = attempt.shooter.side
+  position = trip_position(game, side, attempt.kind) else return false
+  is_playing(game, attempt.shooter)
+    and if attempt.kind == :personal and game.owed[position].last_shooter is some(jersey) {
+      jersey == attempt.shooter.jersey or not is_playing(game, PlayerId { side, jersey })
+    }
+}
+
+spec fn is_on_court_if_named(game: Game, side: Side, named: Jersey?) -> Bool {
+  if named is some(jersey) { is_playing(game, PlayerId { side, jersey }) }
+}
+
+spec fn other(side: Side) -> Side {
+  if side == :home { :away } else { :home }
+}
+
+// Whether what a refusal tells the scorer about the game is so.
+pub spec fn is_true_of(game: Game, reason: Impossible) -> Bool {
+  match reason {
+    :team_named_twice(side) => team_of(game, side).name is not none
+    :listed_twice(player) => is_listed(game, player)
+    :not_on_roster(player) => not is_listed(game, player)
+    :no_starters(side) => team_of(game, side).court.size == 0
+    :on_bench(player) => is_listed(game, player) and not is_playing(game, player)
+    :already_on_court(player) | :wrong_shooter(player) => is_playing(game, player)
+    :wrong_period(next) => next == game.home.finished_periods.size + 2
+    :no_miss => game.missed_by is none
+    :no_foul(side, kind) => trip_position(game, side, kind) is none
+    :free_throws_owed(foul_line) => game.owed.size > 0 and foul_line == game.owed[0].foul_line
+  }
+}
