@@ -1,6 +1,6 @@
 // What each entry should do to a game, stated for the claims on `Game.apply`. None of this runs,
 // and it shares no logic with the code that it checks.
-import ./entry { Entry, Foul, FoulKind, PlayerId, Side }
+import ./entry { Award, Entry, Foul, FoulKind, FreeThrow, Jersey, PlayerId, Side }
 import ./game { Game }
 import ./team { Team }
 import ./trip { Court, Trip }
@@ -22,6 +22,44 @@ pub spec fn are_lineups_right(before: Game, entry: Entry, after: Game) -> Bool {
   every player: PlayerId {
     is_playing(after, player) == is_playing_after(before, entry, player)
   }
+}
+
+// Only an `=` names a team or adds a player, and nobody is ever taken off a roster.
+pub spec fn are_rosters_right(before: Game, entry: Entry, after: Game) -> Bool {
+  (every side: Side {
+    team_of(after, side).name == team_name_after(before, entry, side)
+  })
+    and every player: PlayerId {
+      is_listed(after, player)
+        == (is_listed(before, player) or (entry is :player_name(added, _) and added == player))
+    }
+}
+
+spec fn team_name_after(before: Game, entry: Entry, side: Side) -> Text? {
+  if entry is :team_name(named, name) and named == side { name } else { team_of(before, side).name }
+}
+
+// Only a `period` finishes one, and it records each team's points since the one before.
+pub spec fn is_period_right(before: Game, entry: Entry, after: Game) -> Bool {
+  every side: Side {
+    team = team_of(before, side)
+    team_of(after, side).finished_periods
+      == if entry is :period(_) {
+        team.finished_periods + [team.score - team.finished_periods.sum()]
+      } else {
+        team.finished_periods
+      }
+  }
+}
+
+// A rebound can only follow a missed two or three, or an `ft-` that leaves no free throws owed.
+pub spec fn is_miss_right(entry: Entry, after: Game) -> Bool {
+  is_live = (entry is :shot(shot) and shot.outcome is :missed(_))
+    or (entry is :free_throw(attempt)
+      and attempt.kind == :personal
+      and not attempt.is_made
+      and after.owed.size == 0)
+  after.missed_by == if is_live { shooter(entry)?.side } else { none }
 }
 
 pub spec fn team_of(game: Game, side: Side) -> Team {
@@ -127,27 +165,42 @@ pub spec fn trip_position(game: Game, side: Side, kind: FoulKind) -> Int? {
 
 // Only fouls and free throws change what's owed. In particular, a change of lineup doesn't change
 // who is remembered as being on court at a foul.
-pub spec fn is_owed_after(before: Game, entry: Entry, owed: [Trip]) -> Bool {
+pub spec fn is_owed_after(before: Game, entry: Entry, line: Int, owed: [Trip]) -> Bool {
   match entry {
-    :foul(foul) => is_owed_after_foul(before, foul, owed)
-    :free_throw(attempt) =>
-      is_owed_after_free_throw(before, attempt.shooter.side, attempt.kind, attempt.is_made, owed)
-    :forfeit(side, kind) => is_owed_after_free_throw(before, side, kind, false, owed)
+    :foul(foul) => is_owed_after_foul(before, foul, line, owed)
+    :free_throw(attempt) => is_owed_after_attempt(before, attempt, owed)
+    :forfeit(side, kind) => is_owed_after_free_throw(before, side, kind, false, none, owed)
     else => owed == before.owed
   }
 }
 
 // A foul that awards free throws adds a trip for the other team, with the ten who are on court.
-spec fn is_owed_after_foul(before: Game, foul: Foul, owed: [Trip]) -> Bool {
+spec fn is_owed_after_foul(before: Game, foul: Foul, line: Int, owed: [Trip]) -> Bool {
   if foul.award == :nothing { return owed == before.owed }
   added = owed.last() else return false
   owed == before.owed + [added]
+    and added.foul_line == line
     and added.court_at_foul.home == before.home.court
     and added.court_at_foul.away == before.away.court
     and added.shooting_side != foul.by.side
     and added.kind == foul.kind
-    and added.left == foul.award.free_throws
+    and added.left == free_throws_in(foul.award)
     and added.ends_on_miss == (foul.award == :one_and_one)
+    and added.last_shooter is none
+}
+
+spec fn free_throws_in(award: Award) -> Int {
+  match award {
+    :nothing => 0
+    :one => 1
+    :two | :one_and_one => 2
+    :three => 3
+  }
+}
+
+pub spec fn is_owed_after_attempt(before: Game, attempt: FreeThrow, owed: [Trip]) -> Bool {
+  by = attempt.shooter
+  is_owed_after_free_throw(before, by.side, attempt.kind, attempt.is_made, by.jersey, owed)
 }
 
 // A free throw uses up one of its own trip's, and leaves the other trips alone.
@@ -156,6 +209,7 @@ spec fn is_owed_after_free_throw(
   side: Side,
   kind: FoulKind,
   is_made: Bool,
+  shot_by: Jersey?,
   owed: [Trip],
 ) -> Bool {
   position = trip_position(before, side, kind) else return false
@@ -166,9 +220,11 @@ spec fn is_owed_after_free_throw(
 
   rest = owed.get(position) else return false
   owed == before.owed.with_item_at(position, rest)
+    and rest.foul_line == trip.foul_line
     and rest.court_at_foul == trip.court_at_foul
     and rest.shooting_side == trip.shooting_side
     and rest.kind == trip.kind
     and rest.left == trip.left - 1
     and not rest.ends_on_miss
+    and rest.last_shooter == if shot_by is none { trip.last_shooter } else { shot_by }
 }

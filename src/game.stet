@@ -45,7 +45,10 @@ pub fn Game.apply(edit self, entry: Entry, line: Int) {
   claim if succeeds { expected.are_points_right(old self, entry, self) }
   claim if succeeds { expected.is_plus_minus_right(old self, entry, self) }
   claim if succeeds { expected.are_lineups_right(old self, entry, self) }
-  claim if succeeds { expected.is_owed_after(old self, entry, @owed) }
+  claim if succeeds { expected.is_owed_after(old self, entry, line, @owed) }
+  claim if succeeds { expected.are_rosters_right(old self, entry, self) }
+  claim if succeeds { expected.is_period_right(old self, entry, self) }
+  claim if succeeds { expected.is_miss_right(entry, self) }
 
   // Nobody shoots a free throw that no foul awarded.
   claim if entry is :free_throw(attempt)
@@ -70,7 +73,9 @@ fn Game.record(edit self, entry: Entry, line: Int) {
   claim expected.are_points_right(old self, entry, self)
   claim expected.is_plus_minus_right(old self, entry, self)
   claim expected.are_lineups_right(old self, entry, self)
-  claim expected.is_owed_after(old self, entry, @owed)
+  claim expected.is_owed_after(old self, entry, line, @owed)
+  claim expected.are_rosters_right(old self, entry, self)
+  claim expected.is_period_right(old self, entry, self)
 
   match entry {
     :team_name(side, name) => @editable_team(side).set_name(name)
@@ -103,6 +108,7 @@ fn Game.live_miss(self, entry: Entry) -> Side? {
 fn Game.record_shot(edit self, shot: Shot) {
   claim expected.are_points_right(old self, :shot(shot), self)
   claim expected.is_plus_minus_right(old self, :shot(shot), self)
+  claim @home.has_roster_of(old @home) and @away.has_roster_of(old @away)
 
   @count_shot(shot)
   if shot.outcome is :made(_) {
@@ -148,6 +154,9 @@ fn Game.record_turnover(edit self, turnover: Turnover) {
 }
 
 fn Game.record_foul(edit self, foul: Foul, line: Int) {
+  claim expected.is_owed_after(old self, :foul(foul), line, @owed)
+  claim @home.has_figures_of(old @home) and @away.has_figures_of(old @away)
+
   @editable_team(foul.by.side).edit_stats(foul.by.jersey, stats => match foul.kind {
     :personal => stats.personal_fouls += 1
     :technical => stats.technical_fouls += 1
@@ -167,6 +176,8 @@ fn Game.record_foul(edit self, foul: Foul, line: Int) {
 fn Game.record_free_throw(edit self, attempt: FreeThrow) {
   claim expected.are_points_right(old self, :free_throw(attempt), self)
   claim expected.is_plus_minus_right(old self, :free_throw(attempt), self)
+  claim expected.is_owed_after_attempt(old self, attempt, @owed)
+  claim @home.has_roster_of(old @home) and @away.has_roster_of(old @away)
 
   shooter = attempt.shooter
   court_at_foul = @use_free_throw(shooter.side, attempt.kind, attempt.is_made, shooter.jersey)
@@ -198,6 +209,7 @@ fn Game.court(self) -> Court { Court { home: @home.court, away: @away.court } }
 // Gives the points to the shooter, and their plus-minus to the ten players in `credited`.
 fn Game.score(edit self, shooter: PlayerId, points: Int, credited: Court) {
   proved require expected.is_from_rosters(credited, @home, @away)
+  claim @home.has_roster_of(old @home) and @away.has_roster_of(old @away)
   claim every player: PlayerId {
     expected.points_of(self, player)
       == expected.points_of(old self, player) + if player == shooter { points } else { 0 }

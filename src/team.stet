@@ -39,6 +39,10 @@ pub spec fn Team.total_plus_minus(self) -> Int {
   @players.values().sum(player => player.plus_minus)
 }
 
+pub spec fn Team.has_roster_of(self, before: Team) -> Bool {
+  every jersey: Jersey { @players.has(jersey) == before.players.has(jersey) }
+}
+
 // Whether the roster, points and plus-minus are the same as they were `before`.
 pub spec fn Team.has_figures_of(self, before: Team) -> Bool {
   @total_plus_minus() == before.total_plus_minus() and every jersey: Jersey {
@@ -70,6 +74,7 @@ pub fn Team.add_player(edit self, jersey: Jersey, name: Str) {
 
 pub fn Team.set_five(edit self, five: Five) {
   proved require every jersey in five { @players.has(jersey) }
+  claim @has_figures_of(old self)
 
   role: Role = if @court.is_empty() { :starter } else { :substitute }
   for jersey in five { @players[jersey].take_court(role) }
@@ -78,6 +83,7 @@ pub fn Team.set_five(edit self, five: Five) {
 
 pub fn Team.substitute(edit self, entering: Jersey, leaving: Jersey) {
   proved require @players.has(entering), not @court.has(entering)
+  claim @has_figures_of(old self)
 
   position = @court.find(leaving) else panic("the player who leaves is on court")
   @court[position] = entering
@@ -105,7 +111,7 @@ pub fn Team.add_plus_minus(edit self, five: Five, swing: Int) {
   }
 
   claim every jersey: Jersey { @points_of(jersey) == (old self).points_of(jersey) }
-  claim every jersey: Jersey { @players.has(jersey) == (old @players).has(jersey) }
+  claim @has_roster_of(old self)
 
   for at, jersey in five {
     invariant @total_plus_minus() == (old self).total_plus_minus() + at * swing
