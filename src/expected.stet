@@ -5,6 +5,16 @@ import ./game { Game }
 import ./team { Team }
 import ./trip { Court, Trip }
 
+pub spec fn is_recorded(before: Game, entry: Entry, line: Int, after: Game) -> Bool {
+  are_points_right(before, entry, after)
+    and is_plus_minus_right(before, entry, after)
+    and are_lineups_right(before, entry, after)
+    and is_owed_after(before, entry, line, after.owed)
+    and are_rosters_right(before, entry, after)
+    and is_period_right(before, entry, after)
+    and is_miss_right(entry, after)
+}
+
 pub spec fn are_points_right(before: Game, entry: Entry, after: Game) -> Bool {
   every player: PlayerId {
     points_of(after, player) == points_of(before, player) + points_gained(entry, player)
@@ -53,7 +63,7 @@ pub spec fn is_period_right(before: Game, entry: Entry, after: Game) -> Bool {
 }
 
 // A rebound can only follow a missed two or three, or an `ft-` that leaves no free throws owed.
-pub spec fn is_miss_right(entry: Entry, after: Game) -> Bool {
+spec fn is_miss_right(entry: Entry, after: Game) -> Bool {
   is_live = (entry is :shot(shot) and shot.outcome is :missed(_))
     or (entry is :free_throw(attempt)
       and attempt.kind == :personal

@@ -42,13 +42,8 @@ pub fn Game.find_trip(self, side: Side, kind: FoulKind) -> Int? {
 pub fn Game.apply(edit self, entry: Entry, line: Int) {
   claim succeeds == rulebook.allows(old self, entry)
   claim if fails reason { rulebook.is_true_of(old self, reason) }
-  claim if succeeds { expected.are_points_right(old self, entry, self) }
-  claim if succeeds { expected.is_plus_minus_right(old self, entry, self) }
-  claim if succeeds { expected.are_lineups_right(old self, entry, self) }
-  claim if succeeds { expected.is_owed_after(old self, entry, line, @owed) }
-  claim if succeeds { expected.are_rosters_right(old self, entry, self) }
-  claim if succeeds { expected.is_period_right(old self, entry, self) }
-  claim if succeeds { expected.is_miss_right(entry, self) }
+  claim if succeeds { expected.is_recorded(old self, entry, line, self) }
+  claim if fails { identical(self, old self) }
 
   // Nobody shoots a free throw that no foul awarded.
   claim if entry is :free_throw(attempt)

@@ -1,15 +1,37 @@
 // Plays a scoresheet line by line, and says on which line it goes wrong.
+import ./expected
 import ./game { Game }
 import ./referee
+import ./rulebook
 import ./shorthand
 
 pub data Mistake { line: Int, message: Text }
 
-pub type Scoresheet { game: Game, lines_read: Int = 0 }
+pub type Scoresheet { game: Game, pub readonly lines_read: Int = 0 }
+  claim @lines_read >= 0
+  claim every trip in @game.owed { 1 <= trip.foul_line <= @lines_read }
 
-pub fn Scoresheet.new() -> Scoresheet { Scoresheet { game: Game() } }
+  // The first trip that's owed, which is the one that a mistake names, is the earliest in the file.
+  claim every later, trip in @game.owed {
+    every earlier in 0..later { @game.owed[earlier].foul_line < trip.foul_line }
+  }
+
+pub fn Scoresheet.new() -> Scoresheet {
+  claim result.lines_read == 0
+
+  Scoresheet { game: Game() }
+}
 
 pub fn Scoresheet.add_line(edit self, text: [u8]) {
+  claim @lines_read == old @lines_read + 1
+  claim if fails mistake { mistake.line == @lines_read and identical(@game, old @game) }
+  claim if shorthand.parse(text) fails _ { fails }
+  claim if shorthand.parse(text) returns none { succeeds and identical(@game, old @game) }
+  claim if shorthand.parse(text) returns some(entry) {
+    succeeds == rulebook.allows(old @game, entry)
+      and if succeeds { expected.is_recorded(old @game, entry, @lines_read, @game) }
+  }
+
   @lines_read += 1
   line = @lines_read
   parsed = shorthand.parse(text) catch e { fail Mistake { line, message: e.message } }
@@ -19,6 +41,13 @@ pub fn Scoresheet.add_line(edit self, text: [u8]) {
 
 // Returns the game, if the file may end here.
 pub fn Scoresheet.finish(take self) -> Game {
+  claim succeeds == rulebook.is_in_play(@game)
+  claim if succeeds { identical(result, @game) }
+  claim if fails mistake {
+    mistake.line
+      == if rulebook.has_started(@game) { @game.owed[0].foul_line } else { max(@lines_read, 1) }
+  }
+
   referee.check_started(@game) catch e {
     // An empty file has no last line, but an editor shows it as line 1.
     fail Mistake { line: max(@lines_read, 1), message: "the file ends, but {e.message()}" }
