@@ -163,9 +163,9 @@ pub spec fn must_be_accepted(game: Game, entry: Entry) -> Bool {
   }
 }
 
-pub spec fn is_from_rosters(court: Court, home: Team, away: Team) -> Bool {
-  (every jersey in court.home { home.players.has(jersey) })
-    and (every jersey in court.away { away.players.has(jersey) })
+pub spec fn have_all_played(court: Court, home: Team, away: Team) -> Bool {
+  (every jersey in court.home { home.has_played(jersey) })
+    and (every jersey in court.away { away.has_played(jersey) })
 }
 
 // A free throw belongs to the earliest foul of its kind that still owes the shooter's team one.

@@ -14,7 +14,7 @@ pub type Game {
 }
   claim @home.total_plus_minus() == 5 * (@home.score - @away.score)
   claim @away.total_plus_minus() == 5 * (@away.score - @home.score)
-  claim every trip in @owed { expected.is_from_rosters(trip.court_at_foul, @home, @away) }
+  claim every trip in @owed { expected.have_all_played(trip.court_at_foul, @home, @away) }
   // Nothing is owed or missed until both teams have a five.
   claim if @owed.size > 0 or @missed_by is not none {
     @home.court.size == 5 and @away.court.size == 5
@@ -101,6 +101,7 @@ fn Game.live_miss(self, entry: Entry) -> Side? {
 }
 
 fn Game.record_shot(edit self, shot: Shot) {
+  proved require expected.is_playing(self, shot.shooter)
   claim expected.are_points_right(old self, :shot(shot), self)
   claim expected.is_plus_minus_right(old self, :shot(shot), self)
   claim @home.has_roster_of(old @home) and @away.has_roster_of(old @away)
@@ -169,6 +170,7 @@ fn Game.record_foul(edit self, foul: Foul, line: Int) {
 }
 
 fn Game.record_free_throw(edit self, attempt: FreeThrow) {
+  proved require expected.is_playing(self, attempt.shooter)
   claim expected.are_points_right(old self, :free_throw(attempt), self)
   claim expected.is_plus_minus_right(old self, :free_throw(attempt), self)
   claim expected.is_owed_after_attempt(old self, attempt, @owed)
@@ -203,7 +205,8 @@ fn Game.court(self) -> Court { Court { home: @home.court, away: @away.court } }
 
 // Gives the points to the shooter, and their plus-minus to the ten players in `credited`.
 fn Game.score(edit self, shooter: PlayerId, points: Int, credited: Court) {
-  proved require expected.is_from_rosters(credited, @home, @away)
+  proved require expected.have_all_played(credited, @home, @away)
+  proved require expected.is_playing(self, shooter)
   claim @home.has_roster_of(old @home) and @away.has_roster_of(old @away)
   claim every player: PlayerId {
     expected.points_of(self, player)

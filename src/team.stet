@@ -23,11 +23,20 @@ pub type Team {
 }
   claim @court.size == 0 or @court.size == 5
   claim are_different(@court)
-  claim every jersey in @court { @players.has(jersey) }
+  claim every jersey in @court { @has_played(jersey) }
   claim @score == @players.values().sum(player => player.points)
   claim @score_at_period_start == @finished_periods.sum()
 
+  // A box score shows no figures for a player who did not play, so there mustn't be any.
+  claim every _, player in @players {
+    if player.role == :did_not_play { player.points == 0 and player.plus_minus == 0 }
+  }
+
 pub fn Team.new() -> Team { Team {} }
+
+pub spec fn Team.has_played(self, jersey: Jersey) -> Bool {
+  @players.get(jersey) is some(player) and player.role != :did_not_play
+}
 
 pub spec fn Team.points_of(self, jersey: Jersey) -> Int { @players.get(jersey)?.points else 0 }
 
@@ -39,17 +48,22 @@ pub spec fn Team.total_plus_minus(self) -> Int {
   @players.values().sum(player => player.plus_minus)
 }
 
+// Whether the roster is the same as it was `before`, and those who had played still have.
 pub spec fn Team.has_roster_of(self, before: Team) -> Bool {
-  every jersey: Jersey { @players.has(jersey) == before.players.has(jersey) }
+  every jersey: Jersey {
+    @players.has(jersey) == before.players.has(jersey)
+      and if before.has_played(jersey) { @has_played(jersey) }
+  }
 }
 
 // Whether the roster, points and plus-minus are the same as they were `before`.
 pub spec fn Team.has_figures_of(self, before: Team) -> Bool {
-  @total_plus_minus() == before.total_plus_minus() and every jersey: Jersey {
-    @players.has(jersey) == before.players.has(jersey)
-      and @points_of(jersey) == before.points_of(jersey)
-      and @plus_minus_of(jersey) == before.plus_minus_of(jersey)
-  }
+  @total_plus_minus() == before.total_plus_minus()
+    and @has_roster_of(before)
+    and every jersey: Jersey {
+      @points_of(jersey) == before.points_of(jersey)
+        and @plus_minus_of(jersey) == before.plus_minus_of(jersey)
+    }
 }
 
 pub fn Team.set_name(edit self, name: Str) { @name = name }
@@ -95,7 +109,7 @@ fn Player.take_court(edit self, role: Role) {
 }
 
 pub fn Team.add_points(edit self, shooter: Jersey, points: Int) {
-  require @players.has(shooter)
+  proved require @has_played(shooter)
 
   @players[shooter].points += points
   @score += points
@@ -103,7 +117,7 @@ pub fn Team.add_points(edit self, shooter: Jersey, points: Int) {
 
 // Adds `swing` to the plus-minus of each of `five`, who needn't be on court now.
 pub fn Team.add_plus_minus(edit self, five: Five, swing: Int) {
-  proved require every jersey in five { @players.has(jersey) }
+  proved require every jersey in five { @has_played(jersey) }
   claim @total_plus_minus() == (old self).total_plus_minus() + 5 * swing
   claim every jersey: Jersey {
     @plus_minus_of(jersey)
