@@ -1,6 +1,7 @@
 // Lays out a game's box score. Names only appear in tables, which replace any control characters.
 import unicode
-import ./entry { Side }
+import ./entry { Jersey, Side }
+import ./expected_rows
 import ./game { Game }
 import ./stats { Shooting, Stats }
 import ./team { Player }
@@ -12,24 +13,39 @@ const stat_headings: List<Text> = [
 const legend = "* starter   OR offensive rebounds   REB all rebounds   DNP did not play\n"
 
 pub fn render(game: Game) -> Text {
-  [scoreboard(game), team_table(game, :home), team_table(game, :away), legend].join("\n")
+  claim result
+    == [
+      format_table(scoreboard_rows(game), 0),
+      format_table(team_rows(game, :home), 1),
+      format_table(team_rows(game, :away), 1),
+      legend,
+    ].join("\n")
+
+  scoreboard = format_table(scoreboard_rows(game), name_column: 0)
+  home = format_table(team_rows(game, :home), name_column: 1)
+  away = format_table(team_rows(game, :away), name_column: 1)
+  [scoreboard, home, away, legend].join("\n")
 }
 
-fn scoreboard(game: Game) -> Text {
-  var rows: List<List<Text>> = [
-    [Text("Period")] + List.filled_by(game.period(), index => "{index + 1}") + ["Final"],
-  ]
-  for side in Side.all {
-    team = game.team(side)
-    rows.push(
-      [team_name(game, side)] + team.points_by_period().map(points => "{points}") + ["{team.score}"]
-    )
-  }
+fn scoreboard_rows(game: Game) -> List<List<Text>> {
+  claim result.size == 3
+  claim expected_rows.is_score_row(result[1], game, :home)
+  claim expected_rows.is_score_row(result[2], game, :away)
 
-  format_table(rows, name_column: 0)
+  periods = List.filled_by(game.period(), index => "{index + 1}")
+  [[Text("Period")] + periods + ["Final"], score_row(game, :home), score_row(game, :away)]
 }
 
-fn team_table(game: Game, side: Side) -> Text {
+fn score_row(game: Game, side: Side) -> List<Text> {
+  claim expected_rows.is_score_row(result, game, side)
+
+  team = game.team(side)
+  [team_name(game, side)] + team.points_by_period().map(points => "{points}") + ["{team.score}"]
+}
+
+fn team_rows(game: Game, side: Side) -> List<List<Text>> {
+  claim expected_rows.is_team_table(result, game, side)
+
   team = game.team(side)
   var rows: List<List<Text>> = [["#", team_name(game, side)] + stat_headings]
   var total_stats = copy team.own_stats, total_plus_minus = 0
@@ -39,13 +55,18 @@ fn team_table(game: Game, side: Side) -> Text {
     total_plus_minus += player.plus_minus
   }
 
+  prove total_plus_minus == team.total_plus_minus()
   if team.own_stats != Stats {} { rows.push(["", "Team"] + stat_cells(0, team.own_stats, 0)) }
   rows.push(["", "Total"] + stat_cells(team.score, total_stats, total_plus_minus))
-  format_table(rows, name_column: 1)
+  rows
 }
 
 // Aligns the names to the left, and every other column to the right. The first row is the headings.
 fn format_table(rows: [List<Text>], name_column: Int) -> Text {
+  claim any unicode.format_table(cells, _) returned laid_out {
+    cells == rows and result == laid_out
+  }
+
   alignments = List.filled_by(rows[0].size, column => if column == name_column {
     unicode.Align.left
   } else {
@@ -55,7 +76,9 @@ fn format_table(rows: [List<Text>], name_column: Int) -> Text {
   unicode.format_table(rows, alignments)
 }
 
-fn player_row(jersey: Str, player: Player) -> List<Text> {
+fn player_row(jersey: Jersey, player: Player) -> List<Text> {
+  claim expected_rows.is_player_row(result, jersey, player)
+
   // A technical foul on the bench still has to be shown.
   if player.role == :did_not_play and player.stats == Stats {} {
     return [jersey, player.name, "DNP"]

@@ -1,0 +1,72 @@
+// What the cells of a box score should say, stated for the claims in box_score.stet. None of this
+// runs, and it shares no logic with the code that it checks.
+import ./entry { Jersey, Side }
+import ./expected { team_of }
+import ./game { Game }
+import ./stats { Stats }
+import ./team { Player }
+
+// The periods' points are followed by the final score.
+pub spec fn is_score_row(row: [Text], game: Game, side: Side) -> Bool {
+  team = team_of(game, side)
+  finished = team.finished_periods
+  row.size == finished.size + 3
+    and is_team_name(row[0], game, side)
+    and (every period, points in finished { row[period + 1] == signed_decimal(points) })
+    and row[row.size - 2] == signed_decimal(team.score - finished.sum())
+    and row[row.size - 1] == signed_decimal(team.score)
+}
+
+// The headings are followed by each player in the roster's order, the Team row unless it's empty,
+// and the Total row.
+pub spec fn is_team_table(rows: [List<Text>], game: Game, side: Side) -> Bool {
+  team = team_of(game, side)
+  opponent = team_of(game, if side == :home { :away } else { :home })
+  has_team_row = team.own_stats != Stats {}
+  rows.size == team.players.size + (if has_team_row { 3 } else { 2 })
+    and is_heading_row(rows[0], game, side)
+    and (every at, listed in team.players.entry_list() {
+      is_player_row(rows[at + 1], listed.key, listed.value)
+    })
+    and (if has_team_row { is_summary_row(rows[rows.size - 2], "Team", 0, 0) })
+    and is_summary_row(rows[rows.size - 1], "Total", team.score, 5 * (team.score - opponent.score))
+}
+
+const points_column = 2
+const plus_minus_column = 14
+
+spec fn is_heading_row(row: [Text], game: Game, side: Side) -> Bool {
+  row.size == plus_minus_column + 1
+    and is_team_name(row[1], game, side)
+    and row[points_column] == "PTS"
+    and row[plus_minus_column] == "+/-"
+}
+
+pub spec fn is_player_row(row: [Text], jersey: Jersey, player: Player) -> Bool {
+  row.size > points_column
+    and row[0] == jersey
+    and row[1] == (if player.role == :starter { player.name + " *" } else { player.name })
+    and if player.role == :did_not_play and player.stats == Stats {} {
+      row.size == points_column + 1 and row[points_column] == "DNP"
+    } else {
+      has_figures(row, player.points, player.plus_minus)
+    }
+}
+
+spec fn is_summary_row(row: [Text], label: Str, points: Int, plus_minus: Int) -> Bool {
+  has_figures(row, points, plus_minus) and row[0] == "" and row[1] == label
+}
+
+spec fn has_figures(row: [Text], points: Int, plus_minus: Int) -> Bool {
+  sign = if plus_minus > 0 { "+" } else { "" }
+  row.size == plus_minus_column + 1
+    and row[points_column] == signed_decimal(points)
+    and row[plus_minus_column] == sign.bytes + signed_decimal(plus_minus)
+}
+
+spec fn is_team_name(cell: Str, game: Game, side: Side) -> Bool {
+  match team_of(game, side).name {
+    some(name) => cell == name
+    none => cell == if side == :home { "Home" } else { "Away" }
+  }
+}
