@@ -7,6 +7,8 @@
   injured player. The substitute gets the points, and the player who left gets the plus-minus.
 - **Should every mistake in a file be reported at once?** Only the first is. After a lost
   substitution or foul, later reports would blame lines that are right.
+- **Is `period 02` an entry?** Yes, it's `period 2`, as it always has been. Only jersey numbers and
+  a foul's free throws have to be written exactly.
 
 ## Rules that must always hold
 1. A free throw's plus-minus goes to the ten players who were on court at its foul, whoever has come

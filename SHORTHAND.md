@@ -1,13 +1,15 @@
 # The shorthand
 
 A scoresheet is a UTF-8 text file with one entry on each line, in the order that things happened.
-Lines end with LF or CR LF, and a byte-order mark is ignored. Words are separated by white space:
-spaces, tabs, form feeds or stray CRs. A `#` begins a comment, which runs to the end of the line.
-Blank lines are skipped, but count toward line numbers. Upper and lower case are the same, except in
-names, which are one or more words. Any line that this page doesn't describe is a mistake.
+Lines end with LF or CR LF, and a byte-order mark at the start of the file is ignored. Words are
+separated by white space: spaces, tabs, form feeds or stray CRs. A `#` begins a comment, which runs
+to the end of the line. Blank lines are skipped, but count toward line numbers. Upper and lower case
+are the same, except in names, which are one or more words. Any line that this page doesn't describe
+is a mistake.
 
 A **team** is `H` (home) or `A` (away). A **player** is a team's letter and a jersey number of one or
-two digits, such as `H4` or `A23`. Numbers are compared as written, so `H0` and `H00` are two players.
+two digits, such as `H4` or `A23`. Jersey numbers are compared as written, so `H0` and `H00` are two
+players. A period's number is just a number, so `period 02` is `period 2`.
 
 ## Teams and lineups
 | Entry | Meaning |

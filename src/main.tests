@@ -61,6 +61,13 @@ test "reads a file that was saved on Windows" with scenarios {
   })
 }
 
+test "a byte-order mark is only ignored at the start of the file" with scenarios {
+  with_tool(() => {
+    expect run_after_opening("\u{feff}H1 2+")
+      == mistake("line 17: expected a player such as H4, not \"\u{feff}H1\"")
+  })
+}
+
 test "reports the first mistake with its line number, and prints nothing else" with scenarios {
   with_tool(() => {
     expect run_after_opening("H6 2+\nH7 2+\n") == mistake("line 17: H6 is on the bench")

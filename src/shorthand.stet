@@ -4,12 +4,20 @@ import ./entry {
   Award, Entry, FieldGoal, Five, Foul, FoulKind, FreeThrow, Jersey, Outcome, Party, PlayerId, Shot,
   Side, Substitution, Turnover,
 }
+import ./grammar
 
 // Why a line isn't shorthand.
 pub data Unreadable { message: Text }
 
 // Returns none for a line that's blank or only a comment.
 pub fn parse(line: [u8]) -> Entry? {
+  spec written = grammar.words_of(line)
+  claim (succeeds and result is none) == (is_utf8(line) and written.size == 0)
+  claim if succeeds and result is some(entry) { is_utf8(line) and grammar.spells(written, entry) }
+  claim every entry: Entry {
+    if is_utf8(line) and grammar.spells(written, entry) { succeeds and result == entry }
+  }
+
   text = line.utf8() else fail Unreadable { message: "the line isn't UTF-8" }
   (before_comment, _) = text.cut('#')
   words = before_comment.words().list()
@@ -23,6 +31,11 @@ pub fn parse(line: [u8]) -> Entry? {
 
 // Most entries are a team or a player, then a code, and then any details.
 fn parse_coded(subject: Str, code: Str, details: [Str]) -> Entry {
+  claim if succeeds { grammar.spells_coded(subject, code, details, result) }
+  claim every entry: Entry {
+    if grammar.spells_coded(subject, code, details, entry) { succeeds and result == entry }
+  }
+
   match code.lower_ascii() {
     "=" => parse_name(subject, details)
     "for" => parse_substitution(subject, details)
@@ -56,6 +69,16 @@ fn parse_name(subject: Str, words: [Str]) -> Entry {
 }
 
 fn parse_five(words: [Str]) -> Entry {
+  claim if succeeds {
+    result is :five(side, five) and grammar.lists_five(words, side, five)
+  }
+
+  claim every side: Side {
+    every five: Five {
+      if grammar.lists_five(words, side, five) { succeeds and result == :five(side, five) }
+    }
+  }
+
   if words.size != 5 {
     fail Unreadable { message: "expected 5 players, but found {words.size}" }
   }
@@ -176,10 +199,16 @@ fn parse_player(word: Str) -> PlayerId {
 }
 
 fn to_player(word: Str) -> PlayerId? {
+  claim every player: PlayerId {
+    (result == player) == grammar.is_player(word, player.side, player.jersey)
+  }
+
   side = try to_side(word.first_bytes(1))
   PlayerId { side, jersey: try Jersey.of(word[1..]) }
 }
 
 fn to_side(word: Str) -> Side? {
+  claim every side: Side { (result == side) == grammar.is_team(word, side) }
+
   Side.all.first_where(side => word.equals_no_case_ascii(side.letter))
 }

@@ -38,7 +38,7 @@ test "substitutions" {
 }
 
 test "periods" {
-  expect parse("Period 2") == Entry.period(2)
+  expect parse(each("Period 2", "period 02")) == Entry.period(2)
   expect complaint("period {each("", "two", "-2", "99999999999999999999")}")
     == "expected the period's number"
   expect complaint("period 2 3") == "unexpected \"3\""
