@@ -26,5 +26,8 @@
 - A team's own rebounds, turnovers and technicals are in a Team row, which is left out if there are
   none. They count toward the Total row.
 - PF doesn't include technical fouls.
+- A teammate who takes over a foul's free throws is their shooter from then on, even if the first
+  shooter comes back on.
 - A file that ends with a free throw owed is reported at the line of its foul. One that ends without
   both starting fives is reported at its last line.
+- If several fouls still owe free throws, a mistake names the earliest.

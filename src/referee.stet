@@ -29,7 +29,7 @@ pub fn Impossible.message(self) -> Text {
     :wrong_period(next) => "the next period is {next}"
     :no_miss => "a rebound has to come right after a miss that stays in play"
     :no_foul(side, kind) => "no {kind.name} foul has left team {side.letter} a free throw to shoot"
-    :wrong_shooter(player) => "{player} began these free throws, and is still on court"
+    :wrong_shooter(player) => "{player} is shooting these free throws, and is still on court"
     :free_throws_owed(foul_line) => "a free throw is still owed for the foul on line {foul_line}"
   }
 }

@@ -47,8 +47,15 @@ test "nobody fouls or shoots a free throw from the bench" {
 }
 
 test "the shooter changes only if the first one has left" {
-  expect ruling("A1 foul 2; H1 ft+; H2 ft+") == "H1 began these free throws, and is still on court"
+  expect ruling("A1 foul 2; H1 ft+; H2 ft+")
+    == "H1 is shooting these free throws, and is still on court"
   expect ruling("A1 foul 2; H1 ft+; H6 for H1; H2 ft+") == "allowed"
+}
+
+test "a teammate who has taken over keeps the free throws, even if the first shooter returns" {
+  taken_over = "A1 foul 3; H1 ft+; H6 for H1; H6 ft+; H1 for H2"
+  expect ruling("{taken_over}; H6 ft+") == "allowed"
+  expect ruling("{taken_over}; H1 ft+") == "H6 is shooting these free throws, and is still on court"
 }
 
 test "play waits for the free throws" {
@@ -82,7 +89,7 @@ test "only a free throw that's owed can be forfeited" {
 
 test "a forfeit doesn't let the shooter change" {
   expect ruling("A1 foul 3; H1 ft+; H ftx; H2 ft+")
-    == "H1 began these free throws, and is still on court"
+    == "H1 is shooting these free throws, and is still on court"
 }
 
 test "nobody assists, blocks, rebounds, steals or loses the ball from the bench" {
