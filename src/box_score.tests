@@ -2,10 +2,11 @@
 import ./model { Step, write_game }
 import ./scoresheet { Scoresheet }
 
-test "a generated game matches the model" (rounds: List<List<Step>>) {
-  written = write_game(rounds)
+test "a generated game matches the model" (early: List<Step>, rounds: List<List<Step>>) {
+  written = write_game(early, rounds)
   var sheet = Scoresheet(), lines_read = 0
   for line in written.lines {
+    expect unfinished_at(sheet) == line.unfinished_at
     if line.is_allowed {
       sheet.add_line(line.text)
       lines_read += 1
@@ -15,6 +16,11 @@ test "a generated game matches the model" (rounds: List<List<Step>>) {
   }
 
   written.expect_box_score(render(sheet.finish()))
+}
+
+fn unfinished_at(take sheet: Scoresheet) -> Int? {
+  _ = sheet.finish() catch mistake { return mistake.line }
+  none
 }
 
 fn expect_mistake(sheet: Scoresheet, text: [u8], line_number: Int) {

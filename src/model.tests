@@ -1,17 +1,21 @@
 // A model of the shorthand, which writes generated games and knows how each should be read. It's
 // written from SHORTHAND.md and NOTES.md, and calls none of the program's code.
 import sim
-import ./helpers { opening }
 
-pub table Bench | letter: Str | other: Str {
-  home          | "H"         | "A"
-  away          | "A"         | "H"
+pub table Bench | letter: Str | other: Str | unnamed: Str {
+  home          | "H"         | "A"        | "Home"
+  away          | "A"         | "H"        | "Away"
 }
 
+// Some of these are only different as written, and they aren't in order.
+const jerseys: List<Text> = ["7", "00", "23", "0", "07", "2", "99"]
+
+// A position in `jerseys`, counting from 1.
 pub type Number = Int where 1 <= it <= 7
 pub type Count = Int where 0 <= it <= 3
 
 pub type Step =
+  | name(Bench, Number?)
   | substitute(Bench, entering: Number, leaving: Number)
   | five(Bench, first: Number)
   | shoot(Bench, Number, is_three: Bool, is_made: Bool, other: Number?)
@@ -23,26 +27,31 @@ pub type Step =
   | free_throw(Bench, Number, is_technical: Bool, is_made: Bool)
   | forfeit(Bench, is_technical: Bool)
   | next_period
+  | wrong_period(is_too_high: Bool)
 
-// The model keeps one of these for each single free throw.
+// The model keeps one of these for each single free throw. A foul is known by its line.
 data Owed { foul: Int, letter: Text, is_technical: Bool, ten: List<Text>, needs_make: Bool }
 
 data Model {
-  on_court: List<Text> = ["H1", "H2", "H3", "H4", "H5", "A1", "A2", "A3", "A4", "A5"],
-  counts: Map<(Text, Text), Int> = Map(),  // By player or team, and then by statistic.
+  line: Int = 0,                   // The number of the latest line.
+  names: Map<Text, Text> = Map(),  // Of teams and players, in the order that they were given.
+  starters: List<Text> = [],
+  played: Set<Text> = Set(),
+  on_court: List<Text> = [],
+  // By player or team and statistic, or by period and team.
+  counts: Map<(Text, Text), Int> = Map(),
   owed: List<Owed> = [],
-  fouls: Int = 0,
   shooters: Map<Int, Text> = Map(),  // The last shooter for each foul.
   missed_by: Text? = none,
   period: Int = 1,
 }
 
 fn tag(letter: Str, number: Int?) -> Text {
-  if number is some(n) { "{letter}{n}" } else { letter }
+  if number is some(n) { "{letter}{jerseys[n - 1]}" } else { letter }
 }
 
 fn detail(letter: Str, number: Int?) -> Text {
-  if number is some(n) { "{letter}{n}" } else { "" }
+  if number is none { "" } else { tag(letter, number) }
 }
 
 fn sign(is_made: Bool) -> Str {
@@ -55,23 +64,26 @@ fn five_from(bench: Bench, first: Int) -> List<Text> {
 
 fn Model.write(self, step: Step) -> Text {
   match step {
-    :substitute(bench, entering, leaving) => "{bench.letter}{entering} for {bench.letter}{leaving}"
+    :name(bench, number) => "{tag(bench.letter, number)} = Zoë McLine{@line + 1}"
+    :substitute(bench, entering, leaving) =>
+      "{tag(bench.letter, entering)} for {tag(bench.letter, leaving)}"
     :five(bench, first) => "five {five_from(bench, first).join(" ")}"
     :shoot(bench, number, is_three, is_made, other) => {
       second = detail(if is_made { bench.letter } else { bench.other }, other)
-      "{bench.letter}{number} {if is_three { 3 } else { 2 }}{sign(is_made)} {second}"
+      "{tag(bench.letter, number)} {if is_three { 3 } else { 2 }}{sign(is_made)} {second}"
     }
     :rebound(bench, number) => "{tag(bench.letter, number)} reb"
     :lose_ball(bench, number, stealer) =>
       "{tag(bench.letter, number)} to {detail(bench.other, stealer)}"
-    :foul(bench, number, count) => "{bench.letter}{number} foul {["", "1", "2", "3"][count]}"
-    :one_and_one(bench, number) => "{bench.letter}{number} foul 1+1"
+    :foul(bench, number, count) => "{tag(bench.letter, number)} foul {["", "1", "2", "3"][count]}"
+    :one_and_one(bench, number) => "{tag(bench.letter, number)} foul 1+1"
     :technical(bench, number, count) =>
       "{tag(bench.letter, number)} tech {["", "1", "2", "3"][count]}"
     :free_throw(bench, number, is_technical, is_made) =>
-      "{bench.letter}{number} {if is_technical { "tf" } else { "ft" }}{sign(is_made)}"
+      "{tag(bench.letter, number)} {if is_technical { "tf" } else { "ft" }}{sign(is_made)}"
     :forfeit(bench, is_technical) => "{bench.letter} {if is_technical { "tfx" } else { "ftx" }}"
     :next_period => "period {@period + 1}"
+    :wrong_period(is_too_high) => "period {if is_too_high { @period + 2 } else { @period }}"
   }
 }
 
@@ -85,10 +97,17 @@ fn Model.next_owed(self, bench: Bench, is_technical: Bool) -> Int? {
 }
 
 fn Model.allows(self, step: Step) -> Bool {
+  if @on_court.size < 10 and step is not :name(_, _) | :five(_, _) | :substitute(_, _, _) {
+    return false
+  }
+
   match step {
-    :substitute(bench, entering, leaving) =>
-      @is_in(bench.letter, leaving) and not @is_in(bench.letter, entering)
-    :five(_, _) | :technical(_, _, _) => true
+    :name(bench, number) => not @names.has(tag(bench.letter, number))
+    :substitute(bench, entering, leaving) => @is_in(bench.letter, leaving)
+      and not @is_in(bench.letter, entering)
+      and @names.has(tag(bench.letter, entering))
+    :five(bench, first) => five_from(bench, first).all(who => @names.has(who))
+    :technical(bench, number, _) => number is none or @names.has(tag(bench.letter, number))
     :shoot(bench, number, _, is_made, other) => {
       is_other_possible = if is_made {
         other != number and @is_in(bench.letter, other)
@@ -110,6 +129,7 @@ fn Model.allows(self, step: Step) -> Bool {
     }
     :forfeit(bench, is_technical) => @next_owed(bench, is_technical) is not none
     :next_period => @owed.is_empty()
+    :wrong_period(_) => false
   }
 }
 
@@ -124,17 +144,16 @@ fn Model.attempt(edit self, who: Str, statistic: Str, is_made: Bool) {
 
 fn Model.score(edit self, bench: Bench, number: Int, points: Int, ten: [Text]) {
   @count(tag(bench.letter, number), "PTS", points)
-  @count(bench.letter, "period {@period}", points)
+  @count("period {@period}", bench.letter, points)
   for who in ten {
     @count(who, "+/-", if who.starts_with(bench.letter) { points } else { -points })
   }
 }
 
 fn Model.award(edit self, fouler: Bench, is_technical: Bool, needs_make: [Bool]) {
-  @fouls += 1
   for each_needs_make in needs_make {
     @owed.push(Owed {
-      foul: @fouls,
+      foul: @line,
       letter: fouler.other,
       is_technical,
       ten: @on_court,
@@ -155,12 +174,18 @@ fn Model.take_owed(edit self, bench: Bench, is_technical: Bool, is_made: Bool) -
 fn Model.play(edit self, step: Step) {
   missed_by = @missed_by.take()
   match step {
+    :name(bench, number) => @names[tag(bench.letter, number)] = "Zoë McLine{@line}"
     :substitute(bench, entering, leaving) => {
       @on_court.retain(who => who != tag(bench.letter, leaving))
       @on_court.push(tag(bench.letter, entering))
     }
-    :five(bench, first) =>
+    :five(bench, first) => {
+      if not @starters.any(who => who.starts_with(bench.letter)) {
+        @starters += five_from(bench, first)
+      }
+
       @on_court = @on_court.filter(who => who.starts_with(bench.other)) + five_from(bench, first)
+    }
     :shoot(bench, number, is_three, is_made, other) => {
       @attempt(tag(bench.letter, number), "FG", is_made)
       if is_three { @attempt(tag(bench.letter, number), "3P", is_made) }
@@ -200,84 +225,135 @@ fn Model.play(edit self, step: Step) {
       if not is_made and not is_technical and @owed.is_empty() { @missed_by = bench.letter }
     }
     :forfeit(bench, is_technical) => _ = @take_owed(bench, is_technical, false)
-    :next_period => @period += 1
-  }
-}
-
-// Adds up a statistic over a player, or over a team and all its players.
-fn Model.total(self, prefix: Str, statistic: Str) -> Int {
-  @counts
-    .filter_map(((who, name), count) => if who.starts_with(prefix) and name == statistic {
-      count
-    } else {
-      none
-    })
-    .sum()
-}
-
-fn Model.cell(self, prefix: Str, heading: Str) -> Text {
-  if heading is "FG" | "3P" | "FT" {
-    return "{@total(prefix, "{heading}M")}-{@total(prefix, "{heading}A")}"
+    :next_period | :wrong_period(_) => @period += 1
   }
 
-  total = @total(prefix, heading)
-  if heading == "+/-" and total > 0 { "+{total}" } else { "{total}" }
+  @played.extend(@on_court)
 }
 
-fn expect_row(model: Model, prefix: Str, row: Str) {
-  headings = "PTS FG 3P FT OR REB AST STL BLK TO PF TF +/-".words().list()
-  if row.ends_with("DNP") {
-    expect not model.counts.any(((who, _), _) => who == prefix)
-  } else {
-    cells = row.words().list()
-    expect cells.last_items(13).join(" ")
-      == headings.map(heading => model.cell(prefix, heading)).join(" ")
-  }
+// Adds up a statistic over some players, and the team itself if its letter is among them.
+fn Model.total(self, parties: [Text], statistic: Str) -> Int {
+  parties.sum(who => @counts.get((who, Text(statistic))) else 0)
 }
 
-pub fn Sheet.expect_box_score(self, report: Str) {
-  model = @model
-  sections = report.split_text("\n\n").map(section => Text(section))
-  for index, bench in Bench.all {
-    periods = List.filled_by(model.period, at => model.cell(bench.letter, "period {at + 1}"))
-    score_line = sections[0].lines()[index + 1].words().list()
-    expect score_line[1..].join(" ") == "{periods.join(" ")} {model.cell(bench.letter, "PTS")}"
+const headings = "PTS FG 3P FT OR REB AST STL BLK TO PF TF +/-"
 
-    rows = sections[index + 1].lines()
-    for number in 1..=7 { expect_row(model, tag(bench.letter, number), rows[number]) }
-    expect_row(model, bench.letter, rows[rows.size - 1])
+fn Model.cells(self, parties: [Text]) -> Text {
+  cells = headings.words().map(heading => {
+    if heading is "FG" | "3P" | "FT" {
+      return "{@total(parties, "{heading}M")}-{@total(parties, "{heading}A")}"
+    }
 
-    lead = model.total(bench.letter, "PTS") - model.total(bench.other, "PTS")
-    expect model.total(bench.letter, "+/-") == 5 * lead
+    total = @total(parties, heading)
+    if heading == "+/-" and total > 0 { "+{total}" } else { "{total}" }
+  })
+
+  cells.join(" ")
+}
+
+fn Model.roster(self, letter: Str) -> List<Text> {
+  @names.keys().filter(who => who.starts_with(letter) and who != letter)
+}
+
+fn Model.has_counts(self, party: Str) -> Bool { @counts.any(((who, _), _) => who == party) }
+
+fn Model.team_name(self, bench: Bench) -> Text { @names.get(bench.letter) else bench.unnamed }
+
+fn Model.team_table(self, bench: Bench) -> List<Text> {
+  roster = @roster(bench.letter)
+  var rows: List<Text> = ["# {@team_name(bench)} {headings}"]
+  for who in roster {
+    star = if @starters.has(who) { " *" } else { "" }
+    cells = if @played.has(who) or @has_counts(who) { @cells([who]) } else { "DNP" }
+    rows.push("{who[1..]} {@names[who]}{star} {cells}")
   }
+
+  if @has_counts(bench.letter) { rows.push("Team {@cells([bench.letter])}") }
+  rows.push("Total {@cells(roster + [Text(bench.letter)])}")
+
+  lead = @total(roster, "PTS") - @total(@roster(bench.other), "PTS")
+  expect @total(roster, "+/-") == 5 * lead
+  rows
+}
+
+// Every line of the box score, with one space between its words.
+fn Model.box_score(self) -> List<Text> {
+  periods = List.filled_by(@period, index => "{index + 1}")
+  var lines: List<Text> = ["Period {periods.join(" ")} Final"]
+  for bench in Bench.all {
+    points = periods.map(period => "{@total(["period {period}"], bench.letter)}")
+    lines.push("{@team_name(bench)} {points.join(" ")} {@total(@roster(bench.letter), "PTS")}")
+  }
+
+  for bench in Bench.all { lines += [Text("")] + @team_table(bench) }
+  lines + ["", "* starter OR offensive rebounds REB all rebounds DNP did not play"]
+}
+
+// The line that's reported if the file ends here, or none if it may.
+fn Model.unfinished_at(self) -> Int? {
+  if @on_court.size < 10 { max(@line, 1) } else { @owed.map(owed => owed.foul).min() }
 }
 
 // A line that isn't allowed is a mistake at that point, and the game goes on without it.
-pub data Line { text: List<u8>, is_allowed: Bool }
+pub data Line {
+  text: List<u8>,
+  is_allowed: Bool,
+  unfinished_at: Int?,  // The line that's reported if the file ends just before this one.
+}
 
 pub type Sheet { pub readonly lines: List<Line> = [], model: Model = Model {} }
+
+pub fn Sheet.expect_box_score(self, report: Str) {
+  expect report.lines().map(line => line.words().list().join(" ")) == @model.box_score()
+}
 
 fn Sheet.add(edit self, step: Step) {
   text = @model.write(step)
   is_allowed = @model.allows(step)
-  if is_allowed { @model.play(step) }
-  @lines.push(Line { text: text.into_bytes(), is_allowed })
+  @lines.push(Line { text: text.into_bytes(), is_allowed, unfinished_at: @model.unfinished_at() })
+  if is_allowed {
+    @model.line += 1
+    @model.play(step)
+  }
+}
+
+fn Sheet.shoot_what_is_owed(edit self) {
+  while @model.owed.last() is some(owed) {
+    bench: Bench = if owed.letter == "H" { :home } else { :away }
+    is_technical = owed.is_technical
+    is_made = Sim.below(3) > 0
+    for number in 1..=7 { @add(:free_throw(bench, number, is_technical, is_made)) }
+  }
+}
+
+// Lists five to seven players of each team in any order, and then both fives. The `early` steps go
+// among these, and often when only one team has a five.
+fn opening(early: [Step]) -> List<Step> {
+  var listings = List<Step>(), fives = List<Step>()
+  for bench in Bench.all {
+    first = Sim.below(7) + 1
+    fives.insert(Sim.below(fives.size + 1), :five(bench, first))
+    for number in 1..=7 {
+      if five_from(bench, first).has(tag(bench.letter, number)) or Sim.below(4) > 0 {
+        listings.insert(Sim.below(listings.size + 1), :name(bench, number))
+      }
+    }
+  }
+
+  var steps = listings + fives
+  for step in early {
+    steps.insert(sim.one_of([Sim.below(steps.size), steps.size - 1]), step)
+  }
+
+  steps
 }
 
 // Free throws that are owed would block most random steps, so each round ends by shooting them all.
-pub fn write_game(rounds: [List<Step>]) -> Sheet {
-  var sheet = Sheet {
-    lines: opening().map(line => Line { text: copy line.bytes, is_allowed: true }),
-  }
-
-  for round in rounds {
+pub fn write_game(early: [Step], rounds: [List<Step>]) -> Sheet {
+  var sheet = Sheet {}
+  for round in [opening(early)] + rounds {
     for step in round { sheet.add(step) }
-    while sheet.model.owed.last() is some(owed) {
-      bench: Bench = if owed.letter == "H" { :home } else { :away }
-      is_technical = owed.is_technical
-      is_made = Sim.below(3) > 0
-      for number in 1..=7 { sheet.add(:free_throw(bench, number, is_technical, is_made)) }
-    }
+    sheet.shoot_what_is_owed()
   }
 
   sheet
