@@ -307,14 +307,45 @@ pub fn Sheet.expect_box_score(self, report: Str) {
   expect report.lines().map(line => line.words().list().join(" ")) == @model.box_score()
 }
 
-fn Sheet.add(edit self, step: Step) {
-  text = @model.write(step)
-  is_allowed = @model.allows(step)
-  @lines.push(Line { text: text.into_bytes(), is_allowed, unfinished_at: @model.unfinished_at() })
-  if is_allowed {
-    @model.line += 1
-    @model.play(step)
+// Changes what SHORTHAND.md says makes no difference: case, white space and comments.
+fn restyled(entry: Str) -> Text {
+  (coded, name) = entry.cut('=')
+  var text = sim.one_of([Text(coded), coded.lower_ascii(), coded.upper_ascii()])
+  if name is some(words) { text.add("={words}") }
+  space = sim.one_of([" ", "  ", "\t", "\u{c}", "\r"])
+  sim.one_of(["", space]) + text.replace(" ", space) + sim.one_of(["", space, "#", " # H7 2+ é"])
+}
+
+// Makes an entry unreadable, whatever the state of the game.
+fn spoiled(entry: Str) -> List<u8> {
+  (first, rest) = entry.cut(' ')
+  code = rest else panic("an entry has at least two words")
+  match Sim.below(7) {
+    0 => copy first.bytes
+    1 => concat(["X", entry[1..]])
+    2 => concat([first, "123 ", code])
+    3 => concat([first, " x", code])
+    4 => concat([first, sim.one_of(["\u{a0}", "\u{b}", ",", " #"]), code])
+    5 => concat([entry, " # ", [0xff]])
+    else => if entry.has('=') { concat([first, " = # no name"]) } else { concat([entry, " H7 H2"]) }
   }
+}
+
+fn Sheet.add_line(edit self, text: [u8], is_allowed: Bool) {
+  @lines.push(Line { text, is_allowed, unfinished_at: @model.unfinished_at() })
+  if is_allowed { @model.line += 1 }
+}
+
+fn Sheet.add(edit self, step: Step) {
+  if Sim.below(4) == 3 {
+    @add_line(sim.one_of(["", " \t", "\r", "#", "  # H7 2+"]), true)
+  }
+
+  entry = @model.write(step)
+  if Sim.below(4) == 3 { @add_line(spoiled(entry), false) }
+  is_allowed = @model.allows(step)
+  @add_line(restyled(entry), is_allowed)
+  if is_allowed { @model.play(step) }
 }
 
 fn Sheet.shoot_what_is_owed(edit self) {
