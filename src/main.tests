@@ -1,6 +1,8 @@
 // These tests run the real main on a simulated machine.
+import sim
 import server/scenarios { CommandResult, run_command, start_command }
 import ./helpers { opening }
+import ./model { Line, Step, write_game }
 
 const sample: Str = embed "../samples/scrimmage.txt"
 const sample_box_score: Str = embed "../samples/scrimmage.out"
@@ -96,6 +98,50 @@ test "a file that ends with a free throw owed is reported at the foul" with scen
 test "unnamed teams are Home and Away, and an empty Team row is left out" with scenarios {
   with_tool(() => {
     expect run_after_opening("H1 3+\nA7 tech\n") == CommandResult { stdout: unnamed_box_score }
+  })
+}
+
+// Saves the lines as some editor might, and runs the program on them.
+fn run_on_lines(lines: [Line]) -> CommandResult {
+  var file = concat([sim.one_of(["", "\u{feff}"])])
+  for index, line in lines {
+    file.extend(line.text)
+    needs_ending = index < lines.size - 1 or line.text.is_empty()
+    if needs_ending or Sim.below(2) == 0 { file.extend(sim.one_of(["\n", "\r\n"])) }
+  }
+
+  scenarios.write_file("generated.txt", file)
+  run_command("generated.txt")
+}
+
+fn expect_mistake_on(line_number: Int, ran: CommandResult) {
+  expect ran.exit_code == 1 and ran.stdout == ""
+  expect ran.stderr.starts_with("courtside: line {line_number}: ") and ran.stderr.lines().size == 1
+}
+
+fn allowed(lines: [Line]) -> List<Line> { lines.filter(line => line.is_allowed) }
+
+test "a generated file is read as the model says" (early: List<Step>, rounds: List<List<Step>>)
+    with scenarios {
+  written = write_game(early, rounds)
+  lines = written.lines
+  with_tool(() => {
+    whole = run_on_lines(allowed(lines))
+    expect whole.exit_code == 0 and whole.stderr == ""
+    written.expect_box_score(whole.stdout)
+
+    // The same game with every mistake after some point left in, and then cut off at that point.
+    cut = Sim.below(lines.size)
+    start = allowed(lines[..cut])
+    flawed = start + lines[cut..]
+    if flawed.find_where(line => not line.is_allowed) is some(index) {
+      expect_mistake_on(index + 1, run_on_lines(flawed))
+    }
+
+    match lines[cut].unfinished_at {
+      some(line_number) => expect_mistake_on(line_number, run_on_lines(start))
+      none => expect run_on_lines(start).exit_code == 0
+    }
   })
 }
 
