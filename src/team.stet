@@ -82,6 +82,7 @@ pub fn Team.finish_period(edit self) {
 
 pub fn Team.add_player(edit self, jersey: Jersey, name: Str) {
   require not @players.has(jersey)
+  claim @players.keys() == (old @players).keys() + [jersey] and @players[jersey].name == name
 
   @players[jersey] = Player { name }
 }
