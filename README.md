@@ -42,17 +42,51 @@ The exit code is 1 for such a mistake, 2 for wrong arguments or a file that can'
 the box score can't be written.
 
 ## What's proved
-These hold for any sequence of entries, once they've been parsed:
+These hold for any sequence of lines.
+
+**Reading a line** ([grammar.stet](src/grammar.stet))
+- A line is read as an entry if and only if SHORTHAND.md writes that entry that way. A blank line or
+  a comment is skipped, and any other line is a mistake.
+
+**Refusing an entry** ([rulebook.stet](src/rulebook.stet))
+- An entry is refused if and only if SHORTHAND.md rules it out at that point in the game. So a shot
+  or a free throw from the bench is refused, and so is a free throw that no foul still owes.
+- The referee's reason is true of the game. If it names a foul, that's the earliest that still owes.
+
+**Scoring** ([expected.stet](src/expected.stet))
 - A foul remembers the ten players on court, and nothing later changes that. A made free throw moves
   the plus-minus of exactly those ten, and a basket moves that of the ten on court. Nothing else does.
-- Points go to the shooter alone. A team's score is the sum of its players' points, and of its periods'.
+- Points go to the shooter alone, in the period that's being played. A team's score is the sum of its
+  players' points, and of its periods'.
 - Each team's plus-minus figures add up to five times its lead or deficit.
 - A lineup is five different players from the roster, and changes only as a `five` or a `for` says.
-- A shot or a free throw from the bench is refused, and so is a free throw that no foul still owes.
-- Once play has started, an on-court player's foul isn't refused. Nor is their unassisted, unblocked
-  shot when no free throws are owed, or an owed free throw that no teammate has begun.
+
+**Reporting a mistake** ([scoresheet.stet](src/scoresheet.stet), [main.stet](src/main.stet))
+- The first line that's a mistake ends the reading, and is reported with its own number. The exit
+  code is 1, and no box score is printed.
+- A file may end if and only if both teams have a five and no free throw is owed. If not, the mistake
+  is on its last line, or on that of the earliest foul that still owes.
+
+**Printing** ([expected_rows.stet](src/expected_rows.stet))
+- The cells for PTS, +/-, the periods and the final score hold the figures above. Each player has one
+  row, and one who is shown as DNP has no points or plus-minus.
+- The Team row is there if and only if it isn't empty, and an unnamed team is Home or Away.
+- The tables of those cells are what's written to standard output.
+
+## Where the proofs stop
+- They begin at the lines that the scoresheet is given. Splitting the file into lines, and handing
+  each one on, is only tested.
+- They end at the cells. Lining those up in columns is a library's job, and is only tested.
+- They say nothing about a run that panics. That a total fits in 64 bits, and a few lookups that rely
+  on the referee's ruling, are checked at run time.
+- That the four files of rules say what SHORTHAND.md does is for a reader to judge. The model below
+  is a second statement of it.
 
 ## What's only tested
-Parsing (including how many free throws a foul's entry awards), line numbers, the other refusals, the
-other statistics, which period a point falls in, and the printed tables. Besides examples, generated
-games are compared with a separate model, and a script runs a game of a million lines.
+Besides those: the statistics other than PTS and +/-, the players' names, their order on the roster,
+who is marked as a starter, that nobody who played is shown as DNP, the wording of messages and which
+of several true reasons is given, and exit codes 0, 2 and 3.
+
+There are examples of each, and a separate [model](src/model.tests) writes whole files: rosters in any
+order, early and impossible entries, and blank, comment and unreadable lines. The program has to give
+the model's box score word for word, or its line number. A script runs a game of a million lines.
