@@ -39,6 +39,8 @@ fn complaint(mistake: Mistake) -> LogLine {
 }
 
 fn main() -> u8 {
+  claim read_game called or cli.read<Options> failed _
+
   // The box score of a game that was read to its end is printed, and nothing else but the help.
   claim after read_game returned _ { io.write_stdout called }
   claim before io.write_stdout(bytes) {
