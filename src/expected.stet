@@ -3,7 +3,7 @@
 import ./entry { Award, Entry, Foul, FoulKind, FreeThrow, Jersey, PlayerId, Side }
 import ./game { Game }
 import ./team { Team }
-import ./trip { Court, Trip }
+import ./trip { Court, Owed, Trip }
 
 pub spec fn is_recorded(before: Game, entry: Entry, line: Int, after: Game) -> Bool {
   are_points_right(before, entry, after)
@@ -68,7 +68,7 @@ spec fn is_miss_right(entry: Entry, after: Game) -> Bool {
     or (entry is :free_throw(attempt)
       and attempt.kind == :personal
       and not attempt.is_made
-      and after.owed.size == 0)
+      and is_nothing_owed(after.owed))
   after.missed_by == if is_live { shooter(entry)?.side } else { none }
 }
 
@@ -126,8 +126,8 @@ spec fn plus_minus_gained(before: Game, entry: Entry, player: PlayerId) -> Int {
       -points_scored(entry)
     }
     :free_throw(attempt) => {
-      position = trip_position(before, attempt.shooter.side, attempt.kind) else return 0
-      swing(before.owed[position].court_at_foul, attempt.shooter.side, points_scored(entry), player)
+      trip = next_trip(before, attempt.shooter.side, attempt.kind) else return 0
+      swing(trip.court_at_foul, attempt.shooter.side, points_scored(entry), player)
     }
     else => 0
   }
@@ -147,15 +147,15 @@ pub spec fn must_be_accepted(game: Game, entry: Entry) -> Bool {
   has_started = game.home.court.size == 5 and game.away.court.size == 5
   match entry {
     :shot(shot) => has_started
-      and game.owed.size == 0
+      and is_nothing_owed(game.owed)
       and is_playing(game, shot.shooter)
       and (shot.outcome is :made(none) | :missed(none))
     :foul(foul) => has_started
       and foul.by.jersey is some(jersey)
       and is_playing(game, PlayerId { side: foul.by.side, jersey })
     :free_throw(attempt) => {
-      position = trip_position(game, attempt.shooter.side, attempt.kind) else return false
-      last_shooter = game.owed[position].last_shooter
+      trip = next_trip(game, attempt.shooter.side, attempt.kind) else return false
+      last_shooter = trip.last_shooter
       is_playing(game, attempt.shooter)
         and (last_shooter is none or last_shooter == attempt.shooter.jersey)
     }
@@ -168,32 +168,78 @@ pub spec fn have_all_played(court: Court, home: Team, away: Team) -> Bool {
     and (every jersey in court.away { away.has_played(jersey) })
 }
 
+// The trips that fouls of one kind still owe to one team.
+pub spec fn trips(owed: Owed, side: Side, kind: FoulKind) -> [Trip] {
+  match (side, kind) {
+    (:home, :personal) => owed.home_personal.items()
+    (:home, :technical) => owed.home_technical.items()
+    (:away, :personal) => owed.away_personal.items()
+    (:away, :technical) => owed.away_technical.items()
+  }
+}
+
+pub spec fn is_nothing_owed(owed: Owed) -> Bool {
+  owed.home_personal.size == 0
+    and owed.home_technical.size == 0
+    and owed.away_personal.size == 0
+    and owed.away_technical.size == 0
+}
+
+pub spec fn are_in_file_order(queue: [Trip], lines_read: Int) -> Bool {
+  every later, trip in queue {
+    1 <= trip.foul_line <= lines_read
+      and every earlier in 0..later { queue[earlier].foul_line < trip.foul_line }
+  }
+}
+
 // A free throw belongs to the earliest foul of its kind that still owes the shooter's team one.
-pub spec fn trip_position(game: Game, side: Side, kind: FoulKind) -> Int? {
-  game.owed.find_where(trip => trip.shooting_side == side and trip.kind == kind)
+pub spec fn next_trip(game: Game, side: Side, kind: FoulKind) -> Trip? {
+  trips(game.owed, side, kind).first()
+}
+
+// Whether the foul on `line` still owes a free throw, and no queue begins with an earlier one.
+pub spec fn is_earliest_foul(game: Game, line: Int) -> Bool {
+  fronts = [
+    next_trip(game, :home, :personal)?.foul_line,
+    next_trip(game, :home, :technical)?.foul_line,
+    next_trip(game, :away, :personal)?.foul_line,
+    next_trip(game, :away, :technical)?.foul_line,
+  ]
+  (any front in fronts { front == line }) and every front in fronts { line <= (front else line) }
 }
 
 // Only fouls and free throws change what's owed. In particular, a change of lineup doesn't change
 // who is remembered as being on court at a foul.
-pub spec fn is_owed_after(before: Game, entry: Entry, line: Int, owed: [Trip]) -> Bool {
+pub spec fn is_owed_after(before: Game, entry: Entry, line: Int, owed: Owed) -> Bool {
   match entry {
     :foul(foul) => is_owed_after_foul(before, foul, line, owed)
     :free_throw(attempt) => is_owed_after_attempt(before, attempt, owed)
     :forfeit(side, kind) => is_owed_after_free_throw(before, side, kind, false, none, owed)
-    else => owed == before.owed
+    else => identical(owed, before.owed)
+  }
+}
+
+spec fn are_other_queues_kept(before: Owed, after: Owed, side: Side, kind: FoulKind) -> Bool {
+  every other_side: Side {
+    every other_kind: FoulKind {
+      if other_side != side or other_kind != kind {
+        trips(after, other_side, other_kind) == trips(before, other_side, other_kind)
+      }
+    }
   }
 }
 
 // A foul that awards free throws adds a trip for the other team, with the ten who are on court.
-spec fn is_owed_after_foul(before: Game, foul: Foul, line: Int, owed: [Trip]) -> Bool {
-  if foul.award == :nothing { return owed == before.owed }
-  added = owed.last() else return false
-  owed == before.owed + [added]
+spec fn is_owed_after_foul(before: Game, foul: Foul, line: Int, owed: Owed) -> Bool {
+  if foul.award == :nothing { return identical(owed, before.owed) }
+  side: Side = if foul.by.side == :home { :away } else { :home }
+  queue = trips(owed, side, foul.kind)
+  added = queue.last() else return false
+  queue == trips(before.owed, side, foul.kind) + [added]
+    and are_other_queues_kept(before.owed, owed, side, foul.kind)
     and added.foul_line == line
     and added.court_at_foul.home == before.home.court
     and added.court_at_foul.away == before.away.court
-    and added.shooting_side != foul.by.side
-    and added.kind == foul.kind
     and added.left == free_throws_in(foul.award)
     and added.ends_on_miss == (foul.award == :one_and_one)
     and added.last_shooter is none
@@ -208,32 +254,30 @@ spec fn free_throws_in(award: Award) -> Int {
   }
 }
 
-pub spec fn is_owed_after_attempt(before: Game, attempt: FreeThrow, owed: [Trip]) -> Bool {
+pub spec fn is_owed_after_attempt(before: Game, attempt: FreeThrow, owed: Owed) -> Bool {
   by = attempt.shooter
   is_owed_after_free_throw(before, by.side, attempt.kind, attempt.is_made, by.jersey, owed)
 }
 
 // A free throw uses up one of its own trip's, and leaves the other trips alone.
-spec fn is_owed_after_free_throw(
+pub spec fn is_owed_after_free_throw(
   before: Game,
   side: Side,
   kind: FoulKind,
   is_made: Bool,
   shot_by: Jersey?,
-  owed: [Trip],
+  owed: Owed,
 ) -> Bool {
-  position = trip_position(before, side, kind) else return false
-  trip = before.owed[position]
-  if trip.left == 1 or (trip.ends_on_miss and not is_made) {
-    return owed == before.owed.without(position)
-  }
+  trip = next_trip(before, side, kind) else return false
+  if not are_other_queues_kept(before.owed, owed, side, kind) { return false }
+  queue = trips(owed, side, kind)
+  behind = trips(before.owed, side, kind)[1..]
+  if trip.left == 1 or (trip.ends_on_miss and not is_made) { return queue == behind }
 
-  rest = owed.get(position) else return false
-  owed == before.owed.with_item_at(position, rest)
+  rest = queue.first() else return false
+  queue == [rest] + behind
     and rest.foul_line == trip.foul_line
     and rest.court_at_foul == trip.court_at_foul
-    and rest.shooting_side == trip.shooting_side
-    and rest.kind == trip.kind
     and rest.left == trip.left - 1
     and not rest.ends_on_miss
     and rest.last_shooter == if shot_by is none { trip.last_shooter } else { shot_by }

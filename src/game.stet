@@ -4,19 +4,26 @@ import ./expected
 import ./referee
 import ./rulebook
 import ./team { Team }
-import ./trip { Court, Trip }
+import ./trip { Court, Owed, Trip }
 
 pub type Game {
   pub readonly home: Team,
   pub readonly away: Team,
-  pub readonly owed: List<Trip> = [],    // The unfinished trips to the line, earliest foul first.
+  pub readonly owed: Owed = Owed {},
   pub readonly missed_by: Side? = none,  // Whose miss the next entry may rebound.
 }
   claim @home.total_plus_minus() == 5 * (@home.score - @away.score)
   claim @away.total_plus_minus() == 5 * (@away.score - @home.score)
-  claim every trip in @owed { expected.have_all_played(trip.court_at_foul, @home, @away) }
+  claim every side: Side {
+    every kind: FoulKind {
+      every trip in expected.trips(@owed, side, kind) {
+        expected.have_all_played(trip.court_at_foul, @home, @away)
+      }
+    }
+  }
+
   // Nothing is owed or missed until both teams have a five.
-  claim if @owed.size > 0 or @missed_by is not none {
+  claim if not expected.is_nothing_owed(@owed) or @missed_by is not none {
     @home.court.size == 5 and @away.court.size == 5
   }
 
@@ -33,11 +40,6 @@ fn Game.editable_team(self, side: Side) -> edit Team {
 
 pub fn Game.period(self) -> Int { @home.finished_periods.size + 1 }
 
-// Returns the position in `owed` of the trip that a team's next free throw belongs to.
-pub fn Game.find_trip(self, side: Side, kind: FoulKind) -> Int? {
-  @owed.find_where(trip => trip.shooting_side == side and trip.kind == kind)
-}
-
 // Fails with a `referee.Impossible` if the entry couldn't have happened.
 pub fn Game.apply(edit self, entry: Entry, line: Int) {
   claim succeeds == rulebook.allows(old self, entry)
@@ -47,7 +49,7 @@ pub fn Game.apply(edit self, entry: Entry, line: Int) {
 
   // Nobody shoots a free throw that no foul awarded.
   claim if entry is :free_throw(attempt)
-      and expected.trip_position(old self, attempt.shooter.side, attempt.kind) is none {
+      and expected.next_trip(old self, attempt.shooter.side, attempt.kind) is none {
     fails
   }
 
@@ -159,11 +161,9 @@ fn Game.record_foul(edit self, foul: Foul, line: Int) {
   })
 
   if foul.award == :nothing { return }
-  @owed.push(Trip {
+  @owed.queue(foul.by.side.opponent(), foul.kind).push_back(Trip {
     foul_line: line,
     court_at_foul: @court(),
-    shooting_side: foul.by.side.opponent(),
-    kind: foul.kind,
     left: foul.award.free_throws,
     ends_on_miss: foul.award == :one_and_one,
   })
@@ -191,13 +191,13 @@ fn Game.use_free_throw(
   is_made: Bool,
   shooter: Jersey?,
 ) -> Court {
-  position = @find_trip(side, kind) else panic("a foul awarded the free throw")
-  trip = @owed[position]
-  match trip.after_free_throw(is_made, shooter) {
-    some(rest) => @owed[position] = rest
-    none => _ = @owed.remove(position)
-  }
+  claim expected.next_trip(old self, side, kind) is some(used) and result == used.court_at_foul
+  claim expected.have_all_played(result, @home, @away)
+  claim expected.is_owed_after_free_throw(old self, side, kind, is_made, shooter, @owed)
 
+  edit queue = @owed.queue(side, kind)
+  trip = queue.pop_front() else panic("a foul awarded the free throw")
+  if trip.after_free_throw(is_made, shooter) is some(rest) { queue.push_front(rest) }
   trip.court_at_foul
 }
 

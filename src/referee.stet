@@ -53,7 +53,7 @@ pub fn check(game: Game, entry: Entry) {
     :turnover(turnover) => check_turnover(game, turnover)
     :foul(foul) => check_foul(game, foul)
     :free_throw(attempt) => check_free_throw(game, attempt)
-    :forfeit(side, kind) => if game.find_trip(side, kind) is none {
+    :forfeit(side, kind) => if game.owed.next_trip(side, kind) is none {
       fail Impossible.no_foul(side, kind)
     }
   }
@@ -107,11 +107,11 @@ fn check_foul(game: Game, foul: Foul) {
 
 fn check_free_throw(game: Game, attempt: FreeThrow) {
   side = attempt.shooter.side
-  position = game.find_trip(side, attempt.kind) else fail Impossible.no_foul(side, attempt.kind)
+  trip = game.owed.next_trip(side, attempt.kind) else fail Impossible.no_foul(side, attempt.kind)
   check_on_court(game, attempt.shooter)
   if attempt.kind == :technical { return }
 
-  jersey = game.owed[position].last_shooter else return
+  jersey = trip.last_shooter else return
   last_shooter = PlayerId { side, jersey }
   if last_shooter != attempt.shooter and is_on_court(game, last_shooter) {
     fail Impossible.wrong_shooter(last_shooter)
@@ -120,7 +120,7 @@ fn check_free_throw(game: Game, attempt: FreeThrow) {
 
 fn check_play_can_go_on(game: Game) {
   check_started(game)
-  if game.owed.first() is some(trip) { fail Impossible.free_throws_owed(trip.foul_line) }
+  if game.owed.earliest_foul_line() is some(line) { fail Impossible.free_throws_owed(line) }
 }
 
 pub fn check_started(game: Game) {

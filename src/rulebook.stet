@@ -1,7 +1,7 @@
 // Which entries SHORTHAND.md allows at each point in a game, stated for the claims on the referee.
 // None of this runs, and it shares no logic with the code that it checks.
 import ./entry { Entry, FreeThrow, Jersey, PlayerId, Shot, Side }
-import ./expected { is_listed, is_playing, team_of, trip_position }
+import ./expected { is_earliest_foul, is_listed, is_nothing_owed, is_playing, next_trip, team_of }
 import ./game { Game }
 import ./referee { Impossible }
 
@@ -31,7 +31,7 @@ pub spec fn allows(game: Game, entry: Entry) -> Bool {
         is_listed(game, PlayerId { side: foul.by.side, jersey })
       }
     :free_throw(attempt) => has_started(game) and may_shoot(game, attempt)
-    :forfeit(side, kind) => has_started(game) and trip_position(game, side, kind) is not none
+    :forfeit(side, kind) => has_started(game) and next_trip(game, side, kind) is not none
   }
 }
 
@@ -40,7 +40,7 @@ pub spec fn has_started(game: Game) -> Bool {
 }
 
 // Whether there can be an entry from "Play", or the file can end.
-pub spec fn is_in_play(game: Game) -> Bool { has_started(game) and game.owed.size == 0 }
+pub spec fn is_in_play(game: Game) -> Bool { has_started(game) and is_nothing_owed(game.owed) }
 
 spec fn are_on_court_for_shot(game: Game, shot: Shot) -> Bool {
   is_playing(game, shot.shooter) and match shot.outcome {
@@ -52,9 +52,9 @@ spec fn are_on_court_for_shot(game: Game, shot: Shot) -> Bool {
 // A teammate may take over a personal foul's free throws only while their shooter is on the bench.
 spec fn may_shoot(game: Game, attempt: FreeThrow) -> Bool {
   side = attempt.shooter.side
-  position = trip_position(game, side, attempt.kind) else return false
+  trip = next_trip(game, side, attempt.kind) else return false
   is_playing(game, attempt.shooter)
-    and if attempt.kind == :personal and game.owed[position].last_shooter is some(jersey) {
+    and if attempt.kind == :personal and trip.last_shooter is some(jersey) {
       jersey == attempt.shooter.jersey or not is_playing(game, PlayerId { side, jersey })
     }
 }
@@ -78,7 +78,7 @@ pub spec fn is_true_of(game: Game, reason: Impossible) -> Bool {
     :already_on_court(player) | :wrong_shooter(player) => is_playing(game, player)
     :wrong_period(next) => next == game.home.finished_periods.size + 2
     :no_miss => game.missed_by is none
-    :no_foul(side, kind) => trip_position(game, side, kind) is none
-    :free_throws_owed(foul_line) => game.owed.size > 0 and foul_line == game.owed[0].foul_line
+    :no_foul(side, kind) => next_trip(game, side, kind) is none
+    :free_throws_owed(foul_line) => is_earliest_foul(game, foul_line)
   }
 }

@@ -1,4 +1,5 @@
 // Plays a scoresheet line by line, and says on which line it goes wrong.
+import ./entry { FoulKind, Side }
 import ./expected
 import ./game { Game }
 import ./referee
@@ -9,11 +10,12 @@ pub data Mistake { line: Int, message: Text }
 
 pub type Scoresheet { game: Game, pub readonly lines_read: Int = 0 }
   claim @lines_read >= 0
-  claim every trip in @game.owed { 1 <= trip.foul_line <= @lines_read }
 
-  // The first trip that's owed, which is the one that a mistake names, is the earliest in the file.
-  claim every later, trip in @game.owed {
-    every earlier in 0..later { @game.owed[earlier].foul_line < trip.foul_line }
+  // Each queue is in the order of the file, so the earliest foul is at the front of one of them.
+  claim every side: Side {
+    every kind: FoulKind {
+      expected.are_in_file_order(expected.trips(@game.owed, side, kind), @lines_read)
+    }
   }
 
 pub fn Scoresheet.new() -> Scoresheet {
@@ -44,8 +46,11 @@ pub fn Scoresheet.finish(take self) -> Game {
   claim succeeds == rulebook.is_in_play(@game)
   claim if succeeds { identical(result, @game) }
   claim if fails mistake {
-    mistake.line
-      == if rulebook.has_started(@game) { @game.owed[0].foul_line } else { max(@lines_read, 1) }
+    if rulebook.has_started(@game) {
+      expected.is_earliest_foul(@game, mistake.line)
+    } else {
+      mistake.line == max(@lines_read, 1)
+    }
   }
 
   referee.check_started(@game) catch e {
@@ -53,11 +58,8 @@ pub fn Scoresheet.finish(take self) -> Game {
     fail Mistake { line: max(@lines_read, 1), message: "the file ends, but {e.message()}" }
   }
 
-  if @game.owed.first() is some(trip) {
-    fail Mistake {
-      line: trip.foul_line,
-      message: "the file ends, but this foul still owes a free throw",
-    }
+  if @game.owed.earliest_foul_line() is some(line) {
+    fail Mistake { line, message: "the file ends, but this foul still owes a free throw" }
   }
 
   @game
