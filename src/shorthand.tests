@@ -101,6 +101,15 @@ test "technical fouls and their free throws" {
   expect complaint("A foul") == "expected a player such as H4, not \"A\""
 }
 
+test "a technical foul's wrong count isn't answered by offering a one-and-one" {
+  expect complaint("H4 tech 4") == "expected 1, 2 or 3 free throws, not \"4\""
+}
+
+test "a misspelled team isn't answered by asking only for a player" {
+  expect complaint("Home {each("= Hawks", "reb", "to", "tech")}")
+    == "expected H, A or a player such as H4, not \"Home\""
+}
+
 test "one-and-ones and forfeits" {
   expect parse("H4 foul 1+1")
     == Entry.foul(Foul { by: h4.party(), kind: :personal, award: :one_and_one })
