@@ -130,3 +130,19 @@ test "anything else is a mistake" {
   expect complaint("H4 4+") == "\"4+\" isn't a code"
   expect complaint([0xff]) == "the line isn't UTF-8"
 }
+
+// Each has a _ where a team, a player or a number of free throws goes. Messages show how a player
+// is written by the example H4, so any player there is one of the home team.
+const lines_with_a_gap: List<Text> = [
+  "_ = Name", "_ for H7", "_ 2+", "_ 2-", "_ 3+", "_ 3-", "_ reb", "_ to", "_ foul", "_ tech",
+  "_ ft+", "_ ft-", "_ tf+", "_ tf-", "_ ftx", "_ tfx", "five _ H1 H2 H3 H5", "five H1 H2 H3 H5 _",
+  "H7 for _", "H7 2+ _", "A7 2- _", "A7 to _", "H7 foul _", "H7 tech _",
+]
+
+test "a complaint about a word offers exactly what could be written in its place" {
+  line = each(lines_with_a_gap)
+  word = each("H", "A", "H4", "1", "2", "3", "4", "1+1")
+  is_offered = complaint(line.replace("_", "?")).replace(",", "").words().has(word)
+  is_readable = complaint(line.replace("_", word)) == "no complaint"
+  expect is_offered == is_readable
+}
