@@ -154,7 +154,10 @@ fn parse_award(kind: FoulKind, details: [Str]) -> Award {
     "3" => :three
     "1+1" if kind == :personal => :one_and_one
     "1+1" => fail Unreadable { message: "a technical foul can't award a one-and-one" }
-    else => fail Unreadable { message: "expected 1, 2, 3 or 1+1 free throws, not \"{word}\"" }
+    else => {
+      counts = if kind == :personal { "1, 2, 3 or 1+1" } else { "1, 2 or 3" }
+      fail Unreadable { message: "expected {counts} free throws, not \"{word}\"" }
+    }
   }
 }
 
@@ -191,7 +194,8 @@ fn parse_teammate(word: Str, of: PlayerId) -> Jersey {
 
 fn parse_party(word: Str) -> Party {
   if to_side(word) is some(side) { return Party { side, jersey: none } }
-  parse_player(word).party()
+  if to_player(word) is some(player) { return player.party() }
+  fail Unreadable { message: "expected H, A or a player such as H4, not \"{word}\"" }
 }
 
 fn parse_player(word: Str) -> PlayerId {
