@@ -75,7 +75,10 @@ pub spec fn is_true_of(game: Game, reason: Impossible) -> Bool {
     :not_on_roster(player) => not is_listed(game, player)
     :no_starters(side) => team_of(game, side).court.size == 0
     :on_bench(player) => is_listed(game, player) and not is_playing(game, player)
-    :already_on_court(player) | :wrong_shooter(player) => is_playing(game, player)
+    :already_on_court(player) => is_playing(game, player)
+    :wrong_shooter(player) => is_playing(game, player)
+      and next_trip(game, player.side, :personal) is some(trip)
+      and trip.last_shooter == player.jersey
     :wrong_period(next) => next == game.home.finished_periods.size + 2
     :no_miss => game.missed_by is none
     :no_foul(side, kind) => next_trip(game, side, kind) is none
