@@ -2,8 +2,20 @@
 // and it shares no logic with the code that it checks.
 import ./entry { Award, Entry, Foul, FoulKind, FreeThrow, Jersey, PlayerId, Side }
 import ./game { Game }
+import ./stats { Stats }
 import ./team { Team }
 import ./trip { Court, Owed, Trip }
+
+// The claims about each entry only say what it changes, so this says where a game begins.
+pub spec fn is_blank(game: Game) -> Bool {
+  is_nothing_owed(game.owed) and game.missed_by is none and every side: Side {
+    team = team_of(game, side)
+    team.name is none
+      and team.players.size == 0
+      and team.finished_periods.size == 0
+      and team.own_stats == Stats {}
+  }
+}
 
 pub spec fn is_recorded(before: Game, entry: Entry, line: Int, after: Game) -> Bool {
   are_points_right(before, entry, after)

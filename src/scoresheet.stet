@@ -19,7 +19,7 @@ pub type Scoresheet { game: Game, pub readonly lines_read: Int = 0 }
   }
 
 pub fn Scoresheet.new() -> Scoresheet {
-  claim result.lines_read == 0
+  claim result.lines_read == 0 and expected.is_blank(result.game)
 
   Scoresheet { game: Game() }
 }
