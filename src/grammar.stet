@@ -121,3 +121,14 @@ spec fn is_code(word: [u8], code: Str) -> Bool { word.lower_ascii() == code }
 spec fn other(side: Side) -> Side {
   if side == :home { :away } else { :home }
 }
+
+// The claims on the parser cover every Entry, so its types mustn't leave out a jersey or a lineup.
+claim every digits: Text {
+  (Jersey.of(digits) is not none)
+    == (1 <= digits.size <= 2 and every digit in digits.bytes { '0' <= digit <= '9' })
+}
+
+claim every jerseys: List<Jersey> {
+  (Five.of(jerseys) is not none)
+    == (jerseys.size == 5 and every at, jersey in jerseys { not jerseys[..at].has(jersey) })
+}
