@@ -29,6 +29,7 @@ pub fn render(game: Game) -> Text {
 
 fn scoreboard_rows(game: Game) -> List<List<Text>> {
   claim result.size == 3
+  claim expected_rows.is_period_heading_row(result[0], game)
   claim expected_rows.is_score_row(result[1], game, :home)
   claim expected_rows.is_score_row(result[2], game, :away)
 

@@ -6,6 +6,13 @@ import ./game { Game }
 import ./stats { Stats }
 import ./team { Player }
 
+pub spec fn is_period_heading_row(row: [Text], game: Game) -> Bool {
+  periods = game.home.finished_periods.size + 1
+  row.size == periods + 2
+    and (every period in 1..=periods { row[period] == signed_decimal(period) })
+    and row[periods + 1] == "Final"
+}
+
 // The periods' points are followed by the final score.
 pub spec fn is_score_row(row: [Text], game: Game, side: Side) -> Bool {
   team = team_of(game, side)

@@ -14,6 +14,7 @@ pub type Game {
 }
   claim @home.total_plus_minus() == 5 * (@home.score - @away.score)
   claim @away.total_plus_minus() == 5 * (@away.score - @home.score)
+  claim @home.finished_periods.size == @away.finished_periods.size
   claim every side: Side {
     every kind: FoulKind {
       every trip in expected.trips(@owed, side, kind) {
