@@ -63,6 +63,27 @@ test "reads a file that was saved on Windows" with scenarios {
   })
 }
 
+test "a long line is read whole, as one line" with scenarios {
+  with_tool(() => {
+    gap = " ".repeat(70_000)
+    expect run_after_opening("#{gap}H7 2+\nH1 2+{gap}H6") == mistake("line 18: H6 is on the bench")
+
+    name = "Zoë{"-Marie".repeat(100)}"
+    expect run_after_opening("H8 = {name}\nH8 for H1").stdout.contains("\n8  {name}  ")
+  })
+}
+
+test "the periods line up, however many there are" with scenarios {
+  with_tool(() => {
+    periods = List.filled_by(16, index => "period {index + 2}").join("\n")
+    expect run_after_opening("{periods}\n{"A1 3+\n".repeat(4)}").stdout.lines()[..3] == [
+      "Period  1  2  3  4  5  6  7  8  9  10  11  12  13  14  15  16  17  Final",
+      "Home    0  0  0  0  0  0  0  0  0   0   0   0   0   0   0   0   0      0",
+      "Away    0  0  0  0  0  0  0  0  0   0   0   0   0   0   0   0  12     12",
+    ]
+  })
+}
+
 test "a byte-order mark is only ignored at the start of the file" with scenarios {
   with_tool(() => {
     expect run_after_opening("\u{feff}H1 2+")
