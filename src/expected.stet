@@ -23,6 +23,7 @@ pub spec fn is_recorded(before: Game, entry: Entry, line: Int, after: Game) -> B
     and are_lineups_right(before, entry, after)
     and is_owed_after(before, entry, line, after.owed)
     and are_rosters_right(before, entry, after)
+    and are_roles_right(before, entry, after)
     and is_period_right(before, entry, after)
     and is_miss_right(entry, after)
 }
@@ -59,6 +60,19 @@ pub spec fn are_rosters_right(before: Game, entry: Entry, after: Game) -> Bool {
 
 spec fn team_name_after(before: Game, entry: Entry, side: Side) -> Text? {
   if entry is :team_name(named, name) and named == side { name } else { team_of(before, side).name }
+}
+
+// A team's first five are its starters, and anyone else who is ever on court is a substitute.
+pub spec fn are_roles_right(before: Game, entry: Entry, after: Game) -> Bool {
+  every player: PlayerId {
+    team = team_of(before, player.side)
+    role = team_of(after, player.side).role_of(player.jersey)
+    if team.has_played(player.jersey) or not is_playing_after(before, entry, player) {
+      role == team.role_of(player.jersey)
+    } else {
+      role == if team.court.size == 0 { :starter } else { :substitute }
+    }
+  }
 }
 
 // Only a `period` finishes one, and it records each team's points since the one before.

@@ -73,6 +73,7 @@ fn Game.record(edit self, entry: Entry, line: Int) {
   claim expected.are_lineups_right(old self, entry, self)
   claim expected.is_owed_after(old self, entry, line, @owed)
   claim expected.are_rosters_right(old self, entry, self)
+  claim expected.are_roles_right(old self, entry, self)
   claim expected.is_period_right(old self, entry, self)
 
   match entry {

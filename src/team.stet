@@ -44,26 +44,42 @@ pub spec fn Team.plus_minus_of(self, jersey: Jersey) -> Int {
   @players.get(jersey)?.plus_minus else 0
 }
 
+pub spec fn Team.role_of(self, jersey: Jersey) -> Role {
+  @players.get(jersey)?.role else :did_not_play
+}
+
 pub spec fn Team.total_plus_minus(self) -> Int {
   @players.values().sum(player => player.plus_minus)
 }
 
-// Whether the roster is the same as it was `before`, and those who had played still have.
-pub spec fn Team.has_roster_of(self, before: Team) -> Bool {
+// Whether the roster is the same as it was `before`, and each player's role is too, except that any
+// of `entering` who hadn't played now have `role`.
+pub spec fn Team.has_roster_with(self, before: Team, entering: [Jersey], role: Role) -> Bool {
   every jersey: Jersey {
+    is_new = entering.has(jersey) and not before.has_played(jersey)
     @players.has(jersey) == before.players.has(jersey)
-      and if before.has_played(jersey) { @has_played(jersey) }
+      and @role_of(jersey) == if is_new { role } else { before.role_of(jersey) }
   }
 }
 
-// Whether the roster, points and plus-minus are the same as they were `before`.
+// Whether the roster and each player's role are the same as they were `before`.
+pub spec fn Team.has_roster_of(self, before: Team) -> Bool {
+  every jersey: Jersey {
+    @players.has(jersey) == before.players.has(jersey)
+      and @role_of(jersey) == before.role_of(jersey)
+  }
+}
+
+// Whether the roster, roles, points and plus-minus are the same as they were `before`.
 pub spec fn Team.has_figures_of(self, before: Team) -> Bool {
-  @total_plus_minus() == before.total_plus_minus()
-    and @has_roster_of(before)
-    and every jersey: Jersey {
-      @points_of(jersey) == before.points_of(jersey)
-        and @plus_minus_of(jersey) == before.plus_minus_of(jersey)
-    }
+  @has_roster_of(before) and @has_scoring_of(before)
+}
+
+pub spec fn Team.has_scoring_of(self, before: Team) -> Bool {
+  @total_plus_minus() == before.total_plus_minus() and every jersey: Jersey {
+    @points_of(jersey) == before.points_of(jersey)
+      and @plus_minus_of(jersey) == before.plus_minus_of(jersey)
+  }
 }
 
 pub fn Team.set_name(edit self, name: Str) { @name = name }
@@ -89,7 +105,12 @@ pub fn Team.add_player(edit self, jersey: Jersey, name: Str) {
 
 pub fn Team.set_five(edit self, five: Five) {
   proved require every jersey in five { @players.has(jersey) }
-  claim @has_figures_of(old self)
+  claim @has_scoring_of(old self)
+  claim @has_roster_with(
+    old self,
+    five,
+    if (old @court).is_empty() { :starter } else { :substitute },
+  )
 
   role: Role = if @court.is_empty() { :starter } else { :substitute }
   for jersey in five { @players[jersey].take_court(role) }
@@ -98,7 +119,8 @@ pub fn Team.set_five(edit self, five: Five) {
 
 pub fn Team.substitute(edit self, entering: Jersey, leaving: Jersey) {
   proved require @players.has(entering), not @court.has(entering)
-  claim @has_figures_of(old self)
+  claim @has_scoring_of(old self)
+  claim @has_roster_with(old self, [entering], :substitute)
 
   position = @court.find(leaving) else panic("the player who leaves is on court")
   @court[position] = entering
