@@ -9,6 +9,10 @@
   substitution or foul, later reports would blame lines that are right.
 - **Is `period 02` an entry?** Yes, it's `period 2`, as it always has been. Only jersey numbers and
   a foul's free throws have to be written exactly.
+- **Should a CR with no LF end a line, or be a mistake?** It's white space, as SHORTHAND.md says. So in
+  a file that mixes such endings with LF, an entry that follows a comment or a name and a lone CR
+  becomes part of that comment or name, and is left out of the box score with no message.
+- **May a name hold a `#`?** No, it begins a comment, so `H = District #9` names the team District.
 
 ## Rules that must always hold
 1. A free throw's plus-minus goes to the ten players who were on court at its foul, whoever has come

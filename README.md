@@ -56,10 +56,12 @@ These hold for any sequence of lines.
 **Scoring** ([expected.stet](src/expected.stet))
 - A foul remembers the ten players on court, and nothing later changes that. A made free throw moves
   the plus-minus of exactly those ten, and a basket moves that of the ten on court. Nothing else does.
+- A game begins in period 1, with no names, players or points.
 - Points go to the shooter alone, in the period that's being played. A team's score is the sum of its
   players' points, and of its periods'.
 - Each team's plus-minus figures add up to five times its lead or deficit.
 - A lineup is five different players from the roster, and changes only as a `five` or a `for` says.
+  A team's first five are its starters.
 
 **Reporting a mistake** ([scoresheet.stet](src/scoresheet.stet), [main.stet](src/main.stet))
 - The first line that's a mistake ends the reading, and is reported with its own number. The exit
@@ -68,8 +70,9 @@ These hold for any sequence of lines.
   is on its last line, or on that of the earliest foul that still owes.
 
 **Printing** ([expected_rows.stet](src/expected_rows.stet))
-- The cells for PTS, +/-, the periods and the final score hold the figures above. Each player has one
-  row, and one who is shown as DNP has no points or plus-minus.
+- The cells for PTS, +/-, the periods and the final score hold the figures above, under the right
+  headings. Each player has one row, where a star is added to the name of a starter and nobody else.
+- A player who is shown as DNP was never on court, and has no points or plus-minus.
 - The Team row is there if and only if it isn't empty, and an unnamed team is Home or Away.
 - The tables of those cells are what's written to standard output.
 
@@ -84,9 +87,10 @@ These hold for any sequence of lines.
 
 ## What's only tested
 Besides those: the statistics other than PTS and +/-, the players' names, their order on the roster,
-who is marked as a starter, that nobody who played is shown as DNP, the wording of messages and which
-of several true reasons is given, and exit codes 0, 2 and 3.
+that a player who never came on and has no technical is shown as DNP, the wording of messages and
+which of several true reasons is given, exit codes 0, 2 and 3, and speed.
 
 There are examples of each, and a separate [model](src/model.tests) writes whole files: rosters in any
 order, early and impossible entries, and blank, comment and unreadable lines. The program has to give
-the model's box score word for word, or its line number. A script runs a game of a million lines.
+the model's box score word for word, or its line number. Scripts run a game of a million lines, and
+games in which 100,000 fouls owe free throws at once.
