@@ -1,18 +1,9 @@
 # Notes
 
 ## Open questions
-- **Which league's rules?** The spec names none, so the scorer writes how many free throws each foul
-  awards. The program doesn't work out the bonus, and nobody fouls out.
-- **May a player shoot who wasn't on court at the foul?** Yes, since a substitute shoots for an
-  injured player. The substitute gets the points, and the player who left gets the plus-minus.
-- **Should every mistake in a file be reported at once?** Only the first is. After a lost
-  substitution or foul, later reports would blame lines that are right.
-- **Is `period 02` an entry?** Yes, it's `period 2`, as it always has been. Only jersey numbers and
-  a foul's free throws have to be written exactly.
-- **Should a CR with no LF end a line, or be a mistake?** It's white space, as SHORTHAND.md says. So in
-  a file that mixes such endings with LF, an entry that follows a comment or a name and a lone CR
-  becomes part of that comment or name, and is left out of the box score with no message.
-- **May a name hold a `#`?** No, it begins a comment, so `H = District #9` names the team District.
+- **Should a foul with no time stop an untimed lineup change, even while the clock is held for free
+  throws?** It does, as the ticket says. So after `5:32 A1 foul 2` and `A tech 1`, a bare `H6 for H1`
+  is a mistake, though it can only have been at 5:32. Writing the time on either line mends it.
 
 ## Rules that must always hold
 1. A free throw's plus-minus goes to the ten players who were on court at its foul, whoever has come
@@ -23,8 +14,17 @@
 5. Nobody scores from the bench, and nobody shoots a free throw that no foul awarded.
 6. An impossible or unreadable entry is reported with its line number, and no box score is printed.
 7. The program reads exactly the shorthand that SHORTHAND.md defines.
+8. A player's minutes are exactly the clock time for which they were on court, so each team's add up
+   to five times the time played.
+9. The clock never runs backward, or while a free throw is owed.
+10. Adding a clock and times to a sheet changes no points, plus-minus or other statistic.
 
 ## Other rules that a user would notice
+- No league is assumed. The scorer writes how many free throws each foul awards, the program doesn't
+  work out the bonus, and nobody fouls out.
+- A player who wasn't on court at a foul may shoot its free throws. They get the points, and the
+  player who left gets the plus-minus.
+- A lone CR is white space, so it doesn't end a comment or a name. A `#` begins a comment even in a name.
 - Players are listed in the order that they were added to the roster.
 - A player who was never on court is shown as DNP, unless they were given a technical foul.
 - A team's own rebounds, turnovers and technicals are in a Team row, which is left out if there are
@@ -35,3 +35,14 @@
 - A file that ends with a free throw owed is reported at the line of its foul. One that ends without
   both starting fives is reported at its last line.
 - If several fouls still owe free throws, a mistake names the earliest.
+- A sheet with a `clock` has a MIN column before PTS, with each player's exact time, such as `7:05` or
+  `160:00`. DNP goes in that column. Anyone else who had no time on court shows `0:00`, as does the
+  Team row, and the Total row has the column's sum.
+- A `period`, or the end of the file, runs the period down to 0:00 with those who are on court, unless
+  an `end` has stopped the clock.
+- A lineup change with no time happens at the last time written in the period, or at its start. It's
+  a mistake if a two, a three, a rebound, a turnover or a foul has been written since with no time.
+- If a foul has no time, the first time that's written during its free throws is taken as the foul's.
+  So the clock ran down to it before the foul, and it's held there until none is owed.
+- With a `clock`, overtime begins only from a tie, and the scoreboard heads it OT, 2OT and so on. The
+  file may end in any period, with any score.
