@@ -59,3 +59,14 @@ three, or after an `ft-` that leaves no free throws owed.
 - While free throws are owed, lineups may change and more fouls may be called, but there can be no
   entry from "Play", and the file can't end. So write a basket or a turnover before the foul that
   goes with it.
+
+## The clock
+A sheet needn't have a clock. A **time** is one or two digits, a colon, and two digits from 00 to 59,
+such as `5:32` or `00:45`.
+
+| Entry | Meaning |
+|-|-|
+| `clock 4 8:00 4:00` | The number of regular periods (one digit, 1 to 9), their length, and an overtime's length. Both lengths are above 0:00. It may be written once, before any `five`. |
+
+A period after the regular ones is an **overtime**, and may begin only if the score is tied. It's still
+written as `period 5`, and the scoreboard heads it `OT`, then `2OT`, `3OT` and so on.

@@ -33,8 +33,16 @@ fn scoreboard_rows(game: Game) -> List<List<Text>> {
   claim expected_rows.is_score_row(result[1], game, :home)
   claim expected_rows.is_score_row(result[2], game, :away)
 
-  periods = List.filled_by(game.period(), index => "{index + 1}")
+  periods = List.filled_by(game.period(), index => period_heading(game, index + 1))
   [[Text("Period")] + periods + ["Final"], score_row(game, :home), score_row(game, :away)]
+}
+
+fn period_heading(game: Game, period: Int) -> Text {
+  match game.overtime_number(period) {
+    none => "{period}"
+    some(1) => "OT"
+    some(number) => "{number}OT"
+  }
 }
 
 fn score_row(game: Game, side: Side) -> List<Text> {

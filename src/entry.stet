@@ -63,7 +63,15 @@ pub data FreeThrow { shooter: PlayerId, kind: FoulKind, is_made: Bool }
 
 pub data Substitution { side: Side, entering: Jersey, leaving: Jersey }
 
+// A reading of the game clock in seconds, from 0:00 to 99:59.
+pub type Time = Int where 0 <= it < 100 * 60
+pub type Length = Time where it > 0
+pub type PeriodCount = Int where 1 <= it <= 9
+
+pub data Timing { regular_periods: PeriodCount, period_length: Length, overtime_length: Length }
+
 pub type Entry =
+  | clock(Timing)
   | team_name(Side, Text)
   | player_name(PlayerId, Text)
   | five(Side, Five)

@@ -9,8 +9,17 @@ import ./team { Player }
 pub spec fn is_period_heading_row(row: [Text], game: Game) -> Bool {
   periods = game.home.finished_periods.size + 1
   row.size == periods + 2
-    and (every period in 1..=periods { row[period] == signed_decimal(period) })
+    and (every period in 1..=periods { is_period_heading(row[period], game, period) })
     and row[periods + 1] == "Final"
+}
+
+pub spec fn is_period_heading(cell: Str, game: Game, period: Int) -> Bool {
+  if game.clock is some(clock) and period > clock.timing.regular_periods {
+    overtime = period - clock.timing.regular_periods
+    if overtime == 1 { cell == "OT" } else { cell == signed_decimal(overtime) + "OT".bytes }
+  } else {
+    cell == signed_decimal(period)
+  }
 }
 
 // The periods' points are followed by the final score.

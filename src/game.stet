@@ -1,6 +1,7 @@
 // The state of a game, and how each entry changes it.
 import ./entry { Entry, Foul, FoulKind, FreeThrow, Jersey, Party, PlayerId, Shot, Side, Turnover }
 import ./expected
+import ./game_clock { GameClock }
 import ./referee
 import ./rulebook
 import ./team { Team }
@@ -11,6 +12,7 @@ pub type Game {
   pub readonly away: Team,
   pub readonly owed: Owed = Owed {},
   pub readonly missed_by: Side? = none,  // Whose miss the next entry may rebound.
+  pub readonly clock: GameClock? = none,
 }
   claim @home.total_plus_minus() == 5 * (@home.score - @away.score)
   claim @away.total_plus_minus() == 5 * (@away.score - @home.score)
@@ -40,6 +42,12 @@ fn Game.editable_team(self, side: Side) -> edit Team {
 }
 
 pub fn Game.period(self) -> Int { @home.finished_periods.size + 1 }
+
+// Which overtime a period is, counting from 1. Without a clock, no period is known to be one.
+pub fn Game.overtime_number(self, period: Int) -> Int? {
+  regular_periods = try @clock?.timing.regular_periods
+  if period > regular_periods { period - regular_periods } else { none }
+}
 
 // Fails with a `referee.Impossible` if the entry couldn't have happened.
 pub fn Game.apply(edit self, entry: Entry, line: Int) {
@@ -77,6 +85,7 @@ fn Game.record(edit self, entry: Entry, line: Int) {
   claim expected.is_period_right(old self, entry, self)
 
   match entry {
+    :clock(timing) => @clock = GameClock(timing)
     :team_name(side, name) => @editable_team(side).set_name(name)
     :player_name(player, name) => @editable_team(player.side).add_player(player.jersey, name)
     :five(side, five) => @editable_team(side).set_five(five)

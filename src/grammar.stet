@@ -1,6 +1,6 @@
 // How SHORTHAND.md writes each entry, stated for the claims on the parser. None of this runs, and
 // it shares no logic with the code that it checks.
-import ./entry { Award, Entry, Five, Foul, FreeThrow, Jersey, Party, Shot, Side }
+import ./entry { Award, Entry, Five, Foul, FreeThrow, Jersey, Party, Shot, Side, Timing }
 
 // The words of a line, up to any comment.
 pub spec fn words_of(line: [u8]) -> List<List<u8>> {
@@ -9,11 +9,20 @@ pub spec fn words_of(line: [u8]) -> List<List<u8>> {
 
 pub spec fn spells(words: [List<u8>], entry: Entry) -> Bool {
   words.size >= 2 and match entry {
+    :clock(timing) => is_code(words[0], "clock") and lists_timing(words[1..], timing)
     :five(side, five) => is_code(words[0], "five") and lists_five(words[1..], side, five)
     :period(number) =>
       words.size == 2 and is_code(words[0], "period") and is_number(words[1], number)
     else => spells_coded(words[0], words[1], words[2..], entry)
   }
+}
+
+pub spec fn lists_timing(words: [List<u8>], timing: Timing) -> Bool {
+  words.size == 3
+    and words[0].size == 1
+    and is_number(words[0], timing.regular_periods)
+    and is_time(words[1], timing.period_length)
+    and is_time(words[2], timing.overtime_length)
 }
 
 pub spec fn lists_five(words: [List<u8>], side: Side, five: Five) -> Bool {
@@ -44,7 +53,7 @@ pub spec fn spells_coded(subject: [u8], code: [u8], details: [List<u8>], entry: 
     :forfeit(side, kind) => is_team(subject, side)
       and is_code(code, if kind == :personal { "ftx" } else { "tfx" })
       and details.size == 0
-    :five(_, _) | :period(_) => false
+    :clock(_) | :five(_, _) | :period(_) => false
   }
 }
 
@@ -108,6 +117,15 @@ pub spec fn is_player(word: [u8], side: Side, jersey: [u8]) -> Bool {
 
 pub spec fn is_team(word: [u8], side: Side) -> Bool {
   if side == :home { word == "H" or word == "h" } else { word == "A" or word == "a" }
+}
+
+// One or two digits, a colon, and two digits from 00 to 59.
+pub spec fn is_time(word: [u8], seconds: Int) -> Bool {
+  colon = word.size - 3
+  1 <= colon <= 2
+    and is_number(word[..colon], seconds / 60)
+    and word[colon] == ':'
+    and is_number(word[colon + 1..], seconds % 60)
 }
 
 spec fn is_number(word: [u8], number: Int) -> Bool {

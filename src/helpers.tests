@@ -27,3 +27,6 @@ pub fn play_from(start: [Text], entries: Str) -> Game {
 }
 
 pub fn play(entries: Str) -> Game { play_from(opening(), entries) }
+
+// The opening, in a game of two periods of 8:00, with overtimes of 4:00.
+pub fn timed_opening() -> List<Text> { [Text("clock 2 8:00 4:00")] + opening() }

@@ -1,7 +1,7 @@
 // These tests run the real main on a simulated machine.
 import sim
 import server/scenarios { CommandResult, run_command, start_command }
-import ./helpers { opening }
+import ./helpers { opening, timed_opening }
 import ./model { Line, Step, write_game }
 
 const sample: Str = embed "../samples/scrimmage.txt"
@@ -49,6 +49,11 @@ fn run_after_opening(rest: Str) -> CommandResult {
   run_command("-", input: "{opening().join("\n")}\n{rest}")
 }
 
+// With a clock, `rest` begins on line 18.
+fn run_after_timed_opening(rest: Str) -> CommandResult {
+  run_command("-", input: "{timed_opening().join("\n")}\n{rest}")
+}
+
 test "prints the box score of a file or of standard input" with scenarios {
   with_tool(() => {
     expect run_command("game.txt") == CommandResult { stdout: sample_box_score }
@@ -81,6 +86,18 @@ test "the periods line up, however many there are" with scenarios {
       "Home    0  0  0  0  0  0  0  0  0   0   0   0   0   0   0   0   0      0",
       "Away    0  0  0  0  0  0  0  0  0   0   0   0   0   0   0   0  12     12",
     ]
+  })
+}
+
+test "with a clock, the periods after the regular ones are headed as overtimes" with scenarios {
+  with_tool(() => {
+    expect run_after_timed_opening("period 2\nperiod 3\nperiod 4\nperiod 5\nH1 2+").stdout
+        .lines()[..3]
+      == [
+        "Period  1  2  OT  2OT  3OT  Final",
+        "Home    0  0   0    0    2      2",
+        "Away    0  0   0    0    0      0",
+      ]
   })
 }
 

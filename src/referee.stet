@@ -6,6 +6,8 @@ import ./game { Game }
 import ./rulebook
 
 pub type Impossible =
+  | clock_set_twice
+  | clock_after_five
   | team_named_twice(Side)
   | listed_twice(PlayerId)
   | not_on_roster(PlayerId)
@@ -13,6 +15,7 @@ pub type Impossible =
   | on_bench(PlayerId)
   | already_on_court(PlayerId)
   | wrong_period(next: Int)
+  | not_tied(home_score: Int, away_score: Int)
   | no_miss
   | no_foul(Side, FoulKind)
   | wrong_shooter(PlayerId)
@@ -20,6 +23,8 @@ pub type Impossible =
 
 pub fn Impossible.message(self) -> Text {
   match self {
+    :clock_set_twice => "the clock is already set"
+    :clock_after_five => "the clock has to be set before any five"
     :team_named_twice(side) => "team {side.letter} already has a name"
     :listed_twice(player) => "{player} is already on the roster"
     :not_on_roster(player) => "{player} isn't on the roster"
@@ -27,6 +32,7 @@ pub fn Impossible.message(self) -> Text {
     :on_bench(player) => "{player} is on the bench"
     :already_on_court(player) => "{player} is already on court"
     :wrong_period(next) => "the next period is {next}"
+    :not_tied(home, away) => "overtime needs a tie, but the score is H {home}, A {away}"
     :no_miss => "a rebound has to come right after a miss that stays in play"
     :no_foul(side, kind) => "no {kind.name} foul has left team {side.letter} a free throw to shoot"
     :wrong_shooter(player) => "{player} is shooting these free throws, and is still on court"
@@ -39,6 +45,7 @@ pub fn check(game: Game, entry: Entry) {
   claim if fails reason { rulebook.is_true_of(game, reason) }
 
   match entry {
+    :clock(_) => check_clock(game)
     :team_name(side, _) => if game.team(side).name is not none {
       fail Impossible.team_named_twice(side)
     }
@@ -59,6 +66,13 @@ pub fn check(game: Game, entry: Entry) {
   }
 }
 
+fn check_clock(game: Game) {
+  if game.clock is not none { fail Impossible.clock_set_twice }
+  if not game.home.court.is_empty() or not game.away.court.is_empty() {
+    fail Impossible.clock_after_five
+  }
+}
+
 fn check_substitution(game: Game, change: Substitution) {
   entering = PlayerId { side: change.side, jersey: change.entering }
   check_on_roster(game, entering)
@@ -70,6 +84,9 @@ fn check_period(game: Game, number: Int) {
   check_play_can_go_on(game)
   next = game.period() + 1
   if number != next { fail Impossible.wrong_period(next) }
+  if game.overtime_number(next) is not none and game.home.score != game.away.score {
+    fail Impossible.not_tied(game.home.score, game.away.score)
+  }
 }
 
 fn check_shot(game: Game, shot: Shot) {

@@ -1,4 +1,4 @@
-import ./helpers { opening, play_from, rosters }
+import ./helpers { opening, play_from, rosters, timed_opening }
 
 fn ruling_from(start: [Text], entries: Str) -> Text {
   _ = play_from(start, entries) catch e { return e.message() }
@@ -6,6 +6,8 @@ fn ruling_from(start: [Text], entries: Str) -> Text {
 }
 
 fn ruling(entries: Str) -> Text { ruling_from(opening(), entries) }
+
+fn timed_ruling(entries: Str) -> Text { ruling_from(timed_opening(), entries) }
 
 test "teams and players are named once" {
   expect ruling("H = Hawks; A = Owls; H8 = Late Arrival; H8 for H1; H8 2+") == "allowed"
@@ -114,4 +116,20 @@ test "a rebound needs a miss that stays in play" {
 test "periods go up by one" {
   expect ruling("period {each(0, 1, 3)}") == "the next period is 2"
   expect ruling("period 2; period 2") == "the next period is 3"
+}
+
+test "the clock is set once, before any five" {
+  clock = "clock 4 8:00 4:00"
+  expect ruling_from(rosters(), "{clock}; H8 = Late Arrival") == "allowed"
+  expect ruling_from(rosters(), "{clock}; {clock}") == "the clock is already set"
+  expect ruling_from(rosters(), "five {each("H1 H2 H3 H4 H5", "A1 A2 A3 A4 A5")}; {clock}")
+    == "the clock has to be set before any five"
+}
+
+test "each overtime begins from a tie" {
+  expect timed_ruling("H1 2+; period 2; A1 2+; period 3; period 4; H1 2+") == "allowed"
+  expect timed_ruling("H1 3+; period 2; A1 2+; period 3")
+    == "overtime needs a tie, but the score is H 3, A 2"
+  expect timed_ruling("period 2; period 3; A1 2+; period 4")
+    == "overtime needs a tie, but the score is H 0, A 2"
 }

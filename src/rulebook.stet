@@ -7,6 +7,7 @@ import ./referee { Impossible }
 
 pub spec fn allows(game: Game, entry: Entry) -> Bool {
   match entry {
+    :clock(_) => game.clock is none and not has_any_five(game)
     :team_name(side, _) => team_of(game, side).name is none
     :player_name(player, _) => not is_listed(game, player)
     :five(side, five) => every jersey in five { is_listed(game, PlayerId { side, jersey }) }
@@ -16,7 +17,9 @@ pub spec fn allows(game: Game, entry: Entry) -> Bool {
     })
       and not is_playing(game, PlayerId { side: change.side, jersey: change.entering })
       and is_playing(game, PlayerId { side: change.side, jersey: change.leaving })
-    :period(number) => is_in_play(game) and number == game.home.finished_periods.size + 2
+    :period(number) => is_in_play(game)
+      and number == game.home.finished_periods.size + 2
+      and if is_overtime_next(game) { game.home.score == game.away.score }
     :shot(shot) => is_in_play(game) and are_on_court_for_shot(game, shot)
     :rebound(by) => has_started(game)
       and game.missed_by is not none
@@ -37,6 +40,12 @@ pub spec fn allows(game: Game, entry: Entry) -> Bool {
 
 pub spec fn has_started(game: Game) -> Bool {
   game.home.court.size == 5 and game.away.court.size == 5
+}
+
+spec fn has_any_five(game: Game) -> Bool { game.home.court.size == 5 or game.away.court.size == 5 }
+
+spec fn is_overtime_next(game: Game) -> Bool {
+  game.clock is some(clock) and game.home.finished_periods.size + 1 >= clock.timing.regular_periods
 }
 
 // Whether there can be an entry from "Play", or the file can end.
@@ -70,6 +79,8 @@ spec fn other(side: Side) -> Side {
 // Whether what a refusal tells the scorer about the game is so.
 pub spec fn is_true_of(game: Game, reason: Impossible) -> Bool {
   match reason {
+    :clock_set_twice => game.clock is not none
+    :clock_after_five => has_any_five(game)
     :team_named_twice(side) => team_of(game, side).name is not none
     :listed_twice(player) => is_listed(game, player)
     :not_on_roster(player) => not is_listed(game, player)
@@ -80,6 +91,10 @@ pub spec fn is_true_of(game: Game, reason: Impossible) -> Bool {
       and next_trip(game, player.side, :personal) is some(trip)
       and trip.last_shooter == player.jersey
     :wrong_period(next) => next == game.home.finished_periods.size + 2
+    :not_tied(home, away) => is_overtime_next(game)
+      and home == game.home.score
+      and away == game.away.score
+      and home != away
     :no_miss => game.missed_by is none
     :no_foul(side, kind) => next_trip(game, side, kind) is none
     :free_throws_owed(foul_line) => is_earliest_foul(game, foul_line)

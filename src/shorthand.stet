@@ -1,8 +1,8 @@
 // Reads one line of the shorthand that SHORTHAND.md defines. Whether the entry could have happened
 // is for the game to decide.
 import ./entry {
-  Award, Entry, FieldGoal, Five, Foul, FoulKind, FreeThrow, Jersey, Outcome, Party, PlayerId, Shot,
-  Side, Substitution, Turnover,
+  Award, Entry, FieldGoal, Five, Foul, FoulKind, FreeThrow, Jersey, Length, Outcome, Party,
+  PeriodCount, PlayerId, Shot, Side, Substitution, Time, Timing, Turnover,
 }
 import ./grammar
 
@@ -22,6 +22,7 @@ pub fn parse(line: [u8]) -> Entry? {
   (before_comment, _) = text.cut('#')
   words = before_comment.words().list()
   [first, ..] = words else return none
+  if first.equals_no_case_ascii("clock") { return parse_clock(words[1..]) }
   if first.equals_no_case_ascii("five") { return parse_five(words[1..]) }
   if first.equals_no_case_ascii("period") { return parse_period(words[1..]) }
 
@@ -87,6 +88,25 @@ fn parse_five(words: [Str]) -> Entry {
   jerseys = words.map(word => parse_teammate(word, first))
   five = Five.of(jerseys) else fail Unreadable { message: "a player is listed twice" }
   :five(first.side, five)
+}
+
+fn parse_clock(details: [Str]) -> Entry {
+  [count, period, overtime] = details else fail Unreadable {
+    message: "expected the number of periods and two lengths, as in \"clock 4 8:00 4:00\"",
+  }
+
+  regular_periods = to_period_count(count)
+    else fail Unreadable { message: "expected 1 to 9 periods, not \"{count}\"" }
+
+  :clock(Timing {
+    regular_periods,
+    period_length: parse_length(period),
+    overtime_length: parse_length(overtime),
+  })
+}
+
+fn parse_length(word: Str) -> Length {
+  Length.of(parse_time(word)) else fail Unreadable { message: "a length has to be above 0:00" }
 }
 
 fn parse_period(details: [Str]) -> Entry {
@@ -200,6 +220,24 @@ fn parse_party(word: Str) -> Party {
 
 fn parse_player(word: Str) -> PlayerId {
   to_player(word) else fail Unreadable { message: "expected a player such as H4, not \"{word}\"" }
+}
+
+fn parse_time(word: Str) -> Time {
+  to_time(word) else fail Unreadable { message: "expected a time such as 5:32, not \"{word}\"" }
+}
+
+fn to_time(word: Str) -> Time? {
+  claim every time: Time { (result == time) == grammar.is_time(word, time) }
+
+  (before_colon, some(after_colon)) = word.cut(':') else return none
+  if before_colon.size > 2 or after_colon.size != 2 { return none }
+  minutes = try before_colon.parse_digits(10)
+  seconds = try after_colon.parse_digits(10)
+  if seconds < 60 { Time.of(minutes * 60 + seconds) } else { none }
+}
+
+fn to_period_count(word: Str) -> PeriodCount? {
+  if word.size == 1 { PeriodCount.of(try word.parse_digits(10)) } else { none }
 }
 
 fn to_player(word: Str) -> PlayerId? {

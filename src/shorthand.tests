@@ -44,6 +44,26 @@ test "periods" {
   expect complaint("period 2 3") == "unexpected \"3\""
 }
 
+test "the clock" {
+  expect parse(each("clock 4 8:00 4:30", "CLOCK 4 08:00 04:30"))
+    == Entry.clock(Timing { regular_periods: 4, period_length: 480, overtime_length: 270 })
+  expect parse("clock 9 99:59 0:01")
+    == Entry.clock(Timing { regular_periods: 9, period_length: 5999, overtime_length: 1 })
+  expect complaint("clock {each("", "4 8:00", "4 8:00 4:00 4:00")}")
+    == "expected the number of periods and two lengths, as in \"clock 4 8:00 4:00\""
+  expect complaint("clock 4 {each("0:00 4:00", "8:00 00:00")}") == "a length has to be above 0:00"
+}
+
+test "the number of periods is one digit, from 1 to 9" {
+  count = each("0", "10", "04", "+4", "x")
+  expect complaint("clock {count} 8:00 4:00") == "expected 1 to 9 periods, not \"{count}\""
+}
+
+test "a time is one or two digits, a colon, and two digits up to 59" {
+  word = each("8", "8:", ":30", "8:0", "8:000", "8:60", "100:00", "+8:00", "8:-1", "8.00", "1:2:3")
+  expect complaint("clock 4 {word} 4:00") == "expected a time such as 5:32, not \"{word}\""
+}
+
 test "shots" {
   expect parse("H4 2+") == Entry.shot(Shot { shooter: h4, kind: :two, outcome: :made(none) })
   expect parse("H4 2-") == Entry.shot(Shot { shooter: h4, kind: :two, outcome: :missed(none) })
