@@ -68,5 +68,17 @@ such as `5:32` or `00:45`.
 |-|-|
 | `clock 4 8:00 4:00` | The number of regular periods (one digit, 1 to 9), their length, and an overtime's length. Both lengths are above 0:00. It may be written once, before any `five`. |
 
+On a sheet with a `clock`, once both teams have a five, an entry may begin with the time left in the
+period, as in `5:32 H12 for H4` or `0:00 H7 3+`. It keeps all its other rules. Names, `period` and
+`clock` take no time, and a time alone is a mistake.
+
+- A time can't be above the period's length, or above the last time written in that period. An equal
+  time is fine.
+- The clock doesn't run during free throws. From a foul that awards any until none is owed, all the
+  times written must be equal, including those on that foul and on the last free throw.
+- A `for` or a `five` with no time happens at the last time written in the period, or at its start if
+  there's none. But it's a mistake if, since then, there has been a two, a three, a rebound, a turnover
+  or a foul of either kind with no time. Free throws with no time, shot or not, don't matter.
+
 A period after the regular ones is an **overtime**, and may begin only if the score is tied. It's still
 written as `period 5`, and the scoreboard heads it `OT`, then `2OT`, `3OT` and so on.

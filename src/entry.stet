@@ -83,3 +83,6 @@ pub type Entry =
   | foul(Foul)
   | free_throw(FreeThrow)
   | forfeit(Side, FoulKind)  // A free throw that is owed, but not shot.
+
+// An entry, and the time left in the period if its line begins with one.
+pub data TimedEntry { time: Time?, entry: Entry }

@@ -98,6 +98,13 @@ spec fn is_miss_right(entry: Entry, after: Game) -> Bool {
   after.missed_by == if is_live { shooter(entry)?.side } else { none }
 }
 
+// The length of the period that's being played, or 0 if there's no clock.
+pub spec fn period_length(game: Game) -> Int {
+  timing = game.clock?.timing else return 0
+  is_regular = game.home.finished_periods.size < timing.regular_periods
+  if is_regular { timing.period_length } else { timing.overtime_length }
+}
+
 pub spec fn team_of(game: Game, side: Side) -> Team {
   if side == :home { game.home } else { game.away }
 }

@@ -1,5 +1,7 @@
 // The state of a game, and how each entry changes it.
-import ./entry { Entry, Foul, FoulKind, FreeThrow, Jersey, Party, PlayerId, Shot, Side, Turnover }
+import ./entry {
+  Entry, Foul, FoulKind, FreeThrow, Jersey, Party, PlayerId, Shot, Side, Time, TimedEntry, Turnover,
+}
 import ./expected
 import ./game_clock { GameClock }
 import ./referee
@@ -50,28 +52,36 @@ pub fn Game.overtime_number(self, period: Int) -> Int? {
 }
 
 // Fails with a `referee.Impossible` if the entry couldn't have happened.
-pub fn Game.apply(edit self, entry: Entry, line: Int) {
-  claim succeeds == rulebook.allows(old self, entry)
+pub fn Game.apply(edit self, timed: TimedEntry, line: Int) {
+  claim succeeds == rulebook.allows_timed(old self, timed)
   claim if fails reason { rulebook.is_true_of(old self, reason) }
-  claim if succeeds { expected.is_recorded(old self, entry, line, self) }
+  claim if succeeds { expected.is_recorded(old self, timed.entry, line, self) }
   claim if fails { identical(self, old self) }
 
   // Nobody shoots a free throw that no foul awarded.
-  claim if entry is :free_throw(attempt)
+  claim if timed.entry is :free_throw(attempt)
       and expected.next_trip(old self, attempt.shooter.side, attempt.kind) is none {
     fails
   }
 
   // Nobody shoots from the bench.
-  claim if expected.shooter(entry) is some(shooter) and not expected.is_playing(old self, shooter) {
+  claim if expected.shooter(timed.entry) is some(shooter)
+      and not expected.is_playing(old self, shooter) {
     fails
   }
 
-  claim if expected.must_be_accepted(old self, entry) { succeeds }
+  claim if expected.must_be_accepted(old self, timed.entry) and timed.time is none { succeeds }
 
-  referee.check(self, entry)
-  @record(entry, line)
-  @missed_by = @live_miss(entry)
+  referee.check(self, timed)
+  if timed.time is some(time) { @run_clock_to(time) }
+  @record(timed.entry, line)
+  @missed_by = @live_miss(timed.entry)
+  if edit @clock is some(clock) { clock.follow(timed, not @owed.is_empty()) }
+}
+
+fn Game.run_clock_to(edit self, time: Time) {
+  edit clock = @clock else return
+  clock.time_left = time
 }
 
 fn Game.record(edit self, entry: Entry, line: Int) {
@@ -90,9 +100,10 @@ fn Game.record(edit self, entry: Entry, line: Int) {
     :player_name(player, name) => @editable_team(player.side).add_player(player.jersey, name)
     :five(side, five) => @editable_team(side).set_five(five)
     :substitution(change) => @editable_team(change.side).substitute(change.entering, change.leaving)
-    :period(_) => {
+    :period(number) => {
       @home.finish_period()
       @away.finish_period()
+      if edit @clock is some(clock) { clock.start_period(number) }
     }
     :shot(shot) => @record_shot(shot)
     :rebound(by) => @record_rebound(by)

@@ -1,6 +1,35 @@
 // The game clock, which a scoresheet has only if it has a `clock` entry.
-import ./entry { Timing }
+import ./entry { Entry, Length, Time, TimedEntry, Timing }
 
-pub data GameClock { timing: Timing }
+pub data GameClock {
+  timing: Timing,
+  time_left: Time,  // The last time written in this period, or the period's length if there's none.
+  may_have_run: Bool = false,  // Since then, there has been a play or a foul with no time.
+  is_held: Bool = false,  // A time has been written for the free throws that are still owed.
+}
 
-pub fn GameClock.new(timing: Timing) -> GameClock { GameClock { timing } }
+pub fn GameClock.new(timing: Timing) -> GameClock {
+  GameClock { timing, time_left: timing.period_length }
+}
+
+pub fn GameClock.length_of(self, period: Int) -> Length {
+  if period > @timing.regular_periods { @timing.overtime_length } else { @timing.period_length }
+}
+
+pub fn GameClock.start_period(edit self, period: Int) {
+  @time_left = @length_of(period)
+  @may_have_run = false
+}
+
+// Notes what an entry that has just been recorded says about whether the clock is running.
+pub fn GameClock.follow(edit self, timed: TimedEntry, are_free_throws_owed: Bool) {
+  has_time = timed.time is not none
+  @may_have_run = not has_time and (@may_have_run or could_be_at_any_time(timed.entry))
+  @is_held = are_free_throws_owed and (@is_held or has_time)
+}
+
+fn could_be_at_any_time(entry: Entry) -> Bool {
+  entry is :shot(_) | :rebound(_) | :turnover(_) | :foul(_)
+}
+
+pub fn format_time(seconds: Int) -> Text { "{seconds / 60}:{(seconds % 60).zero_pad(2)}" }

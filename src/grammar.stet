@@ -1,10 +1,22 @@
 // How SHORTHAND.md writes each entry, stated for the claims on the parser. None of this runs, and
 // it shares no logic with the code that it checks.
-import ./entry { Award, Entry, Five, Foul, FreeThrow, Jersey, Party, Shot, Side, Timing }
+import ./entry {
+  Award, Entry, Five, Foul, FreeThrow, Jersey, Party, Shot, Side, TimedEntry, Timing,
+}
 
 // The words of a line, up to any comment.
 pub spec fn words_of(line: [u8]) -> List<List<u8>> {
   line[..line.find('#') else line.size].word_list()
+}
+
+pub spec fn spells_timed(words: [List<u8>], timed: TimedEntry) -> Bool {
+  match timed.time {
+    some(time) => words.size > 0
+      and is_time(words[0], time)
+      and spells(words[1..], timed.entry)
+      and timed.entry is not :clock(_) | :team_name(_, _) | :player_name(_, _) | :period(_)
+    none => spells(words, timed.entry)
+  }
 }
 
 pub spec fn spells(words: [List<u8>], entry: Entry) -> Bool {

@@ -20,7 +20,7 @@ pub fn play_from(start: [Text], entries: Str) -> Game {
   var game = Game()
   for index, line in start + entries.split(';').map(line => Text(line)) {
     parsed = shorthand.parse(line) catch e { panic("a test's entry is unreadable: {e.message}") }
-    if parsed is some(entry) { game.apply(entry, index + 1) }
+    if parsed is some(timed) { game.apply(timed, index + 1) }
   }
 
   game

@@ -1,13 +1,20 @@
 // Decides whether an entry could have happened, given the game so far.
 import ./entry {
-  Entry, Foul, FoulKind, FreeThrow, Party, PlayerId, Shot, Side, Substitution, Turnover,
+  Entry, Foul, FoulKind, FreeThrow, Party, PlayerId, Shot, Side, Substitution, Time, TimedEntry,
+  Turnover,
 }
 import ./game { Game }
+import ./game_clock { format_time }
 import ./rulebook
 
 pub type Impossible =
   | clock_set_twice
   | clock_after_five
+  | no_clock
+  | longer_than_period(length: Time)
+  | clock_runs_backward(last_time: Time)
+  | clock_is_held(at: Time)
+  | lineup_time_unknown(last_time: Time)
   | team_named_twice(Side)
   | listed_twice(PlayerId)
   | not_on_roster(PlayerId)
@@ -25,6 +32,12 @@ pub fn Impossible.message(self) -> Text {
   match self {
     :clock_set_twice => "the clock is already set"
     :clock_after_five => "the clock has to be set before any five"
+    :no_clock => "a time needs a clock entry, before the first five"
+    :longer_than_period(length) => "this period is only {format_time(length)} long"
+    :clock_runs_backward(last_time) => "the clock was already down to {format_time(last_time)}"
+    :clock_is_held(at) => "the clock is stopped at {format_time(at)} until no free throw is owed"
+    :lineup_time_unknown(last_time) =>
+      "this lineup change needs a time, as the clock may have run since {format_time(last_time)}"
     :team_named_twice(side) => "team {side.letter} already has a name"
     :listed_twice(player) => "{player} is already on the roster"
     :not_on_roster(player) => "{player} isn't on the roster"
@@ -40,7 +53,33 @@ pub fn Impossible.message(self) -> Text {
   }
 }
 
-pub fn check(game: Game, entry: Entry) {
+pub fn check(game: Game, timed: TimedEntry) {
+  claim succeeds == rulebook.allows_timed(game, timed)
+  claim if fails reason { rulebook.is_true_of(game, reason) }
+
+  if timed.time is some(time) { check_time(game, time) }
+  check_entry(game, timed.entry)
+  if timed.time is none and timed.entry is :five(_, _) | :substitution(_) {
+    check_time_is_known(game)
+  }
+}
+
+fn check_time(game: Game, time: Time) {
+  clock = game.clock else fail Impossible.no_clock
+  check_started(game)
+  length = clock.length_of(game.period())
+  if time > length { fail Impossible.longer_than_period(length) }
+  if time > clock.time_left { fail Impossible.clock_runs_backward(clock.time_left) }
+  if time < clock.time_left and clock.is_held { fail Impossible.clock_is_held(clock.time_left) }
+}
+
+fn check_time_is_known(game: Game) {
+  if game.clock is some(clock) and clock.may_have_run {
+    fail Impossible.lineup_time_unknown(clock.time_left)
+  }
+}
+
+fn check_entry(game: Game, entry: Entry) {
   claim succeeds == rulebook.allows(game, entry)
   claim if fails reason { rulebook.is_true_of(game, reason) }
 

@@ -133,3 +133,66 @@ test "each overtime begins from a tie" {
   expect timed_ruling("period 2; period 3; A1 2+; period 4")
     == "overtime needs a tie, but the score is H 0, A 2"
 }
+
+test "a time needs a clock and both fives" {
+  expect ruling("5:32 H1 2+") == "a time needs a clock entry, before the first five"
+  home_only = "clock 2 8:00 4:00; five H1 H2 H3 H4 H5"
+  expect ruling_from(rosters(), "{home_only}; 8:00 {each("five A1 A2 A3 A4 A5", "H6 for H1")}")
+    == "team A has no starting five"
+}
+
+test "an entry with a time keeps its other rules" {
+  expect timed_ruling("5:32 H6 2+") == "H6 is on the bench"
+  expect timed_ruling("5:32 A1 foul 1; 5:32 H1 2+")
+    == "a free throw is still owed for the foul on line 18"
+  expect timed_ruling("5:32 H1 2-; 5:30 H2 reb") == "allowed"
+}
+
+test "a time is within its period's length" {
+  expect timed_ruling("8:00 H1 2-; 0:00 H1 2-; period 2; 8:00 H1 2-; period 3; 4:00 H1 2-")
+    == "allowed"
+  expect timed_ruling("8:01 H1 2+") == "this period is only 8:00 long"
+  expect timed_ruling("period 2; period 3; 4:01 H1 2+") == "this period is only 4:00 long"
+}
+
+test "the clock doesn't run backward" {
+  expect timed_ruling("7:05 H1 2+; H1 2+; 7:05 H1 2+") == "allowed"
+  expect timed_ruling("7:05 H1 2+; H1 2+; 7:06 H1 2+") == "the clock was already down to 7:05"
+}
+
+test "the clock doesn't run from a foul until its last free throw" {
+  held = each(
+    "4:15 A1 foul 2; H1 ft+",
+    "A1 foul 2; 4:15 H1 ft+",
+    "5:00 H1 2+; A1 foul 1; 4:15 H6 for H2",
+    "4:15 A tech 1; A1 foul 1; H1 tf+",
+  )
+  entry = each("H1 ft+", "H ftx", "H7 for H3", "A2 foul", "H tech 1")
+  expect timed_ruling("{held}; 4:15 {entry}") == "allowed"
+  expect timed_ruling("{held}; 4:14 {entry}")
+    == "the clock is stopped at 4:15 until no free throw is owed"
+}
+
+test "the clock runs again once no free throw is owed" {
+  over = each("4:15 A1 foul", "4:15 A1 foul 1+1; H1 ft-", "4:15 A1 foul 1; 4:15 H ftx")
+  expect timed_ruling("{over}; {each("4:14 H1 2+", "A1 foul 1; 4:14 H1 ft+")}") == "allowed"
+}
+
+test "a lineup change needs a time after a play or a foul that had none" {
+  play = each("H1 2+", "H1 3-", "A1 reb", "H to", "A1 foul", "A1 foul 2", "A tech")
+  change = each("H6 for H1", "five A1 A2 A3 A4 A5")
+  expect timed_ruling("6:00 H1 2-; {play}; {change}")
+    == "this lineup change needs a time, as the clock may have run since 6:00"
+  expect timed_ruling("6:00 H1 2-; {play}; 5:00 {change}; H7 for H2") == "allowed"
+  expect timed_ruling("6:00 H1 2-; 5:00 {play}; {change}") == "allowed"
+}
+
+test "a lineup change needs no time after free throws, or at the start of a period" {
+  before = each("", "H1 2+; period 2", "6:00 A1 foul 2; H1 ft+; H ftx", "6:00 A tech 1; H1 tf-")
+  expect timed_ruling("{before}; H8 = Late Arrival; H8 for H1") == "allowed"
+}
+
+test "a foul with no time leaves the time unknown, even while the clock is held" {
+  expect timed_ruling("5:32 A1 foul 2; A tech 1; H6 for H1")
+    == "this lineup change needs a time, as the clock may have run since 5:32"
+}

@@ -1,9 +1,26 @@
 // Which entries SHORTHAND.md allows at each point in a game, stated for the claims on the referee.
 // None of this runs, and it shares no logic with the code that it checks.
-import ./entry { Entry, FreeThrow, Jersey, PlayerId, Shot, Side }
-import ./expected { is_earliest_foul, is_listed, is_nothing_owed, is_playing, next_trip, team_of }
+import ./entry { Entry, FreeThrow, Jersey, PlayerId, Shot, Side, TimedEntry }
+import ./expected {
+  is_earliest_foul, is_listed, is_nothing_owed, is_playing, next_trip, period_length, team_of,
+}
 import ./game { Game }
 import ./referee { Impossible }
+
+pub spec fn allows_timed(game: Game, timed: TimedEntry) -> Bool {
+  allows(game, timed.entry) and is_timed_right(game, timed)
+}
+
+pub spec fn is_timed_right(game: Game, timed: TimedEntry) -> Bool {
+  clock = game.clock else return timed.time is none
+  match timed.time {
+    some(time) => has_started(game)
+      and time <= period_length(game)
+      and time <= clock.time_left
+      and if clock.is_held { time == clock.time_left }
+    none => if timed.entry is :five(_, _) | :substitution(_) { not clock.may_have_run }
+  }
+}
 
 pub spec fn allows(game: Game, entry: Entry) -> Bool {
   match entry {
@@ -81,6 +98,12 @@ pub spec fn is_true_of(game: Game, reason: Impossible) -> Bool {
   match reason {
     :clock_set_twice => game.clock is not none
     :clock_after_five => has_any_five(game)
+    :no_clock => game.clock is none
+    :longer_than_period(length) => game.clock is not none and length == period_length(game)
+    :clock_runs_backward(last_time) => game.clock?.time_left == last_time
+    :clock_is_held(at) => game.clock is some(clock) and clock.is_held and clock.time_left == at
+    :lineup_time_unknown(last_time) =>
+      game.clock is some(clock) and clock.may_have_run and clock.time_left == last_time
     :team_named_twice(side) => team_of(game, side).name is not none
     :listed_twice(player) => is_listed(game, player)
     :not_on_roster(player) => not is_listed(game, player)

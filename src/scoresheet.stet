@@ -29,16 +29,18 @@ pub fn Scoresheet.add_line(edit self, text: [u8]) {
   claim if fails mistake { mistake.line == @lines_read and identical(@game, old @game) }
   claim if shorthand.parse(text) fails _ { fails }
   claim if shorthand.parse(text) returns none { succeeds and identical(@game, old @game) }
-  claim if shorthand.parse(text) returns some(entry) {
-    succeeds == rulebook.allows(old @game, entry)
-      and if succeeds { expected.is_recorded(old @game, entry, @lines_read, @game) }
+  claim if shorthand.parse(text) returns some(timed) {
+    succeeds == rulebook.allows_timed(old @game, timed)
+      and if succeeds {
+        expected.is_recorded(old @game, timed.entry, @lines_read, @game)
+      }
   }
 
   @lines_read += 1
   line = @lines_read
   parsed = shorthand.parse(text) catch e { fail Mistake { line, message: e.message } }
-  entry = parsed else return
-  @game.apply(entry, line) catch e { fail Mistake { line, message: e.message() } }
+  timed = parsed else return
+  @game.apply(timed, line) catch e { fail Mistake { line, message: e.message() } }
 }
 
 // Returns the game, if the file may end here.

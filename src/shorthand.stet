@@ -2,7 +2,7 @@
 // is for the game to decide.
 import ./entry {
   Award, Entry, FieldGoal, Five, Foul, FoulKind, FreeThrow, Jersey, Length, Outcome, Party,
-  PeriodCount, PlayerId, Shot, Side, Substitution, Time, Timing, Turnover,
+  PeriodCount, PlayerId, Shot, Side, Substitution, Time, TimedEntry, Timing, Turnover,
 }
 import ./grammar
 
@@ -10,18 +10,51 @@ import ./grammar
 pub data Unreadable { message: Text }
 
 // Returns none for a line that's blank or only a comment.
-pub fn parse(line: [u8]) -> Entry? {
+pub fn parse(line: [u8]) -> TimedEntry? {
   spec written = grammar.words_of(line)
   claim (succeeds and result is none) == (is_utf8(line) and written.size == 0)
-  claim if succeeds and result is some(entry) { is_utf8(line) and grammar.spells(written, entry) }
-  claim every entry: Entry {
-    if is_utf8(line) and grammar.spells(written, entry) { succeeds and result == entry }
+  claim if succeeds and result is some(timed) {
+    is_utf8(line) and grammar.spells_timed(written, timed)
+  }
+
+  claim every timed: TimedEntry {
+    if is_utf8(line) and grammar.spells_timed(written, timed) { succeeds and result == timed }
   }
 
   text = line.utf8() else fail Unreadable { message: "the line isn't UTF-8" }
   (before_comment, _) = text.cut('#')
   words = before_comment.words().list()
   [first, ..] = words else return none
+  if looks_like_time(first) { return parse_timed(words) }
+  TimedEntry { time: none, entry: parse_entry(words) }
+}
+
+fn looks_like_time(word: Str) -> Bool { word.has(':') and word[0].is_digit() }
+
+fn parse_timed(words: [Str]) -> TimedEntry {
+  require not words.is_empty()
+
+  time = parse_time(words[0])
+  if words.size == 1 {
+    fail Unreadable { message: "expected an entry after \"{words[0]}\"" }
+  }
+
+  entry = parse_entry(words[1..])
+  if entry is :clock(_) | :team_name(_, _) | :player_name(_, _) | :period(_) {
+    fail Unreadable { message: "a name, a period or the clock entry takes no time" }
+  }
+
+  TimedEntry { time, entry }
+}
+
+fn parse_entry(words: [Str]) -> Entry {
+  require not words.is_empty()
+  claim if succeeds { grammar.spells(words, result) }
+  claim every entry: Entry {
+    if grammar.spells(words, entry) { succeeds and result == entry }
+  }
+
+  first = words[0]
   if first.equals_no_case_ascii("clock") { return parse_clock(words[1..]) }
   if first.equals_no_case_ascii("five") { return parse_five(words[1..]) }
   if first.equals_no_case_ascii("period") { return parse_period(words[1..]) }

@@ -5,6 +5,13 @@ fn complaint(line: [u8]) -> Text {
   "no complaint"
 }
 
+// The entry on a line that has no time.
+fn untimed(line: Str) -> Entry {
+  timed = parse(line) else panic("the line has an entry")
+  expect timed.time is none
+  timed.entry
+}
+
 test "blank lines and comments hold no entry" {
   expect parse(each("", " \t", "# H4 2+", "  #")) is none
 }
@@ -16,13 +23,13 @@ test "case, spacing and comments don't change an entry" {
 }
 
 test "names" {
-  expect parse("a = Ridge  Owls # visitors") == Entry.team_name(:away, "Ridge Owls")
-  expect parse("H4 = Zoë Okafor") == Entry.player_name(h4, "Zoë Okafor")
+  expect untimed("a = Ridge  Owls # visitors") == Entry.team_name(:away, "Ridge Owls")
+  expect untimed("H4 = Zoë Okafor") == Entry.player_name(h4, "Zoë Okafor")
   expect complaint("H4 =") == "expected a name after \"=\""
 }
 
 test "lineups" {
-  expect parse("five A0 A00 A7 A07 A99") == Entry.five(:away, ["0", "00", "7", "07", "99"])
+  expect untimed("five A0 A00 A7 A07 A99") == Entry.five(:away, ["0", "00", "7", "07", "99"])
   expect complaint("five") == "expected 5 players, but found 0"
   expect complaint("five H1 H2 H3 H4 H5 H6") == "expected 5 players, but found 6"
   expect complaint("five H1 H2 H3 H4 H1") == "a player is listed twice"
@@ -30,7 +37,7 @@ test "lineups" {
 }
 
 test "substitutions" {
-  expect parse("H12 for H4")
+  expect untimed("H12 for H4")
     == Entry.substitution(Substitution { side: :home, entering: "12", leaving: "4" })
   expect complaint("H12 for") == "expected the player who leaves"
   expect complaint("H12 for A4") == "A4 isn't a teammate of H12"
@@ -38,16 +45,16 @@ test "substitutions" {
 }
 
 test "periods" {
-  expect parse(each("Period 2", "period 02")) == Entry.period(2)
+  expect untimed(each("Period 2", "period 02")) == Entry.period(2)
   expect complaint("period {each("", "two", "-2", "99999999999999999999")}")
     == "expected the period's number"
   expect complaint("period 2 3") == "unexpected \"3\""
 }
 
 test "the clock" {
-  expect parse(each("clock 4 8:00 4:30", "CLOCK 4 08:00 04:30"))
+  expect untimed(each("clock 4 8:00 4:30", "CLOCK 4 08:00 04:30"))
     == Entry.clock(Timing { regular_periods: 4, period_length: 480, overtime_length: 270 })
-  expect parse("clock 9 99:59 0:01")
+  expect untimed("clock 9 99:59 0:01")
     == Entry.clock(Timing { regular_periods: 9, period_length: 5999, overtime_length: 1 })
   expect complaint("clock {each("", "4 8:00", "4 8:00 4:00 4:00")}")
     == "expected the number of periods and two lengths, as in \"clock 4 8:00 4:00\""
@@ -64,16 +71,37 @@ test "a time is one or two digits, a colon, and two digits up to 59" {
   expect complaint("clock 4 {word} 4:00") == "expected a time such as 5:32, not \"{word}\""
 }
 
+test "an entry may begin with a time" {
+  entry = each("H12 for H4", "five A1 A2 A3 A4 A5", "H7 3+", "H reb", "A to", "A1 foul 2", "H ftx")
+  expect parse("5:32 {entry}") == TimedEntry { time: 332, entry: untimed(entry) }
+  expect parse(" 00:00\t{entry}") == TimedEntry { time: 0, entry: untimed(entry) }
+}
+
+test "a time has to be well formed, and be followed by an entry that takes one" {
+  expect complaint("5:60 H4 2+") == "expected a time such as 5:32, not \"5:60\""
+  expect complaint(each("5:32", "5:32 # timeout")) == "expected an entry after \"5:32\""
+  expect complaint("5:32 5:32 H4 2+") == "\"H4\" isn't a code"
+  expect complaint("5:32 H4 2+ H4") == "H4 can't assist their own basket"
+  expect complaint("5:32 {each("H = Hawks", "H4 = Ada", "period 2", "clock 4 8:00 4:00")}")
+    == "a name, a period or the clock entry takes no time"
+}
+
+test "a colon in a player or a name isn't taken for a time" {
+  expect complaint("H4: 2+") == "expected a player such as H4, not \"H4:\""
+  expect untimed("H = 5:32 Express") == Entry.team_name(:home, "5:32 Express")
+}
+
 test "shots" {
-  expect parse("H4 2+") == Entry.shot(Shot { shooter: h4, kind: :two, outcome: :made(none) })
-  expect parse("H4 2-") == Entry.shot(Shot { shooter: h4, kind: :two, outcome: :missed(none) })
-  expect parse("H4 3+") == Entry.shot(Shot { shooter: h4, kind: :three, outcome: :made(none) })
-  expect parse("H4 3-") == Entry.shot(Shot { shooter: h4, kind: :three, outcome: :missed(none) })
+  expect untimed("H4 2+") == Entry.shot(Shot { shooter: h4, kind: :two, outcome: :made(none) })
+  expect untimed("H4 2-") == Entry.shot(Shot { shooter: h4, kind: :two, outcome: :missed(none) })
+  expect untimed("H4 3+") == Entry.shot(Shot { shooter: h4, kind: :three, outcome: :made(none) })
+  expect untimed("H4 3-") == Entry.shot(Shot { shooter: h4, kind: :three, outcome: :missed(none) })
 }
 
 test "assists and blocks" {
-  expect parse("H4 2+ H7") == Entry.shot(Shot { shooter: h4, kind: :two, outcome: :made("7") })
-  expect parse("H4 3- A4") == Entry.shot(Shot { shooter: h4, kind: :three, outcome: :missed("4") })
+  expect untimed("H4 2+ H7") == Entry.shot(Shot { shooter: h4, kind: :two, outcome: :made("7") })
+  expect untimed("H4 3- A4")
+    == Entry.shot(Shot { shooter: h4, kind: :three, outcome: :missed("4") })
   expect complaint("H4 2+ H4") == "H4 can't assist their own basket"
   expect complaint("H4 2+ A7") == "A7 isn't a teammate of H4"
   expect complaint("H4 2- H7") == "a block or a steal is by an opponent, not by H7"
@@ -81,42 +109,43 @@ test "assists and blocks" {
 }
 
 test "rebounds" {
-  expect parse("H4 reb") == Entry.rebound(h4.party())
-  expect parse("A reb") == Entry.rebound(Party { side: :away, jersey: none })
+  expect untimed("H4 reb") == Entry.rebound(h4.party())
+  expect untimed("A reb") == Entry.rebound(Party { side: :away, jersey: none })
   expect complaint("H4 reb 2") == "unexpected \"2\""
 }
 
 test "turnovers and steals" {
-  expect parse("H4 to A10") == Entry.turnover(Turnover { by: h4.party(), steal: "10" })
-  expect parse("H to")
+  expect untimed("H4 to A10") == Entry.turnover(Turnover { by: h4.party(), steal: "10" })
+  expect untimed("H to")
     == Entry.turnover(Turnover { by: Party { side: :home, jersey: none }, steal: none })
   expect complaint("H4 to H7") == "a block or a steal is by an opponent, not by H7"
 }
 
 test "fouls" {
-  expect parse("H4 foul") == Entry.foul(Foul { by: h4.party(), kind: :personal, award: :nothing })
-  expect parse("H4 foul 1") == Entry.foul(Foul { by: h4.party(), kind: :personal, award: :one })
-  expect parse("H4 foul 2") == Entry.foul(Foul { by: h4.party(), kind: :personal, award: :two })
-  expect parse("H4 foul 3") == Entry.foul(Foul { by: h4.party(), kind: :personal, award: :three })
+  expect untimed("H4 foul") == Entry.foul(Foul { by: h4.party(), kind: :personal, award: :nothing })
+  expect untimed("H4 foul 1") == Entry.foul(Foul { by: h4.party(), kind: :personal, award: :one })
+  expect untimed("H4 foul 2") == Entry.foul(Foul { by: h4.party(), kind: :personal, award: :two })
+  expect untimed("H4 foul 3") == Entry.foul(Foul { by: h4.party(), kind: :personal, award: :three })
   count = each("0", "4", "02", "A5")
   expect complaint("H4 foul {count}") == "expected 1, 2, 3 or 1+1 free throws, not \"{count}\""
 }
 
 test "free throws" {
-  expect parse("H4 ft+")
+  expect untimed("H4 ft+")
     == Entry.free_throw(FreeThrow { shooter: h4, kind: :personal, is_made: true })
-  expect parse("H4 FT-")
+  expect untimed("H4 FT-")
     == Entry.free_throw(FreeThrow { shooter: h4, kind: :personal, is_made: false })
   expect complaint("H4 ft+ ft+") == "unexpected \"ft+\""
 }
 
 test "technical fouls and their free throws" {
   coach = Party { side: :away, jersey: none }
-  expect parse("H4 tech") == Entry.foul(Foul { by: h4.party(), kind: :technical, award: :nothing })
-  expect parse("A tech 2") == Entry.foul(Foul { by: coach, kind: :technical, award: :two })
-  expect parse("H4 tf+")
+  expect untimed("H4 tech")
+    == Entry.foul(Foul { by: h4.party(), kind: :technical, award: :nothing })
+  expect untimed("A tech 2") == Entry.foul(Foul { by: coach, kind: :technical, award: :two })
+  expect untimed("H4 tf+")
     == Entry.free_throw(FreeThrow { shooter: h4, kind: :technical, is_made: true })
-  expect parse("H4 tf-")
+  expect untimed("H4 tf-")
     == Entry.free_throw(FreeThrow { shooter: h4, kind: :technical, is_made: false })
   expect complaint("A foul") == "expected a player such as H4, not \"A\""
 }
@@ -131,11 +160,11 @@ test "a misspelled team isn't answered by asking only for a player" {
 }
 
 test "one-and-ones and forfeits" {
-  expect parse("H4 foul 1+1")
+  expect untimed("H4 foul 1+1")
     == Entry.foul(Foul { by: h4.party(), kind: :personal, award: :one_and_one })
   expect complaint("H4 tech 1+1") == "a technical foul can't award a one-and-one"
-  expect parse("H ftx") == Entry.forfeit(:home, :personal)
-  expect parse("A tfx") == Entry.forfeit(:away, :technical)
+  expect untimed("H ftx") == Entry.forfeit(:home, :personal)
+  expect untimed("A tfx") == Entry.forfeit(:away, :technical)
   expect complaint("H4 ftx") == "expected H or A, not \"H4\""
   expect complaint("H ftx 2") == "unexpected \"2\""
 }
