@@ -67,6 +67,7 @@ such as `5:32` or `00:45`.
 | Entry | Meaning |
 |-|-|
 | `clock 4 8:00 4:00` | The number of regular periods (one digit, 1 to 9), their length, and an overtime's length. Both lengths are above 0:00. It may be written once, before any `five`. |
+| `2:10 end` | The game is stopped early, and the clock stops there for good. It needs its time, no free throws may be owed, and no entry may follow it. |
 
 On a sheet with a `clock`, once both teams have a five, an entry may begin with the time left in the
 period, as in `5:32 H12 for H4` or `0:00 H7 3+`. It keeps all its other rules. Names, `period` and

@@ -83,6 +83,7 @@ pub type Entry =
   | foul(Foul)
   | free_throw(FreeThrow)
   | forfeit(Side, FoulKind)  // A free throw that is owed, but not shot.
+  | end                      // The game is stopped early.
 
 // An entry, and the time left in the period if its line begins with one.
 pub data TimedEntry { time: Time?, entry: Entry }

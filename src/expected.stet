@@ -98,6 +98,8 @@ spec fn is_miss_right(entry: Entry, after: Game) -> Bool {
   after.missed_by == if is_live { shooter(entry)?.side } else { none }
 }
 
+pub spec fn has_ended(game: Game) -> Bool { game.clock?.has_ended == true }
+
 // The length of the period that's being played, or 0 if there's no clock.
 pub spec fn period_length(game: Game) -> Int {
   timing = game.clock?.timing else return 0
@@ -178,6 +180,7 @@ spec fn is_playing_after(before: Game, entry: Entry, player: PlayerId) -> Bool {
 // The ordinary ways to score. Without this, refusing every entry would satisfy the other claims.
 pub spec fn must_be_accepted(game: Game, entry: Entry) -> Bool {
   has_started = game.home.court.size == 5 and game.away.court.size == 5
+  if has_ended(game) { return false }
   match entry {
     :shot(shot) => has_started
       and is_nothing_owed(game.owed)

@@ -45,6 +45,8 @@ fn Game.editable_team(self, side: Side) -> edit Team {
 
 pub fn Game.period(self) -> Int { @home.finished_periods.size + 1 }
 
+pub fn Game.has_ended(self) -> Bool { @clock is some(clock) and clock.has_ended }
+
 // Which overtime a period is, counting from 1. Without a clock, no period is known to be one.
 pub fn Game.overtime_number(self, period: Int) -> Int? {
   regular_periods = try @clock?.timing.regular_periods
@@ -111,6 +113,7 @@ fn Game.record(edit self, entry: Entry, line: Int) {
     :foul(foul) => @record_foul(foul, line)
     :free_throw(attempt) => @record_free_throw(attempt)
     :forfeit(side, kind) => _ = @use_free_throw(side, kind, false, none)
+    :end => if edit @clock is some(clock) { clock.has_ended = true }
   }
 }
 

@@ -6,6 +6,7 @@ pub data GameClock {
   time_left: Time,  // The last time written in this period, or the period's length if there's none.
   may_have_run: Bool = false,  // Since then, there has been a play or a foul with no time.
   is_held: Bool = false,  // A time has been written for the free throws that are still owed.
+  has_ended: Bool = false,  // An `end` has stopped the clock for good.
 }
 
 pub fn GameClock.new(timing: Timing) -> GameClock {

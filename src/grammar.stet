@@ -15,11 +15,12 @@ pub spec fn spells_timed(words: [List<u8>], timed: TimedEntry) -> Bool {
       and is_time(words[0], time)
       and spells(words[1..], timed.entry)
       and timed.entry is not :clock(_) | :team_name(_, _) | :player_name(_, _) | :period(_)
-    none => spells(words, timed.entry)
+    none => spells(words, timed.entry) and timed.entry is not :end
   }
 }
 
 pub spec fn spells(words: [List<u8>], entry: Entry) -> Bool {
+  if entry is :end { return words.size == 1 and is_code(words[0], "end") }
   words.size >= 2 and match entry {
     :clock(timing) => is_code(words[0], "clock") and lists_timing(words[1..], timing)
     :five(side, five) => is_code(words[0], "five") and lists_five(words[1..], side, five)
@@ -65,7 +66,7 @@ pub spec fn spells_coded(subject: [u8], code: [u8], details: [List<u8>], entry: 
     :forfeit(side, kind) => is_team(subject, side)
       and is_code(code, if kind == :personal { "ftx" } else { "tfx" })
       and details.size == 0
-    :clock(_) | :five(_, _) | :period(_) => false
+    :clock(_) | :five(_, _) | :period(_) | :end => false
   }
 }
 

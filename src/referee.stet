@@ -10,6 +10,7 @@ import ./rulebook
 pub type Impossible =
   | clock_set_twice
   | clock_after_five
+  | game_has_ended
   | no_clock
   | longer_than_period(length: Time)
   | clock_runs_backward(last_time: Time)
@@ -32,6 +33,7 @@ pub fn Impossible.message(self) -> Text {
   match self {
     :clock_set_twice => "the clock is already set"
     :clock_after_five => "the clock has to be set before any five"
+    :game_has_ended => "the game has ended"
     :no_clock => "a time needs a clock entry, before the first five"
     :longer_than_period(length) => "this period is only {format_time(length)} long"
     :clock_runs_backward(last_time) => "the clock was already down to {format_time(last_time)}"
@@ -57,6 +59,7 @@ pub fn check(game: Game, timed: TimedEntry) {
   claim succeeds == rulebook.allows_timed(game, timed)
   claim if fails reason { rulebook.is_true_of(game, reason) }
 
+  if game.has_ended() { fail Impossible.game_has_ended }
   if timed.time is some(time) { check_time(game, time) }
   check_entry(game, timed.entry)
   if timed.time is none and timed.entry is :five(_, _) | :substitution(_) {
@@ -102,6 +105,7 @@ fn check_entry(game: Game, entry: Entry) {
     :forfeit(side, kind) => if game.owed.next_trip(side, kind) is none {
       fail Impossible.no_foul(side, kind)
     }
+    :end => check_play_can_go_on(game)
   }
 }
 

@@ -196,3 +196,18 @@ test "a foul with no time leaves the time unknown, even while the clock is held"
   expect timed_ruling("5:32 A1 foul 2; A tech 1; H6 for H1")
     == "this lineup change needs a time, as the clock may have run since 5:32"
 }
+
+test "an end follows the rules for times, and waits for the free throws" {
+  expect timed_ruling("H1 2+; 2:10 A1 foul 1; H1 ft+; 2:09 end") == "allowed"
+  expect timed_ruling("2:10 A1 foul 1; 2:10 end")
+    == "a free throw is still owed for the foul on line 18"
+  expect timed_ruling("2:10 H1 2+; 2:11 end") == "the clock was already down to 2:10"
+  expect ruling("2:10 end") == "a time needs a clock entry, before the first five"
+}
+
+test "no entry follows an end" {
+  entry =
+    each("H1 2+", "2:10 A tech", "H6 for H1", "period 2", "H = Hawks", "H8 = Late", "2:10 end")
+  expect timed_ruling("2:10 end; {entry}") == "the game has ended"
+  expect timed_ruling("2:10 end; ; # The lights failed.") == "allowed"
+}

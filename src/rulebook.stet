@@ -2,13 +2,14 @@
 // None of this runs, and it shares no logic with the code that it checks.
 import ./entry { Entry, FreeThrow, Jersey, PlayerId, Shot, Side, TimedEntry }
 import ./expected {
-  is_earliest_foul, is_listed, is_nothing_owed, is_playing, next_trip, period_length, team_of,
+  has_ended, is_earliest_foul, is_listed, is_nothing_owed, is_playing, next_trip, period_length,
+  team_of,
 }
 import ./game { Game }
 import ./referee { Impossible }
 
 pub spec fn allows_timed(game: Game, timed: TimedEntry) -> Bool {
-  allows(game, timed.entry) and is_timed_right(game, timed)
+  not has_ended(game) and allows(game, timed.entry) and is_timed_right(game, timed)
 }
 
 pub spec fn is_timed_right(game: Game, timed: TimedEntry) -> Bool {
@@ -52,6 +53,7 @@ pub spec fn allows(game: Game, entry: Entry) -> Bool {
       }
     :free_throw(attempt) => has_started(game) and may_shoot(game, attempt)
     :forfeit(side, kind) => has_started(game) and next_trip(game, side, kind) is not none
+    :end => is_in_play(game)
   }
 }
 
@@ -98,6 +100,7 @@ pub spec fn is_true_of(game: Game, reason: Impossible) -> Bool {
   match reason {
     :clock_set_twice => game.clock is not none
     :clock_after_five => has_any_five(game)
+    :game_has_ended => has_ended(game)
     :no_clock => game.clock is none
     :longer_than_period(length) => game.clock is not none and length == period_length(game)
     :clock_runs_backward(last_time) => game.clock?.time_left == last_time

@@ -26,7 +26,12 @@ pub fn parse(line: [u8]) -> TimedEntry? {
   words = before_comment.words().list()
   [first, ..] = words else return none
   if looks_like_time(first) { return parse_timed(words) }
-  TimedEntry { time: none, entry: parse_entry(words) }
+  entry = parse_entry(words)
+  if entry is :end {
+    fail Unreadable { message: "expected a time before \"{first}\"" }
+  }
+
+  TimedEntry { time: none, entry }
 }
 
 fn looks_like_time(word: Str) -> Bool { word.has(':') and word[0].is_digit() }
@@ -58,6 +63,10 @@ fn parse_entry(words: [Str]) -> Entry {
   if first.equals_no_case_ascii("clock") { return parse_clock(words[1..]) }
   if first.equals_no_case_ascii("five") { return parse_five(words[1..]) }
   if first.equals_no_case_ascii("period") { return parse_period(words[1..]) }
+  if first.equals_no_case_ascii("end") {
+    expect_end(words[1..])
+    return :end
+  }
 
   code = words.get(1) else fail Unreadable { message: "expected a code after \"{first}\"" }
   parse_coded(first, code, words[2..])

@@ -91,6 +91,13 @@ test "a colon in a player or a name isn't taken for a time" {
   expect untimed("H = 5:32 Express") == Entry.team_name(:home, "5:32 Express")
 }
 
+test "an end needs its time" {
+  expect parse(each("2:10 end", "2:10 END # the lights failed"))
+    == TimedEntry { time: 130, entry: :end }
+  expect complaint("end") == "expected a time before \"end\""
+  expect complaint("2:10 end now") == "unexpected \"now\""
+}
+
 test "shots" {
   expect untimed("H4 2+") == Entry.shot(Shot { shooter: h4, kind: :two, outcome: :made(none) })
   expect untimed("H4 2-") == Entry.shot(Shot { shooter: h4, kind: :two, outcome: :missed(none) })
