@@ -83,3 +83,20 @@ period, as in `5:32 H12 for H4` or `0:00 H7 3+`. It keeps all its other rules. N
 
 A period after the regular ones is an **overtime**, and may begin only if the score is tied. It's still
 written as `period 5`, and the scoreboard heads it `OT`, then `2OT`, `3OT` and so on.
+
+A `period` entry, or the end of the file, runs the period down to 0:00 with those who are on court,
+unless there has been an `end`. The file may end in any period. The box score then has a `MIN` column,
+with each player's time on court.
+
+    clock 4 8:00 4:00
+    five H4 H7 H11 H23 H32
+    five A1 A5 A10 A21 A44
+    H4 2+
+    5:32 A10 foul 2
+    H7 ft+
+    H12 for H4        # At 5:32, so H4 has played 2:28.
+    5:32 H7 ft+
+    A5 3+
+    1:00 H4 for H12   # This needs its time, since the three had none.
+    period 2          # H4 has played 3:28, and H12 4:32.
+    2:10 end          # H4 has played 9:18, and H7 all 13:50.

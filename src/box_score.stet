@@ -3,6 +3,7 @@ import unicode
 import ./entry { Jersey, Side }
 import ./expected_rows
 import ./game { Game }
+import ./game_clock { format_time }
 import ./stats { Shooting, Stats }
 import ./team { Player }
 
@@ -56,17 +57,24 @@ fn team_rows(game: Game, side: Side) -> List<List<Text>> {
   claim expected_rows.is_team_table(result, game, side)
 
   team = game.team(side)
-  var rows: List<List<Text>> = [["#", team_name(game, side)] + stat_headings]
-  var total_stats = copy team.own_stats, total_plus_minus = 0
+  has_clock = game.clock is not none
+  minutes_heading: List<Text> = if has_clock { ["MIN"] } else { [] }
+  var rows: List<List<Text>> = [["#", team_name(game, side)] + minutes_heading + stat_headings]
+  var total_stats = copy team.own_stats, total_seconds = 0, total_plus_minus = 0
   for jersey, player in team.players {
-    rows.push(player_row(jersey, player))
+    rows.push(player_row(jersey, player, has_clock))
     total_stats.add(player.stats)
+    total_seconds += player.seconds
     total_plus_minus += player.plus_minus
   }
 
   prove total_plus_minus == team.total_plus_minus()
-  if team.own_stats != Stats {} { rows.push(["", "Team"] + stat_cells(0, team.own_stats, 0)) }
-  rows.push(["", "Total"] + stat_cells(team.score, total_stats, total_plus_minus))
+  if team.own_stats != Stats {} {
+    rows.push(["", "Team"] + minutes_cell(0, has_clock) + stat_cells(0, team.own_stats, 0))
+  }
+
+  totals = stat_cells(team.score, total_stats, total_plus_minus)
+  rows.push(["", "Total"] + minutes_cell(total_seconds, has_clock) + totals)
   rows
 }
 
@@ -85,7 +93,7 @@ fn format_table(rows: [List<Text>], name_column: Int) -> Text {
   unicode.format_table(rows, alignments)
 }
 
-fn player_row(jersey: Jersey, player: Player) -> List<Text> {
+fn player_row(jersey: Jersey, player: Player, has_clock: Bool) -> List<Text> {
   claim expected_rows.is_player_row(result, jersey, player)
 
   // A technical foul on the bench still has to be shown.
@@ -94,7 +102,13 @@ fn player_row(jersey: Jersey, player: Player) -> List<Text> {
   }
 
   name: Text = if player.role == :starter { "{player.name} *" } else { player.name }
-  [Text(jersey), name] + stat_cells(player.points, player.stats, player.plus_minus)
+  figures = stat_cells(player.points, player.stats, player.plus_minus)
+  [Text(jersey), name] + minutes_cell(player.seconds, has_clock) + figures
+}
+
+// Without a clock, there's no such column.
+fn minutes_cell(seconds: Int, has_clock: Bool) -> List<Text> {
+  if has_clock { [format_time(seconds)] } else { [] }
 }
 
 // These are in the order of `stat_headings`.

@@ -76,14 +76,23 @@ pub fn Game.apply(edit self, timed: TimedEntry, line: Int) {
 
   referee.check(self, timed)
   if timed.time is some(time) { @run_clock_to(time) }
+  if timed.entry is :period(_) { @run_clock_to(0) }
   @record(timed.entry, line)
   @missed_by = @live_miss(timed.entry)
   if edit @clock is some(clock) { clock.follow(timed, not @owed.is_empty()) }
 }
 
+// Plays out the last period, unless the game was stopped early.
+pub fn Game.finish(edit self) {
+  if not @has_ended() { @run_clock_to(0) }
+}
+
 fn Game.run_clock_to(edit self, time: Time) {
   edit clock = @clock else return
+  elapsed = clock.time_left - time
   clock.time_left = time
+  @home.add_time_on_court(elapsed)
+  @away.add_time_on_court(elapsed)
 }
 
 fn Game.record(edit self, entry: Entry, line: Int) {

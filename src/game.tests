@@ -1,8 +1,15 @@
-import ./helpers { play }
+import ./helpers { play, play_from, timed_opening }
 import ./stats { Shooting, Stats }
 
 fn Team.points(self) -> List<Int> { @players.map((_, player) => player.points) }
 fn Team.plus_minus(self) -> List<Int> { @players.map((_, player) => player.plus_minus) }
+fn Team.seconds(self) -> List<Int> { @players.map((_, player) => player.seconds) }
+
+fn play_timed(entries: Str) -> Game {
+  var game = play_from(timed_opening(), entries)
+  game.finish()
+  game
+}
 
 test "a basket's points go to the shooter, and its plus-minus to the ten on court" {
   game = play("H1 2+; H6 for H1; A7 for A5; A2 3+; H6 2-")
@@ -91,4 +98,26 @@ test "points are split by period" {
   game = play("H1 2+; period 2; A1 3+; period 3; H tech 1; A1 tf+; H1 3+")
   expect game.home.points_by_period() == [2, 0, 3]
   expect game.away.points_by_period() == [0, 3, 1]
+}
+
+test "time goes to those on court, until the period runs out" {
+  game = play_timed("5:00 H6 for H1; 1:00 five A3 A4 A5 A6 A7; period 2; 0:10 H1 for H2")
+  expect game.home.seconds() == [190, 950, 960, 960, 960, 780, 0]
+  expect game.away.seconds() == [420, 420, 960, 960, 960, 540, 540]
+}
+
+test "a lineup change with no time is at the period's last time, or at its start" {
+  game = play_timed("H6 for H1; 3:00 A1 2+; H7 for H2; period 2; five H1 H2 H3 H4 H5")
+  expect game.home.seconds() == [480, 780, 960, 960, 960, 480, 180]
+}
+
+test "the time before a foul with no time goes to those who were on court at it" {
+  game = play_timed("A1 foul 2; H1 ft+; 6:00 H6 for H2; H7 for H3; H1 ft+")
+  expect game.home.seconds() == [480, 120, 120, 480, 480, 360, 360]
+}
+
+test "an overtime has its own length, and an end stops the clock" {
+  expect play_timed("period 2; period 3").home.seconds()[0] == 1200
+  expect play_timed("period 2; period 3; 3:59 end").home.seconds()[0] == 961
+  expect play_timed("8:00 end").home.seconds() == [0, 0, 0, 0, 0, 0, 0]
 }

@@ -207,3 +207,140 @@ test "lost output exits with 3" with scenarios {
     expect process.wait_for_exit(1m) == 3
   })
 }
+
+// These take 15 lines.
+const hawks_and_owls =
+  "H = Hawks; H1 = Ada; H2 = Bea; H3 = Cy; H4 = Di; H5 = Eve; H6 = Flo; H7 = Gia; "
+    + "A = Owls; A1 = Ivy; A2 = Jo; A3 = Kit; A4 = Lu; A5 = Mo; A6 = Nan"
+
+// Runs the program on the rosters and then `entries`, which are separated by semicolons.
+fn run_hawks_and_owls(entries: Str) -> CommandResult {
+  run_command("-", input: "{hawks_and_owls}; {entries}".replace("; ", "\n"))
+}
+
+const both_fives = "five H1 H2 H3 H4 H5; five A1 A2 A3 A4 A5"
+
+test "a clock adds each player's minutes to the box score" with scenarios {
+  entries = "clock 2 8:00 4:00; {both_fives}; H1 2+ H2; A1 3-; 7:10 H reb; 5:32 A2 foul 2; "
+    + "H3 ft+; H6 for H1; 5:32 H3 ft+; A3 3+; 2:05 H1 for H2; A6 for A5; 0:00 H1 3+; "
+    + "period 2; five H1 H2 H3 H4 H5; A6 2+; 00:45 A5 for A1; H4 to A5"
+  stdout = """
+    Period  1  2  Final
+    Hawks   7  0      7
+    Owls    3  2      5
+
+    #  Hawks    MIN  PTS   FG   3P   FT  OR  REB  AST  STL  BLK  TO  PF  TF  +/-
+    1  Ada *  12:33    5  2-2  1-1  0-0   0    0    0    0    0   0   0   0   +5
+    2  Bea *  13:55    0  0-0  0-0  0-0   0    0    1    0    0   0   0   0   -1
+    3  Cy *   16:00    2  0-0  0-0  2-2   0    0    0    0    0   0   0   0   +2
+    4  Di *   16:00    0  0-0  0-0  0-0   0    0    0    0    0   1   0   0   +2
+    5  Eve *  16:00    0  0-0  0-0  0-0   0    0    0    0    0   0   0   0   +2
+    6  Flo     5:32    0  0-0  0-0  0-0   0    0    0    0    0   0   0   0    0
+    7  Gia      DNP
+       Team    0:00    0  0-0  0-0  0-0   0    1    0    0    0   0   0   0    0
+       Total  80:00    7  2-2  1-1  2-2   0    1    1    0    0   1   0   0  +10
+
+    #  Owls     MIN  PTS   FG   3P   FT  OR  REB  AST  STL  BLK  TO  PF  TF  +/-
+    1  Ivy *  15:15    0  0-1  0-1  0-0   0    0    0    0    0   0   0   0   -2
+    2  Jo *   16:00    0  0-0  0-0  0-0   0    0    0    0    0   0   1   0   -2
+    3  Kit *  16:00    3  1-1  1-1  0-0   0    0    0    0    0   0   0   0   -2
+    4  Lu *   16:00    0  0-0  0-0  0-0   0    0    0    0    0   0   0   0   -2
+    5  Mo *    6:40    0  0-0  0-0  0-0   0    0    0    1    0   0   0   0   -1
+    6  Nan    10:05    2  1-1  0-0  0-0   0    0    0    0    0   0   0   0   -1
+       Total  80:00    5  2-3  1-2  0-0   0    0    0    1    0   0   1   0  -10
+
+    * starter   OR offensive rebounds   REB all rebounds   DNP did not play
+
+    """
+  with_tool(() => {
+    expect run_hawks_and_owls(entries) == CommandResult { stdout }
+  })
+}
+
+test "overtimes add their own length to the minutes" with scenarios {
+  entries = "CLOCK 1 20:00 5:00; {both_fives}; H1 2+; A1 2+; period 2; 5:00 H6 for H5; H6 3+; "
+    + "0:00 H2 foul 3; A2 ft+; A2 ft+; A2 ft+; period 3; 1:01 H5 for H6; A3 2+"
+  stdout = """
+    Period  1  OT  2OT  Final
+    Hawks   2   3    0      5
+    Owls    2   3    2      7
+
+    #  Hawks     MIN  PTS   FG   3P   FT  OR  REB  AST  STL  BLK  TO  PF  TF  +/-
+    1  Ada *   30:00    2  1-1  0-0  0-0   0    0    0    0    0   0   0   0   -2
+    2  Bea *   30:00    0  0-0  0-0  0-0   0    0    0    0    0   0   1   0   -2
+    3  Cy *    30:00    0  0-0  0-0  0-0   0    0    0    0    0   0   0   0   -2
+    4  Di *    30:00    0  0-0  0-0  0-0   0    0    0    0    0   0   0   0   -2
+    5  Eve *   21:01    0  0-0  0-0  0-0   0    0    0    0    0   0   0   0   -2
+    6  Flo      8:59    3  1-1  1-1  0-0   0    0    0    0    0   0   0   0    0
+    7  Gia       DNP
+       Total  150:00    5  2-2  1-1  0-0   0    0    0    0    0   0   1   0  -10
+
+    #  Owls      MIN  PTS   FG   3P   FT  OR  REB  AST  STL  BLK  TO  PF  TF  +/-
+    1  Ivy *   30:00    2  1-1  0-0  0-0   0    0    0    0    0   0   0   0   +2
+    2  Jo *    30:00    3  0-0  0-0  3-3   0    0    0    0    0   0   0   0   +2
+    3  Kit *   30:00    2  1-1  0-0  0-0   0    0    0    0    0   0   0   0   +2
+    4  Lu *    30:00    0  0-0  0-0  0-0   0    0    0    0    0   0   0   0   +2
+    5  Mo *    30:00    0  0-0  0-0  0-0   0    0    0    0    0   0   0   0   +2
+    6  Nan       DNP
+       Total  150:00    7  2-2  0-0  3-3   0    0    0    0    0   0   0   0  +10
+
+    * starter   OR offensive rebounds   REB all rebounds   DNP did not play
+
+    """
+  with_tool(() => {
+    expect run_hawks_and_owls(entries) == CommandResult { stdout }
+  })
+}
+
+test "a game that's stopped early, with players who had no time on court" with scenarios {
+  entries = "clock 4 8:00 4:00; {both_fives}; A1 2+; period 2; A1 foul 2; 6:20 H6 for H1; "
+    + "H6 ft+; 6:20 A6 tech 1; H tfx; H6 ft+; H1 for H6; H2 2+; 2:10 end; "
+    + "# The lights failed."
+  stdout = """
+    Period  1  2  Final
+    Hawks   0  4      4
+    Owls    2  0      2
+
+    #  Hawks    MIN  PTS   FG   3P   FT  OR  REB  AST  STL  BLK  TO  PF  TF  +/-
+    1  Ada *  13:50    0  0-0  0-0  0-0   0    0    0    0    0   0   0   0   +2
+    2  Bea *  13:50    2  1-1  0-0  0-0   0    0    0    0    0   0   0   0   +2
+    3  Cy *   13:50    0  0-0  0-0  0-0   0    0    0    0    0   0   0   0   +2
+    4  Di *   13:50    0  0-0  0-0  0-0   0    0    0    0    0   0   0   0   +2
+    5  Eve *  13:50    0  0-0  0-0  0-0   0    0    0    0    0   0   0   0   +2
+    6  Flo     0:00    2  0-0  0-0  2-2   0    0    0    0    0   0   0   0    0
+    7  Gia      DNP
+       Total  69:10    4  1-1  0-0  2-2   0    0    0    0    0   0   0   0  +10
+
+    #  Owls     MIN  PTS   FG   3P   FT  OR  REB  AST  STL  BLK  TO  PF  TF  +/-
+    1  Ivy *  13:50    2  1-1  0-0  0-0   0    0    0    0    0   0   1   0   -2
+    2  Jo *   13:50    0  0-0  0-0  0-0   0    0    0    0    0   0   0   0   -2
+    3  Kit *  13:50    0  0-0  0-0  0-0   0    0    0    0    0   0   0   0   -2
+    4  Lu *   13:50    0  0-0  0-0  0-0   0    0    0    0    0   0   0   0   -2
+    5  Mo *   13:50    0  0-0  0-0  0-0   0    0    0    0    0   0   0   0   -2
+    6  Nan     0:00    0  0-0  0-0  0-0   0    0    0    0    0   0   0   1    0
+       Total  69:10    2  1-1  0-0  0-0   0    0    0    0    0   0   1   1  -10
+
+    * starter   OR offensive rebounds   REB all rebounds   DNP did not play
+
+    """
+  with_tool(() => {
+    expect run_hawks_and_owls(entries) == CommandResult { stdout }
+  })
+}
+
+test "a mistake about the clock is reported at its own line" with scenarios {
+  start = "clock 4 8:00 4:00; {both_fives}"
+  with_tool(() => {
+    second_period = "{start}; 1:00 H1 2+; period 2"
+    expect run_hawks_and_owls("{second_period}; 7:30 A1 2+; 7:30 H6 for H1; H6 2+; 7:31 A6 for A1")
+      == mistake("line 24: the clock was already down to 7:30")
+    expect run_hawks_and_owls("{start}; A1 foul 2; 4:15 H1 ft+; 4:15 H6 for H2; 4:14 H1 ft+")
+      == mistake("line 22: the clock is stopped at 4:15 until no free throw is owed")
+    expect run_hawks_and_owls("{start}; H6 for H5; 6:00 H1 2-; A1 reb; A6 for A5")
+      == mistake("line 22: this lineup change needs a time, as the clock may have run since 6:00")
+    expect run_hawks_and_owls("clock 2 8:00 4:00; {both_fives}; H1 3+; period 2; A1 2+; period 3")
+      == mistake("line 22: overtime needs a tie, but the score is H 3, A 2")
+    expect run_hawks_and_owls("# no clock; {both_fives}; H1 2+; 5:32 H6 for H1")
+      == mistake("line 20: a time needs a clock entry, before the first five")
+  })
+}

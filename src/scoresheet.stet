@@ -43,7 +43,7 @@ pub fn Scoresheet.add_line(edit self, text: [u8]) {
   @game.apply(timed, line) catch e { fail Mistake { line, message: e.message() } }
 }
 
-// Returns the game, if the file may end here.
+// Returns the finished game, if the file may end here.
 pub fn Scoresheet.finish(take self) -> Game {
   claim succeeds == rulebook.is_in_play(@game)
   claim if succeeds { identical(result, @game) }
@@ -64,5 +64,6 @@ pub fn Scoresheet.finish(take self) -> Game {
     fail Mistake { line, message: "the file ends, but this foul still owes a free throw" }
   }
 
+  @game.finish()
   @game
 }

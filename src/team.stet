@@ -7,6 +7,7 @@ pub type Role = starter | substitute | did_not_play
 pub data Player {
   name: Text,
   role: Role = :did_not_play,
+  seconds: Int = 0,  // Time on court, which stays 0 in a game with no clock.
   points: Int = 0,
   plus_minus: Int = 0,
   stats: Stats = Stats {},
@@ -136,6 +137,11 @@ pub fn Team.add_points(edit self, shooter: Jersey, points: Int) {
 
   @players[shooter].points += points
   @score += points
+}
+
+// Adds `seconds` to the time of each player who is on court.
+pub fn Team.add_time_on_court(edit self, seconds: Int) {
+  for jersey in @court { @players[jersey].seconds += seconds }
 }
 
 // Adds `swing` to the plus-minus of each of `five`, who needn't be on court now.
