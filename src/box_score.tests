@@ -1,9 +1,11 @@
 // Compares the printed box score of generated games, and the lines that are refused, with a model.
+import ./entry { TimedEntry }
 import ./model { Step, write_game }
 import ./scoresheet { Scoresheet }
+import ./shorthand
 
 test "a generated game matches the model" (early: List<Step>, rounds: List<List<Step>>) {
-  written = write_game(early, rounds)
+  written = write_game(early, rounds, begins_with_clock: each(false, true))
   var sheet = Scoresheet(), lines_read = 0
   for line in written.lines {
     expect unfinished_at(sheet) == line.unfinished_at
@@ -16,6 +18,31 @@ test "a generated game matches the model" (early: List<Step>, rounds: List<List<
   }
 
   written.expect_box_score(render(sheet.finish()))
+}
+
+test "a clock and times change nothing but the minutes" (
+  early: List<Step>,
+  rounds: List<List<Step>>,
+) {
+  var with_clock = Game(), without = Game()
+  for index, line in write_game(early, rounds, begins_with_clock: true).lines {
+    if not line.is_allowed { continue }
+    timed = shorthand.parse(line.text) else continue
+    with_clock.apply(timed, index + 1)
+    if timed.entry is not :clock(_) | :end {
+      without.apply(TimedEntry { ..timed, time: none }, index + 1)
+    }
+  }
+
+  with_clock.finish()
+  for side in Side.all {
+    expect score_row(with_clock, side) == score_row(without, side)
+    expect team_rows(with_clock, side).map(row => without_minutes(row)) == team_rows(without, side)
+  }
+}
+
+fn without_minutes(row: [Text]) -> List<Text> {
+  if row[2] == "DNP" { row } else { row[..2] + row[3..] }
 }
 
 fn unfinished_at(take sheet: Scoresheet) -> Int? {

@@ -28,6 +28,13 @@ pub type Step =
   | forfeit(Bench, is_technical: Bool)
   | next_period
   | wrong_period(is_too_high: Bool)
+  | end
+
+// The lengths are in seconds.
+data Periods { regular: Int, length: Int, overtime: Int }
+
+// The ten who were on court from some second of the game, until the next stint began.
+data Stint { from: Int, ten: List<Text> }
 
 // The model keeps one of these for each single free throw. A foul is known by its line.
 data Owed { foul: Int, letter: Text, is_technical: Bool, ten: List<Text>, needs_make: Bool }
@@ -44,6 +51,12 @@ data Model {
   shooters: Map<Int, Text> = Map(),  // The last shooter for each foul.
   missed_by: Text? = none,
   period: Int = 1,
+  periods: Periods? = none,           // What the clock entry said.
+  times: List<Int> = [],              // All that were written in this period.
+  times_while_owed: List<Int> = [],   // All that were written since nothing was last owed.
+  steps_since_time: List<Step> = [],  // Since the last time, or the start of the period.
+  stints: List<Stint> = [],
+  is_stopped: Bool = false,
 }
 
 fn tag(letter: Str, number: Int?) -> Text {
@@ -57,6 +70,11 @@ fn detail(letter: Str, number: Int?) -> Text {
 fn sign(is_made: Bool) -> Str {
   if is_made { "+" } else { "-" }
 }
+
+fn minutes(seconds: Int) -> Text { "{seconds / 60}:{seconds % 60 / 10}{seconds % 10}" }
+
+// A time of under ten minutes can be written in two ways.
+fn written_time(seconds: Int) -> Text { minutes(seconds).pad_start(sim.one_of([4, 5]), '0') }
 
 fn five_from(bench: Bench, first: Int) -> List<Text> {
   List.filled_by(5, index => tag(bench.letter, (first + index) % 7 + 1))
@@ -84,6 +102,7 @@ fn Model.write(self, step: Step) -> Text {
     :forfeit(bench, is_technical) => "{bench.letter} {if is_technical { "tfx" } else { "ftx" }}"
     :next_period => "period {@period + 1}"
     :wrong_period(is_too_high) => "period {if is_too_high { @period + 2 } else { @period }}"
+    :end => "end"
   }
 }
 
@@ -128,9 +147,46 @@ fn Model.allows(self, step: Step) -> Bool {
       @on_court.has(shooter) and (is_technical or last == shooter or not @on_court.has(last))
     }
     :forfeit(bench, is_technical) => @next_owed(bench, is_technical) is not none
-    :next_period => @owed.is_empty()
+    :next_period =>
+      @owed.is_empty() and (not @is_overtime(@period + 1) or @points(:home) == @points(:away))
     :wrong_period(_) => false
+    :end => @owed.is_empty()
   }
+}
+
+fn Model.is_overtime(self, period: Int) -> Bool {
+  @periods is some(periods) and period > periods.regular
+}
+
+fn Model.length(self, period: Int) -> Int {
+  periods = @periods else return 0
+  if @is_overtime(period) { periods.overtime } else { periods.length }
+}
+
+fn Model.time_left(self) -> Int { @times.last() else @length(@period) }
+
+// How long the game has lasted, when the clock shows `time_left` in this period.
+fn Model.elapsed(self, time_left: Int) -> Int {
+  List.filled_by(@period, index => @length(index + 1)).sum() - time_left
+}
+
+fn Model.allows_at(self, step: Step, written: Int?) -> Bool {
+  if @is_stopped or not @allows(step) { return false }
+  if written is some(time) {
+    return @periods is not none
+      and @on_court.size == 10
+      and step is not :name(_, _) | :next_period
+      and time <= @length(@period)
+      and @times.all(earlier => time <= earlier)
+      and @times_while_owed.all(earlier => time == earlier)
+  }
+
+  if @periods is none or step is not :substitute(_, _, _) | :five(_, _) { return step is not :end }
+  @steps_since_time.all(since => match since {
+    :name(_, _) | :substitute(_, _, _) | :five(_, _) | :free_throw(_, _, _, _) | :forfeit(_, _) =>
+      true
+    else => false
+  })
 }
 
 fn Model.count(edit self, who: Str, statistic: Str, amount: Int = 1) {
@@ -226,9 +282,41 @@ fn Model.play(edit self, step: Step) {
     }
     :forfeit(bench, is_technical) => _ = @take_owed(bench, is_technical, false)
     :next_period | :wrong_period(_) => @period += 1
+    :end => @is_stopped = true
   }
 
   @played.extend(@on_court)
+}
+
+fn Model.play_at(edit self, step: Step, written: Int?) {
+  @play(step)
+  @steps_since_time.push(step)
+  if written is some(time) {
+    @times.push(time)
+    @times_while_owed.push(time)
+  }
+
+  if @owed.is_empty() { @times_while_owed.clear() }
+  if step is :next_period { @times.clear() }
+  if step is :next_period or written is not none { @steps_since_time.clear() }
+  if step is :substitute(_, _, _) | :five(_, _) {
+    @stints.push(Stint { from: @elapsed(@time_left()), ten: @on_court })
+  }
+}
+
+// Adds up the stints of some players, if the file ends here.
+fn Model.seconds(self, players: [Text]) -> Int {
+  var seconds = 0
+  for index, stint in @stints {
+    until = @stints.get(index + 1)?.from else @game_length()
+    seconds += (until - stint.from) * stint.ten.count(who => players.has(who))
+  }
+
+  seconds
+}
+
+fn Model.game_length(self) -> Int {
+  @elapsed(if @is_stopped { @time_left() } else { 0 })
 }
 
 // Adds up a statistic over some players, and the team itself if its letter is among them.
@@ -236,10 +324,15 @@ fn Model.total(self, parties: [Text], statistic: Str) -> Int {
   parties.sum(who => @counts.get((who, Text(statistic))) else 0)
 }
 
-const headings = "PTS FG 3P FT OR REB AST STL BLK TO PF TF +/-"
+fn Model.points(self, bench: Bench) -> Int { @total(@roster(bench.letter), "PTS") }
+
+fn Model.headings(self) -> Text {
+  "{if @periods is none { "" } else { "MIN " }}PTS FG 3P FT OR REB AST STL BLK TO PF TF +/-"
+}
 
 fn Model.cells(self, parties: [Text]) -> Text {
-  cells = headings.words().map(heading => {
+  cells = @headings().words().map(heading => {
+    if heading == "MIN" { return minutes(@seconds(parties)) }
     if heading is "FG" | "3P" | "FT" {
       return "{@total(parties, "{heading}M")}-{@total(parties, "{heading}A")}"
     }
@@ -261,7 +354,7 @@ fn Model.team_name(self, bench: Bench) -> Text { @names.get(bench.letter) else b
 
 fn Model.team_table(self, bench: Bench) -> List<Text> {
   roster = @roster(bench.letter)
-  var rows: List<Text> = ["# {@team_name(bench)} {headings}"]
+  var rows: List<Text> = ["# {@team_name(bench)} {@headings()}"]
   for who in roster {
     star = if @starters.has(who) { " *" } else { "" }
     cells = if @played.has(who) or @has_counts(who) { @cells([who]) } else { "DNP" }
@@ -273,13 +366,17 @@ fn Model.team_table(self, bench: Bench) -> List<Text> {
 
   lead = @total(roster, "PTS") - @total(@roster(bench.other), "PTS")
   expect @total(roster, "+/-") == 5 * lead
+  expect @seconds(roster) == 5 * @game_length()
   rows
 }
 
 // Every line of the box score, with one space between its words.
 fn Model.box_score(self) -> List<Text> {
   periods = List.filled_by(@period, index => "{index + 1}")
-  var lines: List<Text> = ["Period {periods.join(" ")} Final"]
+  overtimes = List.filled_by(@period, index => index + 1).count(period => @is_overtime(period))
+  headings = periods[..@period - overtimes]
+    + List.filled_by(overtimes, index => if index == 0 { "OT" } else { "{index + 1}OT" })
+  var lines: List<Text> = ["Period {headings.join(" ")} Final"]
   for bench in Bench.all {
     points = periods.map(period => "{@total(["period {period}"], bench.letter)}")
     lines.push("{@team_name(bench)} {points.join(" ")} {@total(@roster(bench.letter), "PTS")}")
@@ -336,16 +433,53 @@ fn Sheet.add_line(edit self, text: [u8], is_allowed: Bool) {
   if is_allowed { @model.line += 1 }
 }
 
+// Writes a `clock`, which the sheet has from then on if it's allowed.
+fn Sheet.add_clock(edit self) {
+  lengths = [1, 59, 60, 300, 480, 720, 5999]
+  periods = Periods {
+    regular: sim.one_of([1, 2, 4, 9]),
+    length: sim.one_of(lengths),
+    overtime: sim.one_of(lengths),
+  }
+
+  entry = "clock {periods.regular} {written_time(periods.length)} {written_time(periods.overtime)}"
+  is_allowed = @model.periods is none and @model.on_court.is_empty()
+  @add_entry(entry, is_allowed)
+  if is_allowed { @model.periods = periods }
+}
+
+// A time that's on or near one of the limits, or anywhere below the last.
+fn Model.some_time(self) -> Int {
+  last = @time_left()
+  nearby = [last, last, last - 1, last + 1, last - Sim.below(last / 4 + 1), Sim.below(last + 1)]
+  sim.one_of(nearby[..] + [@length(@period) + 1]).clamp(0, 5999)
+}
+
+// Tries the step with a time first, now and then. If that's a mistake, it's tried without one.
 fn Sheet.add(edit self, step: Step) {
+  if Sim.below(if @model.periods is none { 8 } else { 2 }) == 1 {
+    time = @model.some_time()
+    if @try_step(step, time) { return }
+  }
+
+  _ = @try_step(step, none)
+}
+
+fn Sheet.try_step(edit self, step: Step, time: Int?) -> Bool {
   if Sim.below(4) == 3 {
     @add_line(sim.one_of(["", " \t", "\r", "#", "  # H7 2+"]), true)
   }
 
-  entry = @model.write(step)
-  if Sim.below(4) == 3 { @add_line(spoiled(entry), false) }
-  is_allowed = @model.allows(step)
+  prefix: Text = if time is some(seconds) { "{written_time(seconds)} " } else { "" }
+  is_allowed = @model.allows_at(step, time)
+  @add_entry(prefix + @model.write(step), is_allowed)
+  if is_allowed { @model.play_at(step, time) }
+  is_allowed
+}
+
+fn Sheet.add_entry(edit self, entry: Str, is_allowed: Bool) {
+  if Sim.below(4) == 3 and entry != "end" { @add_line(spoiled(entry), false) }
   @add_line(restyled(entry), is_allowed)
-  if is_allowed { @model.play(step) }
 }
 
 fn Sheet.shoot_what_is_owed(edit self) {
@@ -354,6 +488,16 @@ fn Sheet.shoot_what_is_owed(edit self) {
     is_technical = owed.is_technical
     is_made = Sim.below(3) > 0
     for number in 1..=7 { @add(:free_throw(bench, number, is_technical, is_made)) }
+  }
+}
+
+// Overtime needs a tie, which random steps seldom leave.
+fn Sheet.tie_the_score(edit self) {
+  lead = @model.points(:home) - @model.points(:away)
+  (ahead, behind) = if lead > 0 { (Bench.home, Bench.away) } else { (Bench.away, Bench.home) }
+  for _ in 0..lead.abs() {
+    @add(:technical(ahead, none, 1))
+    for number in 1..=3 { @add(:free_throw(behind, number, true, true)) }
   }
 }
 
@@ -380,11 +524,21 @@ fn opening(early: [Step]) -> List<Step> {
 }
 
 // Free throws that are owed would block most random steps, so each round ends by shooting them all.
-pub fn write_game(early: [Step], rounds: [List<Step>]) -> Sheet {
+// An `end` would block them all, so only the last round has any.
+pub fn write_game(early: [Step], rounds: [List<Step>], begins_with_clock: Bool) -> Sheet {
   var sheet = Sheet {}
-  for round in [opening(early)] + rounds {
-    for step in round { sheet.add(step) }
+  if begins_with_clock { sheet.add_clock() }
+  for index, round in [opening(early)] + rounds {
+    for step in round {
+      if Sim.below(64) == 63 { sheet.add_clock() }
+      if step is not :end or (index > 0 and index == rounds.size) { sheet.add(step) }
+    }
+
     sheet.shoot_what_is_owed()
+    if begins_with_clock and Sim.below(4) == 3 {
+      sheet.tie_the_score()
+      sheet.add(:next_period)
+    }
   }
 
   sheet
