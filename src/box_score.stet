@@ -68,6 +68,7 @@ fn team_rows(game: Game, side: Side) -> List<List<Text>> {
     total_plus_minus += player.plus_minus
   }
 
+  prove total_seconds == team.total_seconds()
   prove total_plus_minus == team.total_plus_minus()
   if team.own_stats != Stats {} {
     rows.push(["", "Team"] + minutes_cell(0, has_clock) + stat_cells(0, team.own_stats, 0))
@@ -94,7 +95,7 @@ fn format_table(rows: [List<Text>], name_column: Int) -> Text {
 }
 
 fn player_row(jersey: Jersey, player: Player, has_clock: Bool) -> List<Text> {
-  claim expected_rows.is_player_row(result, jersey, player)
+  claim expected_rows.is_player_row(result, jersey, player, has_clock)
 
   // A technical foul on the bench still has to be shown.
   if player.role == :did_not_play and player.stats == Stats {} {

@@ -1,31 +1,94 @@
 // What each entry should do to a game, stated for the claims on `Game.apply`. None of this runs,
 // and it shares no logic with the code that it checks.
-import ./entry { Award, Entry, Foul, FoulKind, FreeThrow, Jersey, PlayerId, Side }
+import ./entry { Award, Entry, Foul, FoulKind, FreeThrow, Jersey, PlayerId, Side, TimedEntry }
 import ./game { Game }
+import ./game_clock { GameClock }
 import ./stats { Stats }
 import ./team { Team }
 import ./trip { Court, Owed, Trip }
 
 // The claims about each entry only say what it changes, so this says where a game begins.
 pub spec fn is_blank(game: Game) -> Bool {
-  is_nothing_owed(game.owed) and game.missed_by is none and every side: Side {
-    team = team_of(game, side)
-    team.name is none
-      and team.players.size == 0
-      and team.finished_periods.size == 0
-      and team.own_stats == Stats {}
-  }
+  is_nothing_owed(game.owed)
+    and game.missed_by is none
+    and game.clock is none
+    and every side: Side {
+      team = team_of(game, side)
+      team.name is none
+        and team.players.size == 0
+        and team.finished_periods.size == 0
+        and team.own_stats == Stats {}
+    }
 }
 
-pub spec fn is_recorded(before: Game, entry: Entry, line: Int, after: Game) -> Bool {
+// Only the last two of these can see the entry's time.
+pub spec fn is_recorded(before: Game, timed: TimedEntry, line: Int, after: Game) -> Bool {
+  entry = timed.entry
   are_points_right(before, entry, after)
     and is_plus_minus_right(before, entry, after)
     and are_lineups_right(before, entry, after)
+    and are_lineups_kept(before, entry, after)
     and is_owed_after(before, entry, line, after.owed)
     and are_rosters_right(before, entry, after)
     and are_roles_right(before, entry, after)
     and is_period_right(before, entry, after)
     and is_miss_right(entry, after)
+    and is_clock_right(before, timed, after)
+    and is_time_credited(before, time_passed(before, timed), after)
+}
+
+// The end of the file runs the period out, unless the game was stopped, and changes nothing else.
+pub spec fn is_finished(before: Game, after: Game) -> Bool {
+  has_clock_run(before, if has_ended(before) { 0 } else { time_left(before) }, after)
+    and if before.clock is none { identical(after, before) }
+}
+
+// Whether the clock has run for `seconds`, and nothing else has happened.
+pub spec fn has_clock_run(before: Game, seconds: Int, after: Game) -> Bool {
+  is_time_credited(before, seconds, after)
+    and time_left(after) == time_left(before) - seconds
+    and after.clock?.timing == before.clock?.timing
+    and after.clock?.may_have_run == before.clock?.may_have_run
+    and is_held(after) == is_held(before)
+    and has_ended(after) == has_ended(before)
+    and identical(after.owed, before.owed)
+    and after.missed_by == before.missed_by
+    and after.home.is_same_but_for_time(before.home)
+    and after.away.is_same_but_for_time(before.away)
+}
+
+// The time goes to each player who was on court while it passed, and to nobody else.
+pub spec fn is_time_credited(before: Game, seconds: Int, after: Game) -> Bool {
+  every player: PlayerId {
+    seconds_of(after, player)
+      == seconds_of(before, player) + if is_playing(before, player) { seconds } else { 0 }
+  }
+}
+
+// How long the clock runs before an entry takes effect.
+pub spec fn time_passed(before: Game, timed: TimedEntry) -> Int {
+  if timed.entry is :period(_) { return time_left(before) }
+  if timed.time is some(time) { time_left(before) - time } else { 0 }
+}
+
+pub spec fn is_clock_right(before: Game, timed: TimedEntry, after: Game) -> Bool {
+  entry = timed.entry
+  is_untimed = timed.time is none
+  is_new_period = entry is :clock(_) | :period(_)
+  timing = if entry is :clock(given) { some(given) } else { before.clock?.timing }
+  clock = after.clock else return timing is none
+  could_have_run = entry is :shot(_) | :rebound(_) | :turnover(_) | :foul(_)
+    or (before.clock?.may_have_run == true and not is_new_period)
+  clock.timing == timing
+    and clock.time_left
+      == (if is_new_period {
+        period_length(after)
+      } else {
+        time_left(before) - time_passed(before, timed)
+      })
+    and clock.may_have_run == (is_untimed and could_have_run)
+    and clock.is_held == (not is_nothing_owed(after.owed) and (is_held(before) or not is_untimed))
+    and clock.has_ended == (entry is :end)
 }
 
 pub spec fn are_points_right(before: Game, entry: Entry, after: Game) -> Bool {
@@ -44,6 +107,12 @@ pub spec fn is_plus_minus_right(before: Game, entry: Entry, after: Game) -> Bool
 pub spec fn are_lineups_right(before: Game, entry: Entry, after: Game) -> Bool {
   every player: PlayerId {
     is_playing(after, player) == is_playing_after(before, entry, player)
+  }
+}
+
+pub spec fn are_lineups_kept(before: Game, entry: Entry, after: Game) -> Bool {
+  if entry is not :five(_, _) | :substitution(_) {
+    after.home.court == before.home.court and after.away.court == before.away.court
   }
 }
 
@@ -100,6 +169,33 @@ spec fn is_miss_right(entry: Entry, after: Game) -> Bool {
 
 pub spec fn has_ended(game: Game) -> Bool { game.clock?.has_ended == true }
 
+pub spec fn is_held(game: Game) -> Bool { game.clock?.is_held == true }
+
+pub spec fn time_left(game: Game) -> Int { game.clock?.time_left else 0 }
+
+// The lengths of the periods that have begun, less what's left of this one.
+pub spec fn time_played(clock: GameClock?, finished_periods: Int) -> Int {
+  GameClock { timing, time_left: left, .. } = clock else return 0
+  regular = min(finished_periods + 1, timing.regular_periods)
+  overtimes = finished_periods + 1 - regular
+  regular * timing.period_length + overtimes * timing.overtime_length - left
+}
+
+pub spec fn game_time(game: Game) -> Int {
+  time_played(game.clock, game.home.finished_periods.size)
+}
+
+// Whether the ten on court are the ten who were at each foul that still owes a free throw.
+pub spec fn is_lineup_as_at_fouls(game: Game) -> Bool {
+  every side: Side {
+    every kind: FoulKind {
+      every trip in trips(game.owed, side, kind) {
+        trip.court_at_foul.home == game.home.court and trip.court_at_foul.away == game.away.court
+      }
+    }
+  }
+}
+
 // The length of the period that's being played, or 0 if there's no clock.
 pub spec fn period_length(game: Game) -> Int {
   timing = game.clock?.timing else return 0
@@ -117,6 +213,10 @@ pub spec fn points_of(game: Game, player: PlayerId) -> Int {
 
 pub spec fn plus_minus_of(game: Game, player: PlayerId) -> Int {
   team_of(game, player.side).plus_minus_of(player.jersey)
+}
+
+pub spec fn seconds_of(game: Game, player: PlayerId) -> Int {
+  team_of(game, player.side).seconds_of(player.jersey)
 }
 
 pub spec fn is_listed(game: Game, player: PlayerId) -> Bool {

@@ -1,7 +1,7 @@
 // What the cells of a box score should say, stated for the claims in box_score.stet. None of this
 // runs, and it shares no logic with the code that it checks.
 import ./entry { Jersey, Side }
-import ./expected { team_of }
+import ./expected { game_time, team_of }
 import ./game { Game }
 import ./stats { Stats }
 import ./team { Player }
@@ -38,46 +38,84 @@ pub spec fn is_score_row(row: [Text], game: Game, side: Side) -> Bool {
 pub spec fn is_team_table(rows: [List<Text>], game: Game, side: Side) -> Bool {
   team = team_of(game, side)
   opponent = team_of(game, if side == :home { :away } else { :home })
+  has_clock = game.clock is not none
   has_team_row = team.own_stats != Stats {}
   rows.size == team.players.size + (if has_team_row { 3 } else { 2 })
     and is_heading_row(rows[0], game, side)
     and (every at, listed in team.players.entry_list() {
-      is_player_row(rows[at + 1], listed.key, listed.value)
+      is_player_row(rows[at + 1], listed.key, listed.value, has_clock)
     })
-    and (if has_team_row { is_summary_row(rows[rows.size - 2], "Team", 0, 0) })
-    and is_summary_row(rows[rows.size - 1], "Total", team.score, 5 * (team.score - opponent.score))
+    and (if has_team_row {
+      is_summary_row(rows[rows.size - 2], "Team", has_clock, 0, 0, 0)
+    })
+    and is_summary_row(
+      rows[rows.size - 1],
+      "Total",
+      has_clock,
+      5 * game_time(game),
+      team.score,
+      5 * (team.score - opponent.score),
+    )
 }
 
-const points_column = 2
-const plus_minus_column = 14
+// MIN is the first of the figures if there's a clock, and otherwise PTS is.
+const first_figure = 2
+
+spec fn points_column(has_clock: Bool) -> Int {
+  if has_clock { 3 } else { 2 }
+}
+
+spec fn plus_minus_column(has_clock: Bool) -> Int {
+  if has_clock { 15 } else { 14 }
+}
 
 spec fn is_heading_row(row: [Text], game: Game, side: Side) -> Bool {
-  row.size == plus_minus_column + 1
+  has_clock = game.clock is not none
+  row.size == plus_minus_column(has_clock) + 1
     and is_team_name(row[1], game, side)
-    and row[points_column] == "PTS"
-    and row[plus_minus_column] == "+/-"
+    and (if has_clock { row[first_figure] == "MIN" })
+    and row[points_column(has_clock)] == "PTS"
+    and row[plus_minus_column(has_clock)] == "+/-"
 }
 
-pub spec fn is_player_row(row: [Text], jersey: Jersey, player: Player) -> Bool {
-  row.size > points_column
+pub spec fn is_player_row(row: [Text], jersey: Jersey, player: Player, has_clock: Bool) -> Bool {
+  row.size > first_figure
     and row[0] == jersey
     and row[1] == (if player.role == :starter { player.name + " *" } else { player.name })
     and if player.role == :did_not_play and player.stats == Stats {} {
-      row.size == points_column + 1 and row[points_column] == "DNP"
+      row.size == first_figure + 1 and row[first_figure] == "DNP"
     } else {
-      has_figures(row, player.points, player.plus_minus)
+      has_figures(row, has_clock, player.seconds, player.points, player.plus_minus)
     }
 }
 
-spec fn is_summary_row(row: [Text], label: Str, points: Int, plus_minus: Int) -> Bool {
-  has_figures(row, points, plus_minus) and row[0] == "" and row[1] == label
+spec fn is_summary_row(
+  row: [Text],
+  label: Str,
+  has_clock: Bool,
+  seconds: Int,
+  points: Int,
+  plus_minus: Int,
+) -> Bool {
+  has_figures(row, has_clock, seconds, points, plus_minus) and row[0] == "" and row[1] == label
 }
 
-spec fn has_figures(row: [Text], points: Int, plus_minus: Int) -> Bool {
+spec fn has_figures(
+  row: [Text],
+  has_clock: Bool,
+  seconds: Int,
+  points: Int,
+  plus_minus: Int,
+) -> Bool {
   sign = if plus_minus > 0 { "+" } else { "" }
-  row.size == plus_minus_column + 1
-    and row[points_column] == signed_decimal(points)
-    and row[plus_minus_column] == sign.bytes + signed_decimal(plus_minus)
+  row.size == plus_minus_column(has_clock) + 1
+    and (if has_clock { is_minutes(row[first_figure], seconds) })
+    and row[points_column(has_clock)] == signed_decimal(points)
+    and row[plus_minus_column(has_clock)] == sign.bytes + signed_decimal(plus_minus)
+}
+
+pub spec fn is_minutes(cell: Str, seconds: Int) -> Bool {
+  cell == signed_decimal(seconds / 60) + ":".bytes + zero_padded(seconds % 60, 2)
 }
 
 spec fn is_team_name(cell: Str, game: Game, side: Side) -> Bool {

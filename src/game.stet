@@ -18,6 +18,8 @@ pub type Game {
 }
   claim @home.total_plus_minus() == 5 * (@home.score - @away.score)
   claim @away.total_plus_minus() == 5 * (@away.score - @home.score)
+  claim @home.total_seconds() == 5 * expected.time_played(@clock, @home.finished_periods.size)
+  claim @away.total_seconds() == 5 * expected.time_played(@clock, @home.finished_periods.size)
   claim @home.finished_periods.size == @away.finished_periods.size
   claim every side: Side {
     every kind: FoulKind {
@@ -27,10 +29,12 @@ pub type Game {
     }
   }
 
-  // Nothing is owed or missed until both teams have a five.
+  // Nothing is owed or missed, and no period is finished, until both teams have a five.
   claim if not expected.is_nothing_owed(@owed) or @missed_by is not none {
     @home.court.size == 5 and @away.court.size == 5
   }
+
+  claim if @home.finished_periods.size > 0 { @home.court.size == 5 and @away.court.size == 5 }
 
 pub fn Game.new() -> Game { Game { home: Team(), away: Team() } }
 
@@ -57,7 +61,7 @@ pub fn Game.overtime_number(self, period: Int) -> Int? {
 pub fn Game.apply(edit self, timed: TimedEntry, line: Int) {
   claim succeeds == rulebook.allows_timed(old self, timed)
   claim if fails reason { rulebook.is_true_of(old self, reason) }
-  claim if succeeds { expected.is_recorded(old self, timed.entry, line, self) }
+  claim if succeeds { expected.is_recorded(old self, timed, line, self) }
   claim if fails { identical(self, old self) }
 
   // Nobody shoots a free throw that no foul awarded.
@@ -74,6 +78,13 @@ pub fn Game.apply(edit self, timed: TimedEntry, line: Int) {
 
   claim if expected.must_be_accepted(old self, timed.entry) and timed.time is none { succeeds }
 
+  // The clock never runs backward, and stands still from the first time that's written for a foul
+  // or its free throws until none is owed.
+  claim expected.game_time(self) >= expected.game_time(old self)
+  claim if expected.is_held(old self) and not expected.is_nothing_owed(old @owed) {
+    expected.game_time(self) == expected.game_time(old self)
+  }
+
   referee.check(self, timed)
   if timed.time is some(time) { @run_clock_to(time) }
   if timed.entry is :period(_) { @run_clock_to(0) }
@@ -84,10 +95,16 @@ pub fn Game.apply(edit self, timed: TimedEntry, line: Int) {
 
 // Plays out the last period, unless the game was stopped early.
 pub fn Game.finish(edit self) {
+  proved require rulebook.is_in_play(self)
+  claim expected.is_finished(old self, self)
+
   if not @has_ended() { @run_clock_to(0) }
 }
 
 fn Game.run_clock_to(edit self, time: Time) {
+  proved require rulebook.has_started(self) and time <= expected.time_left(self)
+  claim expected.has_clock_run(old self, expected.time_left(old self) - time, self)
+
   edit clock = @clock else return
   elapsed = clock.time_left - time
   clock.time_left = time
@@ -97,13 +114,24 @@ fn Game.run_clock_to(edit self, time: Time) {
 
 fn Game.record(edit self, entry: Entry, line: Int) {
   proved require rulebook.allows(self, entry)
+  proved require if entry is :period(_) { expected.time_left(self) == 0 }
+  claim @home.has_minutes_of(old @home) and @away.has_minutes_of(old @away)
   claim expected.are_points_right(old self, entry, self)
   claim expected.is_plus_minus_right(old self, entry, self)
   claim expected.are_lineups_right(old self, entry, self)
+  claim expected.are_lineups_kept(old self, entry, self)
   claim expected.is_owed_after(old self, entry, line, @owed)
   claim expected.are_rosters_right(old self, entry, self)
   claim expected.are_roles_right(old self, entry, self)
   claim expected.is_period_right(old self, entry, self)
+  claim match entry {
+    :clock(timing) => @clock == GameClock { timing, time_left: timing.period_length }
+    :period(_) if old @clock is some(was) => @clock is some(clock)
+      and clock == GameClock { ..was, time_left: clock.time_left, may_have_run: false }
+      and clock.time_left == expected.period_length(self)
+    :end if old @clock is some(was) => @clock == GameClock { ..was, has_ended: true }
+    else => @clock == old @clock
+  }
 
   match entry {
     :clock(timing) => @clock = GameClock(timing)
@@ -141,6 +169,7 @@ fn Game.record_shot(edit self, shot: Shot) {
   claim expected.are_points_right(old self, :shot(shot), self)
   claim expected.is_plus_minus_right(old self, :shot(shot), self)
   claim @home.has_roster_of(old @home) and @away.has_roster_of(old @away)
+  claim @home.has_minutes_of(old @home) and @away.has_minutes_of(old @away)
 
   @count_shot(shot)
   if shot.outcome is :made(_) {
@@ -209,6 +238,7 @@ fn Game.record_free_throw(edit self, attempt: FreeThrow) {
   claim expected.is_plus_minus_right(old self, :free_throw(attempt), self)
   claim expected.is_owed_after_attempt(old self, attempt, @owed)
   claim @home.has_roster_of(old @home) and @away.has_roster_of(old @away)
+  claim @home.has_minutes_of(old @home) and @away.has_minutes_of(old @away)
 
   shooter = attempt.shooter
   court_at_foul = @use_free_throw(shooter.side, attempt.kind, attempt.is_made, shooter.jersey)
@@ -242,6 +272,7 @@ fn Game.score(edit self, shooter: PlayerId, points: Int, credited: Court) {
   proved require expected.have_all_played(credited, @home, @away)
   proved require expected.is_playing(self, shooter)
   claim @home.has_roster_of(old @home) and @away.has_roster_of(old @away)
+  claim @home.has_minutes_of(old @home) and @away.has_minutes_of(old @away)
   claim every player: PlayerId {
     expected.points_of(self, player)
       == expected.points_of(old self, player) + if player == shooter { points } else { 0 }

@@ -1,7 +1,8 @@
 // How SHORTHAND.md writes each entry, stated for the claims on the parser. None of this runs, and
 // it shares no logic with the code that it checks.
 import ./entry {
-  Award, Entry, Five, Foul, FreeThrow, Jersey, Party, Shot, Side, TimedEntry, Timing,
+  Award, Entry, Five, Foul, FreeThrow, Jersey, Length, Party, PeriodCount, Shot, Side, Time,
+  TimedEntry, Timing,
 }
 
 // The words of a line, up to any comment.
@@ -162,4 +163,11 @@ claim every digits: Text {
 claim every jerseys: List<Jersey> {
   (Five.of(jerseys) is not none)
     == (jerseys.size == 5 and every at, jersey in jerseys { not jerseys[..at].has(jersey) })
+}
+
+// Nor a time, a length or a number of periods.
+claim every number: Int {
+  (Time.of(number) is not none) == (0 <= number <= 99 * 60 + 59)
+    and (Length.of(number) is not none) == (1 <= number <= 99 * 60 + 59)
+    and (PeriodCount.of(number) is not none) == (1 <= number <= 9)
 }

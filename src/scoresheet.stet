@@ -18,6 +18,14 @@ pub type Scoresheet { game: Game, pub readonly lines_read: Int = 0 }
     }
   }
 
+  // A foul with no time takes the first that's written during its free throws. The clock runs down
+  // to that as if before the foul, so the same ten have to be on court until then.
+  claim if @game.clock is some(clock)
+      and not clock.is_held
+      and not expected.is_nothing_owed(@game.owed) {
+        clock.may_have_run and expected.is_lineup_as_at_fouls(@game)
+      }
+
 pub fn Scoresheet.new() -> Scoresheet {
   claim result.lines_read == 0 and expected.is_blank(result.game)
 
@@ -31,9 +39,7 @@ pub fn Scoresheet.add_line(edit self, text: [u8]) {
   claim if shorthand.parse(text) returns none { succeeds and identical(@game, old @game) }
   claim if shorthand.parse(text) returns some(timed) {
     succeeds == rulebook.allows_timed(old @game, timed)
-      and if succeeds {
-        expected.is_recorded(old @game, timed.entry, @lines_read, @game)
-      }
+      and if succeeds { expected.is_recorded(old @game, timed, @lines_read, @game) }
   }
 
   @lines_read += 1
@@ -46,7 +52,7 @@ pub fn Scoresheet.add_line(edit self, text: [u8]) {
 // Returns the finished game, if the file may end here.
 pub fn Scoresheet.finish(take self) -> Game {
   claim succeeds == rulebook.is_in_play(@game)
-  claim if succeeds { identical(result, @game) }
+  claim if succeeds { expected.is_finished(old @game, result) }
   claim if fails mistake {
     if rulebook.has_started(@game) {
       expected.is_earliest_foul(@game, mistake.line)

@@ -30,8 +30,12 @@ pub type Team {
 
   // A box score shows no figures for a player who did not play, so there mustn't be any.
   claim every _, player in @players {
-    if player.role == :did_not_play { player.points == 0 and player.plus_minus == 0 }
+    if player.role == :did_not_play {
+      player.seconds == 0 and player.points == 0 and player.plus_minus == 0
+    }
   }
+
+  claim every _, player in @players { player.seconds >= 0 }
 
 pub fn Team.new() -> Team { Team {} }
 
@@ -44,6 +48,10 @@ pub spec fn Team.points_of(self, jersey: Jersey) -> Int { @players.get(jersey)?.
 pub spec fn Team.plus_minus_of(self, jersey: Jersey) -> Int {
   @players.get(jersey)?.plus_minus else 0
 }
+
+pub spec fn Team.seconds_of(self, jersey: Jersey) -> Int { @players.get(jersey)?.seconds else 0 }
+
+pub spec fn Team.total_seconds(self) -> Int { @players.values().sum(player => player.seconds) }
 
 pub spec fn Team.role_of(self, jersey: Jersey) -> Role {
   @players.get(jersey)?.role else :did_not_play
@@ -71,9 +79,30 @@ pub spec fn Team.has_roster_of(self, before: Team) -> Bool {
   }
 }
 
-// Whether the roster, roles, points and plus-minus are the same as they were `before`.
+// Whether the roster, roles, points, plus-minus and minutes are the same as they were `before`.
 pub spec fn Team.has_figures_of(self, before: Team) -> Bool {
-  @has_roster_of(before) and @has_scoring_of(before)
+  @has_roster_of(before) and @has_scoring_of(before) and @has_minutes_of(before)
+}
+
+pub spec fn Team.has_minutes_of(self, before: Team) -> Bool {
+  @total_seconds() == before.total_seconds()
+    and every jersey: Jersey { @seconds_of(jersey) == before.seconds_of(jersey) }
+}
+
+// Whether nothing but the players' time on court is different from how it was `before`.
+pub spec fn Team.is_same_but_for_time(self, before: Team) -> Bool {
+  @name == before.name
+    and @court == before.court
+    and @score == before.score
+    and @finished_periods == before.finished_periods
+    and @own_stats == before.own_stats
+    and @players.keys() == before.players.keys()
+    and @has_roster_of(before)
+    and @has_scoring_of(before)
+    and every jersey: Jersey {
+      @players.get(jersey)?.name == before.players.get(jersey)?.name
+        and @players.get(jersey)?.stats == before.players.get(jersey)?.stats
+    }
 }
 
 pub spec fn Team.has_scoring_of(self, before: Team) -> Bool {
@@ -106,7 +135,7 @@ pub fn Team.add_player(edit self, jersey: Jersey, name: Str) {
 
 pub fn Team.set_five(edit self, five: Five) {
   proved require every jersey in five { @players.has(jersey) }
-  claim @has_scoring_of(old self)
+  claim @has_scoring_of(old self) and @has_minutes_of(old self)
   claim @has_roster_with(
     old self,
     five,
@@ -120,8 +149,11 @@ pub fn Team.set_five(edit self, five: Five) {
 
 pub fn Team.substitute(edit self, entering: Jersey, leaving: Jersey) {
   proved require @players.has(entering), not @court.has(entering)
-  claim @has_scoring_of(old self)
+  claim @has_scoring_of(old self) and @has_minutes_of(old self)
   claim @has_roster_with(old self, [entering], :substitute)
+  claim every jersey: Jersey {
+    @court.has(jersey) == (jersey == entering or ((old @court).has(jersey) and jersey != leaving))
+  }
 
   position = @court.find(leaving) else panic("the player who leaves is on court")
   @court[position] = entering
@@ -141,7 +173,23 @@ pub fn Team.add_points(edit self, shooter: Jersey, points: Int) {
 
 // Adds `seconds` to the time of each player who is on court.
 pub fn Team.add_time_on_court(edit self, seconds: Int) {
-  for jersey in @court { @players[jersey].seconds += seconds }
+  proved require seconds >= 0
+  claim @is_same_but_for_time(old self)
+  claim @total_seconds() == (old self).total_seconds() + @court.size * seconds
+  claim every jersey: Jersey {
+    @seconds_of(jersey)
+      == (old self).seconds_of(jersey) + if @court.has(jersey) { seconds } else { 0 }
+  }
+
+  for at, jersey in @court {
+    invariant @total_seconds() == (old self).total_seconds() + at * seconds
+    invariant every other: Jersey {
+      @seconds_of(other)
+        == (old self).seconds_of(other) + if @court[..at].has(other) { seconds } else { 0 }
+    }
+
+    @players[jersey].seconds += seconds
+  }
 }
 
 // Adds `swing` to the plus-minus of each of `five`, who needn't be on court now.
@@ -154,7 +202,7 @@ pub fn Team.add_plus_minus(edit self, five: Five, swing: Int) {
   }
 
   claim every jersey: Jersey { @points_of(jersey) == (old self).points_of(jersey) }
-  claim @has_roster_of(old self)
+  claim @has_roster_of(old self) and @has_minutes_of(old self)
 
   for at, jersey in five {
     invariant @total_plus_minus() == (old self).total_plus_minus() + at * swing
