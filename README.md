@@ -33,6 +33,13 @@ Its [box score](samples/scrimmage.out) begins:
 
 The Total row's +/- is the sum of the column, so it's five times the team's lead or deficit.
 
+A sheet that has a [clock](SHORTHAND.md#the-clock) also gets a MIN column, with each player's time
+on court, and its overtimes are headed OT, 2OT and so on:
+
+    clock 4 8:00 4:00   # Four periods of 8:00, and overtimes of 4:00. This goes before the fives.
+    5:32 H12 for H4     # With 5:32 left in the period.
+    2:10 end            # Only for a game that's stopped early.
+
 The first impossible or unreadable entry is reported with its line number, and no box score is printed:
 
     $ (cat samples/scrimmage.txt; echo 'H00 2+') | tmp/main -
@@ -50,18 +57,31 @@ These hold for any sequence of lines.
 
 **Refusing an entry** ([rulebook.stet](src/rulebook.stet))
 - An entry is refused if and only if SHORTHAND.md rules it out at that point in the game. So a shot
-  or a free throw from the bench is refused, and so is a free throw that no foul still owes.
+  or a free throw from the bench is refused, and so is a free throw that no foul still owes. The
+  same goes for a time that can't be right, a lineup change whose time isn't known, an overtime
+  without a tie, and anything after an `end`.
 - The referee's reason is true of the game. If it names a foul, that's the earliest that still owes.
 
 **Scoring** ([expected.stet](src/expected.stet))
 - A foul remembers the ten players on court, and nothing later changes that. A made free throw moves
   the plus-minus of exactly those ten, and a basket moves that of the ten on court. Nothing else does.
-- A game begins in period 1, with no names, players or points.
+- A game begins in period 1, with no names, players, points or clock.
 - Points go to the shooter alone, in the period that's being played. A team's score is the sum of its
   players' points, and of its periods'.
 - Each team's plus-minus figures add up to five times its lead or deficit.
 - A lineup is five different players from the roster, and changes only as a `five` or a `for` says.
   A team's first five are its starters.
+
+**The clock** ([expected.stet](src/expected.stet), [game.stet](src/game.stet))
+- Whenever the clock runs, each of the ten on court gains exactly that time, and nobody else gains any.
+  It runs down to each time that's written, and to 0:00 at a `period` or at the end of a file that has
+  no `end`.
+- Each team's minutes add up to five times the time played.
+- The clock never runs backward. Once a time is written on a foul or during its free throws, it stands
+  still until none is owed. If the foul has no time, the clock runs down to the first that's written,
+  and the ten who gain that time are the ten who were on court at the foul.
+- What an entry does to points and plus-minus doesn't depend on a clock or a time. Running the clock
+  changes no other statistic. That an entry's other statistics ignore its time is only tested.
 
 **Reporting a mistake** ([scoresheet.stet](src/scoresheet.stet), [main.stet](src/main.stet))
 - The first line that's a mistake ends the reading, and is reported with its own number. The exit
@@ -70,9 +90,10 @@ These hold for any sequence of lines.
   is on its last line, or on that of the earliest foul that still owes.
 
 **Printing** ([expected_rows.stet](src/expected_rows.stet))
-- The cells for PTS, +/-, the periods and the final score hold the figures above, under the right
-  headings. Each player has one row, where a star is added to the name of a starter and nobody else.
-- A player who is shown as DNP was never on court, and has no points or plus-minus.
+- The cells for MIN, PTS, +/-, the periods and the final score hold the figures above, under the right
+  headings. There's a MIN column if and only if there's a clock.
+- Each player has one row, where a star is added to the name of a starter and nobody else.
+- A player who is shown as DNP was never on court, and has no minutes, points or plus-minus.
 - The Team row is there if and only if it isn't empty, and an unnamed team is Home or Away.
 - The tables of those cells are what's written to standard output.
 
@@ -86,11 +107,13 @@ These hold for any sequence of lines.
   is a second statement of it.
 
 ## What's only tested
-Besides those: the statistics other than PTS and +/-, the players' names, their order on the roster,
+Besides those: the statistics other than MIN, PTS and +/-, the players' names, their order on the roster,
 that a player who never came on and has no technical is shown as DNP, the wording of messages and
 which of several true reasons is given, exit codes 0, 2 and 3, and speed.
 
 There are examples of each, and a separate [model](src/model.tests) writes whole files: rosters in any
-order, early and impossible entries, and blank, comment and unreadable lines. The program has to give
-the model's box score word for word, or its line number. Scripts run a game of a million lines, and
-games in which 100,000 fouls owe free throws at once.
+order, with and without a clock, early and impossible entries and times, and blank, comment and
+unreadable lines. The program has to give the model's box score word for word, or its line number.
+Its timed games are also played without their clock and times, and only the minutes may differ.
+Scripts run a timed and an untimed game of a million lines, and games in which 100,000 fouls owe free
+throws at once.

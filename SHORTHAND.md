@@ -19,7 +19,7 @@ players. A period's number is just a number, so `period 02` is `period 2`.
 | `five H4 H7 H11 H23 H32` | These five different teammates are now on court, whoever was before. A team's first five are its starters. |
 | `H12 for H4` | H12 comes off the bench for H4, a teammate who is on court. |
 
-Both teams need a `five` before any of the entries below, and before the file ends.
+Both teams need a `five` before any entry from the next two sections, and before the file ends.
 
 ## Play
 The players in these entries must be on court.
@@ -86,7 +86,7 @@ written as `period 5`, and the scoreboard heads it `OT`, then `2OT`, `3OT` and s
 
 A `period` entry, or the end of the file, runs the period down to 0:00 with those who are on court,
 unless there has been an `end`. The file may end in any period. The box score then has a `MIN` column,
-with each player's time on court.
+with each player's time on court. After the rosters, a timed sheet might read:
 
     clock 4 8:00 4:00
     five H4 H7 H11 H23 H32
