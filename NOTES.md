@@ -1,9 +1,12 @@
 # Notes
 
 ## Open questions
-- **Should a foul with no time stop an untimed lineup change, even while the clock is held for free
-  throws?** It does, as the ticket says. So after `5:32 A1 foul 2` and `A tech 1`, a bare `H6 for H1`
-  is a mistake, though it can only have been at 5:32. Writing the time on either line mends it.
+- **What should happen if play goes on before a player who has fouled out is replaced?** The ticket
+  gives them no more minutes, and no plus-minus from baskets. That would leave four players to share
+  those, which breaks rules 3, 4 and 8. So until the replacement is written, it's a mistake to make a
+  two or a three, or for the clock to run on from the foul. A team with nobody left to bring on can't
+  play on with four: its sheet has to stop there, or do without `limit`. Should it be able to? Those
+  three rules, and SPEC.md's "five times", would have to change.
 
 ## Rules that must always hold
 1. A free throw's plus-minus goes to the ten players who were on court at its foul, whoever has come
@@ -18,10 +21,12 @@
    to five times the time played.
 9. The clock never runs backward, or while a free throw is owed.
 10. Adding a clock and times to a sheet changes no points, plus-minus or other statistic.
+11. A player who has fouled out never scores again, and never comes back on.
+12. The players listed as fouled out are exactly those whose PF has reached the limit.
 
 ## Other rules that a user would notice
 - No league is assumed. The scorer writes how many free throws each foul awards, the program doesn't
-  work out the bonus, and nobody fouls out.
+  work out the bonus, and nobody fouls out unless the sheet has a `limit`.
 - A player who wasn't on court at a foul may shoot its free throws. They get the points, and the
   player who left gets the plus-minus.
 - A lone CR is white space, so it doesn't end a comment or a name. A `#` begins a comment even in a name.
@@ -41,8 +46,20 @@
 - A `period`, or the end of the file, runs the period down to 0:00 with those who are on court, unless
   an `end` has stopped the clock.
 - A lineup change with no time happens at the last time written in the period, or at its start. It's
-  a mistake if a two, a three, a rebound, a turnover or a foul has been written since with no time.
+  a mistake if a two, a three, a rebound, a turnover or a foul has been written since with no time,
+  even during free throws.
 - If a foul has no time, the first time that's written during its free throws is taken as the foul's.
   So the clock ran down to it before the foul, and it's held there until none is owed.
 - With a `clock`, overtime begins only from a tie, and the scoreboard heads it OT, 2OT and so on. The
   file may end in any period, with any score.
+- A player fouls out when their personal fouls reach the `limit`. From that foul on, they gain no
+  minutes, and no plus-minus from baskets. A foul with no time is taken to be at the next time written
+  in the period, or at 0:00 if there's none, even if it's written during another foul's free throws.
+- An entry that puts a player who has fouled out in a `five`, brings them on, or gives them anything
+  but a technical is a mistake. Its message says "fouled out", whatever else is wrong with the entry.
+- A player who has fouled out keeps their place in the lineup until they're replaced. So they share the
+  plus-minus of the free throws for any foul that's called before then, and a teammate can't take over
+  their own free throws until then. Misses, rebounds, turnovers and fouls by others may be written.
+- If the end of the file would run the clock on before such a player is replaced, that's reported at
+  its last line. With no clock, at 0:00 or after an `end`, the file may end without the replacement.
+- If anyone has fouled out, a line after the legend lists them in the order that it happened.
