@@ -70,8 +70,8 @@ such as `5:32` or `00:45`.
 | `2:10 end` | The game is stopped early, and the clock stops there for good. It needs its time, no free throws may be owed, and no entry may follow it. |
 
 On a sheet with a `clock`, once both teams have a five, an entry may begin with the time left in the
-period, as in `5:32 H12 for H4` or `0:00 H7 3+`. It keeps all its other rules. Names, `period` and
-`clock` take no time, and a time alone is a mistake.
+period, as in `5:32 H12 for H4` or `0:00 H7 3+`. It keeps all its other rules. Names, `period`,
+`clock` and `limit` take no time, and a time alone is a mistake.
 
 - A time can't be above the period's length, or above the last time written in that period. An equal
   time is fine.
@@ -100,3 +100,10 @@ with each player's time on court. After the rosters, a timed sheet might read:
     1:00 H4 for H12   # This needs its time, since the three had none.
     period 2          # H4 has played 3:28, and H12 4:32.
     2:10 end          # H4 has played 9:18, and H7 all 13:50.
+
+## Fouling out
+A sheet needn't have a limit, and then nobody fouls out.
+
+| Entry | Meaning |
+|-|-|
+| `limit 5` | The number of personal fouls at which a player fouls out (one digit, 1 to 9). It may be written once, before any `five`, with or without a `clock`. |

@@ -70,8 +70,12 @@ pub type PeriodCount = Int where 1 <= it <= 9
 
 pub data Timing { regular_periods: PeriodCount, period_length: Length, overtime_length: Length }
 
+// The number of personal fouls at which a player fouls out.
+pub type FoulLimit = Int where 1 <= it <= 9
+
 pub type Entry =
   | clock(Timing)
+  | limit(FoulLimit)
   | team_name(Side, Text)
   | player_name(PlayerId, Text)
   | five(Side, Five)

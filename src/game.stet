@@ -1,6 +1,7 @@
 // The state of a game, and how each entry changes it.
 import ./entry {
-  Entry, Foul, FoulKind, FreeThrow, Jersey, Party, PlayerId, Shot, Side, Time, TimedEntry, Turnover,
+  Entry, Foul, FoulKind, FoulLimit, FreeThrow, Jersey, Party, PlayerId, Shot, Side, Time,
+  TimedEntry, Turnover,
 }
 import ./expected
 import ./game_clock { GameClock }
@@ -15,6 +16,7 @@ pub type Game {
   pub readonly owed: Owed = Owed {},
   pub readonly missed_by: Side? = none,  // Whose miss the next entry may rebound.
   pub readonly clock: GameClock? = none,
+  pub readonly limit: FoulLimit? = none,
 }
   claim @home.total_plus_minus() == 5 * (@home.score - @away.score)
   claim @away.total_plus_minus() == 5 * (@away.score - @home.score)
@@ -135,6 +137,7 @@ fn Game.record(edit self, entry: Entry, line: Int) {
 
   match entry {
     :clock(timing) => @clock = GameClock(timing)
+    :limit(fouls) => @limit = fouls
     :team_name(side, name) => @editable_team(side).set_name(name)
     :player_name(player, name) => @editable_team(player.side).add_player(player.jersey, name)
     :five(side, five) => @editable_team(side).set_five(five)

@@ -1,8 +1,8 @@
 // How SHORTHAND.md writes each entry, stated for the claims on the parser. None of this runs, and
 // it shares no logic with the code that it checks.
 import ./entry {
-  Award, Entry, Five, Foul, FreeThrow, Jersey, Length, Party, PeriodCount, Shot, Side, Time,
-  TimedEntry, Timing,
+  Award, Entry, Five, Foul, FoulLimit, FreeThrow, Jersey, Length, Party, PeriodCount, Shot, Side,
+  Time, TimedEntry, Timing,
 }
 
 // The words of a line, up to any comment.
@@ -15,7 +15,11 @@ pub spec fn spells_timed(words: [List<u8>], timed: TimedEntry) -> Bool {
     some(time) => words.size > 0
       and is_time(words[0], time)
       and spells(words[1..], timed.entry)
-      and timed.entry is not :clock(_) | :team_name(_, _) | :player_name(_, _) | :period(_)
+      and timed.entry is not :clock(_)
+        | :limit(_)
+        | :team_name(_, _)
+        | :player_name(_, _)
+        | :period(_)
     none => spells(words, timed.entry) and timed.entry is not :end
   }
 }
@@ -24,6 +28,10 @@ pub spec fn spells(words: [List<u8>], entry: Entry) -> Bool {
   if entry is :end { return words.size == 1 and is_code(words[0], "end") }
   words.size >= 2 and match entry {
     :clock(timing) => is_code(words[0], "clock") and lists_timing(words[1..], timing)
+    :limit(fouls) => words.size == 2
+      and is_code(words[0], "limit")
+      and words[1].size == 1
+      and is_number(words[1], fouls)
     :five(side, five) => is_code(words[0], "five") and lists_five(words[1..], side, five)
     :period(number) =>
       words.size == 2 and is_code(words[0], "period") and is_number(words[1], number)
@@ -67,7 +75,7 @@ pub spec fn spells_coded(subject: [u8], code: [u8], details: [List<u8>], entry: 
     :forfeit(side, kind) => is_team(subject, side)
       and is_code(code, if kind == :personal { "ftx" } else { "tfx" })
       and details.size == 0
-    :clock(_) | :five(_, _) | :period(_) | :end => false
+    :clock(_) | :limit(_) | :five(_, _) | :period(_) | :end => false
   }
 }
 
@@ -165,9 +173,10 @@ claim every jerseys: List<Jersey> {
     == (jerseys.size == 5 and every at, jersey in jerseys { not jerseys[..at].has(jersey) })
 }
 
-// Nor a time, a length or a number of periods.
+// Nor a time, a length, a number of periods or a limit.
 claim every number: Int {
   (Time.of(number) is not none) == (0 <= number <= 99 * 60 + 59)
     and (Length.of(number) is not none) == (1 <= number <= 99 * 60 + 59)
     and (PeriodCount.of(number) is not none) == (1 <= number <= 9)
+    and (FoulLimit.of(number) is not none) == (1 <= number <= 9)
 }

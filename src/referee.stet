@@ -10,6 +10,8 @@ import ./rulebook
 pub type Impossible =
   | clock_set_twice
   | clock_after_five
+  | limit_set_twice
+  | limit_after_five
   | game_has_ended
   | no_clock
   | longer_than_period(length: Time)
@@ -33,6 +35,8 @@ pub fn Impossible.message(self) -> Text {
   match self {
     :clock_set_twice => "the clock is already set"
     :clock_after_five => "the clock has to be set before any five"
+    :limit_set_twice => "the limit is already set"
+    :limit_after_five => "the limit has to be set before any five"
     :game_has_ended => "the game has ended"
     :no_clock => "a time needs a clock entry, before the first five"
     :longer_than_period(length) => "this period is only {format_time(length)} long"
@@ -88,6 +92,7 @@ fn check_entry(game: Game, entry: Entry) {
 
   match entry {
     :clock(_) => check_clock(game)
+    :limit(_) => check_limit(game)
     :team_name(side, _) => if game.team(side).name is not none {
       fail Impossible.team_named_twice(side)
     }
@@ -111,9 +116,12 @@ fn check_entry(game: Game, entry: Entry) {
 
 fn check_clock(game: Game) {
   if game.clock is not none { fail Impossible.clock_set_twice }
-  if not game.home.court.is_empty() or not game.away.court.is_empty() {
-    fail Impossible.clock_after_five
-  }
+  if has_any_five(game) { fail Impossible.clock_after_five }
+}
+
+fn check_limit(game: Game) {
+  if game.limit is not none { fail Impossible.limit_set_twice }
+  if has_any_five(game) { fail Impossible.limit_after_five }
 }
 
 fn check_substitution(game: Game, change: Substitution) {
@@ -195,6 +203,10 @@ fn check_on_roster(game: Game, player: PlayerId) {
 fn check_on_court(game: Game, player: PlayerId) {
   check_on_roster(game, player)
   if not is_on_court(game, player) { fail Impossible.on_bench(player) }
+}
+
+fn has_any_five(game: Game) -> Bool {
+  not game.home.court.is_empty() or not game.away.court.is_empty()
 }
 
 fn is_on_roster(game: Game, player: PlayerId) -> Bool {

@@ -211,3 +211,12 @@ test "no entry follows an end" {
   expect timed_ruling("2:10 end; {entry}") == "the game has ended"
   expect timed_ruling("2:10 end; ; # The lights failed.") == "allowed"
 }
+
+test "the limit is set once, before any five, with or without a clock" {
+  clock = "clock 4 8:00 4:00"
+  expect ruling_from(rosters(), each("limit 5", "limit 5; {clock}", "{clock}; limit 5"))
+    == "allowed"
+  expect ruling_from(rosters(), "limit 5; limit {each(5, 6)}") == "the limit is already set"
+  expect ruling_from(rosters(), "five {each("H1 H2 H3 H4 H5", "A1 A2 A3 A4 A5")}; limit 5")
+    == "the limit has to be set before any five"
+}

@@ -26,6 +26,7 @@ pub spec fn is_timed_right(game: Game, timed: TimedEntry) -> Bool {
 pub spec fn allows(game: Game, entry: Entry) -> Bool {
   match entry {
     :clock(_) => game.clock is none and not has_any_five(game)
+    :limit(_) => game.limit is none and not has_any_five(game)
     :team_name(side, _) => team_of(game, side).name is none
     :player_name(player, _) => not is_listed(game, player)
     :five(side, five) => every jersey in five { is_listed(game, PlayerId { side, jersey }) }
@@ -99,7 +100,8 @@ spec fn other(side: Side) -> Side {
 pub spec fn is_true_of(game: Game, reason: Impossible) -> Bool {
   match reason {
     :clock_set_twice => game.clock is not none
-    :clock_after_five => has_any_five(game)
+    :limit_set_twice => game.limit is not none
+    :clock_after_five | :limit_after_five => has_any_five(game)
     :game_has_ended => has_ended(game)
     :no_clock => game.clock is none
     :longer_than_period(length) => game.clock is not none and length == period_length(game)

@@ -1,8 +1,8 @@
 // Reads one line of the shorthand that SHORTHAND.md defines. Whether the entry could have happened
 // is for the game to decide.
 import ./entry {
-  Award, Entry, FieldGoal, Five, Foul, FoulKind, FreeThrow, Jersey, Length, Outcome, Party,
-  PeriodCount, PlayerId, Shot, Side, Substitution, Time, TimedEntry, Timing, Turnover,
+  Award, Entry, FieldGoal, Five, Foul, FoulKind, FoulLimit, FreeThrow, Jersey, Length, Outcome,
+  Party, PeriodCount, PlayerId, Shot, Side, Substitution, Time, TimedEntry, Timing, Turnover,
 }
 import ./grammar
 
@@ -49,6 +49,7 @@ fn parse_timed(words: [Str]) -> TimedEntry {
     fail Unreadable { message: "a name, a period or the clock entry takes no time" }
   }
 
+  if entry is :limit(_) { fail Unreadable { message: "the limit takes no time" } }
   TimedEntry { time, entry }
 }
 
@@ -61,6 +62,7 @@ fn parse_entry(words: [Str]) -> Entry {
 
   first = words[0]
   if first.equals_no_case_ascii("clock") { return parse_clock(words[1..]) }
+  if first.equals_no_case_ascii("limit") { return parse_limit(words[1..]) }
   if first.equals_no_case_ascii("five") { return parse_five(words[1..]) }
   if first.equals_no_case_ascii("period") { return parse_period(words[1..]) }
   if first.equals_no_case_ascii("end") {
@@ -149,6 +151,11 @@ fn parse_clock(details: [Str]) -> Entry {
 
 fn parse_length(word: Str) -> Length {
   Length.of(parse_time(word)) else fail Unreadable { message: "a length has to be above 0:00" }
+}
+
+fn parse_limit(details: [Str]) -> Entry {
+  word = optional_detail(details) else ""
+  :limit(to_foul_limit(word) else fail Unreadable { message: "expected a limit of 1 to 9 fouls" })
 }
 
 fn parse_period(details: [Str]) -> Entry {
@@ -280,6 +287,10 @@ fn to_time(word: Str) -> Time? {
 
 fn to_period_count(word: Str) -> PeriodCount? {
   if word.size == 1 { PeriodCount.of(try word.parse_digits(10)) } else { none }
+}
+
+fn to_foul_limit(word: Str) -> FoulLimit? {
+  if word.size == 1 { FoulLimit.of(try word.parse_digits(10)) } else { none }
 }
 
 fn to_player(word: Str) -> PlayerId? {

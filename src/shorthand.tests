@@ -66,6 +66,15 @@ test "the number of periods is one digit, from 1 to 9" {
   expect complaint("clock {count} 8:00 4:00") == "expected 1 to 9 periods, not \"{count}\""
 }
 
+test "the limit is one digit, from 1 to 9, and takes no time" {
+  expect untimed(each("limit 1", "LIMIT 1")) == Entry.limit(1)
+  expect untimed("limit 9") == Entry.limit(9)
+  expect complaint("limit {each("", "0", "10", "05", "+5", "x")}")
+    == "expected a limit of 1 to 9 fouls"
+  expect complaint("limit 5 6") == "unexpected \"6\""
+  expect complaint("5:32 limit 5") == "the limit takes no time"
+}
+
 test "a time is one or two digits, a colon, and two digits up to 59" {
   word = each("8", "8:", ":30", "8:0", "8:000", "8:60", "100:00", "+8:00", "8:-1", "8.00", "1:2:3")
   expect complaint("clock 4 {word} 4:00") == "expected a time such as 5:32, not \"{word}\""
