@@ -107,3 +107,14 @@ A sheet needn't have a limit, and then nobody fouls out.
 | Entry | Meaning |
 |-|-|
 | `limit 5` | The number of personal fouls at which a player fouls out (one digit, 1 to 9). It may be written once, before any `five`, with or without a `clock`. |
+
+A player whose personal fouls reach the limit has **fouled out**, for the rest of the game, overtime
+included. Technicals don't count toward it. That foul's free throws are shot and credited as usual.
+
+- It's a mistake for a later entry to put that player in a `five`, to bring them back with a `for`, or
+  to give them a shot, a free throw, an assist, a block, a steal, a rebound, a turnover or a personal
+  foul. They can still be given a technical.
+- Write their replacement with a `for` or a `five`, like any other change.
+
+If anyone has fouled out, a line after the box score's legend lists them in the order that it
+happened, as in `Fouled out: A2, H3`.

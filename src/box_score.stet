@@ -20,12 +20,17 @@ pub fn render(game: Game) -> Text {
       format_table(team_rows(game, :home), 1),
       format_table(team_rows(game, :away), 1),
       legend,
-    ].join("\n")
+    ].join("\n") + fouled_out_line(game)
 
   scoreboard = format_table(scoreboard_rows(game), name_column: 0)
   home = format_table(team_rows(game, :home), name_column: 1)
   away = format_table(team_rows(game, :away), name_column: 1)
-  [scoreboard, home, away, legend].join("\n")
+  [scoreboard, home, away, legend].join("\n") + fouled_out_line(game)
+}
+
+fn fouled_out_line(game: Game) -> Text {
+  if game.fouled_out.is_empty() { return "" }
+  "Fouled out: {game.fouled_out.map(player => player.text()).join(", ")}\n"
 }
 
 fn scoreboard_rows(game: Game) -> List<List<Text>> {

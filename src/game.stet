@@ -17,6 +17,7 @@ pub type Game {
   pub readonly missed_by: Side? = none,  // Whose miss the next entry may rebound.
   pub readonly clock: GameClock? = none,
   pub readonly limit: FoulLimit? = none,
+  pub readonly fouled_out: List<PlayerId> = [],  // In the order that it happened.
 }
   claim @home.total_plus_minus() == 5 * (@home.score - @away.score)
   claim @away.total_plus_minus() == 5 * (@away.score - @home.score)
@@ -78,7 +79,11 @@ pub fn Game.apply(edit self, timed: TimedEntry, line: Int) {
     fails
   }
 
-  claim if expected.must_be_accepted(old self, timed.entry) and timed.time is none { succeeds }
+  claim if expected.must_be_accepted(old self, timed.entry)
+      and timed.time is none
+      and not rulebook.involves_anyone_out(old self, timed.entry) {
+    succeeds
+  }
 
   // The clock never runs backward, and stands still from the first time that's written for a foul
   // or its free throws until none is owed.
@@ -226,6 +231,10 @@ fn Game.record_foul(edit self, foul: Foul, line: Int) {
     :technical => stats.technical_fouls += 1
   })
 
+  if foul.kind == :personal and foul.by.player() is some(player) and @is_at_limit(player) {
+    @fouled_out.push(player)
+  }
+
   if foul.award == :nothing { return }
   @owed.queue(foul.by.side.opponent(), foul.kind).push_back(Trip {
     foul_line: line,
@@ -233,6 +242,10 @@ fn Game.record_foul(edit self, foul: Foul, line: Int) {
     left: foul.award.free_throws,
     ends_on_miss: foul.award == :one_and_one,
   })
+}
+
+fn Game.is_at_limit(self, player: PlayerId) -> Bool {
+  @limit == @team(player.side).players[player.jersey].stats.personal_fouls
 }
 
 fn Game.record_free_throw(edit self, attempt: FreeThrow) {

@@ -1,4 +1,4 @@
-import ./helpers { play, play_from, timed_opening }
+import ./helpers { opening, play, play_from, timed_opening, with_limit }
 import ./stats { Shooting, Stats }
 
 fn Team.points(self) -> List<Int> { @players.map((_, player) => player.points) }
@@ -120,4 +120,10 @@ test "an overtime has its own length, and an end stops the clock" {
   expect play_timed("period 2; period 3").home.seconds()[0] == 1200
   expect play_timed("period 2; period 3; 3:59 end").home.seconds()[0] == 961
   expect play_timed("8:00 end").home.seconds() == [0, 0, 0, 0, 0, 0, 0]
+}
+
+test "players foul out in order, at the limit, and technicals don't count" {
+  fouls = "H3 foul; H1 foul; H1 tech; H1 tech; A2 foul; A2 foul; A2 tech; H3 foul"
+  expect play_from(with_limit(opening()), fouls).fouled_out.map(out => "{out}") == ["A2", "H3"]
+  expect play(fouls).fouled_out.is_empty()
 }

@@ -30,3 +30,6 @@ pub fn play(entries: Str) -> Game { play_from(opening(), entries) }
 
 // The opening, in a game of two periods of 8:00, with overtimes of 4:00.
 pub fn timed_opening() -> List<Text> { [Text("clock 2 8:00 4:00")] + opening() }
+
+// An opening, in a game where players foul out at their second personal foul.
+pub fn with_limit(start: [Text]) -> List<Text> { [Text("limit 2")] + start }

@@ -344,3 +344,167 @@ test "a mistake about the clock is reported at its own line" with scenarios {
       == mistake("line 20: a time needs a clock entry, before the first five")
   })
 }
+
+test "a player who fouls out is listed after the legend, and answers for that foul's free throws"
+    with scenarios {
+  entries = "A7 = Oda; limit 2; {both_fives}; A2 foul; A2 3+; A2 foul 2; H1 ft+; A6 for A2; "
+    + "H1 ft+; H2 2+ H1"
+  stdout = """
+    Period  1  Final
+    Hawks   4      4
+    Owls    3      3
+
+    #  Hawks  PTS   FG   3P   FT  OR  REB  AST  STL  BLK  TO  PF  TF  +/-
+    1  Ada *    2  0-0  0-0  2-2   0    0    1    0    0   0   0   0   +1
+    2  Bea *    2  1-1  0-0  0-0   0    0    0    0    0   0   0   0   +1
+    3  Cy *     0  0-0  0-0  0-0   0    0    0    0    0   0   0   0   +1
+    4  Di *     0  0-0  0-0  0-0   0    0    0    0    0   0   0   0   +1
+    5  Eve *    0  0-0  0-0  0-0   0    0    0    0    0   0   0   0   +1
+    6  Flo    DNP
+    7  Gia    DNP
+       Total    4  1-1  0-0  2-2   0    0    1    0    0   0   0   0   +5
+
+    #  Owls   PTS   FG   3P   FT  OR  REB  AST  STL  BLK  TO  PF  TF  +/-
+    1  Ivy *    0  0-0  0-0  0-0   0    0    0    0    0   0   0   0   -1
+    2  Jo *     3  1-1  1-1  0-0   0    0    0    0    0   0   2   0   +1
+    3  Kit *    0  0-0  0-0  0-0   0    0    0    0    0   0   0   0   -1
+    4  Lu *     0  0-0  0-0  0-0   0    0    0    0    0   0   0   0   -1
+    5  Mo *     0  0-0  0-0  0-0   0    0    0    0    0   0   0   0   -1
+    6  Nan      0  0-0  0-0  0-0   0    0    0    0    0   0   0   0   -2
+    7  Oda    DNP
+       Total    3  1-1  1-1  0-0   0    0    0    0    0   0   2   0   -5
+
+    * starter   OR offensive rebounds   REB all rebounds   DNP did not play
+    Fouled out: A2
+
+    """
+  with_tool(() => {
+    expect run_hawks_and_owls(entries) == CommandResult { stdout }
+  })
+}
+
+test "a player's minutes stop at the foul that puts them out, or at the next time if it has none"
+    with scenarios {
+  entries = "A7 = Oda; clock 2 8:00 4:00; LIMIT 2; {both_fives}; H3 foul; A2 foul; H3 2+; "
+    + "5:30 a2 foul 1; A6 for A2; H3 ft+; A2 tech 1; H1 tf-; period 2; A6 3+; H3 foul; "
+    + "3:15 five H1 H2 H4 H5 H6; H6 2+"
+  stdout = """
+    Period  1  2  Final
+    Hawks   3  2      5
+    Owls    0  3      3
+
+    #  Hawks    MIN  PTS   FG   3P   FT  OR  REB  AST  STL  BLK  TO  PF  TF  +/-
+    1  Ada *  16:00    0  0-0  0-0  0-1   0    0    0    0    0   0   0   0   +2
+    2  Bea *  16:00    0  0-0  0-0  0-0   0    0    0    0    0   0   0   0   +2
+    3  Cy *   12:45    3  1-1  0-0  1-1   0    0    0    0    0   0   2   0    0
+    4  Di *   16:00    0  0-0  0-0  0-0   0    0    0    0    0   0   0   0   +2
+    5  Eve *  16:00    0  0-0  0-0  0-0   0    0    0    0    0   0   0   0   +2
+    6  Flo     3:15    2  1-1  0-0  0-0   0    0    0    0    0   0   0   0   +2
+    7  Gia      DNP
+       Total  80:00    5  2-2  0-0  1-2   0    0    0    0    0   0   2   0  +10
+
+    #  Owls     MIN  PTS   FG   3P   FT  OR  REB  AST  STL  BLK  TO  PF  TF  +/-
+    1  Ivy *  16:00    0  0-0  0-0  0-0   0    0    0    0    0   0   0   0   -2
+    2  Jo *    2:30    0  0-0  0-0  0-0   0    0    0    0    0   0   2   1   -3
+    3  Kit *  16:00    0  0-0  0-0  0-0   0    0    0    0    0   0   0   0   -2
+    4  Lu *   16:00    0  0-0  0-0  0-0   0    0    0    0    0   0   0   0   -2
+    5  Mo *   16:00    0  0-0  0-0  0-0   0    0    0    0    0   0   0   0   -2
+    6  Nan    13:30    3  1-1  1-1  0-0   0    0    0    0    0   0   0   0   +1
+    7  Oda      DNP
+       Total  80:00    3  1-1  1-1  0-0   0    0    0    0    0   0   2   1  -10
+
+    * starter   OR offensive rebounds   REB all rebounds   DNP did not play
+    Fouled out: A2, H3
+
+    """
+  with_tool(() => {
+    expect run_hawks_and_owls(entries) == CommandResult { stdout }
+  })
+}
+
+test "technicals don't count toward the limit" with scenarios {
+  entries = "A7 = Oda; limit 5; {both_fives}; H1 foul; H1 foul; H1 foul; H1 foul; H1 tech; "
+    + "H1 tech; H1 2+"
+  stdout = """
+    Period  1  Final
+    Hawks   2      2
+    Owls    0      0
+
+    #  Hawks  PTS   FG   3P   FT  OR  REB  AST  STL  BLK  TO  PF  TF  +/-
+    1  Ada *    2  1-1  0-0  0-0   0    0    0    0    0   0   4   2   +2
+    2  Bea *    0  0-0  0-0  0-0   0    0    0    0    0   0   0   0   +2
+    3  Cy *     0  0-0  0-0  0-0   0    0    0    0    0   0   0   0   +2
+    4  Di *     0  0-0  0-0  0-0   0    0    0    0    0   0   0   0   +2
+    5  Eve *    0  0-0  0-0  0-0   0    0    0    0    0   0   0   0   +2
+    6  Flo    DNP
+    7  Gia    DNP
+       Total    2  1-1  0-0  0-0   0    0    0    0    0   0   4   2  +10
+
+    #  Owls   PTS   FG   3P   FT  OR  REB  AST  STL  BLK  TO  PF  TF  +/-
+    1  Ivy *    0  0-0  0-0  0-0   0    0    0    0    0   0   0   0   -2
+    2  Jo *     0  0-0  0-0  0-0   0    0    0    0    0   0   0   0   -2
+    3  Kit *    0  0-0  0-0  0-0   0    0    0    0    0   0   0   0   -2
+    4  Lu *     0  0-0  0-0  0-0   0    0    0    0    0   0   0   0   -2
+    5  Mo *     0  0-0  0-0  0-0   0    0    0    0    0   0   0   0   -2
+    6  Nan    DNP
+    7  Oda    DNP
+       Total    0  0-0  0-0  0-0   0    0    0    0    0   0   0   0  -10
+
+    * starter   OR offensive rebounds   REB all rebounds   DNP did not play
+
+    """
+  with_tool(() => {
+    expect run_hawks_and_owls(entries) == CommandResult { stdout }
+  })
+}
+
+test "with no limit, nobody fouls out" with scenarios {
+  entries = "A7 = Oda; {both_fives}; H1 foul; H1 foul; H1 foul; H1 foul; H1 foul; H1 foul; "
+    + "H1 foul; H1 3+"
+  stdout = """
+    Period  1  Final
+    Hawks   3      3
+    Owls    0      0
+
+    #  Hawks  PTS   FG   3P   FT  OR  REB  AST  STL  BLK  TO  PF  TF  +/-
+    1  Ada *    3  1-1  1-1  0-0   0    0    0    0    0   0   7   0   +3
+    2  Bea *    0  0-0  0-0  0-0   0    0    0    0    0   0   0   0   +3
+    3  Cy *     0  0-0  0-0  0-0   0    0    0    0    0   0   0   0   +3
+    4  Di *     0  0-0  0-0  0-0   0    0    0    0    0   0   0   0   +3
+    5  Eve *    0  0-0  0-0  0-0   0    0    0    0    0   0   0   0   +3
+    6  Flo    DNP
+    7  Gia    DNP
+       Total    3  1-1  1-1  0-0   0    0    0    0    0   0   7   0  +15
+
+    #  Owls   PTS   FG   3P   FT  OR  REB  AST  STL  BLK  TO  PF  TF  +/-
+    1  Ivy *    0  0-0  0-0  0-0   0    0    0    0    0   0   0   0   -3
+    2  Jo *     0  0-0  0-0  0-0   0    0    0    0    0   0   0   0   -3
+    3  Kit *    0  0-0  0-0  0-0   0    0    0    0    0   0   0   0   -3
+    4  Lu *     0  0-0  0-0  0-0   0    0    0    0    0   0   0   0   -3
+    5  Mo *     0  0-0  0-0  0-0   0    0    0    0    0   0   0   0   -3
+    6  Nan    DNP
+    7  Oda    DNP
+       Total    0  0-0  0-0  0-0   0    0    0    0    0   0   0   0  -15
+
+    * starter   OR offensive rebounds   REB all rebounds   DNP did not play
+
+    """
+  with_tool(() => {
+    expect run_hawks_and_owls(entries) == CommandResult { stdout }
+  })
+}
+
+test "a mistake about fouling out is reported at its own line" with scenarios {
+  with_tool(() => {
+    overtime = "clock 1 8:00 4:00; {both_fives}; 2:00 H5 foul; H6 for H5; period 2"
+    expect run_hawks_and_owls("A7 = Oda; limit 1; {overtime}; five H1 H2 H3 H4 H5")
+      == mistake("line 24: H5 has fouled out")
+    replaced = "A3 foul; A3 foul; A6 for A3; H1 2+"
+    expect run_hawks_and_owls("A7 = Oda; limit 2; {both_fives}; {replaced}; A3 for A6")
+      == mistake("line 24: A3 has fouled out")
+    expect run_hawks_and_owls("A7 = Oda; limit 1; {both_fives}; A1 foul; A7 for A1; H2 2- A1")
+      == mistake("line 22: A1 has fouled out")
+    expect run_hawks_and_owls("A7 = Oda; five H1 H2 H3 H4 H5; limit 5; five A1 A2 A3 A4 A5")
+      == mistake("line 18: the limit has to be set before any five")
+  })
+}

@@ -1,7 +1,7 @@
 // Decides whether an entry could have happened, given the game so far.
 import ./entry {
-  Entry, Foul, FoulKind, FreeThrow, Party, PlayerId, Shot, Side, Substitution, Time, TimedEntry,
-  Turnover,
+  Entry, Foul, FoulKind, FreeThrow, Jersey, Party, PlayerId, Shot, Side, Substitution, Time,
+  TimedEntry, Turnover,
 }
 import ./game { Game }
 import ./game_clock { format_time }
@@ -24,6 +24,7 @@ pub type Impossible =
   | no_starters(Side)
   | on_bench(PlayerId)
   | already_on_court(PlayerId)
+  | fouled_out(PlayerId)
   | wrong_period(next: Int)
   | not_tied(home_score: Int, away_score: Int)
   | no_miss
@@ -50,6 +51,7 @@ pub fn Impossible.message(self) -> Text {
     :no_starters(side) => "team {side.letter} has no starting five"
     :on_bench(player) => "{player} is on the bench"
     :already_on_court(player) => "{player} is already on court"
+    :fouled_out(player) => "{player} has fouled out"
     :wrong_period(next) => "the next period is {next}"
     :not_tied(home, away) => "overtime needs a tie, but the score is H {home}, A {away}"
     :no_miss => "a rebound has to come right after a miss that stays in play"
@@ -63,12 +65,42 @@ pub fn check(game: Game, timed: TimedEntry) {
   claim succeeds == rulebook.allows_timed(game, timed)
   claim if fails reason { rulebook.is_true_of(game, reason) }
 
+  if not game.fouled_out.is_empty() { check_nobody_is_out(game, timed.entry) }
   if game.has_ended() { fail Impossible.game_has_ended }
   if timed.time is some(time) { check_time(game, time) }
   check_entry(game, timed.entry)
   if timed.time is none and timed.entry is :five(_, _) | :substitution(_) {
     check_time_is_known(game)
   }
+}
+
+// A player who has fouled out can only be taken off, or given a technical.
+fn check_nobody_is_out(game: Game, entry: Entry) {
+  match entry {
+    :five(side, five) => for jersey in five { check_not_out(game, side, jersey) }
+    :substitution(change) => check_not_out(game, change.side, change.entering)
+    :shot(Shot { shooter, outcome, .. }) => {
+      check_not_out(game, shooter.side, shooter.jersey)
+      match outcome {
+        :made(assist) => check_not_out(game, shooter.side, assist)
+        :missed(block) => check_not_out(game, shooter.side.opponent(), block)
+      }
+    }
+    :rebound(by) | :foul(Foul { by, kind: :personal, .. }) =>
+      check_not_out(game, by.side, by.jersey)
+    :turnover(Turnover { by, steal }) => {
+      check_not_out(game, by.side, by.jersey)
+      check_not_out(game, by.side.opponent(), steal)
+    }
+    :free_throw(FreeThrow { shooter, .. }) => check_not_out(game, shooter.side, shooter.jersey)
+    else => {}
+  }
+}
+
+fn check_not_out(game: Game, side: Side, named: Jersey?) {
+  jersey = named else return
+  player = PlayerId { side, jersey }
+  if game.fouled_out.has(player) { fail Impossible.fouled_out(player) }
 }
 
 fn check_time(game: Game, time: Time) {

@@ -1,4 +1,4 @@
-import ./helpers { opening, play_from, rosters, timed_opening }
+import ./helpers { opening, play_from, rosters, timed_opening, with_limit }
 
 fn ruling_from(start: [Text], entries: Str) -> Text {
   _ = play_from(start, entries) catch e { return e.message() }
@@ -8,6 +8,11 @@ fn ruling_from(start: [Text], entries: Str) -> Text {
 fn ruling(entries: Str) -> Text { ruling_from(opening(), entries) }
 
 fn timed_ruling(entries: Str) -> Text { ruling_from(timed_opening(), entries) }
+
+// The ruling on `entries`, once A1 has fouled out.
+fn ruling_without_a1(entries: Str) -> Text {
+  ruling_from(with_limit(opening()), "A1 foul; A1 foul; {entries}")
+}
 
 test "teams and players are named once" {
   expect ruling("H = Hawks; A = Owls; H8 = Late Arrival; H8 for H1; H8 2+") == "allowed"
@@ -219,4 +224,40 @@ test "the limit is set once, before any five, with or without a clock" {
   expect ruling_from(rosters(), "limit 5; limit {each(5, 6)}") == "the limit is already set"
   expect ruling_from(rosters(), "five {each("H1 H2 H3 H4 H5", "A1 A2 A3 A4 A5")}; limit 5")
     == "the limit has to be set before any five"
+}
+
+test "a player who has fouled out takes no more part, whether or not they've been replaced" {
+  entry = each(
+    "five A5 A4 A3 A2 A1",
+    "A1 for A2",
+    "A1 2+",
+    "A1 3-",
+    "H1 foul 1; A1 ft+",
+    "H tech 1; A1 tf-",
+    "A2 2+ A1",
+    "H2 2- A1",
+    "H2 to A1",
+    "H to A1",
+    "H2 2-; A1 reb",
+    "A1 to",
+    "A1 foul",
+    "A1 foul 1+1",
+  )
+  expect ruling_without_a1("{each("", "A6 for A1", "A6 for A1; period 2")}; {entry}")
+    == "A1 has fouled out"
+}
+
+test "fouling out is the reason given, whatever else is wrong with the entry" {
+  entry = each("A2 foul 1; A1 2+", "A1 reb", "A1 ft+", "five A9 A1 A2 A3 A4", "5:00 A1 to")
+  expect ruling_without_a1(entry) == "A1 has fouled out"
+}
+
+test "a player who has fouled out can be replaced, or given a technical" {
+  change = each("A6 for A1", "five A2 A3 A4 A5 A6")
+  expect ruling_without_a1("A1 tech; {change}; A1 tech 1; H1 tf+; A6 2+") == "allowed"
+}
+
+test "the opponent with the same number plays on" {
+  expect ruling_without_a1("A6 for A1; H1 2+; H2 2+ H1; A2 2- H1; H1 reb; A to H1; H1 foul")
+    == "allowed"
 }

@@ -9,7 +9,43 @@ import ./game { Game }
 import ./referee { Impossible }
 
 pub spec fn allows_timed(game: Game, timed: TimedEntry) -> Bool {
-  not has_ended(game) and allows(game, timed.entry) and is_timed_right(game, timed)
+  not has_ended(game)
+    and allows(game, timed.entry)
+    and is_timed_right(game, timed)
+    and not involves_anyone_out(game, timed.entry)
+}
+
+pub spec fn involves_anyone_out(game: Game, entry: Entry) -> Bool {
+  any player in game.fouled_out { involves(entry, player) }
+}
+
+// Whether the entry puts the player in a five, brings them on, or gives them anything but a
+// technical.
+pub spec fn involves(entry: Entry, player: PlayerId) -> Bool {
+  PlayerId { side, jersey } = player
+  match entry {
+    :five(team, five) => team == side and five.has(jersey)
+    :substitution(change) => change.side == side and change.entering == jersey
+    :shot(shot) => shot.shooter == player or match shot.outcome {
+      :made(assist) => shot.shooter.side == side and assist == jersey
+      :missed(block) => shot.shooter.side != side and block == jersey
+    }
+    :free_throw(attempt) => attempt.shooter == player
+    :rebound(by) => by.side == side and by.jersey == jersey
+    :turnover(turnover) => if turnover.by.side == side {
+      turnover.by.jersey == jersey
+    } else {
+      turnover.steal == jersey
+    }
+    :foul(foul) => foul.kind == :personal and foul.by.side == side and foul.by.jersey == jersey
+    :clock(_)
+      | :limit(_)
+      | :team_name(_, _)
+      | :player_name(_, _)
+      | :period(_)
+      | :forfeit(_, _)
+      | :end => false
+  }
 }
 
 pub spec fn is_timed_right(game: Game, timed: TimedEntry) -> Bool {
@@ -115,6 +151,7 @@ pub spec fn is_true_of(game: Game, reason: Impossible) -> Bool {
     :no_starters(side) => team_of(game, side).court.size == 0
     :on_bench(player) => is_listed(game, player) and not is_playing(game, player)
     :already_on_court(player) => is_playing(game, player)
+    :fouled_out(player) => game.fouled_out.has(player)
     :wrong_shooter(player) => is_playing(game, player)
       and next_trip(game, player.side, :personal) is some(trip)
       and trip.last_shooter == player.jersey
