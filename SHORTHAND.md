@@ -114,7 +114,20 @@ included. Technicals don't count toward it. That foul's free throws are shot and
 - It's a mistake for a later entry to put that player in a `five`, to bring them back with a `for`, or
   to give them a shot, a free throw, an assist, a block, a steal, a rebound, a turnover or a personal
   foul. They can still be given a technical.
-- Write their replacement with a `for` or a `five`, like any other change.
+- From that foul on, they gain no more minutes, and no plus-minus from baskets. If the foul has no time,
+  it's taken to be at the next time written in the period, or at 0:00 if there's none.
+- Write their replacement with a `for` or a `five`, like any other change. A team always has five on
+  court, so they keep their place until then, and it's a mistake for anyone to make a two or a three,
+  or for the clock to run on from the foul, whether by a time, a `period` or the end of the file.
 
 If anyone has fouled out, a line after the box score's legend lists them in the order that it
-happened, as in `Fouled out: A2, H3`.
+happened, as in `Fouled out: A2, H3`. With `limit 2` and a clock, a sheet might go on:
+
+    A10 foul
+    5:32 A10 foul 2   # A10 is out, and has played 2:28.
+    H7 ft+
+    A3 for A10        # At 5:32. A10 still gets the plus-minus for both free throws.
+    H7 ft+
+    H4 foul
+    H4 foul           # H4 is out, at the next time that's written.
+    3:00 H12 for H4

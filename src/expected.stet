@@ -173,6 +173,11 @@ pub spec fn is_held(game: Game) -> Bool { game.clock?.is_held == true }
 
 pub spec fn time_left(game: Game) -> Int { game.clock?.time_left else 0 }
 
+// Whether the player has fouled out, and the clock has reached that foul.
+pub spec fn is_out_for_minutes(game: Game, player: PlayerId) -> Bool {
+  any at, out in game.fouled_out { out == player and at < (game.clock?.timed_foul_outs else 0) }
+}
+
 // The lengths of the periods that have begun, less what's left of this one.
 pub spec fn time_played(clock: GameClock?, finished_periods: Int) -> Int {
   GameClock { timing, time_left: left, .. } = clock else return 0
@@ -286,6 +291,9 @@ pub spec fn must_be_accepted(game: Game, entry: Entry) -> Bool {
       and is_nothing_owed(game.owed)
       and is_playing(game, shot.shooter)
       and (shot.outcome is :made(none) | :missed(none))
+      and if shot.outcome is :made(_) {
+        every out in game.fouled_out { not is_playing(game, out) }
+      }
     :foul(foul) => has_started
       and foul.by.jersey is some(jersey)
       and is_playing(game, PlayerId { side: foul.by.side, jersey })

@@ -97,7 +97,7 @@ pub fn Game.apply(edit self, timed: TimedEntry, line: Int) {
   if timed.entry is :period(_) { @run_clock_to(0) }
   @record(timed.entry, line)
   @missed_by = @live_miss(timed.entry)
-  if edit @clock is some(clock) { clock.follow(timed, not @owed.is_empty()) }
+  if edit @clock is some(clock) { clock.follow(timed, not @owed.is_empty(), @fouled_out.size) }
 }
 
 // Plays out the last period, unless the game was stopped early.

@@ -127,3 +127,19 @@ test "players foul out in order, at the limit, and technicals don't count" {
   expect play_from(with_limit(opening()), fouls).fouled_out.map(out => "{out}") == ["A2", "H3"]
   expect play(fouls).fouled_out.is_empty()
 }
+
+test "a foul with no time puts a player out at the next time in the period, or at 0:00" {
+  (entries, seconds) = each(
+    ("6:00 A1 foul; A1 foul; H1 2-; 2:00 H2 reb; A6 for A1", 360),
+    ("6:00 A1 foul 1; A1 foul; H1 ft+; 2:00 A6 for A1", 360),
+    ("6:00 A1 foul; A1 foul; period 2; A6 for A1", 480),
+  )
+  var game = play_from(with_limit(timed_opening()), entries)
+  game.finish()
+  expect game.away.seconds()[0] == seconds
+}
+
+test "a foul that's called before the replacement still has ten players to answer for it" {
+  game = play_from(with_limit(opening()), "A1 foul; A1 foul; A tech 1; A6 for A1; H1 tf+; H1 2+")
+  expect game.away.plus_minus() == [-1, -3, -3, -3, -3, -2, 0]
+}

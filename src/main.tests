@@ -508,3 +508,22 @@ test "a mistake about fouling out is reported at its own line" with scenarios {
       == mistake("line 18: the limit has to be set before any five")
   })
 }
+
+test "the file can end without a replacement, unless that would run the clock on" with scenarios {
+  with_tool(() => {
+    timed = "limit 1; clock 2 8:00 4:00; {both_fives}"
+    for entries in [
+      "limit 1; {both_fives}; H5 foul",
+      "{timed}; H5 foul",
+      "{timed}; 0:00 H5 foul",
+      "{timed}; 2:00 H5 foul; 2:00 end",
+    ] {
+      expect run_hawks_and_owls(entries).stdout.ends_with("did not play\nFouled out: H5\n")
+    }
+
+    expect run_hawks_and_owls("{timed}; 2:00 H5 foul; H1 2-")
+      == mistake("line 21: the file ends, but H5 has fouled out, and has to be replaced at 2:00")
+    expect run_hawks_and_owls("{timed}; H5 foul; period 2")
+      == mistake("line 21: the file ends, but H5 has fouled out, and has to be replaced at 8:00")
+  })
+}

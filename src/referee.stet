@@ -25,6 +25,8 @@ pub type Impossible =
   | on_bench(PlayerId)
   | already_on_court(PlayerId)
   | fouled_out(PlayerId)
+  | basket_before_replacement(PlayerId)
+  | clock_runs_before_replacement(PlayerId, from: Time)
   | wrong_period(next: Int)
   | not_tied(home_score: Int, away_score: Int)
   | no_miss
@@ -52,6 +54,10 @@ pub fn Impossible.message(self) -> Text {
     :on_bench(player) => "{player} is on the bench"
     :already_on_court(player) => "{player} is already on court"
     :fouled_out(player) => "{player} has fouled out"
+    :basket_before_replacement(player) =>
+      "{player} has fouled out, and has to be replaced before the next basket"
+    :clock_runs_before_replacement(player, from) =>
+      "{player} has fouled out, and has to be replaced at {format_time(from)}"
     :wrong_period(next) => "the next period is {next}"
     :not_tied(home, away) => "overtime needs a tie, but the score is H {home}, A {away}"
     :no_miss => "a rebound has to come right after a miss that stays in play"
@@ -72,6 +78,8 @@ pub fn check(game: Game, timed: TimedEntry) {
   if timed.time is none and timed.entry is :five(_, _) | :substitution(_) {
     check_time_is_known(game)
   }
+
+  if timed.entry is :period(_) { check_clock_can_run_to(game, 0) }
 }
 
 // A player who has fouled out can only be taken off, or given a technical.
@@ -110,6 +118,16 @@ fn check_time(game: Game, time: Time) {
   if time > length { fail Impossible.longer_than_period(length) }
   if time > clock.time_left { fail Impossible.clock_runs_backward(clock.time_left) }
   if time < clock.time_left and clock.is_held { fail Impossible.clock_is_held(clock.time_left) }
+  check_clock_can_run_to(game, time)
+}
+
+// Five players share a team's minutes, and one who has fouled out gains no more.
+pub fn check_clock_can_run_to(game: Game, time: Time) {
+  clock = game.clock else return
+  if time < clock.time_left
+      and first_on_court(game, game.fouled_out[..clock.timed_foul_outs]) is some(player) {
+    fail Impossible.clock_runs_before_replacement(player, clock.time_left)
+  }
 }
 
 fn check_time_is_known(game: Game) {
@@ -181,6 +199,11 @@ fn check_shot(game: Game, shot: Shot) {
     :missed(some(jersey)) => check_on_court(game, PlayerId { side: side.opponent(), jersey })
     :made(none) | :missed(none) => {}
   }
+
+  // Five players share a basket's plus-minus, and one who has fouled out gains no more.
+  if shot.outcome is :made(_) and first_on_court(game, game.fouled_out) is some(player) {
+    fail Impossible.basket_before_replacement(player)
+  }
 }
 
 fn check_rebound(game: Game, by: Party) {
@@ -243,6 +266,10 @@ fn has_any_five(game: Game) -> Bool {
 
 fn is_on_roster(game: Game, player: PlayerId) -> Bool {
   game.team(player.side).players.has(player.jersey)
+}
+
+fn first_on_court(game: Game, players: [PlayerId]) -> PlayerId? {
+  players.first_where(player => is_on_court(game, player))
 }
 
 fn is_on_court(game: Game, player: PlayerId) -> Bool {

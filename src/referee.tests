@@ -14,6 +14,11 @@ fn ruling_without_a1(entries: Str) -> Text {
   ruling_from(with_limit(opening()), "A1 foul; A1 foul; {entries}")
 }
 
+// With a clock, once A1 has one foul to go.
+fn timed_ruling_with_limit(entries: Str) -> Text {
+  ruling_from(with_limit(timed_opening()), "A1 foul; {entries}")
+}
+
 test "teams and players are named once" {
   expect ruling("H = Hawks; A = Owls; H8 = Late Arrival; H8 for H1; H8 2+") == "allowed"
   expect ruling("H = Hawks; H = Owls") == "team H already has a name"
@@ -260,4 +265,46 @@ test "a player who has fouled out can be replaced, or given a technical" {
 test "the opponent with the same number plays on" {
   expect ruling_without_a1("A6 for A1; H1 2+; H2 2+ H1; A2 2- H1; H1 reb; A to H1; H1 foul")
     == "allowed"
+}
+
+test "nobody makes a basket until a player who has fouled out is replaced" {
+  basket = each("H1 2+", "A4 3+ A3")
+  expect ruling_without_a1("{each("", "A6 for A2", "period 2")}; {basket}")
+    == "A1 has fouled out, and has to be replaced before the next basket"
+  expect ruling_without_a1("H2 foul; H2 foul; A6 for A1; {basket}")
+    == "H2 has fouled out, and has to be replaced before the next basket"
+}
+
+test "what moves no minutes and isn't a basket needn't wait for the replacement" {
+  plays = "H1 2-; A2 reb; A2 to H1; A3 foul 1; H1 ft+; A tech 1; H1 tf+; H6 for H5"
+  expect ruling_without_a1("{plays}; period 2") == "allowed"
+  expect timed_ruling_with_limit("5:00 A1 foul; {plays.replace("H6", "5:00 H6")}; 5:00 end")
+    == "allowed"
+}
+
+test "the clock doesn't run on from the foul until the player is replaced" {
+  out = each("5:00 A1 foul", "A1 foul; H1 2-; 5:00 H2 reb", "A1 foul 1; 5:00 H1 ft+")
+  expect timed_ruling_with_limit(
+    "{out}; {each("4:59 A6 for A1", "4:59 H to", "4:59 end", "period 2")}"
+  ) == "A1 has fouled out, and has to be replaced at 5:00"
+  expect timed_ruling_with_limit("{out}; {each("", "5:00")} A6 for A1; 4:59 H1 2+") == "allowed"
+}
+
+test "a player who fouls out at 0:00 is replaced by the start of the next period" {
+  out = "{each("0:00 A1 foul", "A1 foul")}; period 2"
+  expect timed_ruling_with_limit("{out}; {each("", "8:00")} A6 for A1; 7:59 H1 2+") == "allowed"
+  expect timed_ruling_with_limit("{out}; {each("7:59 A6 for A1", "period 3")}")
+    == "A1 has fouled out, and has to be replaced at 8:00"
+}
+
+test "a later foul with no time doesn't let the clock run on from an earlier one" {
+  expect timed_ruling_with_limit("5:00 A1 foul; H1 foul; H1 foul; 4:00 H6 for H1")
+    == "A1 has fouled out, and has to be replaced at 5:00"
+}
+
+test "a teammate takes over the free throws of a player who has fouled out once they're replaced" {
+  out = "H1 foul; A1 foul 2; H1 ft+; H1 foul"
+  expect ruling_from(with_limit(opening()), "{out}; H6 for H1; H2 ft+") == "allowed"
+  expect ruling_from(with_limit(opening()), "{out}; H2 ft+")
+    == "H1 is shooting these free throws, and is still on court"
 }

@@ -3,7 +3,7 @@
 import ./entry { Entry, FreeThrow, Jersey, PlayerId, Shot, Side, TimedEntry }
 import ./expected {
   has_ended, is_earliest_foul, is_listed, is_nothing_owed, is_playing, next_trip, period_length,
-  team_of,
+  team_of, time_left, time_passed, is_out_for_minutes,
 }
 import ./game { Game }
 import ./referee { Impossible }
@@ -50,6 +50,7 @@ pub spec fn involves(entry: Entry, player: PlayerId) -> Bool {
 
 pub spec fn is_timed_right(game: Game, timed: TimedEntry) -> Bool {
   clock = game.clock else return timed.time is none
+  if time_passed(game, timed) > 0 and is_replacement_due(game) { return false }
   match timed.time {
     some(time) => has_started(game)
       and time <= period_length(game)
@@ -75,7 +76,9 @@ pub spec fn allows(game: Game, entry: Entry) -> Bool {
     :period(number) => is_in_play(game)
       and number == game.home.finished_periods.size + 2
       and if is_overtime_next(game) { game.home.score == game.away.score }
-    :shot(shot) => is_in_play(game) and are_on_court_for_shot(game, shot)
+    :shot(shot) => is_in_play(game)
+      and are_on_court_for_shot(game, shot)
+      and if shot.outcome is :made(_) { are_all_replaced(game) }
     :rebound(by) => has_started(game)
       and game.missed_by is not none
       and is_on_court_if_named(game, by.side, by.jersey)
@@ -104,8 +107,23 @@ spec fn is_overtime_next(game: Game) -> Bool {
   game.clock is some(clock) and game.home.finished_periods.size + 1 >= clock.timing.regular_periods
 }
 
-// Whether there can be an entry from "Play", or the file can end.
+// Whether there can be an entry from "Play".
 pub spec fn is_in_play(game: Game) -> Bool { has_started(game) and is_nothing_owed(game.owed) }
+
+pub spec fn may_end(game: Game) -> Bool {
+  is_in_play(game) and (has_ended(game) or time_left(game) == 0 or not is_replacement_due(game))
+}
+
+pub spec fn are_all_replaced(game: Game) -> Bool {
+  every player in game.fouled_out { not is_playing(game, player) }
+}
+
+// Whether running the clock would give minutes to someone who has stopped gaining them.
+pub spec fn is_replacement_due(game: Game) -> Bool {
+  any player in game.fouled_out {
+    is_out_for_minutes(game, player) and is_playing(game, player)
+  }
+}
 
 spec fn are_on_court_for_shot(game: Game, shot: Shot) -> Bool {
   is_playing(game, shot.shooter) and match shot.outcome {
@@ -152,6 +170,9 @@ pub spec fn is_true_of(game: Game, reason: Impossible) -> Bool {
     :on_bench(player) => is_listed(game, player) and not is_playing(game, player)
     :already_on_court(player) => is_playing(game, player)
     :fouled_out(player) => game.fouled_out.has(player)
+    :basket_before_replacement(player) => game.fouled_out.has(player) and is_playing(game, player)
+    :clock_runs_before_replacement(player, from) =>
+      is_out_for_minutes(game, player) and is_playing(game, player) and from == time_left(game)
     :wrong_shooter(player) => is_playing(game, player)
       and next_trip(game, player.side, :personal) is some(trip)
       and trip.last_shooter == player.jersey

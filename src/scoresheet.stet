@@ -51,25 +51,30 @@ pub fn Scoresheet.add_line(edit self, text: [u8]) {
 
 // Returns the finished game, if the file may end here.
 pub fn Scoresheet.finish(take self) -> Game {
-  claim succeeds == rulebook.is_in_play(@game)
+  claim succeeds == rulebook.may_end(@game)
   claim if succeeds { expected.is_finished(old @game, result) }
   claim if fails mistake {
-    if rulebook.has_started(@game) {
+    if rulebook.has_started(@game) and not expected.is_nothing_owed(@game.owed) {
       expected.is_earliest_foul(@game, mistake.line)
     } else {
       mistake.line == max(@lines_read, 1)
     }
   }
 
-  referee.check_started(@game) catch e {
-    // An empty file has no last line, but an editor shows it as line 1.
-    fail Mistake { line: max(@lines_read, 1), message: "the file ends, but {e.message()}" }
-  }
-
+  referee.check_started(@game) catch e { fail @mistake_at_end(e) }
   if @game.owed.earliest_foul_line() is some(line) {
     fail Mistake { line, message: "the file ends, but this foul still owes a free throw" }
   }
 
+  if not @game.has_ended() {
+    referee.check_clock_can_run_to(@game, 0) catch e { fail @mistake_at_end(e) }
+  }
+
   @game.finish()
   @game
+}
+
+fn Scoresheet.mistake_at_end(self, reason: referee.Impossible) -> Mistake {
+  // An empty file has no last line, but an editor shows it as line 1.
+  Mistake { line: max(@lines_read, 1), message: "the file ends, but {reason.message()}" }
 }
