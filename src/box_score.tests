@@ -5,7 +5,12 @@ import ./scoresheet { Scoresheet }
 import ./shorthand
 
 test "a generated game matches the model" (early: List<Step>, rounds: List<List<Step>>) {
-  written = write_game(early, rounds, begins_with_clock: each(false, true))
+  written = write_game(
+    early,
+    rounds,
+    begins_with_clock: each(false, true),
+    begins_with_limit: each(false, true),
+  )
   var sheet = Scoresheet(), lines_read = 0
   for line in written.lines {
     expect unfinished_at(sheet) == line.unfinished_at
@@ -25,7 +30,8 @@ test "a clock and times change nothing but the minutes" (
   rounds: List<List<Step>>,
 ) {
   var with_clock = Game(), without = Game()
-  for index, line in write_game(early, rounds, begins_with_clock: true).lines {
+  written = write_game(early, rounds, begins_with_clock: true, begins_with_limit: each(false, true))
+  for index, line in written.lines {
     if not line.is_allowed { continue }
     timed = shorthand.parse(line.text) else continue
     with_clock.apply(timed, index + 1)
@@ -35,6 +41,7 @@ test "a clock and times change nothing but the minutes" (
   }
 
   with_clock.finish()
+  expect with_clock.fouled_out == without.fouled_out
   for side in Side.all {
     expect score_row(with_clock, side) == score_row(without, side)
     expect team_rows(with_clock, side).map(row => without_minutes(row)) == team_rows(without, side)

@@ -161,7 +161,12 @@ fn allowed(lines: [Line]) -> List<Line> { lines.filter(line => line.is_allowed) 
 
 test "a generated file is read as the model says" (early: List<Step>, rounds: List<List<Step>>)
     with scenarios {
-  written = write_game(early, rounds, begins_with_clock: each(false, true))
+  written = write_game(
+    early,
+    rounds,
+    begins_with_clock: each(false, true),
+    begins_with_limit: each(false, true),
+  )
   lines = written.lines
   with_tool(() => {
     whole = run_on_lines(allowed(lines))

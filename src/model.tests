@@ -39,6 +39,9 @@ data Stint { from: Int, ten: List<Text> }
 // The model keeps one of these for each single free throw. A foul is known by its line.
 data Owed { foul: Int, letter: Text, is_technical: Bool, ten: List<Text>, needs_make: Bool }
 
+// A player who has fouled out, and at which second of the game, once that's known.
+data Out { who: Text, at: Int? = none }
+
 data Model {
   line: Int = 0,                   // The number of the latest line.
   names: Map<Text, Text> = Map(),  // Of teams and players, in the order that they were given.
@@ -57,6 +60,8 @@ data Model {
   steps_since_time: List<Step> = [],  // Since the last time, or the start of the period.
   stints: List<Stint> = [],
   is_stopped: Bool = false,
+  limit: Int? = none,
+  outs: List<Out> = [],
 }
 
 fn tag(letter: Str, number: Int?) -> Text {
@@ -106,9 +111,25 @@ fn Model.write(self, step: Step) -> Text {
   }
 }
 
-// The team itself, and a player who isn't named, count as being on court.
+fn Model.is_out(self, who: Str) -> Bool { @outs.any(out => out.who == who) }
+
+// The team itself, and a player who isn't named, count as being on court and able to play.
 fn Model.is_in(self, letter: Str, number: Int?) -> Bool {
-  number is none or @on_court.has(tag(letter, number))
+  number is none or (@on_court.has(tag(letter, number)) and not @is_out(tag(letter, number)))
+}
+
+// Whether ten players could still be gaining minutes when the clock shows `time_left`.
+fn Model.has_ten_until(self, time_left: Int) -> Bool {
+  until = @elapsed(time_left)
+  @on_court.all(who => @gains_until(who, until) == until)
+}
+
+fn Model.gains_until(self, who: Str, second: Int) -> Int {
+  if @outs.first_where(out => out.who == who) is some(out) {
+    min(second, out.at else second)
+  } else {
+    second
+  }
 }
 
 fn Model.next_owed(self, bench: Bench, is_technical: Bool) -> Int? {
@@ -122,14 +143,15 @@ fn Model.allows(self, step: Step) -> Bool {
 
   match step {
     :name(bench, number) => not @names.has(tag(bench.letter, number))
-    :substitute(bench, entering, leaving) => @is_in(bench.letter, leaving)
-      and not @is_in(bench.letter, entering)
+    :substitute(bench, entering, leaving) => @on_court.has(tag(bench.letter, leaving))
+      and not @on_court.has(tag(bench.letter, entering))
+      and not @is_out(tag(bench.letter, entering))
       and @names.has(tag(bench.letter, entering))
-    :five(bench, first) => five_from(bench, first).all(who => @names.has(who))
+    :five(bench, first) => five_from(bench, first).all(who => @names.has(who) and not @is_out(who))
     :technical(bench, number, _) => number is none or @names.has(tag(bench.letter, number))
     :shoot(bench, number, _, is_made, other) => {
       is_other_possible = if is_made {
-        other != number and @is_in(bench.letter, other)
+        other != number and @is_in(bench.letter, other) and not @on_court.any(who => @is_out(who))
       } else {
         @is_in(bench.other, other)
       }
@@ -144,11 +166,12 @@ fn Model.allows(self, step: Step) -> Bool {
       at = @next_owed(bench, is_technical) else return false
       shooter = tag(bench.letter, number)
       last = @shooters.get(@owed[at].foul) else shooter
-      @on_court.has(shooter) and (is_technical or last == shooter or not @on_court.has(last))
+      @is_in(bench.letter, number) and (is_technical or last == shooter or not @on_court.has(last))
     }
     :forfeit(bench, is_technical) => @next_owed(bench, is_technical) is not none
-    :next_period =>
-      @owed.is_empty() and (not @is_overtime(@period + 1) or @points(:home) == @points(:away))
+    :next_period => @owed.is_empty()
+      and @has_ten_until(0)
+      and (not @is_overtime(@period + 1) or @points(:home) == @points(:away))
     :wrong_period(_) => false
     :end => @owed.is_empty()
   }
@@ -179,6 +202,7 @@ fn Model.allows_at(self, step: Step, written: Int?) -> Bool {
       and time <= @length(@period)
       and @times.all(earlier => time <= earlier)
       and @times_while_owed.all(earlier => time == earlier)
+      and @has_ten_until(time)
   }
 
   if @periods is none or step is not :substitute(_, _, _) | :five(_, _) { return step is not :end }
@@ -204,6 +228,17 @@ fn Model.score(edit self, bench: Bench, number: Int, points: Int, ten: [Text]) {
   for who in ten {
     @count(who, "+/-", if who.starts_with(bench.letter) { points } else { -points })
   }
+}
+
+fn Model.charge_foul(edit self, who: Str) {
+  @count(who, "PF")
+  if @limit is some(limit) and @total([who], "PF") >= limit { @outs.push(Out { who }) }
+}
+
+// Gives a time to the fouls that put players out and had none.
+fn Model.time_the_outs(edit self, time_left: Int) {
+  second = @elapsed(time_left)
+  for edit out in @outs { out.at = out.at else second }
 }
 
 fn Model.award(edit self, fouler: Bench, is_technical: Bool, needs_make: [Bool]) {
@@ -246,7 +281,12 @@ fn Model.play(edit self, step: Step) {
       @attempt(tag(bench.letter, number), "FG", is_made)
       if is_three { @attempt(tag(bench.letter, number), "3P", is_made) }
       if is_made {
-        @score(bench, number, if is_three { 3 } else { 2 }, @on_court)
+        @score(
+          bench,
+          number,
+          if is_three { 3 } else { 2 },
+          @on_court.filter(who => not @is_out(who)),
+        )
         if other is not none { @count(tag(bench.letter, other), "AST") }
       } else {
         @missed_by = bench.letter
@@ -262,11 +302,11 @@ fn Model.play(edit self, step: Step) {
       if stealer is not none { @count(tag(bench.other, stealer), "STL") }
     }
     :foul(bench, number, count) => {
-      @count(tag(bench.letter, number), "PF")
+      @charge_foul(tag(bench.letter, number))
       @award(bench, false, List.filled(count, false))
     }
     :one_and_one(bench, number) => {
-      @count(tag(bench.letter, number), "PF")
+      @charge_foul(tag(bench.letter, number))
       @award(bench, false, [false, true])
     }
     :technical(bench, number, count) => {
@@ -289,11 +329,13 @@ fn Model.play(edit self, step: Step) {
 }
 
 fn Model.play_at(edit self, step: Step, written: Int?) {
+  if step is :next_period { @time_the_outs(0) }
   @play(step)
   @steps_since_time.push(step)
   if written is some(time) {
     @times.push(time)
     @times_while_owed.push(time)
+    @time_the_outs(time)
   }
 
   if @owed.is_empty() { @times_while_owed.clear() }
@@ -309,7 +351,11 @@ fn Model.seconds(self, players: [Text]) -> Int {
   var seconds = 0
   for index, stint in @stints {
     until = @stints.get(index + 1)?.from else @game_length()
-    seconds += (until - stint.from) * stint.ten.count(who => players.has(who))
+    for who in stint.ten {
+      if players.has(who) {
+        seconds += @gains_until(who, until) - @gains_until(who, stint.from)
+      }
+    }
   }
 
   seconds
@@ -383,12 +429,19 @@ fn Model.box_score(self) -> List<Text> {
   }
 
   for bench in Bench.all { lines += [Text("")] + @team_table(bench) }
-  lines + ["", "* starter OR offensive rebounds REB all rebounds DNP did not play"]
+  lines += ["", "* starter OR offensive rebounds REB all rebounds DNP did not play"]
+  if not @outs.is_empty() {
+    lines.push("Fouled out: {@outs.map(out => out.who).join(", ")}")
+  }
+
+  lines
 }
 
 // The line that's reported if the file ends here, or none if it may.
 fn Model.unfinished_at(self) -> Int? {
-  if @on_court.size < 10 { max(@line, 1) } else { @owed.map(owed => owed.foul).min() }
+  if @on_court.size < 10 { return max(@line, 1) }
+  if not @owed.is_empty() { return @owed.map(owed => owed.foul).min() }
+  if @is_stopped or @has_ten_until(0) { none } else { @line }
 }
 
 // A line that isn't allowed is a mistake at that point, and the game goes on without it.
@@ -448,6 +501,14 @@ fn Sheet.add_clock(edit self) {
   if is_allowed { @model.periods = periods }
 }
 
+// The same for a `limit`. It's usually low, so that players reach it.
+fn Sheet.add_limit(edit self) {
+  limit = sim.one_of([1, 1, 2, 2, 3, 9])
+  is_allowed = @model.limit is none and @model.on_court.is_empty()
+  @add_entry("limit {limit}", is_allowed)
+  if is_allowed { @model.limit = limit }
+}
+
 // A time that's on or near one of the limits, or anywhere below the last.
 fn Model.some_time(self) -> Int {
   last = @time_left()
@@ -487,7 +548,25 @@ fn Sheet.shoot_what_is_owed(edit self) {
     bench: Bench = if owed.letter == "H" { :home } else { :away }
     is_technical = owed.is_technical
     is_made = Sim.below(3) > 0
+    count = @model.owed.size
     for number in 1..=7 { @add(:free_throw(bench, number, is_technical, is_made)) }
+
+    // Nobody can shoot them if their shooter has fouled out, and is still on court.
+    if @model.owed.size == count { @add(:forfeit(bench, is_technical)) }
+  }
+}
+
+// Tries every teammate in place of each player who has fouled out and is still on court.
+fn Sheet.replace_who_is_out(edit self) {
+  for bench in Bench.all {
+    for leaving in 1..=7 {
+      who = tag(bench.letter, leaving)
+      for entering in 1..=7 {
+        if @model.is_out(who) and @model.on_court.has(who) {
+          @add(:substitute(bench, entering, leaving))
+        }
+      }
+    }
   }
 }
 
@@ -498,6 +577,7 @@ fn Sheet.tie_the_score(edit self) {
   for _ in 0..lead.abs() {
     @add(:technical(ahead, none, 1))
     for number in 1..=3 { @add(:free_throw(behind, number, true, true)) }
+    @shoot_what_is_owed()  // Those three may have fouled out.
   }
 }
 
@@ -525,13 +605,21 @@ fn opening(early: [Step]) -> List<Step> {
 
 // Free throws that are owed would block most random steps, so each round ends by shooting them all.
 // An `end` would block them all, so only the last round has any.
-pub fn write_game(early: [Step], rounds: [List<Step>], begins_with_clock: Bool) -> Sheet {
+pub fn write_game(
+  early: [Step],
+  rounds: [List<Step>],
+  begins_with_clock: Bool,
+  begins_with_limit: Bool,
+) -> Sheet {
   var sheet = Sheet {}
   if begins_with_clock { sheet.add_clock() }
+  if begins_with_limit { sheet.add_limit() }
   for index, round in [opening(early)] + rounds {
     for step in round {
       if Sim.below(64) == 63 { sheet.add_clock() }
+      if Sim.below(64) == 63 { sheet.add_limit() }
       if step is not :end or (index > 0 and index == rounds.size) { sheet.add(step) }
+      if Sim.below(4) == 3 { sheet.replace_who_is_out() }
     }
 
     sheet.shoot_what_is_owed()
@@ -541,5 +629,7 @@ pub fn write_game(early: [Step], rounds: [List<Step>], begins_with_clock: Bool) 
     }
   }
 
+  // A team that's still a player short can't play the period out.
+  if sheet.model.unfinished_at() is not none { _ = sheet.try_step(:end, sheet.model.time_left()) }
   sheet
 }
