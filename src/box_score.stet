@@ -29,6 +29,8 @@ pub fn render(game: Game) -> Text {
 }
 
 fn fouled_out_line(game: Game) -> Text {
+  claim expected_rows.is_fouled_out_line(result, game)
+
   if game.fouled_out.is_empty() { return "" }
   "Fouled out: {game.fouled_out.map(player => player.text()).join(", ")}\n"
 }

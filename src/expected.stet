@@ -12,6 +12,8 @@ pub spec fn is_blank(game: Game) -> Bool {
   is_nothing_owed(game.owed)
     and game.missed_by is none
     and game.clock is none
+    and game.limit is none
+    and game.fouled_out.size == 0
     and every side: Side {
       team = team_of(game, side)
       team.name is none
@@ -32,6 +34,8 @@ pub spec fn is_recorded(before: Game, timed: TimedEntry, line: Int, after: Game)
     and are_rosters_right(before, entry, after)
     and are_roles_right(before, entry, after)
     and is_period_right(before, entry, after)
+    and are_fouls_right(before, entry, after)
+    and are_foul_outs_right(before, entry, after)
     and is_miss_right(entry, after)
     and is_clock_right(before, timed, after)
     and is_time_credited(before, time_passed(before, timed), after)
@@ -49,10 +53,13 @@ pub spec fn has_clock_run(before: Game, seconds: Int, after: Game) -> Bool {
     and time_left(after) == time_left(before) - seconds
     and after.clock?.timing == before.clock?.timing
     and after.clock?.may_have_run == before.clock?.may_have_run
+    and after.clock?.timed_foul_outs == before.clock?.timed_foul_outs
     and is_held(after) == is_held(before)
     and has_ended(after) == has_ended(before)
     and identical(after.owed, before.owed)
     and after.missed_by == before.missed_by
+    and after.limit == before.limit
+    and after.fouled_out == before.fouled_out
     and after.home.is_same_but_for_time(before.home)
     and after.away.is_same_but_for_time(before.away)
 }
@@ -89,6 +96,12 @@ pub spec fn is_clock_right(before: Game, timed: TimedEntry, after: Game) -> Bool
     and clock.may_have_run == (is_untimed and could_have_run)
     and clock.is_held == (not is_nothing_owed(after.owed) and (is_held(before) or not is_untimed))
     and clock.has_ended == (entry is :end)
+    and clock.timed_foul_outs
+      == if is_untimed and entry is not :period(_) {
+        before.clock?.timed_foul_outs else 0
+      } else {
+        after.fouled_out.size
+      }
 }
 
 pub spec fn are_points_right(before: Game, entry: Entry, after: Game) -> Bool {
@@ -157,6 +170,35 @@ pub spec fn is_period_right(before: Game, entry: Entry, after: Game) -> Bool {
   }
 }
 
+// Only a personal foul adds to a player's PF, and only a `limit` sets the limit.
+pub spec fn are_fouls_right(before: Game, entry: Entry, after: Game) -> Bool {
+  after.limit == (if entry is :limit(fouls) { some(fouls) } else { before.limit })
+    and every player: PlayerId {
+      fouls_of(after, player)
+        == fouls_of(before, player) + if fouler(entry) == player { 1 } else { 0 }
+    }
+}
+
+// The foul that takes a player to the limit adds them to the end of the list.
+pub spec fn are_foul_outs_right(before: Game, entry: Entry, after: Game) -> Bool {
+  if fouler(entry) is some(player)
+      and before.limit is some(limit)
+      and fouls_of(before, player) + 1 == limit {
+    after.fouled_out == before.fouled_out + [player]
+  } else {
+    after.fouled_out == before.fouled_out
+  }
+}
+
+// Who commits a personal foul, if the entry is one.
+spec fn fouler(entry: Entry) -> PlayerId? {
+  if entry is :foul(foul) and foul.kind == :personal and foul.by.jersey is some(jersey) {
+    PlayerId { side: foul.by.side, jersey }
+  } else {
+    none
+  }
+}
+
 // A rebound can only follow a missed two or three, or an `ft-` that leaves no free throws owed.
 spec fn is_miss_right(entry: Entry, after: Game) -> Bool {
   is_live = (entry is :shot(shot) and shot.outcome is :missed(_))
@@ -222,6 +264,10 @@ pub spec fn plus_minus_of(game: Game, player: PlayerId) -> Int {
 
 pub spec fn seconds_of(game: Game, player: PlayerId) -> Int {
   team_of(game, player.side).seconds_of(player.jersey)
+}
+
+pub spec fn fouls_of(game: Game, player: PlayerId) -> Int {
+  team_of(game, player.side).fouls_of(player.jersey)
 }
 
 pub spec fn is_listed(game: Game, player: PlayerId) -> Bool {

@@ -1,6 +1,6 @@
 // What the cells of a box score should say, stated for the claims in box_score.stet. None of this
 // runs, and it shares no logic with the code that it checks.
-import ./entry { Jersey, Side }
+import ./entry { Jersey, PlayerId, Side }
 import ./expected { game_time, team_of }
 import ./game { Game }
 import ./stats { Stats }
@@ -65,6 +65,10 @@ spec fn points_column(has_clock: Bool) -> Int {
   if has_clock { 3 } else { 2 }
 }
 
+spec fn fouls_column(has_clock: Bool) -> Int {
+  if has_clock { 13 } else { 12 }
+}
+
 spec fn plus_minus_column(has_clock: Bool) -> Int {
   if has_clock { 15 } else { 14 }
 }
@@ -75,6 +79,7 @@ spec fn is_heading_row(row: [Text], game: Game, side: Side) -> Bool {
     and is_team_name(row[1], game, side)
     and (if has_clock { row[first_figure] == "MIN" })
     and row[points_column(has_clock)] == "PTS"
+    and row[fouls_column(has_clock)] == "PF"
     and row[plus_minus_column(has_clock)] == "+/-"
 }
 
@@ -86,6 +91,7 @@ pub spec fn is_player_row(row: [Text], jersey: Jersey, player: Player, has_clock
       row.size == first_figure + 1 and row[first_figure] == "DNP"
     } else {
       has_figures(row, has_clock, player.seconds, player.points, player.plus_minus)
+        and row[fouls_column(has_clock)] == signed_decimal(player.stats.personal_fouls)
     }
 }
 
@@ -123,4 +129,15 @@ spec fn is_team_name(cell: Str, game: Game, side: Side) -> Bool {
     some(name) => cell == name
     none => cell == if side == :home { "Home" } else { "Away" }
   }
+}
+
+// What follows the legend.
+pub spec fn is_fouled_out_line(line: Str, game: Game) -> Bool {
+  if game.fouled_out.size == 0 { return line == "" }
+  line
+    == "Fouled out: ".bytes + game.fouled_out.map(player => written(player)).join(", ") + "\n".bytes
+}
+
+spec fn written(player: PlayerId) -> List<u8> {
+  (if player.side == :home { "H" } else { "A" }).bytes + player.jersey.bytes
 }

@@ -39,6 +39,19 @@ pub type Game {
 
   claim if @home.finished_periods.size > 0 { @home.court.size == 5 and @away.court.size == 5 }
 
+  // Those who have fouled out are exactly those whose PF has reached the limit, and each is there
+  // once.
+  claim every player: PlayerId {
+    @fouled_out.has(player) == (@limit is some(limit) and expected.fouls_of(self, player) >= limit)
+  }
+
+  claim every at, player in @fouled_out { not @fouled_out[..at].has(player) }
+
+  // The limit is set before any five, so nobody can already be over it.
+  claim if @home.court.size == 0 {
+    every player: PlayerId { expected.fouls_of(self, player) == 0 }
+  }
+
 pub fn Game.new() -> Game { Game { home: Team(), away: Team() } }
 
 pub fn Game.team(self, side: Side) -> read Team {
@@ -92,6 +105,35 @@ pub fn Game.apply(edit self, timed: TimedEntry, line: Int) {
     expected.game_time(self) == expected.game_time(old self)
   }
 
+  // A player who has fouled out stays out, never scores or comes back on, and has no share in a
+  // basket.
+  claim every player in old @fouled_out {
+    @fouled_out.has(player)
+      and expected.points_of(self, player) == expected.points_of(old self, player)
+      and (if expected.is_playing(self, player) { expected.is_playing(old self, player) })
+      and if timed.entry is not :free_throw(_) {
+        expected.plus_minus_of(self, player) == expected.plus_minus_of(old self, player)
+      }
+  }
+
+  // Their minutes stop for good at the first time or `period` from their foul on.
+  claim if succeeds
+      and @clock is not none
+      and (timed.time is not none or timed.entry is :period(_)) {
+    every player in @fouled_out { expected.is_out_for_minutes(self, player) }
+  }
+
+  claim every player: PlayerId {
+    if expected.is_out_for_minutes(old self, player) {
+      expected.is_out_for_minutes(self, player)
+        and expected.seconds_of(self, player) == expected.seconds_of(old self, player)
+    }
+  }
+
+  claim if rulebook.involves_anyone_out(old self, timed.entry) {
+    fails reason and reason is :fouled_out(_)
+  }
+
   referee.check(self, timed)
   if timed.time is some(time) { @run_clock_to(time) }
   if timed.entry is :period(_) { @run_clock_to(0) }
@@ -120,7 +162,7 @@ fn Game.run_clock_to(edit self, time: Time) {
 }
 
 fn Game.record(edit self, entry: Entry, line: Int) {
-  proved require rulebook.allows(self, entry)
+  proved require rulebook.allows(self, entry) and not rulebook.involves_anyone_out(self, entry)
   proved require if entry is :period(_) { expected.time_left(self) == 0 }
   claim @home.has_minutes_of(old @home) and @away.has_minutes_of(old @away)
   claim expected.are_points_right(old self, entry, self)
@@ -131,6 +173,8 @@ fn Game.record(edit self, entry: Entry, line: Int) {
   claim expected.are_rosters_right(old self, entry, self)
   claim expected.are_roles_right(old self, entry, self)
   claim expected.is_period_right(old self, entry, self)
+  claim expected.are_fouls_right(old self, entry, self)
+  claim expected.are_foul_outs_right(old self, entry, self)
   claim match entry {
     :clock(timing) => @clock == GameClock { timing, time_left: timing.period_length }
     :period(_) if old @clock is some(was) => @clock is some(clock)
@@ -178,6 +222,7 @@ fn Game.record_shot(edit self, shot: Shot) {
   claim expected.is_plus_minus_right(old self, :shot(shot), self)
   claim @home.has_roster_of(old @home) and @away.has_roster_of(old @away)
   claim @home.has_minutes_of(old @home) and @away.has_minutes_of(old @away)
+  claim @home.has_fouls_of(old @home) and @away.has_fouls_of(old @away)
 
   @count_shot(shot)
   if shot.outcome is :made(_) {
@@ -187,6 +232,7 @@ fn Game.record_shot(edit self, shot: Shot) {
 
 fn Game.count_shot(edit self, shot: Shot) {
   claim @home.has_figures_of(old @home) and @away.has_figures_of(old @away)
+  claim @home.has_fouls_of(old @home) and @away.has_fouls_of(old @away)
 
   side = shot.shooter.side
   is_made = shot.outcome is :made(_)
@@ -205,6 +251,7 @@ fn Game.count_shot(edit self, shot: Shot) {
 
 fn Game.record_rebound(edit self, by: Party) {
   claim @home.has_figures_of(old @home) and @away.has_figures_of(old @away)
+  claim @home.has_fouls_of(old @home) and @away.has_fouls_of(old @away)
 
   is_offensive = @missed_by == by.side
   @editable_team(by.side).edit_stats(by.jersey, stats => {
@@ -214,6 +261,7 @@ fn Game.record_rebound(edit self, by: Party) {
 
 fn Game.record_turnover(edit self, turnover: Turnover) {
   claim @home.has_figures_of(old @home) and @away.has_figures_of(old @away)
+  claim @home.has_fouls_of(old @home) and @away.has_fouls_of(old @away)
 
   side = turnover.by.side
   @editable_team(side).edit_stats(turnover.by.jersey, stats => { stats.turnovers += 1 })
@@ -223,18 +271,13 @@ fn Game.record_turnover(edit self, turnover: Turnover) {
 }
 
 fn Game.record_foul(edit self, foul: Foul, line: Int) {
+  proved require rulebook.has_started(self)
   claim expected.is_owed_after(old self, :foul(foul), line, @owed)
+  claim expected.are_fouls_right(old self, :foul(foul), self)
+  claim expected.are_foul_outs_right(old self, :foul(foul), self)
   claim @home.has_figures_of(old @home) and @away.has_figures_of(old @away)
 
-  @editable_team(foul.by.side).edit_stats(foul.by.jersey, stats => match foul.kind {
-    :personal => stats.personal_fouls += 1
-    :technical => stats.technical_fouls += 1
-  })
-
-  if foul.kind == :personal and foul.by.player() is some(player) and @is_at_limit(player) {
-    @fouled_out.push(player)
-  }
-
+  @count_foul(foul)
   if foul.award == :nothing { return }
   @owed.queue(foul.by.side.opponent(), foul.kind).push_back(Trip {
     foul_line: line,
@@ -244,8 +287,18 @@ fn Game.record_foul(edit self, foul: Foul, line: Int) {
   })
 }
 
-fn Game.is_at_limit(self, player: PlayerId) -> Bool {
-  @limit == @team(player.side).players[player.jersey].stats.personal_fouls
+fn Game.count_foul(edit self, foul: Foul) {
+  proved require rulebook.has_started(self)
+  claim expected.are_fouls_right(old self, :foul(foul), self)
+  claim expected.are_foul_outs_right(old self, :foul(foul), self)
+  claim @home.has_figures_of(old @home) and @away.has_figures_of(old @away)
+
+  edit team = @editable_team(foul.by.side)
+  team.add_foul(foul.by.jersey, foul.kind)
+  if foul.kind == :technical { return }
+  player = foul.by.player() else return
+  fouls = team.players[player.jersey].stats.personal_fouls
+  if @limit == fouls { @fouled_out.push(player) }
 }
 
 fn Game.record_free_throw(edit self, attempt: FreeThrow) {
@@ -255,6 +308,7 @@ fn Game.record_free_throw(edit self, attempt: FreeThrow) {
   claim expected.is_owed_after_attempt(old self, attempt, @owed)
   claim @home.has_roster_of(old @home) and @away.has_roster_of(old @away)
   claim @home.has_minutes_of(old @home) and @away.has_minutes_of(old @away)
+  claim @home.has_fouls_of(old @home) and @away.has_fouls_of(old @away)
 
   shooter = attempt.shooter
   court_at_foul = @use_free_throw(shooter.side, attempt.kind, attempt.is_made, shooter.jersey)
@@ -289,6 +343,7 @@ fn Game.score(edit self, shooter: PlayerId, points: Int, credited: Court) {
   proved require expected.is_playing(self, shooter)
   claim @home.has_roster_of(old @home) and @away.has_roster_of(old @away)
   claim @home.has_minutes_of(old @home) and @away.has_minutes_of(old @away)
+  claim @home.has_fouls_of(old @home) and @away.has_fouls_of(old @away)
   claim every player: PlayerId {
     expected.points_of(self, player)
       == expected.points_of(old self, player) + if player == shooter { points } else { 0 }

@@ -3,6 +3,7 @@ import ./entry {
   Entry, Foul, FoulKind, FreeThrow, Jersey, Party, PlayerId, Shot, Side, Substitution, Time,
   TimedEntry, Turnover,
 }
+import ./expected
 import ./game { Game }
 import ./game_clock { format_time }
 import ./rulebook
@@ -70,6 +71,9 @@ pub fn Impossible.message(self) -> Text {
 pub fn check(game: Game, timed: TimedEntry) {
   claim succeeds == rulebook.allows_timed(game, timed)
   claim if fails reason { rulebook.is_true_of(game, reason) }
+  claim if rulebook.involves_anyone_out(game, timed.entry) {
+    fails reason and reason is :fouled_out(_)
+  }
 
   if not game.fouled_out.is_empty() { check_nobody_is_out(game, timed.entry) }
   if game.has_ended() { fail Impossible.game_has_ended }
@@ -84,6 +88,11 @@ pub fn check(game: Game, timed: TimedEntry) {
 
 // A player who has fouled out can only be taken off, or given a technical.
 fn check_nobody_is_out(game: Game, entry: Entry) {
+  claim fails == rulebook.involves_anyone_out(game, entry)
+  claim if fails reason {
+    reason is :fouled_out(player) and game.fouled_out.has(player)
+  }
+
   match entry {
     :five(side, five) => for jersey in five { check_not_out(game, side, jersey) }
     :substitution(change) => check_not_out(game, change.side, change.entering)
@@ -123,6 +132,9 @@ fn check_time(game: Game, time: Time) {
 
 // Five players share a team's minutes, and one who has fouled out gains no more.
 pub fn check_clock_can_run_to(game: Game, time: Time) {
+  claim fails == (time < expected.time_left(game) and rulebook.is_replacement_due(game))
+  claim if fails reason { rulebook.is_true_of(game, reason) }
+
   clock = game.clock else return
   if time < clock.time_left
       and first_on_court(game, game.fouled_out[..clock.timed_foul_outs]) is some(player) {

@@ -1,5 +1,5 @@
 // Plays a scoresheet line by line, and says on which line it goes wrong.
-import ./entry { FoulKind, Side }
+import ./entry { FoulKind, PlayerId, Side }
 import ./expected
 import ./game { Game }
 import ./referee
@@ -53,6 +53,12 @@ pub fn Scoresheet.add_line(edit self, text: [u8]) {
 pub fn Scoresheet.finish(take self) -> Game {
   claim succeeds == rulebook.may_end(@game)
   claim if succeeds { expected.is_finished(old @game, result) }
+  claim every player: PlayerId {
+    if succeeds and expected.is_out_for_minutes(old @game, player) {
+      expected.seconds_of(result, player) == expected.seconds_of(old @game, player)
+    }
+  }
+
   claim if fails mistake {
     if rulebook.has_started(@game) and not expected.is_nothing_owed(@game.owed) {
       expected.is_earliest_foul(@game, mistake.line)

@@ -1,5 +1,5 @@
 // One team's roster, lineup and totals.
-import ./entry { Five, Jersey, are_different }
+import ./entry { Five, FoulKind, Jersey, are_different }
 import ./stats { Stats }
 
 pub type Role = starter | substitute | did_not_play
@@ -51,6 +51,10 @@ pub spec fn Team.plus_minus_of(self, jersey: Jersey) -> Int {
 
 pub spec fn Team.seconds_of(self, jersey: Jersey) -> Int { @players.get(jersey)?.seconds else 0 }
 
+pub spec fn Team.fouls_of(self, jersey: Jersey) -> Int {
+  @players.get(jersey)?.stats.personal_fouls else 0
+}
+
 pub spec fn Team.total_seconds(self) -> Int { @players.values().sum(player => player.seconds) }
 
 pub spec fn Team.role_of(self, jersey: Jersey) -> Role {
@@ -87,6 +91,10 @@ pub spec fn Team.has_figures_of(self, before: Team) -> Bool {
 pub spec fn Team.has_minutes_of(self, before: Team) -> Bool {
   @total_seconds() == before.total_seconds()
     and every jersey: Jersey { @seconds_of(jersey) == before.seconds_of(jersey) }
+}
+
+pub spec fn Team.has_fouls_of(self, before: Team) -> Bool {
+  every jersey: Jersey { @fouls_of(jersey) == before.fouls_of(jersey) }
 }
 
 // Whether nothing but the players' time on court is different from how it was `before`.
@@ -135,7 +143,7 @@ pub fn Team.add_player(edit self, jersey: Jersey, name: Str) {
 
 pub fn Team.set_five(edit self, five: Five) {
   proved require every jersey in five { @players.has(jersey) }
-  claim @has_scoring_of(old self) and @has_minutes_of(old self)
+  claim @has_scoring_of(old self) and @has_minutes_of(old self) and @has_fouls_of(old self)
   claim @has_roster_with(
     old self,
     five,
@@ -149,7 +157,7 @@ pub fn Team.set_five(edit self, five: Five) {
 
 pub fn Team.substitute(edit self, entering: Jersey, leaving: Jersey) {
   proved require @players.has(entering), not @court.has(entering)
-  claim @has_scoring_of(old self) and @has_minutes_of(old self)
+  claim @has_scoring_of(old self) and @has_minutes_of(old self) and @has_fouls_of(old self)
   claim @has_roster_with(old self, [entering], :substitute)
   claim every jersey: Jersey {
     @court.has(jersey) == (jersey == entering or ((old @court).has(jersey) and jersey != leaving))
@@ -202,7 +210,7 @@ pub fn Team.add_plus_minus(edit self, five: Five, swing: Int) {
   }
 
   claim every jersey: Jersey { @points_of(jersey) == (old self).points_of(jersey) }
-  claim @has_roster_of(old self) and @has_minutes_of(old self)
+  claim @has_roster_of(old self) and @has_minutes_of(old self) and @has_fouls_of(old self)
 
   for at, jersey in five {
     invariant @total_plus_minus() == (old self).total_plus_minus() + at * swing
@@ -213,6 +221,20 @@ pub fn Team.add_plus_minus(edit self, five: Five, swing: Int) {
 
     @players[jersey].plus_minus += swing
   }
+}
+
+// Charges a foul to a player, or to the team itself if there's no jersey.
+pub fn Team.add_foul(edit self, fouler: Jersey?, kind: FoulKind) {
+  claim @has_figures_of(old self)
+  claim every jersey: Jersey {
+    @fouls_of(jersey)
+      == (old self).fouls_of(jersey) + if kind == :personal and fouler == jersey { 1 } else { 0 }
+  }
+
+  @edit_stats(fouler, stats => match kind {
+    :personal => stats.personal_fouls += 1
+    :technical => stats.technical_fouls += 1
+  })
 }
 
 // Changes a player's statistics, or the team's own if there's no jersey.
