@@ -56,7 +56,8 @@
   minutes, and no plus-minus from baskets. A foul with no time is taken to be at the next time written
   in the period, or at 0:00 if there's none, even if it's written during another foul's free throws.
 - An entry that puts a player who has fouled out in a `five`, brings them on, or gives them anything
-  but a technical is a mistake. Its message says "fouled out", whatever else is wrong with the entry.
+  but a technical is a mistake. If its line can be read, the message says "fouled out", whatever else
+  is wrong with it.
 - A player who has fouled out keeps their place in the lineup until they're replaced. So they share the
   plus-minus of the free throws for any foul that's called before then, and a teammate can't take over
   their own free throws until then. Misses, rebounds, turnovers and fouls by others may be written.

@@ -40,6 +40,12 @@ on court, and its overtimes are headed OT, 2OT and so on:
     5:32 H12 for H4     # With 5:32 left in the period.
     2:10 end            # Only for a game that's stopped early.
 
+With a [limit](SHORTHAND.md#fouling-out), players foul out, and a last line such as
+`Fouled out: A2, H3` lists them. Each has to be replaced before the next basket, and before the clock
+runs on from their foul.
+
+    limit 5             # Out at the fifth personal foul. This goes before the fives too.
+
 The first impossible or unreadable entry is reported with its line number, and no box score is printed:
 
     $ (cat samples/scrimmage.txt; echo 'H00 2+') | tmp/main -
@@ -59,13 +65,14 @@ These hold for any sequence of lines.
 - An entry is refused if and only if SHORTHAND.md rules it out at that point in the game. So a shot
   or a free throw from the bench is refused, and so is a free throw that no foul still owes. The
   same goes for a time that can't be right, a lineup change whose time isn't known, an overtime
-  without a tie, and anything after an `end`.
+  without a tie, anything after an `end`, a play by someone who has fouled out, and a basket or a
+  running clock before they're replaced.
 - The referee's reason is true of the game. If it names a foul, that's the earliest that still owes.
 
 **Scoring** ([expected.stet](src/expected.stet))
 - A foul remembers the ten players on court, and nothing later changes that. A made free throw moves
   the plus-minus of exactly those ten, and a basket moves that of the ten on court. Nothing else does.
-- A game begins in period 1, with no names, players, points or clock.
+- A game begins in period 1, with no names, players, points, clock or limit.
 - Points go to the shooter alone, in the period that's being played. A team's score is the sum of its
   players' points, and of its periods'.
 - Each team's plus-minus figures add up to five times its lead or deficit.
@@ -83,19 +90,31 @@ These hold for any sequence of lines.
 - What an entry does to points and plus-minus doesn't depend on a clock or a time. Running the clock
   changes no other statistic. That an entry's other statistics ignore its time is only tested.
 
+**Fouling out** ([game.stet](src/game.stet), [expected.stet](src/expected.stet))
+- A player's PF goes up by one for each of their personal fouls, and for nothing else.
+- Those who have fouled out are exactly those whose PF has reached the limit, each once, in the order
+  that it happened. With no limit, there are none.
+- A player who has fouled out never scores again, never comes back on, and gets no plus-minus from a
+  basket. Their minutes stop for good at their foul's time, or if it has none, at the next time
+  written or the end of the period.
+- An entry that gives them a play or puts them on court is refused because someone in it has fouled
+  out, whatever other reasons the referee has.
+
 **Reporting a mistake** ([scoresheet.stet](src/scoresheet.stet), [main.stet](src/main.stet))
 - The first line that's a mistake ends the reading, and is reported with its own number. The exit
   code is 1, and no box score is printed.
-- A file may end if and only if both teams have a five and no free throw is owed. If not, the mistake
-  is on its last line, or on that of the earliest foul that still owes.
+- A file may end if and only if both teams have a five, no free throw is owed, and running the period
+  out would give no minutes to a player after they fouled out. If not, the mistake is on the line of
+  the earliest foul that still owes, or else on the last line.
 
 **Printing** ([expected_rows.stet](src/expected_rows.stet))
 - The cells for MIN, PTS, +/-, the periods and the final score hold the figures above, under the right
-  headings. There's a MIN column if and only if there's a clock.
+  headings, and so does each player's PF. There's a MIN column if and only if there's a clock.
 - Each player has one row, where a star is added to the name of a starter and nobody else.
 - A player who is shown as DNP was never on court, and has no minutes, points or plus-minus.
 - The Team row is there if and only if it isn't empty, and an unnamed team is Home or Away.
-- The tables of those cells are what's written to standard output.
+- The `Fouled out` line names exactly those who have, in order, and is left out if there are none.
+- The tables of those cells, the legend and that line are what's written to standard output.
 
 ## Where the proofs stop
 - They begin at the lines that the scoresheet is given. Splitting the file into lines, and handing
@@ -107,13 +126,14 @@ These hold for any sequence of lines.
   is a second statement of it.
 
 ## What's only tested
-Besides those: the statistics other than MIN, PTS and +/-, the players' names, their order on the roster,
-that a player who never came on and has no technical is shown as DNP, the wording of messages and
-which of several true reasons is given, exit codes 0, 2 and 3, and speed.
+Besides those: the statistics other than MIN, PTS, +/- and each player's PF, the players' names, their
+order on the roster, that a player who never came on and has no technical is shown as DNP, the wording
+of messages, which of several true reasons is given (unless one is a foul-out), exit codes 0, 2 and 3,
+and speed.
 
 There are examples of each, and a separate [model](src/model.tests) writes whole files: rosters in any
-order, with and without a clock, early and impossible entries and times, and blank, comment and
-unreadable lines. The program has to give the model's box score word for word, or its line number.
+order, with and without a clock or a limit, early and impossible entries and times, and blank, comment
+and unreadable lines. The program has to give the model's box score word for word, or its line number.
 Its timed games are also played without their clock and times, and only the minutes may differ.
-Scripts run a timed and an untimed game of a million lines, and games in which 100,000 fouls owe free
-throws at once.
+Scripts run a timed and an untimed game of a million lines, another after 210 players have fouled out,
+and games in which 100,000 fouls owe free throws at once.
