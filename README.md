@@ -59,7 +59,7 @@ These hold for any sequence of lines.
 
 **Reading a line** ([grammar.stet](src/grammar.stet))
 - A line is read as an entry if and only if SHORTHAND.md writes that entry that way. A blank line or
-  a comment is skipped, and any other line is a mistake.
+  a comment is skipped. Any other line is a mistake, as is one that isn't UTF-8.
 
 **Refusing an entry** ([rulebook.stet](src/rulebook.stet))
 - An entry is refused if and only if SHORTHAND.md rules it out at that point in the game. So a shot
@@ -67,11 +67,12 @@ These hold for any sequence of lines.
   same goes for a time that can't be right, a lineup change whose time isn't known, an overtime
   without a tie, anything after an `end`, a play by someone who has fouled out, and a basket or a
   running clock before they're replaced.
-- The referee's reason is true of the game. If it names a foul, that's the earliest that still owes.
+- The reason for a refusal is true of the game. If it names a foul, that's the earliest that still
+  owes a free throw.
 
 **Scoring** ([expected.stet](src/expected.stet))
-- A foul remembers the ten players on court, and nothing later changes that. A made free throw moves
-  the plus-minus of exactly those ten, and a basket moves that of the ten on court. Nothing else does.
+- A made free throw changes the plus-minus of exactly the ten who were on court at its foul, and a
+  basket changes that of the ten on court when it's made. Nothing else changes plus-minus.
 - A game begins in period 1, with no names, players, points, clock or limit.
 - Points go to the shooter alone, in the period that's being played. A team's score is the sum of its
   players' points, and of its periods'.
@@ -85,8 +86,8 @@ These hold for any sequence of lines.
   no `end`.
 - Each team's minutes add up to five times the time played.
 - The clock never runs backward. Once a time is written on a foul or during its free throws, it stands
-  still until none is owed. If the foul has no time, the clock runs down to the first that's written,
-  and the ten who gain that time are the ten who were on court at the foul.
+  still until no free throw is owed. If the foul has no time, the clock runs down to the first time
+  written during its free throws, and those minutes go to the ten who were on court at the foul.
 - What an entry does to points and plus-minus doesn't depend on a clock or a time. Running the clock
   changes no other statistic. That an entry's other statistics ignore its time is only tested.
 
@@ -96,16 +97,17 @@ These hold for any sequence of lines.
   that it happened. With no limit, there are none.
 - A player who has fouled out never scores again, never comes back on, and gets no plus-minus from a
   basket. Their minutes stop for good at their foul's time, or if it has none, at the next time
-  written or the end of the period.
-- An entry that gives them a play or puts them on court is refused because someone in it has fouled
-  out, whatever other reasons the referee has.
+  written or the end of the period. Until they're replaced, they still count as on court at a foul,
+  and share the plus-minus of its free throws.
+- An entry that puts them on court, or gives them anything but a technical, is refused. If its line
+  can be read, the reason is that a player has fouled out.
 
 **Reporting a mistake** ([scoresheet.stet](src/scoresheet.stet), [main.stet](src/main.stet))
 - The first line that's a mistake ends the reading, and is reported with its own number. The exit
   code is 1, and no box score is printed.
 - A file may end if and only if both teams have a five, no free throw is owed, and running the period
   out would give no minutes to a player after they fouled out. If not, the mistake is on the line of
-  the earliest foul that still owes, or else on the last line.
+  the earliest foul that still owes a free throw, or else on the last line.
 
 **Printing** ([expected_rows.stet](src/expected_rows.stet))
 - The cells for MIN, PTS, +/-, the periods and the final score hold the figures above, under the right
@@ -113,23 +115,27 @@ These hold for any sequence of lines.
 - Each player has one row, where a star is added to the name of a starter and nobody else.
 - A player who is shown as DNP was never on court, and has no minutes, points or plus-minus.
 - The Team row is there if and only if it isn't empty, and an unnamed team is Home or Away.
-- The `Fouled out` line names exactly those who have, in order, and is left out if there are none.
+- The `Fouled out` line names exactly the players who have fouled out, in order, and is left out if
+  there are none.
 - The tables of those cells, the legend and that line are what's written to standard output.
 
 ## Where the proofs stop
-- They begin at the lines that the scoresheet is given. Splitting the file into lines, and handing
-  each one on, is only tested.
-- They end at the cells. Lining those up in columns is a library's job, and is only tested.
-- They say nothing about a run that panics. That a total fits in 64 bits, and a few lookups that rely
-  on the referee's ruling, are checked at run time.
-- That the four files of rules say what SHORTHAND.md does is for a reader to judge. The model below
-  is a second statement of it.
+- They begin once the file has been split into lines. Opening it, splitting it and handing each line
+  on are only tested.
+- They end at the box score's cells. Lining those up in columns is a library's job, and is only tested.
+- In a printed mistake, just the line number is proved. That the message gives the reason for the
+  refusal, and that this reason is the entry's own fault and names the right player, is only tested.
+- They say nothing about a run that crashes. That a total fits in 64 bits, and that a few lookups find
+  their player or foul, are checked at run time.
+- They use the rules as grammar.stet, rulebook.stet, expected.stet and expected_rows.stet state them.
+  Whether those match SHORTHAND.md is for a reader to judge. The model below is a second check.
 
 ## What's only tested
-Besides those: the statistics other than MIN, PTS, +/- and each player's PF, the players' names, their
-order on the roster, that a player who never came on and has no technical is shown as DNP, the wording
-of messages, which of several true reasons is given (unless one is a foul-out), exit codes 0, 2 and 3,
-and speed.
+Besides the gaps above:
+- the statistics other than MIN, PTS, +/- and each player's PF
+- the players' names, and their order on the roster
+- that a player who never came on and has no technical is shown as DNP
+- the wording of messages, exit codes 0, 2 and 3, and speed
 
 There are examples of each, and a separate [model](src/model.tests) writes whole files: rosters in any
 order, with and without a clock or a limit, early and impossible entries and times, and blank, comment
