@@ -532,3 +532,25 @@ test "the file can end without a replacement, unless that would run the clock on
       == mistake("line 21: the file ends, but H5 has fouled out, and has to be replaced at 8:00")
   })
 }
+
+// With the rosters, these take 20 lines.
+const one_foul_each = "A7 = Oda; clock 4 8:00 4:00; limit 1; {both_fives}"
+
+test "the game doesn't go on with a player who has fouled out" with scenarios {
+  waiting = "A1 has fouled out, and has to be replaced before play goes on"
+  with_tool(() => {
+    expect run_hawks_and_owls("{one_foul_each}; A1 foul; H1 2-; A2 reb; A2 to")
+      == mistake("line 22: {waiting}")
+    rebounded = "A1 foul 2; H1 ft+; H1 ft-; A reb; A6 for A1"
+    expect run_hawks_and_owls("A7 = Oda; limit 1; {both_fives}; {rebounded}")
+      == mistake("line 23: {waiting}")
+  })
+}
+
+test "a player who has fouled out doesn't answer for a foul in a later period" with scenarios {
+  entries = "A1 foul; period 2; A tech 2; H1 tf+; H1 tf+; 8:00 A6 for A1"
+  with_tool(() => {
+    expect run_hawks_and_owls("{one_foul_each}; {entries}")
+      == mistake("line 23: A1 has fouled out, and has to be replaced before this period's fouls")
+  })
+}
