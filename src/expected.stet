@@ -14,6 +14,7 @@ pub spec fn is_blank(game: Game) -> Bool {
     and game.clock is none
     and game.limit is none
     and game.fouled_out.size == 0
+    and game.earlier_foul_outs == 0
     and every side: Side {
       team = team_of(game, side)
       team.name is none
@@ -60,6 +61,7 @@ pub spec fn has_clock_run(before: Game, seconds: Int, after: Game) -> Bool {
     and after.missed_by == before.missed_by
     and after.limit == before.limit
     and after.fouled_out == before.fouled_out
+    and after.earlier_foul_outs == before.earlier_foul_outs
     and after.home.is_same_but_for_time(before.home)
     and after.away.is_same_but_for_time(before.away)
 }
@@ -157,9 +159,11 @@ pub spec fn are_roles_right(before: Game, entry: Entry, after: Game) -> Bool {
   }
 }
 
-// Only a `period` finishes one, and it records each team's points since the one before.
+// Only a `period` finishes one, and it records each team's points since the one before, and how
+// many players have fouled out.
 pub spec fn is_period_right(before: Game, entry: Entry, after: Game) -> Bool {
-  every side: Side {
+  foul_outs = if entry is :period(_) { before.fouled_out.size } else { before.earlier_foul_outs }
+  after.earlier_foul_outs == foul_outs and every side: Side {
     team = team_of(before, side)
     team_of(after, side).finished_periods
       == if entry is :period(_) {
@@ -218,6 +222,11 @@ pub spec fn time_left(game: Game) -> Int { game.clock?.time_left else 0 }
 // Whether the player has fouled out, and the clock has reached that foul.
 pub spec fn is_out_for_minutes(game: Game, player: PlayerId) -> Bool {
   any at, out in game.fouled_out { out == player and at < (game.clock?.timed_foul_outs else 0) }
+}
+
+// Whether the player fouled out in an earlier period than the one that's being played.
+pub spec fn was_out_before_period(game: Game, player: PlayerId) -> Bool {
+  any at, out in game.fouled_out { out == player and at < game.earlier_foul_outs }
 }
 
 // The lengths of the periods that have begun, less what's left of this one.

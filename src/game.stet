@@ -18,6 +18,7 @@ pub type Game {
   pub readonly clock: GameClock? = none,
   pub readonly limit: FoulLimit? = none,
   pub readonly fouled_out: List<PlayerId> = [],  // In the order that it happened.
+  pub readonly earlier_foul_outs: Size = 0,      // How many of those were before this period.
 }
   claim @home.total_plus_minus() == 5 * (@home.score - @away.score)
   claim @away.total_plus_minus() == 5 * (@away.score - @home.score)
@@ -116,6 +117,23 @@ pub fn Game.apply(edit self, timed: TimedEntry, line: Int) {
       }
   }
 
+  // Nobody takes a two or a three, rebounds or turns the ball over while they're in a lineup.
+  claim if succeeds and timed.entry is :shot(_) | :rebound(_) | :turnover(_) {
+    every player in @fouled_out { not expected.is_playing(self, player) }
+  }
+
+  // Their plus-minus stops for good at the end of the period in which they fouled out.
+  claim if succeeds and timed.entry is :period(_) {
+    every player in @fouled_out { expected.was_out_before_period(self, player) }
+  }
+
+  claim every player: PlayerId {
+    if expected.was_out_before_period(old self, player) {
+      expected.was_out_before_period(self, player)
+        and expected.plus_minus_of(self, player) == expected.plus_minus_of(old self, player)
+    }
+  }
+
   // Their minutes stop for good at the first time or `period` from their foul on.
   claim if succeeds
       and @clock is not none
@@ -194,6 +212,7 @@ fn Game.record(edit self, entry: Entry, line: Int) {
     :period(number) => {
       @home.finish_period()
       @away.finish_period()
+      @earlier_foul_outs = @fouled_out.size
       if edit @clock is some(clock) { clock.start_period(number) }
     }
     :shot(shot) => @record_shot(shot)

@@ -39,8 +39,8 @@ data Stint { from: Int, ten: List<Text> }
 // The model keeps one of these for each single free throw. A foul is known by its line.
 data Owed { foul: Int, letter: Text, is_technical: Bool, ten: List<Text>, needs_make: Bool }
 
-// A player who has fouled out, and at which second of the game, once that's known.
-data Out { who: Text, at: Int? = none }
+// A player who has fouled out, in which period, and at which second of the game, once that's known.
+data Out { who: Text, period: Int, at: Int? = none }
 
 data Model {
   line: Int = 0,                   // The number of the latest line.
@@ -136,7 +136,19 @@ fn Model.next_owed(self, bench: Bench, is_technical: Bool) -> Int? {
   @owed.find_where(owed => owed.letter == bench.letter and owed.is_technical == is_technical)
 }
 
+// Whether the step has to wait until someone who has fouled out is replaced.
+fn Model.is_kept_waiting(self, step: Step) -> Bool {
+  unreplaced = @outs.filter(out => @on_court.has(out.who))
+  match step {
+    :shoot(_, _, _, _, _) | :rebound(_, _) | :lose_ball(_, _, _) => not unreplaced.is_empty()
+    :foul(_, _, _) | :one_and_one(_, _) | :technical(_, _, _) =>
+      unreplaced.any(out => out.period < @period)
+    else => false
+  }
+}
+
 fn Model.allows(self, step: Step) -> Bool {
+  if @is_kept_waiting(step) { return false }
   if @on_court.size < 10 and step is not :name(_, _) | :five(_, _) | :substitute(_, _, _) {
     return false
   }
@@ -151,7 +163,7 @@ fn Model.allows(self, step: Step) -> Bool {
     :technical(bench, number, _) => number is none or @names.has(tag(bench.letter, number))
     :shoot(bench, number, _, is_made, other) => {
       is_other_possible = if is_made {
-        other != number and @is_in(bench.letter, other) and not @on_court.any(who => @is_out(who))
+        other != number and @is_in(bench.letter, other)
       } else {
         @is_in(bench.other, other)
       }
@@ -232,7 +244,9 @@ fn Model.score(edit self, bench: Bench, number: Int, points: Int, ten: [Text]) {
 
 fn Model.charge_foul(edit self, who: Str) {
   @count(who, "PF")
-  if @limit is some(limit) and @total([who], "PF") >= limit { @outs.push(Out { who }) }
+  if @limit is some(limit) and @total([who], "PF") >= limit {
+    @outs.push(Out { who, period: @period })
+  }
 }
 
 // Gives a time to the fouls that put players out and had none.

@@ -308,3 +308,23 @@ test "a teammate takes over the free throws of a player who has fouled out once 
   expect ruling_from(with_limit(opening()), "{out}; H2 ft+")
     == "H1 is shooting these free throws, and is still on court"
 }
+
+test "play waits for the replacement, for both teams and with or without a clock" {
+  start = with_limit(each(opening(), timed_opening()))
+  out = each("A1", "H1")
+  missed = "{out} foul; A2 foul 1; {out} foul; H2 ft-"
+  play = each("_3 2+", "_3 2-", "_3 3+", "_3 3-", "_3 reb", "_ reb", "_3 to", "_ to")
+  expect ruling_from(start, "{missed}; {play.replace("_", each("H", "A"))}")
+    == "{out} has fouled out, and has to be replaced before play goes on"
+}
+
+test "a foul waits for the replacement only in a later period than the foul-out" {
+  start = with_limit(each(opening(), timed_opening()))
+  foul = each("H3 foul", "A3 foul 2", "A3 foul 1+1", "H tech", "A tech 2", "A1 tech", "H7 tech 1")
+  (before, next) = each(("", "period 2"), ("period 2", "period 3"))
+  out = "{before}; A1 foul; A1 foul"
+  expect ruling_from(start, "{out}; {foul}") == "allowed"
+  expect ruling_from(start, "{out}; {next}; A6 for A1; H1 foul; H1 foul; {foul}") == "allowed"
+  expect ruling_from(start, "{out}; {next}; {foul}")
+    == "A1 has fouled out, and has to be replaced before this period's fouls"
+}
