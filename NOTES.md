@@ -1,12 +1,7 @@
 # Notes
 
 ## Open questions
-- **What should happen if play goes on before a player who has fouled out is replaced?** The ticket
-  gives them no more minutes, and no plus-minus from baskets. That would leave four players to share
-  those, which breaks rules 3, 4 and 8. So until the replacement is written, it's a mistake to make a
-  two or a three, or for the clock to run on from the foul. A team with nobody left to bring on can't
-  play on with four: its sheet has to stop there, or do without `limit`. Should it be able to? Those
-  three rules, and SPEC.md's "five times", would have to change.
+None.
 
 ## Rules that must always hold
 1. A free throw's plus-minus goes to the ten players who were on court at its foul, whoever has come
@@ -23,6 +18,8 @@
 10. Adding a clock and times to a sheet changes no points, plus-minus or other statistic.
 11. A player who has fouled out never scores again, and never comes back on.
 12. The players listed as fouled out are exactly those whose PF has reached the limit.
+13. Nobody takes a two or a three, rebounds or turns the ball over while a player who has fouled out
+    is in a lineup.
 
 ## Other rules that a user would notice
 - No league is assumed. The scorer writes how many free throws each foul awards, the program doesn't
@@ -60,7 +57,10 @@
   is wrong with it.
 - A player who has fouled out keeps their place in the lineup until they're replaced. So they share the
   plus-minus of the free throws for any foul that's called before then, and a teammate can't take over
-  their own free throws until then. Misses, rebounds, turnovers and fouls by others may be written.
+  their own free throws until then.
+- If a play or a foul has to wait for a replacement, the message names the first player to have fouled
+  out who is still in a lineup. It does so even if the entry is impossible in another way, unless its
+  time is wrong, it follows an `end`, or it's itself given to a player who has fouled out.
 - If the end of the file would run the clock on before such a player is replaced, that's reported at
   its last line. With no clock, at 0:00 or after an `end`, the file may end without the replacement.
 - If anyone has fouled out, a line after the legend lists them in the order that it happened.

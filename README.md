@@ -41,8 +41,8 @@ on court, and its overtimes are headed OT, 2OT and so on:
     2:10 end            # Only for a game that's stopped early.
 
 With a [limit](SHORTHAND.md#fouling-out), players foul out, and a last line such as
-`Fouled out: A2, H3` lists them. Each has to be replaced before the next basket, and before the clock
-runs on from their foul.
+`Fouled out: A2, H3` lists them. Each has to be replaced before the next two, three, rebound or
+turnover, before any foul in a later period, and before the clock runs on from their foul.
 
     limit 5             # Out at the fifth personal foul. This goes before the fives too.
 
@@ -65,8 +65,8 @@ These hold for any sequence of lines.
 - An entry is refused if and only if SHORTHAND.md rules it out at that point in the game. So a shot
   or a free throw from the bench is refused, and so is a free throw that no foul still owes. The
   same goes for a time that can't be right, a lineup change whose time isn't known, an overtime
-  without a tie, anything after an `end`, a play by someone who has fouled out, and a basket or a
-  running clock before they're replaced.
+  without a tie, anything after an `end`, a play by someone who has fouled out, and a two, a three,
+  a rebound, a turnover, a foul in a later period or a running clock before they're replaced.
 - The reason for a refusal is true of the game. If it names a foul, that's the earliest that still
   owes a free throw.
 
@@ -98,7 +98,8 @@ These hold for any sequence of lines.
 - A player who has fouled out never scores again, never comes back on, and gets no plus-minus from a
   basket. Their minutes stop for good at their foul's time, or if it has none, at the next time
   written or the end of the period. Until they're replaced, they still count as on court at a foul,
-  and share the plus-minus of its free throws.
+  and share the plus-minus of its free throws. Their plus-minus never changes in a later period.
+- Nobody takes a two or a three, rebounds or turns the ball over while such a player is in a lineup.
 - An entry that puts them on court, or gives them anything but a technical, is refused. If its line
   can be read, the reason is that a player has fouled out.
 

@@ -117,8 +117,13 @@ included. Technicals don't count toward it. That foul's free throws are shot and
 - From that foul on, they gain no more minutes, and no plus-minus from baskets. If the foul has no time,
   it's taken to be at the next time written in the period, or at 0:00 if there's none.
 - Write their replacement with a `for` or a `five`, like any other change. A team always has five on
-  court, so they keep their place until then, and it's a mistake for anyone to make a two or a three,
-  or for the clock to run on from the foul, whether by a time, a `period` or the end of the file.
+  court, so they keep their place until then, and these are mistakes, for both teams:
+  - a two or a three, made or missed, a rebound or a turnover
+  - a foul of either kind in a later period than the foul-out
+  - the clock running on from the foul, whether by a time, a `period` or the end of the file
+- A rebound has to come right after its miss, so write the replacement before the last free throw.
+- A team can't play on with four. If it has nobody left to bring on, the sheet has to stop there, or
+  do without `limit`. With a clock, stop it with an `end` at the foul's time.
 
 If anyone has fouled out, a line after the box score's legend lists them in the order that it
 happened, as in `Fouled out: A2, H3`. With `limit 2` and a clock, a sheet might go on:

@@ -229,6 +229,12 @@ pub spec fn was_out_before_period(game: Game, player: PlayerId) -> Bool {
   any at, out in game.fouled_out { out == player and at < game.earlier_foul_outs }
 }
 
+pub spec fn are_earlier_outs_replaced(game: Game) -> Bool {
+  every at, player in game.fouled_out {
+    if at < game.earlier_foul_outs { not is_playing(game, player) }
+  }
+}
+
 // The lengths of the periods that have begun, less what's left of this one.
 pub spec fn time_played(clock: GameClock?, finished_periods: Int) -> Int {
   GameClock { timing, time_left: left, .. } = clock else return 0
@@ -346,12 +352,11 @@ pub spec fn must_be_accepted(game: Game, entry: Entry) -> Bool {
       and is_nothing_owed(game.owed)
       and is_playing(game, shot.shooter)
       and (shot.outcome is :made(none) | :missed(none))
-      and if shot.outcome is :made(_) {
-        every out in game.fouled_out { not is_playing(game, out) }
-      }
+      and every out in game.fouled_out { not is_playing(game, out) }
     :foul(foul) => has_started
       and foul.by.jersey is some(jersey)
       and is_playing(game, PlayerId { side: foul.by.side, jersey })
+      and are_earlier_outs_replaced(game)
     :free_throw(attempt) => {
       trip = next_trip(game, attempt.shooter.side, attempt.kind) else return false
       last_shooter = trip.last_shooter
@@ -360,6 +365,10 @@ pub spec fn must_be_accepted(game: Game, entry: Entry) -> Bool {
     }
     else => false
   }
+}
+
+pub spec fn is_among(court: Court, player: PlayerId) -> Bool {
+  (if player.side == :home { court.home } else { court.away }).has(player.jersey)
 }
 
 pub spec fn have_all_played(court: Court, home: Team, away: Team) -> Bool {

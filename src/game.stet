@@ -48,6 +48,18 @@ pub type Game {
 
   claim every at, player in @fouled_out { not @fouled_out[..at].has(player) }
 
+  // Nobody who fouled out in an earlier period answers for a free throw that's still owed.
+  claim @earlier_foul_outs <= @fouled_out.size
+  claim every side: Side {
+    every kind: FoulKind {
+      every trip in expected.trips(@owed, side, kind) {
+        every at, player in @fouled_out {
+          if at < @earlier_foul_outs { not expected.is_among(trip.court_at_foul, player) }
+        }
+      }
+    }
+  }
+
   // The limit is set before any five, so nobody can already be over it.
   claim if @home.court.size == 0 {
     every player: PlayerId { expected.fouls_of(self, player) == 0 }
@@ -181,6 +193,7 @@ fn Game.run_clock_to(edit self, time: Time) {
 
 fn Game.record(edit self, entry: Entry, line: Int) {
   proved require rulebook.allows(self, entry) and not rulebook.involves_anyone_out(self, entry)
+  proved require not rulebook.waits_for_replacement(self, entry)
   proved require if entry is :period(_) { expected.time_left(self) == 0 }
   claim @home.has_minutes_of(old @home) and @away.has_minutes_of(old @away)
   claim expected.are_points_right(old self, entry, self)
@@ -290,7 +303,7 @@ fn Game.record_turnover(edit self, turnover: Turnover) {
 }
 
 fn Game.record_foul(edit self, foul: Foul, line: Int) {
-  proved require rulebook.has_started(self)
+  proved require rulebook.has_started(self) and expected.are_earlier_outs_replaced(self)
   claim expected.is_owed_after(old self, :foul(foul), line, @owed)
   claim expected.are_fouls_right(old self, :foul(foul), self)
   claim expected.are_foul_outs_right(old self, :foul(foul), self)

@@ -130,7 +130,7 @@ test "players foul out in order, at the limit, and technicals don't count" {
 
 test "a foul with no time puts a player out at the next time in the period, or at 0:00" {
   (entries, seconds) = each(
-    ("6:00 A1 foul; A1 foul; H1 2-; 2:00 H2 reb; A6 for A1", 360),
+    ("6:00 A1 foul; A1 foul; H1 foul; 2:00 H2 tech; A6 for A1", 360),
     ("6:00 A1 foul 1; A1 foul; H1 ft+; 2:00 A6 for A1", 360),
     ("6:00 A1 foul; A1 foul; period 2; A6 for A1", 480),
   )

@@ -526,7 +526,7 @@ test "the file can end without a replacement, unless that would run the clock on
       expect run_hawks_and_owls(entries).stdout.ends_with("did not play\nFouled out: H5\n")
     }
 
-    expect run_hawks_and_owls("{timed}; 2:00 H5 foul; H1 2-")
+    expect run_hawks_and_owls("{timed}; 2:00 H5 foul; H tech")
       == mistake("line 21: the file ends, but H5 has fouled out, and has to be replaced at 2:00")
     expect run_hawks_and_owls("{timed}; H5 foul; period 2")
       == mistake("line 21: the file ends, but H5 has fouled out, and has to be replaced at 8:00")

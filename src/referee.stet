@@ -26,7 +26,8 @@ pub type Impossible =
   | on_bench(PlayerId)
   | already_on_court(PlayerId)
   | fouled_out(PlayerId)
-  | basket_before_replacement(PlayerId)
+  | play_before_replacement(PlayerId)
+  | foul_before_replacement(PlayerId)
   | clock_runs_before_replacement(PlayerId, from: Time)
   | wrong_period(next: Int)
   | not_tied(home_score: Int, away_score: Int)
@@ -55,8 +56,10 @@ pub fn Impossible.message(self) -> Text {
     :on_bench(player) => "{player} is on the bench"
     :already_on_court(player) => "{player} is already on court"
     :fouled_out(player) => "{player} has fouled out"
-    :basket_before_replacement(player) =>
-      "{player} has fouled out, and has to be replaced before the next basket"
+    :play_before_replacement(player) =>
+      "{player} has fouled out, and has to be replaced before play goes on"
+    :foul_before_replacement(player) =>
+      "{player} has fouled out, and has to be replaced before this period's fouls"
     :clock_runs_before_replacement(player, from) =>
       "{player} has fouled out, and has to be replaced at {format_time(from)}"
     :wrong_period(next) => "the next period is {next}"
@@ -78,6 +81,7 @@ pub fn check(game: Game, timed: TimedEntry) {
   if not game.fouled_out.is_empty() { check_nobody_is_out(game, timed.entry) }
   if game.has_ended() { fail Impossible.game_has_ended }
   if timed.time is some(time) { check_time(game, time) }
+  check_replacements(game, timed.entry)
   check_entry(game, timed.entry)
   if timed.time is none and timed.entry is :five(_, _) | :substitution(_) {
     check_time_is_known(game)
@@ -118,6 +122,23 @@ fn check_not_out(game: Game, side: Side, named: Jersey?) {
   jersey = named else return
   player = PlayerId { side, jersey }
   if game.fouled_out.has(player) { fail Impossible.fouled_out(player) }
+}
+
+// The game doesn't go on while a player who has fouled out is in a lineup. More fouls may be called
+// at the same stoppage, but one in a later period would give that player its plus-minus.
+fn check_replacements(game: Game, entry: Entry) {
+  claim fails == rulebook.waits_for_replacement(game, entry)
+  claim if fails reason { rulebook.is_true_of(game, reason) }
+
+  if entry is :shot(_) | :rebound(_) | :turnover(_)
+      and first_on_court(game, game.fouled_out) is some(player) {
+    fail Impossible.play_before_replacement(player)
+  }
+
+  if entry is :foul(_)
+      and first_on_court(game, game.fouled_out[..game.earlier_foul_outs]) is some(player) {
+    fail Impossible.foul_before_replacement(player)
+  }
 }
 
 fn check_time(game: Game, time: Time) {
@@ -210,11 +231,6 @@ fn check_shot(game: Game, shot: Shot) {
     :made(some(jersey)) => check_on_court(game, PlayerId { side, jersey })
     :missed(some(jersey)) => check_on_court(game, PlayerId { side: side.opponent(), jersey })
     :made(none) | :missed(none) => {}
-  }
-
-  // Five players share a basket's plus-minus, and one who has fouled out gains no more.
-  if shot.outcome is :made(_) and first_on_court(game, game.fouled_out) is some(player) {
-    fail Impossible.basket_before_replacement(player)
   }
 }
 

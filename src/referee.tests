@@ -243,7 +243,7 @@ test "a player who has fouled out takes no more part, whether or not they've bee
     "H2 2- A1",
     "H2 to A1",
     "H to A1",
-    "H2 2-; A1 reb",
+    "A2 foul 1; H2 ft-; A1 reb",
     "A1 to",
     "A1 foul",
     "A1 foul 1+1",
@@ -270,20 +270,20 @@ test "the opponent with the same number plays on" {
 test "nobody makes a basket until a player who has fouled out is replaced" {
   basket = each("H1 2+", "A4 3+ A3")
   expect ruling_without_a1("{each("", "A6 for A2", "period 2")}; {basket}")
-    == "A1 has fouled out, and has to be replaced before the next basket"
+    == "A1 has fouled out, and has to be replaced before play goes on"
   expect ruling_without_a1("H2 foul; H2 foul; A6 for A1; {basket}")
-    == "H2 has fouled out, and has to be replaced before the next basket"
+    == "H2 has fouled out, and has to be replaced before play goes on"
 }
 
-test "what moves no minutes and isn't a basket needn't wait for the replacement" {
-  plays = "H1 2-; A2 reb; A2 to H1; A3 foul 1; H1 ft+; A tech 1; H1 tf+; H6 for H5"
+test "free throws, changes, a period and the same period's fouls needn't wait for the replacement" {
+  plays = "A3 foul 1; H1 ft+; A tech 1; H1 tf+; H6 for H5"
   expect ruling_without_a1("{plays}; period 2") == "allowed"
   expect timed_ruling_with_limit("5:00 A1 foul; {plays.replace("H6", "5:00 H6")}; 5:00 end")
     == "allowed"
 }
 
 test "the clock doesn't run on from the foul until the player is replaced" {
-  out = each("5:00 A1 foul", "A1 foul; H1 2-; 5:00 H2 reb", "A1 foul 1; 5:00 H1 ft+")
+  out = each("5:00 A1 foul", "A1 foul; H1 foul; 5:00 H2 tech", "A1 foul 1; 5:00 H1 ft+")
   expect timed_ruling_with_limit(
     "{out}; {each("4:59 A6 for A1", "4:59 H to", "4:59 end", "period 2")}"
   ) == "A1 has fouled out, and has to be replaced at 5:00"
@@ -327,4 +327,9 @@ test "a foul waits for the replacement only in a later period than the foul-out"
   expect ruling_from(start, "{out}; {next}; A6 for A1; H1 foul; H1 foul; {foul}") == "allowed"
   expect ruling_from(start, "{out}; {next}; {foul}")
     == "A1 has fouled out, and has to be replaced before this period's fouls"
+}
+
+test "the missing replacement is the reason given, even if the play is wrong in itself" {
+  expect ruling_without_a1(each("A2 foul 1; H1 2-", "H1 reb", "H6 to", "H9 3+"))
+    == "A1 has fouled out, and has to be replaced before play goes on"
 }

@@ -3,7 +3,7 @@
 import ./entry { Entry, FreeThrow, Jersey, PlayerId, Shot, Side, TimedEntry }
 import ./expected {
   has_ended, is_earliest_foul, is_listed, is_nothing_owed, is_playing, next_trip, period_length,
-  team_of, time_left, time_passed, is_out_for_minutes,
+  team_of, time_left, time_passed, is_out_for_minutes, was_out_before_period,
 }
 import ./game { Game }
 import ./referee { Impossible }
@@ -13,6 +13,17 @@ pub spec fn allows_timed(game: Game, timed: TimedEntry) -> Bool {
     and allows(game, timed.entry)
     and is_timed_right(game, timed)
     and not involves_anyone_out(game, timed.entry)
+    and not waits_for_replacement(game, timed.entry)
+}
+
+pub spec fn waits_for_replacement(game: Game, entry: Entry) -> Bool {
+  any player in game.fouled_out {
+    is_playing(game, player) and match entry {
+      :shot(_) | :rebound(_) | :turnover(_) => true
+      :foul(_) => was_out_before_period(game, player)
+      else => false
+    }
+  }
 }
 
 pub spec fn involves_anyone_out(game: Game, entry: Entry) -> Bool {
@@ -76,9 +87,7 @@ pub spec fn allows(game: Game, entry: Entry) -> Bool {
     :period(number) => is_in_play(game)
       and number == game.home.finished_periods.size + 2
       and if is_overtime_next(game) { game.home.score == game.away.score }
-    :shot(shot) => is_in_play(game)
-      and are_on_court_for_shot(game, shot)
-      and if shot.outcome is :made(_) { are_all_replaced(game) }
+    :shot(shot) => is_in_play(game) and are_on_court_for_shot(game, shot)
     :rebound(by) => has_started(game)
       and game.missed_by is not none
       and is_on_court_if_named(game, by.side, by.jersey)
@@ -112,10 +121,6 @@ pub spec fn is_in_play(game: Game) -> Bool { has_started(game) and is_nothing_ow
 
 pub spec fn may_end(game: Game) -> Bool {
   is_in_play(game) and (has_ended(game) or time_left(game) == 0 or not is_replacement_due(game))
-}
-
-pub spec fn are_all_replaced(game: Game) -> Bool {
-  every player in game.fouled_out { not is_playing(game, player) }
 }
 
 // Whether running the clock would give minutes to someone who has stopped gaining them.
@@ -170,7 +175,9 @@ pub spec fn is_true_of(game: Game, reason: Impossible) -> Bool {
     :on_bench(player) => is_listed(game, player) and not is_playing(game, player)
     :already_on_court(player) => is_playing(game, player)
     :fouled_out(player) => game.fouled_out.has(player)
-    :basket_before_replacement(player) => game.fouled_out.has(player) and is_playing(game, player)
+    :play_before_replacement(player) => game.fouled_out.has(player) and is_playing(game, player)
+    :foul_before_replacement(player) =>
+      was_out_before_period(game, player) and is_playing(game, player)
     :clock_runs_before_replacement(player, from) =>
       is_out_for_minutes(game, player) and is_playing(game, player) and from == time_left(game)
     :wrong_shooter(player) => is_playing(game, player)
