@@ -554,3 +554,12 @@ test "a player who has fouled out doesn't answer for a foul in a later period" w
       == mistake("line 23: A1 has fouled out, and has to be replaced before this period's fouls")
   })
 }
+
+test "a player who fouls out while free throws hold the clock gains no more minutes"
+    with scenarios {
+  entries = "5:00 A tech 2; {each("A2", "5:00 A2")} foul; H1 tf+; H1 tf+; 1:00 A6 for A2"
+  with_tool(() => {
+    expect run_hawks_and_owls("{one_foul_each}; {entries}")
+      == mistake("line 25: A2 has fouled out, and has to be replaced at 5:00")
+  })
+}
