@@ -146,10 +146,11 @@ pub fn Game.apply(edit self, timed: TimedEntry, line: Int) {
     }
   }
 
-  // Their minutes stop for good at the first time or `period` from their foul on.
+  // Their minutes stop for good at the first time or `period` from their foul on, or at once if
+  // free throws are holding the clock.
   claim if succeeds
       and @clock is not none
-      and (timed.time is not none or timed.entry is :period(_)) {
+      and (timed.time is not none or timed.entry is :period(_) or expected.is_held(self)) {
     every player in @fouled_out { expected.is_out_for_minutes(self, player) }
   }
 

@@ -352,6 +352,7 @@ fn Model.play_at(edit self, step: Step, written: Int?) {
     @time_the_outs(time)
   }
 
+  if @times_while_owed.first() is some(held_at) { @time_the_outs(held_at) }
   if @owed.is_empty() { @times_while_owed.clear() }
   if step is :next_period { @times.clear() }
   if step is :next_period or written is not none { @steps_since_time.clear() }

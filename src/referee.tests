@@ -333,3 +333,13 @@ test "the missing replacement is the reason given, even if the play is wrong in 
   expect ruling_without_a1(each("A2 foul 1; H1 2-", "H1 reb", "H6 to", "H9 3+"))
     == "A1 has fouled out, and has to be replaced before play goes on"
 }
+
+test "a foul-out with no time is at the time that free throws hold the clock at" {
+  held = each("5:00 A tech 1", "A tech 2; 5:00 H1 tf+", "A tech 1; 5:00 H6 for H5")
+  out = "{held}; {each("A1 foul; H1 tf+", "A1 foul 1; H tfx; H1 ft+")}"
+  expect timed_ruling_with_limit("{out}; {each("4:59 A6 for A1", "4:59 end", "period 2")}")
+    == "A1 has fouled out, and has to be replaced at 5:00"
+  expect timed_ruling_with_limit("{out}; A6 for A1")
+    == "this lineup change needs a time, as the clock may have run since 5:00"
+  expect timed_ruling_with_limit("{out}; 5:00 A6 for A1; 4:59 H1 2+") == "allowed"
+}
