@@ -50,8 +50,9 @@ None.
 - With a `clock`, overtime begins only from a tie, and the scoreboard heads it OT, 2OT and so on. The
   file may end in any period, with any score.
 - A player fouls out when their personal fouls reach the `limit`. From that foul on, they gain no
-  minutes, and no plus-minus from baskets. A foul with no time is taken to be at the next time written
-  in the period, or at 0:00 if there's none, even if it's written during another foul's free throws.
+  minutes, and no plus-minus from baskets. A foul with no time is at the time at which free throws
+  are holding the clock, if they are. Otherwise it's at the next time written in the period, or at 0:00
+  if there's none, even during the free throws of another foul that has no time.
 - An entry that puts a player who has fouled out in a `five`, brings them on, or gives them anything
   but a technical is a mistake. If its line can be read, the message says "fouled out", whatever else
   is wrong with it.

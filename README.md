@@ -96,9 +96,10 @@ These hold for any sequence of lines.
 - Those who have fouled out are exactly those whose PF has reached the limit, each once, in the order
   that it happened. With no limit, there are none.
 - A player who has fouled out never scores again, never comes back on, and gets no plus-minus from a
-  basket. Their minutes stop for good at their foul's time, or if it has none, at the next time
-  written or the end of the period. Until they're replaced, they still count as on court at a foul,
-  and share the plus-minus of its free throws. Their plus-minus never changes in a later period.
+  basket. Until they're replaced, they still count as on court at a foul, and share the plus-minus of
+  its free throws. Their plus-minus never changes in a later period.
+- Their minutes stop for good at their foul's time. If it has none, they stop at the time at which
+  free throws are holding the clock, or else at the next time written or the end of the period.
 - Nobody takes a two or a three, rebounds or turns the ball over while such a player is in a lineup.
 - An entry that puts them on court, or gives them anything but a technical, is refused. If its line
   can be read, the reason is that a player has fouled out.

@@ -115,7 +115,9 @@ included. Technicals don't count toward it. That foul's free throws are shot and
   to give them a shot, a free throw, an assist, a block, a steal, a rebound, a turnover or a personal
   foul. They can still be given a technical.
 - From that foul on, they gain no more minutes, and no plus-minus from baskets. If the foul has no time,
-  it's taken to be at the next time written in the period, or at 0:00 if there's none.
+  it's taken to be at the next time written in the period, or at 0:00 if there's none. But if free
+  throws are holding the clock at a time that's already written, it's at that time. The replacement
+  still needs its time.
 - Write their replacement with a `for` or a `five`, like any other change. A team always has five on
   court, so they keep their place until then, and these are mistakes, for both teams:
   - a two or a three, made or missed, a rebound or a turnover

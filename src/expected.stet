@@ -99,7 +99,7 @@ pub spec fn is_clock_right(before: Game, timed: TimedEntry, after: Game) -> Bool
     and clock.is_held == (not is_nothing_owed(after.owed) and (is_held(before) or not is_untimed))
     and clock.has_ended == (entry is :end)
     and clock.timed_foul_outs
-      == if is_untimed and entry is not :period(_) {
+      == if is_untimed and not clock.is_held and entry is not :period(_) {
         before.clock?.timed_foul_outs else 0
       } else {
         after.fouled_out.size

@@ -131,7 +131,8 @@ test "players foul out in order, at the limit, and technicals don't count" {
 test "a foul with no time puts a player out at the next time in the period, or at 0:00" {
   (entries, seconds) = each(
     ("6:00 A1 foul; A1 foul; H1 foul; 2:00 H2 tech; A6 for A1", 360),
-    ("6:00 A1 foul 1; A1 foul; H1 ft+; 2:00 A6 for A1", 360),
+    ("6:00 A1 foul 1; H1 ft+; A1 foul; 2:00 A6 for A1", 360),
+    ("6:00 H1 2+; A1 foul 1; A1 foul; H1 ft+; 2:00 A6 for A1", 360),
     ("6:00 A1 foul; A1 foul; period 2; A6 for A1", 480),
   )
   var game = play_from(with_limit(timed_opening()), entries)

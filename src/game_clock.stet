@@ -7,7 +7,7 @@ pub data GameClock {
   may_have_run: Bool = false,  // Since then, there has been a play or a foul with no time.
   is_held: Bool = false,  // A time has been written for the free throws that are still owed.
   has_ended: Bool = false,  // An `end` has stopped the clock for good.
-  // How many players had fouled out by the last time written, or the start of the period. Any later
+  // How many players had fouled out when the clock was last known to show `time_left`. Any later
   // foul is taken to be at the next time, so the clock may still run down to it.
   timed_foul_outs: Size = 0,
 }
@@ -30,7 +30,7 @@ pub fn GameClock.follow(edit self, timed: TimedEntry, are_free_throws_owed: Bool
   has_time = timed.time is not none
   @may_have_run = not has_time and (@may_have_run or could_be_at_any_time(timed.entry))
   @is_held = are_free_throws_owed and (@is_held or has_time)
-  if has_time or timed.entry is :period(_) { @timed_foul_outs = foul_outs }
+  if has_time or @is_held or timed.entry is :period(_) { @timed_foul_outs = foul_outs }
 }
 
 fn could_be_at_any_time(entry: Entry) -> Bool {
