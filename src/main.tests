@@ -563,3 +563,13 @@ test "a player who fouls out while free throws hold the clock gains no more minu
       == mistake("line 25: A2 has fouled out, and has to be replaced at 5:00")
   })
 }
+
+test "a change that may have been made during the break is refused at the period" with scenarios {
+  entries = "clock 4 8:00 4:00; {both_fives}; 3:00 H1 2+; H6 for H1; # The break.; period 2"
+  with_tool(() => {
+    expect run_hawks_and_owls("A7 = Oda; {entries}") == mistake(
+      "line 23: the last lineup change could be at 3:00 or during the break, "
+        + "so give the change its time, or write it after \"period\""
+    )
+  })
+}
