@@ -111,6 +111,16 @@ test "a lineup change with no time is at the period's last time, or at its start
   expect game.home.seconds() == [480, 780, 960, 960, 960, 480, 180]
 }
 
+test "a change with no time gives the same minutes on either side of a period, or is refused" {
+  before = each("", "3:00 H1 2+", "0:01 H7 for H2", "0:00 H1 2+", "3:00 A1 foul 1; H1 ft+")
+  change = each("H6 for H1", "A7 for A5", "five A3 A4 A5 A6 A7")
+  above = play_timed("{before}; {change}; period 2") catch _ { return }
+  below = play_timed("{before}; period 2; {change}")
+  for side in Side.all {
+    expect above.team(side).seconds() == below.team(side).seconds()
+  }
+}
+
 test "the time before a foul with no time goes to those who were on court at it" {
   game = play_timed("A1 foul 2; H1 ft+; 6:00 H6 for H2; H7 for H3; H1 ft+")
   expect game.home.seconds() == [480, 120, 120, 480, 480, 360, 360]

@@ -59,6 +59,7 @@ data Model {
   times_while_owed: List<Int> = [],   // All that were written since nothing was last owed.
   steps_since_time: List<Step> = [],  // Since the last time, or the start of the period.
   stints: List<Stint> = [],
+  court_before_step: List<Text> = [],  // Who was on court before the latest step.
   is_stopped: Bool = false,
   limit: Int? = none,
   outs: List<Out> = [],
@@ -183,9 +184,21 @@ fn Model.allows(self, step: Step) -> Bool {
     :forfeit(bench, is_technical) => @next_owed(bench, is_technical) is not none
     :next_period => @owed.is_empty()
       and @has_ten_until(0)
+      and not @is_last_change_in_doubt()
       and (not @is_overtime(@period + 1) or @points(:home) == @points(:away))
     :wrong_period(_) => false
     :end => @owed.is_empty()
+  }
+}
+
+// Whether a `period` would leave it unclear when the step just before it changed a lineup.
+fn Model.is_last_change_in_doubt(self) -> Bool {
+  step = @steps_since_time.last() else return false
+  match step {
+    :substitute(bench, _, _) | :five(bench, _) => @time_left() > 0
+      and @court_before_step.any(who => who.starts_with(bench.letter))
+      and not @court_before_step.any(who => @is_out(who) and not @on_court.has(who))
+    else => false
   }
 }
 
@@ -344,6 +357,7 @@ fn Model.play(edit self, step: Step) {
 
 fn Model.play_at(edit self, step: Step, written: Int?) {
   if step is :next_period { @time_the_outs(0) }
+  @court_before_step = @on_court
   @play(step)
   @steps_since_time.push(step)
   if written is some(time) {
