@@ -45,6 +45,10 @@ None.
 - A lineup change with no time happens at the last time written in the period, or at its start. It's
   a mistake if a two, a three, a rebound, a turnover or a foul has been written since with no time,
   even during free throws.
+- When a `period` is refused for a change just before it, blank lines and comments between them don't
+  count, and nor does it matter that a `five` names those already on court. Any entry between them,
+  even a name, lets the `period` through. So does a `five` that takes off a player who has fouled out,
+  whoever else it changes. If the `period` is wrong in another way too, the message gives that reason.
 - If a foul has no time, the first time that's written during its free throws is taken as the foul's.
   So the clock ran down to it before the foul, and it's held there until none is owed.
 - With a `clock`, overtime begins only from a tie, and the scoreboard heads it OT, 2OT and so on. The

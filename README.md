@@ -40,6 +40,13 @@ on court, and its overtimes are headed OT, 2OT and so on:
     5:32 H12 for H4     # With 5:32 left in the period.
     2:10 end            # Only for a game that's stopped early.
 
+Write a change that's made during a break after its `period`. With the clock above 0:00, a `period`
+straight after a change with no time is refused, unless that change is a team's first five or takes
+off a player who has fouled out. **Only that one entry is checked.** Every other change with no time
+happens at the last time written in the period, or at its start. So if a change from the break is
+written above `period` with another entry between them, it still moves minutes of the period before,
+with no warning.
+
 With a [limit](SHORTHAND.md#fouling-out), players foul out, and a last line such as
 `Fouled out: A2, H3` lists them. Each has to be replaced before the next two, three, rebound or
 turnover, before any foul in a later period, and before the clock runs on from their foul.
@@ -64,9 +71,10 @@ These hold for any sequence of lines.
 **Refusing an entry** ([rulebook.stet](src/rulebook.stet))
 - An entry is refused if and only if SHORTHAND.md rules it out at that point in the game. So a shot
   or a free throw from the bench is refused, and so is a free throw that no foul still owes. The
-  same goes for a time that can't be right, a lineup change whose time isn't known, an overtime
-  without a tie, anything after an `end`, a play by someone who has fouled out, and a two, a three,
-  a rebound, a turnover, a foul in a later period or a running clock before they're replaced.
+  same goes for a time that can't be right, a lineup change whose time isn't known, a `period` straight
+  after a change that needed its time, an overtime without a tie, anything after an `end`, a play by
+  someone who has fouled out, and a two, a three, a rebound, a turnover, a foul in a later period or a
+  running clock before they're replaced.
 - The reason for a refusal is true of the game. If it names a foul, that's the earliest that still
   owes a free throw.
 

@@ -80,6 +80,9 @@ period, as in `5:32 H12 for H4` or `0:00 H7 3+`. It keeps all its other rules. N
 - A `for` or a `five` with no time happens at the last time written in the period, or at its start if
   there's none. But it's a mistake if, since then, there has been a two, a three, a rebound, a turnover
   or a foul of either kind with no time. Free throws with no time, shot or not, don't matter.
+- With the clock above 0:00, a `period` is a mistake if the entry just before it is a `for` or a `five`
+  with no time, unless that's a team's first five or takes off a player who has fouled out. Give the
+  change its time, or if it was made during the break, write it after `period`.
 
 A period after the regular ones is an **overtime**, and may begin only if the score is tied. It's still
 written as `period 5`, and the scoreboard heads it `OT`, then `2OT`, `3OT` and so on.

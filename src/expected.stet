@@ -55,6 +55,7 @@ pub spec fn has_clock_run(before: Game, seconds: Int, after: Game) -> Bool {
     and after.clock?.timing == before.clock?.timing
     and after.clock?.may_have_run == before.clock?.may_have_run
     and after.clock?.timed_foul_outs == before.clock?.timed_foul_outs
+    and after.clock?.follows_untimed_change == before.clock?.follows_untimed_change
     and is_held(after) == is_held(before)
     and has_ended(after) == has_ended(before)
     and identical(after.owed, before.owed)
@@ -98,12 +99,23 @@ pub spec fn is_clock_right(before: Game, timed: TimedEntry, after: Game) -> Bool
     and clock.may_have_run == (is_untimed and could_have_run)
     and clock.is_held == (not is_nothing_owed(after.owed) and (is_held(before) or not is_untimed))
     and clock.has_ended == (entry is :end)
+    and clock.follows_untimed_change == (is_untimed and is_optional_change(before, entry))
     and clock.timed_foul_outs
       == if is_untimed and not clock.is_held and entry is not :period(_) {
         before.clock?.timed_foul_outs else 0
       } else {
         after.fouled_out.size
       }
+}
+
+// A `for` or a `five` that isn't a team's first five, and takes off nobody who has fouled out.
+pub spec fn is_optional_change(before: Game, entry: Entry) -> Bool {
+  is_first_five = entry is :five(side, _) and team_of(before, side).court.size == 0
+  (entry is :five(_, _) | :substitution(_))
+    and not is_first_five
+    and every out in before.fouled_out {
+      if is_playing(before, out) { is_playing_after(before, entry, out) }
+    }
 }
 
 pub spec fn are_points_right(before: Game, entry: Entry, after: Game) -> Bool {

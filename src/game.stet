@@ -166,11 +166,32 @@ pub fn Game.apply(edit self, timed: TimedEntry, line: Int) {
   }
 
   referee.check(self, timed)
+  is_optional_change = @is_optional_change(timed.entry)
   if timed.time is some(time) { @run_clock_to(time) }
   if timed.entry is :period(_) { @run_clock_to(0) }
   @record(timed.entry, line)
   @missed_by = @live_miss(timed.entry)
-  if edit @clock is some(clock) { clock.follow(timed, not @owed.is_empty(), @fouled_out.size) }
+  if edit @clock is some(clock) {
+    clock.follow(timed, is_optional_change, not @owed.is_empty(), @fouled_out.size)
+  }
+}
+
+// A team has to name its starters, and to take off anyone who has fouled out. Any other `for` or
+// `five` is optional.
+fn Game.is_optional_change(self, entry: Entry) -> Bool {
+  proved require rulebook.allows(self, entry)
+  claim result == expected.is_optional_change(self, entry)
+
+  match entry {
+    :substitution(change) =>
+      not @fouled_out.has(PlayerId { side: change.side, jersey: change.leaving })
+    :five(side, five) => {
+      court = @team(side).court
+      not court.is_empty()
+        and court.all(jersey => five.has(jersey) or not @fouled_out.has(PlayerId { side, jersey }))
+    }
+    else => false
+  }
 }
 
 // Plays out the last period, unless the game was stopped early.

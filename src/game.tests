@@ -107,7 +107,7 @@ test "time goes to those on court, until the period runs out" {
 }
 
 test "a lineup change with no time is at the period's last time, or at its start" {
-  game = play_timed("H6 for H1; 3:00 A1 2+; H7 for H2; period 2; five H1 H2 H3 H4 H5")
+  game = play_timed("H6 for H1; 3:00 A1 2+; H7 for H2; H7 2-; period 2; five H1 H2 H3 H4 H5")
   expect game.home.seconds() == [480, 780, 960, 960, 960, 480, 180]
 }
 

@@ -10,6 +10,9 @@ pub data GameClock {
   // How many players had fouled out when the clock was last known to show `time_left`. Any later
   // foul is taken to be at the next time, so the clock may still run down to it.
   timed_foul_outs: Size = 0,
+  // The last entry was an optional lineup change with no time. If a `period` comes next, the change
+  // could as well have been made during the break.
+  follows_untimed_change: Bool = false,
 }
 
 pub fn GameClock.new(timing: Timing) -> GameClock {
@@ -26,10 +29,17 @@ pub fn GameClock.start_period(edit self, period: Int) {
 }
 
 // Notes what an entry that has just been recorded says about whether the clock is running.
-pub fn GameClock.follow(edit self, timed: TimedEntry, are_free_throws_owed: Bool, foul_outs: Size) {
+pub fn GameClock.follow(
+  edit self,
+  timed: TimedEntry,
+  is_optional_change: Bool,
+  are_free_throws_owed: Bool,
+  foul_outs: Size,
+) {
   has_time = timed.time is not none
   @may_have_run = not has_time and (@may_have_run or could_be_at_any_time(timed.entry))
   @is_held = are_free_throws_owed and (@is_held or has_time)
+  @follows_untimed_change = is_optional_change and not has_time
   if has_time or @is_held or timed.entry is :period(_) { @timed_foul_outs = foul_outs }
 }
 

@@ -573,3 +573,42 @@ test "a change that may have been made during the break is refused at the period
     )
   })
 }
+
+test "foul-outs and changes around the breaks, written in time" with scenarios {
+  entries = "{one_foul_each}; 5:00 A tech 2; A2 foul; H1 tf+; H1 tf+; 5:00 A6 for A2; H1 2-; "
+    + "A3 reb; 0:00 H5 foul 1; 0:00 H5 tech 1; A3 ft+; A3 tf+; A7 for A1; period 2; H6 for H5; "
+    + "H6 3+; 2:00 H4 foul; H7 for H4; period 3; 6:00 end"
+  stdout = """
+    Period  1  2  3  Final
+    Hawks   2  3  0      5
+    Owls    2  0  0      2
+
+    #  Hawks    MIN  PTS   FG   3P   FT  OR  REB  AST  STL  BLK  TO  PF  TF  +/-
+    1  Ada *  18:00    2  0-1  0-0  2-2   0    0    0    0    0   0   0   0   +3
+    2  Bea *  18:00    0  0-0  0-0  0-0   0    0    0    0    0   0   0   0   +3
+    3  Cy *   18:00    0  0-0  0-0  0-0   0    0    0    0    0   0   0   0   +3
+    4  Di *   14:00    0  0-0  0-0  0-0   0    0    0    0    0   0   1   0   +3
+    5  Eve *   8:00    0  0-0  0-0  0-0   0    0    0    0    0   0   1   1    0
+    6  Flo    10:00    3  1-1  1-1  0-0   0    0    0    0    0   0   0   0   +3
+    7  Gia     4:00    0  0-0  0-0  0-0   0    0    0    0    0   0   0   0    0
+       Total  90:00    5  1-2  1-1  2-2   0    0    0    0    0   0   2   1  +15
+
+    #  Owls     MIN  PTS   FG   3P   FT  OR  REB  AST  STL  BLK  TO  PF  TF  +/-
+    1  Ivy *   8:00    0  0-0  0-0  0-0   0    0    0    0    0   0   0   0    0
+    2  Jo *    3:00    0  0-0  0-0  0-0   0    0    0    0    0   0   1   0   -2
+    3  Kit *  18:00    2  0-0  0-0  2-2   0    1    0    0    0   0   0   0   -3
+    4  Lu *   18:00    0  0-0  0-0  0-0   0    0    0    0    0   0   0   0   -3
+    5  Mo *   18:00    0  0-0  0-0  0-0   0    0    0    0    0   0   0   0   -3
+    6  Nan    15:00    0  0-0  0-0  0-0   0    0    0    0    0   0   0   0   -1
+    7  Oda    10:00    0  0-0  0-0  0-0   0    0    0    0    0   0   0   0   -3
+       Team    0:00    0  0-0  0-0  0-0   0    0    0    0    0   0   0   1    0
+       Total  90:00    2  0-0  0-0  2-2   0    1    0    0    0   0   1   1  -15
+
+    * starter   OR offensive rebounds   REB all rebounds   DNP did not play
+    Fouled out: A2, H5, H4
+
+    """
+  with_tool(() => {
+    expect run_hawks_and_owls(entries) == CommandResult { stdout }
+  })
+}

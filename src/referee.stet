@@ -19,6 +19,7 @@ pub type Impossible =
   | clock_runs_backward(last_time: Time)
   | clock_is_held(at: Time)
   | lineup_time_unknown(last_time: Time)
+  | change_may_be_in_break(last_time: Time)
   | team_named_twice(Side)
   | listed_twice(PlayerId)
   | not_on_roster(PlayerId)
@@ -49,6 +50,9 @@ pub fn Impossible.message(self) -> Text {
     :clock_is_held(at) => "the clock is stopped at {format_time(at)} until no free throw is owed"
     :lineup_time_unknown(last_time) =>
       "this lineup change needs a time, as the clock may have run since {format_time(last_time)}"
+    :change_may_be_in_break(last_time) =>
+      "the last lineup change could be at {format_time(last_time)} or during the break, "
+        + "so give the change its time, or write it after \"period\""
     :team_named_twice(side) => "team {side.letter} already has a name"
     :listed_twice(player) => "{player} is already on the roster"
     :not_on_roster(player) => "{player} isn't on the roster"
@@ -87,7 +91,10 @@ pub fn check(game: Game, timed: TimedEntry) {
     check_time_is_known(game)
   }
 
-  if timed.entry is :period(_) { check_clock_can_run_to(game, 0) }
+  if timed.entry is :period(_) {
+    check_clock_can_run_to(game, 0)
+    check_no_change_is_in_doubt(game)
+  }
 }
 
 // A player who has fouled out can only be taken off, or given a technical.
@@ -166,6 +173,13 @@ pub fn check_clock_can_run_to(game: Game, time: Time) {
 fn check_time_is_known(game: Game) {
   if game.clock is some(clock) and clock.may_have_run {
     fail Impossible.lineup_time_unknown(clock.time_left)
+  }
+}
+
+// At 0:00, a change before the break gives the same minutes as one during it.
+fn check_no_change_is_in_doubt(game: Game) {
+  if game.clock is some(clock) and clock.follows_untimed_change and clock.time_left > 0 {
+    fail Impossible.change_may_be_in_break(clock.time_left)
   }
 }
 

@@ -343,3 +343,29 @@ test "a foul-out with no time is at the time that free throws hold the clock at"
     == "this lineup change needs a time, as the clock may have run since 5:00"
   expect timed_ruling_with_limit("{out}; 5:00 A6 for A1; 4:59 H1 2+") == "allowed"
 }
+
+fn in_doubt_at(time: Str) -> Text {
+  "the last lineup change could be at {time} or during the break, "
+    + "so give the change its time, or write it after \"period\""
+}
+
+test "a period can't come right after a change with no time, while the clock is above 0:00" {
+  change = each("H6 for H1", "five A3 A4 A5 A6 A7", "five A1 A2 A3 A4 A5")
+  expect timed_ruling("{change}; period 2") == in_doubt_at("8:00")
+  expect timed_ruling("0:01 H7 for H2; {change}; ; # Break.; period 2") == in_doubt_at("0:01")
+  expect timed_ruling("period 2; period 3; {change}; period 4") == in_doubt_at("4:00")
+  expect timed_ruling("0:00 H2 2+; {change}; period 2") == "allowed"
+  expect timed_ruling("3:00 {change}; period 2") == "allowed"
+  expect timed_ruling("{change}; {each("H2 2-", "H8 = Late", "8:00 H7 for H2")}; period 2")
+    == "allowed"
+  expect ruling("{change}; period 2") == "allowed"
+}
+
+test "a period may come right after a first five, or the replacement of a fouled-out player" {
+  expect timed_ruling("period 2") == "allowed"
+  replacement = each("A6 for A1", "five A2 A3 A4 A5 A6", "five A3 A4 A5 A6 A7")
+  other = each("H6 for H1", "five A2 A3 A4 A5 A7")
+  expect timed_ruling_with_limit("5:00 A1 foul; H7 for H2; {replacement}; period 2") == "allowed"
+  expect timed_ruling_with_limit("5:00 A1 foul; {replacement}; {other}; period 2")
+    == in_doubt_at("5:00")
+}

@@ -62,6 +62,10 @@ pub spec fn involves(entry: Entry, player: PlayerId) -> Bool {
 pub spec fn is_timed_right(game: Game, timed: TimedEntry) -> Bool {
   clock = game.clock else return timed.time is none
   if time_passed(game, timed) > 0 and is_replacement_due(game) { return false }
+  if timed.entry is :period(_) and clock.time_left > 0 and clock.follows_untimed_change {
+    return false
+  }
+
   match timed.time {
     some(time) => has_started(game)
       and time <= period_length(game)
@@ -168,6 +172,8 @@ pub spec fn is_true_of(game: Game, reason: Impossible) -> Bool {
     :clock_is_held(at) => game.clock is some(clock) and clock.is_held and clock.time_left == at
     :lineup_time_unknown(last_time) =>
       game.clock is some(clock) and clock.may_have_run and clock.time_left == last_time
+    :change_may_be_in_break(last_time) =>
+      game.clock?.follows_untimed_change == true and last_time == time_left(game) and last_time > 0
     :team_named_twice(side) => team_of(game, side).name is not none
     :listed_twice(player) => is_listed(game, player)
     :not_on_roster(player) => not is_listed(game, player)
