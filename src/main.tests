@@ -612,3 +612,11 @@ test "foul-outs and changes around the breaks, written in time" with scenarios {
     expect run_hawks_and_owls(entries) == CommandResult { stdout }
   })
 }
+
+test "a mistyped time or keyword is blamed, and not the word after it" with scenarios {
+  (word, rest) = each(("532", "H1 2+"), ("5.32", "H1 2+"), (":32", "H1 2+"), ("peroid", "2"))
+  with_tool(() => {
+    expect run_hawks_and_owls("A7 = Oda; clock 4 8:00 4:00; {both_fives}; {word} {rest}")
+      == mistake("line 20: \"{word}\" can't begin an entry")
+  })
+}
