@@ -211,3 +211,26 @@ test "a complaint about a word offers exactly what could be written in its place
   is_readable = complaint(line.replace("_", word)) == "no complaint"
   expect is_offered == is_readable
 }
+
+fn quoted_words(message: Str) -> List<Text> {
+  parts = message.split('"').list()
+  List.filled_by(parts.size / 2, index => Text(parts[2 * index + 1]))
+}
+
+// These are near misses of each word that can begin an entry, and words that belong later in one.
+const wrong_starts: List<Text> = [
+  "532", "5.32", ":32", "5:60", "clok", "limits", "5", "peroid", "end.", "Home", "X", "X4", "H100",
+  "H4:", "Hé", "=", "for", "2+",
+]
+
+test "a first word that can't begin an entry is the only one blamed, whatever follows it" {
+  time = each("", "5:32")
+  for first in wrong_starts {
+    for line in lines_with_a_gap {
+      rest = line.replace("_", "").words().list()
+      for count in 0..=rest.size {
+        expect quoted_words(complaint("{time} {first} {rest[..count].join(" ")}")) == [first]
+      }
+    }
+  }
+}
