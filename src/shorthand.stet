@@ -70,7 +70,11 @@ fn parse_entry(words: [Str]) -> Entry {
     return :end
   }
 
-  code = words.get(1) else fail Unreadable { message: "expected a code after \"{first}\"" }
+  code = words.get(1) else {
+    expect_subject(first)
+    fail Unreadable { message: "expected a code after \"{first}\"" }
+  }
+
   parse_coded(first, code, words[2..])
 }
 
@@ -98,14 +102,24 @@ fn parse_coded(subject: Str, code: Str, details: [Str]) -> Entry {
     "tf-" => parse_free_throw(subject, :technical, false, details)
     "ftx" => parse_forfeit(subject, :personal, details)
     "tfx" => parse_forfeit(subject, :technical, details)
-    else => fail Unreadable { message: "\"{code}\" isn't a code" }
+    else => {
+      expect_subject(subject)
+      fail Unreadable { message: "\"{code}\" isn't a code" }
+    }
+  }
+}
+
+// A missing or unknown code is only to blame if it comes after a team or a player.
+fn expect_subject(word: Str) {
+  if to_side(word) is none and to_player(word) is none {
+    fail Unreadable { message: "\"{word}\" can't begin an entry" }
   }
 }
 
 fn parse_name(subject: Str, words: [Str]) -> Entry {
+  party = parse_party(subject)
   if words.is_empty() { fail Unreadable { message: "expected a name after \"=\"" } }
   name = words.join(" ")
-  party = parse_party(subject)
   if party.player() is some(player) {
     :player_name(player, name)
   } else {

@@ -89,7 +89,7 @@ test "an entry may begin with a time" {
 test "a time has to be well formed, and be followed by an entry that takes one" {
   expect complaint("5:60 H4 2+") == "expected a time such as 5:32, not \"5:60\""
   expect complaint(each("5:32", "5:32 # timeout")) == "expected an entry after \"5:32\""
-  expect complaint("5:32 5:32 H4 2+") == "\"H4\" isn't a code"
+  expect complaint("5:32 5:32 H4 2+") == "\"5:32\" can't begin an entry"
   expect complaint("5:32 H4 2+ H4") == "H4 can't assist their own basket"
   expect complaint("5:32 {each("H = Hawks", "H4 = Ada", "period 2", "clock 4 8:00 4:00")}")
     == "a name, a period or the clock entry takes no time"
