@@ -620,3 +620,12 @@ test "a mistyped time or keyword is blamed, and not the word after it" with scen
       == mistake("line 20: \"{word}\" can't begin an entry")
   })
 }
+
+test "a character that can't be seen in a message is given by its code point" with scenarios {
+  with_tool(() => {
+    expect run_hawks_and_owls("A7 = Oda; {both_fives}; H1 2+\u{a0}")
+      == mistake("line 19: \"2+\u{a0}\" (which contains U+00A0) isn't a code")
+    expect run_hawks_and_owls("A7 = Oda; \u{feff}{both_fives}")
+      == mistake("line 17: \"\u{feff}five\" (which contains U+FEFF) can't begin an entry")
+  })
+}
