@@ -234,3 +234,26 @@ test "a first word that can't begin an entry is the only one blamed, whatever fo
     }
   }
 }
+
+type NotAscii = Char where Int(it) > 127
+
+// The other places where a word can go wrong.
+const more_gaps: List<Text> = [
+  "_", "_ 2", "5:3_ H7 2+", "5:32 _", "H7 _", "H7 reb _", "H7 2+ H4 _", "clock _ 8:00 4:00",
+  "clock 4 _ 4:00", "clock 4 8:00 _", "limit 5 _", "period 2 _", "2:10 end _",
+]
+
+test "a quoted word comes with the code point of its first character outside ASCII" (
+  first: NotAscii,
+  second: NotAscii,
+) {
+  for line in lines_with_a_gap + more_gaps {
+    for word in ["{first}", "{first}H4", "H4{first}", "H{first}4{second}"] {
+      message = complaint(line.replace("_", word))
+      (_, some(rest)) = message.cut_text("U+") else panic("no code point in: {message}")
+      (digits, _) = rest.cut(')')
+      expect digits.parse_digits(16) == Int(first) and digits == digits.upper_ascii()
+      expect digits.size == 4 or (digits.size > 4 and digits[0] != '0')
+    }
+  }
+}
