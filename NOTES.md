@@ -29,6 +29,8 @@ None.
 - A lone CR is white space, so it doesn't end a comment or a name. A `#` begins a comment even in a name.
 - If an entry's first word, after any valid time, can't begin an entry, the message puts that word in
   double quotes, and blames no later one.
+- When a message quotes a word of the sheet that has a character outside ASCII, it also gives the first
+  one's code point, as in `(which contains U+00A0)`.
 - Players are listed in the order that they were added to the roster.
 - A player who was never on court is shown as DNP, unless they were given a technical foul.
 - A team's own rebounds, turnovers and technicals are in a Team row, which is left out if there are

@@ -103,8 +103,9 @@ test "with a clock, the periods after the regular ones are headed as overtimes" 
 
 test "a byte-order mark is only ignored at the start of the file" with scenarios {
   with_tool(() => {
-    expect run_after_opening("\u{feff}H1 2+")
-      == mistake("line 17: expected a player such as H4, not \"\u{feff}H1\"")
+    expect run_after_opening("\u{feff}H1 2+") == mistake(
+      "line 17: expected a player such as H4, not \"\u{feff}H1\" (which contains U+FEFF)"
+    )
   })
 }
 

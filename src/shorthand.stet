@@ -9,6 +9,18 @@ import ./grammar
 // Why a line isn't shorthand.
 pub data Unreadable { message: Text }
 
+// Every message quotes the sheet's words with this. A character outside ASCII may be invisible, or
+// look like another, so the first is also given by its code point.
+fn quoted(word: Str) -> Text {
+  for char in word.chars {
+    if Int(char) > 127 {
+      return "\"{word}\" (which contains U+{Int(char).hex(4).upper_ascii()})"
+    }
+  }
+
+  "\"{word}\""
+}
+
 // Returns none for a line that's blank or only a comment.
 pub fn parse(line: [u8]) -> TimedEntry? {
   spec written = grammar.words_of(line)
@@ -28,7 +40,7 @@ pub fn parse(line: [u8]) -> TimedEntry? {
   if looks_like_time(first) { return parse_timed(words) }
   entry = parse_entry(words)
   if entry is :end {
-    fail Unreadable { message: "expected a time before \"{first}\"" }
+    fail Unreadable { message: "expected a time before {quoted(first)}" }
   }
 
   TimedEntry { time: none, entry }
@@ -41,7 +53,7 @@ fn parse_timed(words: [Str]) -> TimedEntry {
 
   time = parse_time(words[0])
   if words.size == 1 {
-    fail Unreadable { message: "expected an entry after \"{words[0]}\"" }
+    fail Unreadable { message: "expected an entry after {quoted(words[0])}" }
   }
 
   entry = parse_entry(words[1..])
@@ -72,7 +84,7 @@ fn parse_entry(words: [Str]) -> Entry {
 
   code = words.get(1) else {
     expect_subject(first)
-    fail Unreadable { message: "expected a code after \"{first}\"" }
+    fail Unreadable { message: "expected a code after {quoted(first)}" }
   }
 
   parse_coded(first, code, words[2..])
@@ -104,7 +116,7 @@ fn parse_coded(subject: Str, code: Str, details: [Str]) -> Entry {
     "tfx" => parse_forfeit(subject, :technical, details)
     else => {
       expect_subject(subject)
-      fail Unreadable { message: "\"{code}\" isn't a code" }
+      fail Unreadable { message: "{quoted(code)} isn't a code" }
     }
   }
 }
@@ -112,7 +124,7 @@ fn parse_coded(subject: Str, code: Str, details: [Str]) -> Entry {
 // A missing or unknown code is only to blame if it comes after a team or a player.
 fn expect_subject(word: Str) {
   if to_side(word) is none and to_player(word) is none {
-    fail Unreadable { message: "\"{word}\" can't begin an entry" }
+    fail Unreadable { message: "{quoted(word)} can't begin an entry" }
   }
 }
 
@@ -154,7 +166,7 @@ fn parse_clock(details: [Str]) -> Entry {
   }
 
   regular_periods = to_period_count(count)
-    else fail Unreadable { message: "expected 1 to 9 periods, not \"{count}\"" }
+    else fail Unreadable { message: "expected 1 to 9 periods, not {quoted(count)}" }
 
   :clock(Timing {
     regular_periods,
@@ -239,7 +251,7 @@ fn parse_award(kind: FoulKind, details: [Str]) -> Award {
     "1+1" => fail Unreadable { message: "a technical foul can't award a one-and-one" }
     else => {
       counts = if kind == :personal { "1, 2, 3 or 1+1" } else { "1, 2 or 3" }
-      fail Unreadable { message: "expected {counts} free throws, not \"{word}\"" }
+      fail Unreadable { message: "expected {counts} free throws, not {quoted(word)}" }
     }
   }
 }
@@ -251,7 +263,7 @@ fn parse_free_throw(subject: Str, kind: FoulKind, is_made: Bool, details: [Str])
 }
 
 fn parse_forfeit(subject: Str, kind: FoulKind, details: [Str]) -> Entry {
-  side = to_side(subject) else fail Unreadable { message: "expected H or A, not \"{subject}\"" }
+  side = to_side(subject) else fail Unreadable { message: "expected H or A, not {quoted(subject)}" }
   expect_end(details)
   :forfeit(side, kind)
 }
@@ -263,7 +275,7 @@ fn optional_detail(details: [Str]) -> Str? {
 }
 
 fn expect_end(words: [Str]) {
-  if words is [extra, ..] { fail Unreadable { message: "unexpected \"{extra}\"" } }
+  if words is [extra, ..] { fail Unreadable { message: "unexpected {quoted(extra)}" } }
 }
 
 fn parse_teammate(word: Str, of: PlayerId) -> Jersey {
@@ -278,15 +290,16 @@ fn parse_teammate(word: Str, of: PlayerId) -> Jersey {
 fn parse_party(word: Str) -> Party {
   if to_side(word) is some(side) { return Party { side, jersey: none } }
   if to_player(word) is some(player) { return player.party() }
-  fail Unreadable { message: "expected H, A or a player such as H4, not \"{word}\"" }
+  fail Unreadable { message: "expected H, A or a player such as H4, not {quoted(word)}" }
 }
 
 fn parse_player(word: Str) -> PlayerId {
-  to_player(word) else fail Unreadable { message: "expected a player such as H4, not \"{word}\"" }
+  to_player(word)
+    else fail Unreadable { message: "expected a player such as H4, not {quoted(word)}" }
 }
 
 fn parse_time(word: Str) -> Time {
-  to_time(word) else fail Unreadable { message: "expected a time such as 5:32, not \"{word}\"" }
+  to_time(word) else fail Unreadable { message: "expected a time such as 5:32, not {quoted(word)}" }
 }
 
 fn to_time(word: Str) -> Time? {

@@ -187,7 +187,8 @@ test "one-and-ones and forfeits" {
 
 test "a player is a team's letter and one or two digits" {
   word = each("H", "4", "X4", "H100", "H-4", "H+4", "H4x", "é4", "Hé")
-  expect complaint("{word} 2+") == "expected a player such as H4, not \"{word}\""
+  note = if word.contains("é") { " (which contains U+00E9)" } else { "" }
+  expect complaint("{word} 2+") == "expected a player such as H4, not \"{word}\"{note}"
 }
 
 test "anything else is a mistake" {
