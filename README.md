@@ -145,7 +145,9 @@ Besides the gaps above:
 - the statistics other than MIN, PTS, +/- and each player's PF
 - the players' names, and their order on the roster
 - that a player who never came on and has no technical is shown as DNP
-- the wording of messages, exit codes 0, 2 and 3, and speed
+- the wording of messages, including which word is blamed, and the code point that's given for a
+  character outside ASCII
+- exit codes 0, 2 and 3, and speed
 
 There are examples of each, and a separate [model](src/model.tests) writes whole files: rosters in any
 order, with and without a clock or a limit, early and impossible entries and times, and blank, comment

@@ -1,4 +1,6 @@
 # Reviews
+The owner has decided all twelve cases below. Cases 2, 3, 7, 9 and 12 are mended, and the rest stay as
+they are.
 
 ## 2027-01-06, at 7195cb5
 **No bug was found.**

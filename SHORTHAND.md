@@ -126,7 +126,8 @@ included. Technicals don't count toward it. That foul's free throws are shot and
   - a two or a three, made or missed, a rebound or a turnover
   - a foul of either kind in a later period than the foul-out
   - the clock running on from the foul, whether by a time, a `period` or the end of the file
-- A rebound has to come right after its miss, so write the replacement before the last free throw.
+- A rebound has to come right after its miss. So if the last free throw is rebounded, write the
+  replacement before that free throw.
 - A team can't play on with four. If it has nobody left to bring on, the sheet has to stop there, or
   do without `limit`. With a clock, stop it with an `end` at the foul's time.
 
