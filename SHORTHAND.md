@@ -2,10 +2,10 @@
 
 A scoresheet is a UTF-8 text file with one entry on each line, in the order that things happened.
 Lines end with LF or CR LF, and a byte-order mark at the start of the file is ignored. Words are
-separated by white space: spaces, tabs, form feeds or stray CRs. A `#` begins a comment, which runs
-to the end of the line. Blank lines are skipped, but count toward line numbers. Upper and lower case
-are the same, except in names, which are one or more words. Any line that this page doesn't describe
-is a mistake.
+separated by white space: spaces, tabs, form feeds or stray CRs. A `#`, even in a name, begins a
+comment, which runs to the end of the line. Blank lines are skipped, but count toward line numbers.
+Upper and lower case are the same, except in names, which are one or more words. Any line that this
+page doesn't describe is a mistake.
 
 A **team** is `H` (home) or `A` (away). A **player** is a team's letter and a jersey number of one or
 two digits, such as `H4` or `A23`. Jersey numbers are compared as written, so `H0` and `H00` are two
