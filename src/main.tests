@@ -1,7 +1,7 @@
 // These tests run the real main on a simulated machine.
 import sim
 import server/scenarios { CommandResult, run_command, start_command }
-import ./helpers { opening, timed_opening }
+import ./helpers { fives, mistake, opening, rosters, run, timed_opening, unnamed_opening }
 import ./model { Line, Step, write_game }
 
 const sample: Str = embed "../samples/scrimmage.txt"
@@ -12,46 +12,32 @@ const unnamed_box_score: Str = """
   Home    3      3
   Away    0      0
 
-  #  Home        PTS   FG   3P   FT  OR  REB  AST  STL  BLK  TO  PF  TF  +/-
-  1  Player 1 *    3  1-1  1-1  0-0   0    0    0    0    0   0   0   0   +3
-  2  Player 2 *    0  0-0  0-0  0-0   0    0    0    0    0   0   0   0   +3
-  3  Player 3 *    0  0-0  0-0  0-0   0    0    0    0    0   0   0   0   +3
-  4  Player 4 *    0  0-0  0-0  0-0   0    0    0    0    0   0   0   0   +3
-  5  Player 5 *    0  0-0  0-0  0-0   0    0    0    0    0   0   0   0   +3
-  6  Player 6    DNP
-  7  Player 7    DNP
-     Total         3  1-1  1-1  0-0   0    0    0    0    0   0   0   0  +15
+  #  Home   PTS   FG   3P   FT  OR  REB  AST  STL  BLK  TO  PF  TF  +/-
+  1  Ada *    3  1-1  1-1  0-0   0    0    0    0    0   0   0   0   +3
+  2  Bea *    0  0-0  0-0  0-0   0    0    0    0    0   0   0   0   +3
+  3  Cy *     0  0-0  0-0  0-0   0    0    0    0    0   0   0   0   +3
+  4  Di *     0  0-0  0-0  0-0   0    0    0    0    0   0   0   0   +3
+  5  Eve *    0  0-0  0-0  0-0   0    0    0    0    0   0   0   0   +3
+  6  Flo    DNP
+  7  Gia    DNP
+     Total    3  1-1  1-1  0-0   0    0    0    0    0   0   0   0  +15
 
-  #  Away        PTS   FG   3P   FT  OR  REB  AST  STL  BLK  TO  PF  TF  +/-
-  1  Player 1 *    0  0-0  0-0  0-0   0    0    0    0    0   0   0   0   -3
-  2  Player 2 *    0  0-0  0-0  0-0   0    0    0    0    0   0   0   0   -3
-  3  Player 3 *    0  0-0  0-0  0-0   0    0    0    0    0   0   0   0   -3
-  4  Player 4 *    0  0-0  0-0  0-0   0    0    0    0    0   0   0   0   -3
-  5  Player 5 *    0  0-0  0-0  0-0   0    0    0    0    0   0   0   0   -3
-  6  Player 6    DNP
-  7  Player 7      0  0-0  0-0  0-0   0    0    0    0    0   0   0   1    0
-     Total         0  0-0  0-0  0-0   0    0    0    0    0   0   0   1  -15
+  #  Away   PTS   FG   3P   FT  OR  REB  AST  STL  BLK  TO  PF  TF  +/-
+  1  Ivy *    0  0-0  0-0  0-0   0    0    0    0    0   0   0   0   -3
+  2  Jo *     0  0-0  0-0  0-0   0    0    0    0    0   0   0   0   -3
+  3  Kit *    0  0-0  0-0  0-0   0    0    0    0    0   0   0   0   -3
+  4  Lu *     0  0-0  0-0  0-0   0    0    0    0    0   0   0   0   -3
+  5  Mo *     0  0-0  0-0  0-0   0    0    0    0    0   0   0   0   -3
+  6  Nan    DNP
+  7  Oda      0  0-0  0-0  0-0   0    0    0    0    0   0   0   1    0
+     Total    0  0-0  0-0  0-0   0    0    0    0    0   0   0   1  -15
 
   * starter   OR offensive rebounds   REB all rebounds   DNP did not play
 
   """
 
-fn with_tool(scene: fn()) {
+pub fn with_tool(scene: fn()) {
   scenarios.run(main, autostart: false, files: [("game.txt", sample)], scene)
-}
-
-fn mistake(message: Str) -> CommandResult {
-  CommandResult { exit_code: 1, stderr: "courtside: {message}\n" }
-}
-
-// The opening takes 16 lines, so `rest` begins on line 17.
-fn run_after_opening(rest: Str) -> CommandResult {
-  run_command("-", input: "{opening().join("\n")}\n{rest}")
-}
-
-// With a clock, `rest` begins on line 18.
-fn run_after_timed_opening(rest: Str) -> CommandResult {
-  run_command("-", input: "{timed_opening().join("\n")}\n{rest}")
 }
 
 test "prints the box score of a file or of standard input" with scenarios {
@@ -69,75 +55,56 @@ test "reads a file that was saved on Windows" with scenarios {
 }
 
 test "a long line is read whole, as one line" with scenarios {
-  with_tool(() => {
-    gap = " ".repeat(70_000)
-    expect run_after_opening("#{gap}H7 2+\nH1 2+{gap}H6") == mistake("line 18: H6 is on the bench")
+  gap = " ".repeat(70_000)
+  expect run("{opening}; #{gap}H7 2+; H1 2+{gap}H6") == mistake("line 20: H6 is on the bench")
 
-    name = "Zoë{"-Marie".repeat(100)}"
-    expect run_after_opening("H8 = {name}\nH8 for H1").stdout.contains("\n8  {name}  ")
-  })
+  name = "Zoë{"-Marie".repeat(100)}"
+  expect run("{opening}; H8 = {name}; H8 for H1").stdout.contains("\n8  {name}  ")
 }
 
 test "the periods line up, however many there are" with scenarios {
-  with_tool(() => {
-    periods = List.filled_by(16, index => "period {index + 2}").join("\n")
-    expect run_after_opening("{periods}\n{"A1 3+\n".repeat(4)}").stdout.lines()[..3] == [
-      "Period  1  2  3  4  5  6  7  8  9  10  11  12  13  14  15  16  17  Final",
-      "Home    0  0  0  0  0  0  0  0  0   0   0   0   0   0   0   0   0      0",
-      "Away    0  0  0  0  0  0  0  0  0   0   0   0   0   0   0   0  12     12",
-    ]
-  })
+  periods = List.filled_by(16, index => "period {index + 2}").join("; ")
+  expect run("{opening}; {periods}; {"A1 3+; ".repeat(4)}").stdout.lines()[..3] == [
+    "Period  1  2  3  4  5  6  7  8  9  10  11  12  13  14  15  16  17  Final",
+    "Hawks   0  0  0  0  0  0  0  0  0   0   0   0   0   0   0   0   0      0",
+    "Owls    0  0  0  0  0  0  0  0  0   0   0   0   0   0   0   0  12     12",
+  ]
 }
 
 test "with a clock, the periods after the regular ones are headed as overtimes" with scenarios {
-  with_tool(() => {
-    expect run_after_timed_opening("period 2\nperiod 3\nperiod 4\nperiod 5\nH1 2+").stdout
-        .lines()[..3]
-      == [
-        "Period  1  2  OT  2OT  3OT  Final",
-        "Home    0  0   0    0    2      2",
-        "Away    0  0   0    0    0      0",
-      ]
-  })
+  expect run("{timed_opening}; period 2; period 3; period 4; period 5; H1 2+").stdout.lines()[..3]
+    == [
+      "Period  1  2  OT  2OT  3OT  Final",
+      "Hawks   0  0   0    0    2      2",
+      "Owls    0  0   0    0    0      0",
+    ]
 }
 
 test "a byte-order mark is only ignored at the start of the file" with scenarios {
-  with_tool(() => {
-    expect run_after_opening("\u{feff}H1 2+") == mistake(
-      "line 17: expected a player such as H4, not \"\u{feff}H1\" (which contains U+FEFF)"
-    )
-  })
+  expect run("{opening}; \u{feff}H1 2+")
+    == mistake("line 19: expected a player such as H4, not \"\u{feff}H1\" (which contains U+FEFF)")
 }
 
 test "reports the first mistake with its line number, and prints nothing else" with scenarios {
-  with_tool(() => {
-    expect run_after_opening("H6 2+\nH7 2+\n") == mistake("line 17: H6 is on the bench")
-    expect run_after_opening("\n# timeout\nH1 2+\nH1 4+") == mistake("line 20: \"4+\" isn't a code")
-  })
+  expect run("{opening}; H6 2+; H7 2+; ") == mistake("line 19: H6 is on the bench")
+  expect run("{opening}; ; # timeout; H1 2+; H1 4+") == mistake("line 22: \"4+\" isn't a code")
 }
 
 test "a file can't end without both starting fives" with scenarios {
-  with_tool(() => {
-    expect run_command("-", input: "")
-      == mistake("line 1: the file ends, but team H has no starting five")
-    expect run_command("-", input: opening()[..15].join("\n"))
-      == mistake("line 15: the file ends, but team A has no starting five")
-  })
+  expect run("") == mistake("line 1: the file ends, but team H has no starting five")
+  expect run("{rosters}; five H1 H2 H3 H4 H5")
+    == mistake("line 17: the file ends, but team A has no starting five")
 }
 
 test "a file that ends with a free throw owed is reported at the foul" with scenarios {
-  with_tool(() => {
-    expect run_after_opening("H1 2+\nA1 foul 2\nH1 ft+\n")
-      == mistake("line 18: the file ends, but this foul still owes a free throw")
-    expect run_after_opening("A1 foul 2\nH1 foul 1\n")
-      == mistake("line 17: the file ends, but this foul still owes a free throw")
-  })
+  expect run("{opening}; H1 2+; A1 foul 2; H1 ft+; ")
+    == mistake("line 20: the file ends, but this foul still owes a free throw")
+  expect run("{opening}; A1 foul 2; H1 foul 1; ")
+    == mistake("line 19: the file ends, but this foul still owes a free throw")
 }
 
 test "unnamed teams are Home and Away, and an empty Team row is left out" with scenarios {
-  with_tool(() => {
-    expect run_after_opening("H1 3+\nA7 tech\n") == CommandResult { stdout: unnamed_box_score }
-  })
+  expect run("{unnamed_opening}; H1 3+; A7 tech; ") == CommandResult { stdout: unnamed_box_score }
 }
 
 // Saves the lines as some editor might, and runs the program on them.
@@ -190,12 +157,10 @@ test "a generated file is read as the model says" (early: List<Step>, rounds: Li
 }
 
 test "control characters in a file don't reach the terminal" with scenarios {
-  with_tool(() => {
-    report = run_after_opening("H = \u{1b}[2J\nH8 = \u{1b}[2J")
-    expect report.exit_code == 0 and not report.stdout.contains("\u{1b}")
-    complaint = run_after_opening("H1 \u{1b}[2J")
-    expect complaint.exit_code == 1 and not complaint.stderr.contains("\u{1b}")
-  })
+  report = run("{unnamed_opening}; H = \u{1b}[2J; H8 = \u{1b}[2J")
+  expect report.exit_code == 0 and not report.stdout.contains("\u{1b}")
+  complaint = run("{opening}; H1 \u{1b}[2J")
+  expect complaint.exit_code == 1 and not complaint.stderr.contains("\u{1b}")
 }
 
 test "wrong arguments exit with 2" with scenarios {
@@ -214,20 +179,8 @@ test "lost output exits with 3" with scenarios {
   })
 }
 
-// These take 15 lines.
-const hawks_and_owls =
-  "H = Hawks; H1 = Ada; H2 = Bea; H3 = Cy; H4 = Di; H5 = Eve; H6 = Flo; H7 = Gia; "
-    + "A = Owls; A1 = Ivy; A2 = Jo; A3 = Kit; A4 = Lu; A5 = Mo; A6 = Nan"
-
-// Runs the program on the rosters and then `entries`, which are separated by semicolons.
-fn run_hawks_and_owls(entries: Str) -> CommandResult {
-  run_command("-", input: "{hawks_and_owls}; {entries}".replace("; ", "\n"))
-}
-
-const both_fives = "five H1 H2 H3 H4 H5; five A1 A2 A3 A4 A5"
-
 test "a clock adds each player's minutes to the box score" with scenarios {
-  entries = "clock 2 8:00 4:00; {both_fives}; H1 2+ H2; A1 3-; 7:10 H reb; 5:32 A2 foul 2; "
+  sheet = "{rosters}; clock 2 8:00 4:00; {fives}; H1 2+ H2; A1 3-; 7:10 H reb; 5:32 A2 foul 2; "
     + "H3 ft+; H6 for H1; 5:32 H3 ft+; A3 3+; 2:05 H1 for H2; A6 for A5; 0:00 H1 3+; "
     + "period 2; five H1 H2 H3 H4 H5; A6 2+; 00:45 A5 for A1; H4 to A5"
   stdout = """
@@ -253,18 +206,17 @@ test "a clock adds each player's minutes to the box score" with scenarios {
     4  Lu *   16:00    0  0-0  0-0  0-0   0    0    0    0    0   0   0   0   -2
     5  Mo *    6:40    0  0-0  0-0  0-0   0    0    0    1    0   0   0   0   -1
     6  Nan    10:05    2  1-1  0-0  0-0   0    0    0    0    0   0   0   0   -1
+    7  Oda      DNP
        Total  80:00    5  2-3  1-2  0-0   0    0    0    1    0   0   1   0  -10
 
     * starter   OR offensive rebounds   REB all rebounds   DNP did not play
 
     """
-  with_tool(() => {
-    expect run_hawks_and_owls(entries) == CommandResult { stdout }
-  })
+  expect run(sheet) == CommandResult { stdout }
 }
 
 test "overtimes add their own length to the minutes" with scenarios {
-  entries = "CLOCK 1 20:00 5:00; {both_fives}; H1 2+; A1 2+; period 2; 5:00 H6 for H5; H6 3+; "
+  sheet = "{rosters}; CLOCK 1 20:00 5:00; {fives}; H1 2+; A1 2+; period 2; 5:00 H6 for H5; H6 3+; "
     + "0:00 H2 foul 3; A2 ft+; A2 ft+; A2 ft+; period 3; 1:01 H5 for H6; A3 2+"
   stdout = """
     Period  1  OT  2OT  Final
@@ -288,18 +240,17 @@ test "overtimes add their own length to the minutes" with scenarios {
     4  Lu *    30:00    0  0-0  0-0  0-0   0    0    0    0    0   0   0   0   +2
     5  Mo *    30:00    0  0-0  0-0  0-0   0    0    0    0    0   0   0   0   +2
     6  Nan       DNP
+    7  Oda       DNP
        Total  150:00    7  2-2  0-0  3-3   0    0    0    0    0   0   0   0  +10
 
     * starter   OR offensive rebounds   REB all rebounds   DNP did not play
 
     """
-  with_tool(() => {
-    expect run_hawks_and_owls(entries) == CommandResult { stdout }
-  })
+  expect run(sheet) == CommandResult { stdout }
 }
 
 test "a game that's stopped early, with players who had no time on court" with scenarios {
-  entries = "clock 4 8:00 4:00; {both_fives}; A1 2+; period 2; A1 foul 2; 6:20 H6 for H1; "
+  sheet = "{rosters}; clock 4 8:00 4:00; {fives}; A1 2+; period 2; A1 foul 2; 6:20 H6 for H1; "
     + "H6 ft+; 6:20 A6 tech 1; H tfx; H6 ft+; H1 for H6; H2 2+; 2:10 end; "
     + "# The lights failed."
   stdout = """
@@ -324,36 +275,33 @@ test "a game that's stopped early, with players who had no time on court" with s
     4  Lu *   13:50    0  0-0  0-0  0-0   0    0    0    0    0   0   0   0   -2
     5  Mo *   13:50    0  0-0  0-0  0-0   0    0    0    0    0   0   0   0   -2
     6  Nan     0:00    0  0-0  0-0  0-0   0    0    0    0    0   0   0   1    0
+    7  Oda      DNP
        Total  69:10    2  1-1  0-0  0-0   0    0    0    0    0   0   1   1  -10
 
     * starter   OR offensive rebounds   REB all rebounds   DNP did not play
 
     """
-  with_tool(() => {
-    expect run_hawks_and_owls(entries) == CommandResult { stdout }
-  })
+  expect run(sheet) == CommandResult { stdout }
 }
 
 test "a mistake about the clock is reported at its own line" with scenarios {
-  start = "clock 4 8:00 4:00; {both_fives}"
-  with_tool(() => {
-    second_period = "{start}; 1:00 H1 2+; period 2"
-    expect run_hawks_and_owls("{second_period}; 7:30 A1 2+; 7:30 H6 for H1; H6 2+; 7:31 A6 for A1")
-      == mistake("line 24: the clock was already down to 7:30")
-    expect run_hawks_and_owls("{start}; A1 foul 2; 4:15 H1 ft+; 4:15 H6 for H2; 4:14 H1 ft+")
-      == mistake("line 22: the clock is stopped at 4:15 until no free throw is owed")
-    expect run_hawks_and_owls("{start}; H6 for H5; 6:00 H1 2-; A1 reb; A6 for A5")
-      == mistake("line 22: this lineup change needs a time, as the clock may have run since 6:00")
-    expect run_hawks_and_owls("clock 2 8:00 4:00; {both_fives}; H1 3+; period 2; A1 2+; period 3")
-      == mistake("line 22: overtime needs a tie, but the score is H 3, A 2")
-    expect run_hawks_and_owls("# no clock; {both_fives}; H1 2+; 5:32 H6 for H1")
-      == mistake("line 20: a time needs a clock entry, before the first five")
-  })
+  start = "{rosters}; clock 4 8:00 4:00; {fives}"
+  second_period = "{start}; 1:00 H1 2+; period 2"
+  expect run("{second_period}; 7:30 A1 2+; 7:30 H6 for H1; H6 2+; 7:31 A6 for A1")
+    == mistake("line 25: the clock was already down to 7:30")
+  expect run("{start}; A1 foul 2; 4:15 H1 ft+; 4:15 H6 for H2; 4:14 H1 ft+")
+    == mistake("line 23: the clock is stopped at 4:15 until no free throw is owed")
+  expect run("{start}; H6 for H5; 6:00 H1 2-; A1 reb; A6 for A5")
+    == mistake("line 23: this lineup change needs a time, as the clock may have run since 6:00")
+  expect run("{rosters}; clock 2 8:00 4:00; {fives}; H1 3+; period 2; A1 2+; period 3")
+    == mistake("line 23: overtime needs a tie, but the score is H 3, A 2")
+  expect run("{rosters}; # no clock; {fives}; H1 2+; 5:32 H6 for H1")
+    == mistake("line 21: a time needs a clock entry, before the first five")
 }
 
 test "a player who fouls out is listed after the legend, and answers for that foul's free throws"
     with scenarios {
-  entries = "A7 = Oda; limit 2; {both_fives}; A2 foul; A2 3+; A2 foul 2; H1 ft+; A6 for A2; "
+  sheet = "{rosters}; limit 2; {fives}; A2 foul; A2 3+; A2 foul 2; H1 ft+; A6 for A2; "
     + "H1 ft+; H2 2+ H1"
   stdout = """
     Period  1  Final
@@ -384,14 +332,12 @@ test "a player who fouls out is listed after the legend, and answers for that fo
     Fouled out: A2
 
     """
-  with_tool(() => {
-    expect run_hawks_and_owls(entries) == CommandResult { stdout }
-  })
+  expect run(sheet) == CommandResult { stdout }
 }
 
 test "a player's minutes stop at the foul that puts them out, or at the next time if it has none"
     with scenarios {
-  entries = "A7 = Oda; clock 2 8:00 4:00; LIMIT 2; {both_fives}; H3 foul; A2 foul; H3 2+; "
+  sheet = "{rosters}; clock 2 8:00 4:00; LIMIT 2; {fives}; H3 foul; A2 foul; H3 2+; "
     + "5:30 a2 foul 1; A6 for A2; H3 ft+; A2 tech 1; H1 tf-; period 2; A6 3+; H3 foul; "
     + "3:15 five H1 H2 H4 H5 H6; H6 2+"
   stdout = """
@@ -423,14 +369,11 @@ test "a player's minutes stop at the foul that puts them out, or at the next tim
     Fouled out: A2, H3
 
     """
-  with_tool(() => {
-    expect run_hawks_and_owls(entries) == CommandResult { stdout }
-  })
+  expect run(sheet) == CommandResult { stdout }
 }
 
 test "technicals don't count toward the limit" with scenarios {
-  entries = "A7 = Oda; limit 5; {both_fives}; H1 foul; H1 foul; H1 foul; H1 foul; H1 tech; "
-    + "H1 tech; H1 2+"
+  sheet = "{rosters}; limit 5; {fives}; H1 foul; H1 foul; H1 foul; H1 foul; H1 tech; H1 tech; H1 2+"
   stdout = """
     Period  1  Final
     Hawks   2      2
@@ -459,14 +402,11 @@ test "technicals don't count toward the limit" with scenarios {
     * starter   OR offensive rebounds   REB all rebounds   DNP did not play
 
     """
-  with_tool(() => {
-    expect run_hawks_and_owls(entries) == CommandResult { stdout }
-  })
+  expect run(sheet) == CommandResult { stdout }
 }
 
 test "with no limit, nobody fouls out" with scenarios {
-  entries = "A7 = Oda; {both_fives}; H1 foul; H1 foul; H1 foul; H1 foul; H1 foul; H1 foul; "
-    + "H1 foul; H1 3+"
+  sheet = "{opening}; H1 foul; H1 foul; H1 foul; H1 foul; H1 foul; H1 foul; H1 foul; H1 3+"
   stdout = """
     Period  1  Final
     Hawks   3      3
@@ -495,88 +435,72 @@ test "with no limit, nobody fouls out" with scenarios {
     * starter   OR offensive rebounds   REB all rebounds   DNP did not play
 
     """
-  with_tool(() => {
-    expect run_hawks_and_owls(entries) == CommandResult { stdout }
-  })
+  expect run(sheet) == CommandResult { stdout }
 }
 
 test "a mistake about fouling out is reported at its own line" with scenarios {
-  with_tool(() => {
-    overtime = "clock 1 8:00 4:00; {both_fives}; 2:00 H5 foul; H6 for H5; period 2"
-    expect run_hawks_and_owls("A7 = Oda; limit 1; {overtime}; five H1 H2 H3 H4 H5")
-      == mistake("line 24: H5 has fouled out")
-    replaced = "A3 foul; A3 foul; A6 for A3; H1 2+"
-    expect run_hawks_and_owls("A7 = Oda; limit 2; {both_fives}; {replaced}; A3 for A6")
-      == mistake("line 24: A3 has fouled out")
-    expect run_hawks_and_owls("A7 = Oda; limit 1; {both_fives}; A1 foul; A7 for A1; H2 2- A1")
-      == mistake("line 22: A1 has fouled out")
-    expect run_hawks_and_owls("A7 = Oda; five H1 H2 H3 H4 H5; limit 5; five A1 A2 A3 A4 A5")
-      == mistake("line 18: the limit has to be set before any five")
-  })
+  overtime = "clock 1 8:00 4:00; {fives}; 2:00 H5 foul; H6 for H5; period 2"
+  expect run("{rosters}; limit 1; {overtime}; five H1 H2 H3 H4 H5")
+    == mistake("line 24: H5 has fouled out")
+  replaced = "A3 foul; A3 foul; A6 for A3; H1 2+"
+  expect run("{rosters}; limit 2; {fives}; {replaced}; A3 for A6")
+    == mistake("line 24: A3 has fouled out")
+  expect run("{rosters}; limit 1; {fives}; A1 foul; A7 for A1; H2 2- A1")
+    == mistake("line 22: A1 has fouled out")
+  expect run("{rosters}; five H1 H2 H3 H4 H5; limit 5; five A1 A2 A3 A4 A5")
+    == mistake("line 18: the limit has to be set before any five")
 }
 
 test "the file can end without a replacement, unless that would run the clock on" with scenarios {
-  with_tool(() => {
-    timed = "limit 1; clock 2 8:00 4:00; {both_fives}"
-    for entries in [
-      "limit 1; {both_fives}; H5 foul",
-      "{timed}; H5 foul",
-      "{timed}; 0:00 H5 foul",
-      "{timed}; 2:00 H5 foul; 2:00 end",
-    ] {
-      expect run_hawks_and_owls(entries).stdout.ends_with("did not play\nFouled out: H5\n")
-    }
+  timed = "{rosters}; limit 1; clock 2 8:00 4:00; {fives}"
+  for sheet in [
+    "{rosters}; limit 1; {fives}; H5 foul",
+    "{timed}; H5 foul",
+    "{timed}; 0:00 H5 foul",
+    "{timed}; 2:00 H5 foul; 2:00 end",
+  ] {
+    expect run(sheet).stdout.ends_with("did not play\nFouled out: H5\n")
+  }
 
-    expect run_hawks_and_owls("{timed}; 2:00 H5 foul; H tech")
-      == mistake("line 21: the file ends, but H5 has fouled out, and has to be replaced at 2:00")
-    expect run_hawks_and_owls("{timed}; H5 foul; period 2")
-      == mistake("line 21: the file ends, but H5 has fouled out, and has to be replaced at 8:00")
-  })
+  expect run("{timed}; 2:00 H5 foul; H tech")
+    == mistake("line 22: the file ends, but H5 has fouled out, and has to be replaced at 2:00")
+  expect run("{timed}; H5 foul; period 2")
+    == mistake("line 22: the file ends, but H5 has fouled out, and has to be replaced at 8:00")
 }
 
-// With the rosters, these take 20 lines.
-const one_foul_each = "A7 = Oda; clock 4 8:00 4:00; limit 1; {both_fives}"
+// Play begins on line 21.
+const one_foul_each = "{rosters}; clock 4 8:00 4:00; limit 1; {fives}"
 
 test "the game doesn't go on with a player who has fouled out" with scenarios {
   waiting = "A1 has fouled out, and has to be replaced before play goes on"
-  with_tool(() => {
-    expect run_hawks_and_owls("{one_foul_each}; A1 foul; H1 2-; A2 reb; A2 to")
-      == mistake("line 22: {waiting}")
-    rebounded = "A1 foul 2; H1 ft+; H1 ft-; A reb; A6 for A1"
-    expect run_hawks_and_owls("A7 = Oda; limit 1; {both_fives}; {rebounded}")
-      == mistake("line 23: {waiting}")
-  })
+  expect run("{one_foul_each}; A1 foul; H1 2-; A2 reb; A2 to") == mistake("line 22: {waiting}")
+  rebounded = "A1 foul 2; H1 ft+; H1 ft-; A reb; A6 for A1"
+  expect run("{rosters}; limit 1; {fives}; {rebounded}") == mistake("line 23: {waiting}")
 }
 
 test "a player who has fouled out doesn't answer for a foul in a later period" with scenarios {
   entries = "A1 foul; period 2; A tech 2; H1 tf+; H1 tf+; 8:00 A6 for A1"
-  with_tool(() => {
-    expect run_hawks_and_owls("{one_foul_each}; {entries}")
-      == mistake("line 23: A1 has fouled out, and has to be replaced before this period's fouls")
-  })
+  expect run("{one_foul_each}; {entries}")
+    == mistake("line 23: A1 has fouled out, and has to be replaced before this period's fouls")
 }
 
 test "a player who fouls out while free throws hold the clock gains no more minutes"
     with scenarios {
   entries = "5:00 A tech 2; {each("A2", "5:00 A2")} foul; H1 tf+; H1 tf+; 1:00 A6 for A2"
-  with_tool(() => {
-    expect run_hawks_and_owls("{one_foul_each}; {entries}")
-      == mistake("line 25: A2 has fouled out, and has to be replaced at 5:00")
-  })
+  expect run("{one_foul_each}; {entries}")
+    == mistake("line 25: A2 has fouled out, and has to be replaced at 5:00")
 }
 
 test "a change that may have been made during the break is refused at the period" with scenarios {
-  entries = "clock 4 8:00 4:00; {both_fives}; 3:00 H1 2+; H6 for H1; # The break.; period 2"
-  with_tool(() => {
-    expect run_hawks_and_owls("A7 = Oda; {entries}") == mistake(
-      "line 23: the last lineup change could be at 3:00 or during the break, "
-        + "so give the change its time, or write it after \"period\""
-    )
-  })
+  entries = "clock 4 8:00 4:00; {fives}; 3:00 H1 2+; H6 for H1; # The break.; period 2"
+  expect run("{rosters}; {entries}") == mistake(
+    "line 23: the last lineup change could be at 3:00 or during the break, "
+      + "so give the change its time, or write it after \"period\""
+  )
 }
 
 test "foul-outs and changes around the breaks, written in time" with scenarios {
-  entries = "{one_foul_each}; 5:00 A tech 2; A2 foul; H1 tf+; H1 tf+; 5:00 A6 for A2; H1 2-; "
+  sheet = "{one_foul_each}; 5:00 A tech 2; A2 foul; H1 tf+; H1 tf+; 5:00 A6 for A2; H1 2-; "
     + "A3 reb; 0:00 H5 foul 1; 0:00 H5 tech 1; A3 ft+; A3 tf+; A7 for A1; period 2; H6 for H5; "
     + "H6 3+; 2:00 H4 foul; H7 for H4; period 3; 6:00 end"
   stdout = """
@@ -609,24 +533,18 @@ test "foul-outs and changes around the breaks, written in time" with scenarios {
     Fouled out: A2, H5, H4
 
     """
-  with_tool(() => {
-    expect run_hawks_and_owls(entries) == CommandResult { stdout }
-  })
+  expect run(sheet) == CommandResult { stdout }
 }
 
 test "a mistyped time or keyword is blamed, and not the word after it" with scenarios {
   (word, rest) = each(("532", "H1 2+"), ("5.32", "H1 2+"), (":32", "H1 2+"), ("peroid", "2"))
-  with_tool(() => {
-    expect run_hawks_and_owls("A7 = Oda; clock 4 8:00 4:00; {both_fives}; {word} {rest}")
-      == mistake("line 20: \"{word}\" can't begin an entry")
-  })
+  expect run("{rosters}; clock 4 8:00 4:00; {fives}; {word} {rest}")
+    == mistake("line 20: \"{word}\" can't begin an entry")
 }
 
 test "a character that can't be seen in a message is given by its code point" with scenarios {
-  with_tool(() => {
-    expect run_hawks_and_owls("A7 = Oda; {both_fives}; H1 2+\u{a0}")
-      == mistake("line 19: \"2+\u{a0}\" (which contains U+00A0) isn't a code")
-    expect run_hawks_and_owls("A7 = Oda; \u{feff}{both_fives}")
-      == mistake("line 17: \"\u{feff}five\" (which contains U+FEFF) can't begin an entry")
-  })
+  expect run("{opening}; H1 2+\u{a0}")
+    == mistake("line 19: \"2+\u{a0}\" (which contains U+00A0) isn't a code")
+  expect run("{rosters}; \u{feff}{fives}")
+    == mistake("line 17: \"\u{feff}five\" (which contains U+FEFF) can't begin an entry")
 }

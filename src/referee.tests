@@ -1,112 +1,104 @@
-import ./helpers { opening, play_from, rosters, timed_opening, with_limit }
+import ./helpers { opening, rosters, ruling, timed_opening, unnamed_opening }
 
-fn ruling_from(start: [Text], entries: Str) -> Text {
-  _ = play_from(start, entries) catch e { return e.message() }
-  "allowed"
-}
+// A1 has fouled out, and is still in the lineup. There's no clock.
+const a1_out = "limit 2; {opening}; A1 foul; A1 foul"
 
-fn ruling(entries: Str) -> Text { ruling_from(opening(), entries) }
-
-fn timed_ruling(entries: Str) -> Text { ruling_from(timed_opening(), entries) }
-
-// The ruling on `entries`, once A1 has fouled out.
-fn ruling_without_a1(entries: Str) -> Text {
-  ruling_from(with_limit(opening()), "A1 foul; A1 foul; {entries}")
-}
-
-// With a clock, once A1 has one foul to go.
-fn timed_ruling_with_limit(entries: Str) -> Text {
-  ruling_from(with_limit(timed_opening()), "A1 foul; {entries}")
-}
+// A1 has one foul to go, and there's a clock.
+const a1_nearly_out = "limit 2; {timed_opening}; A1 foul"
 
 test "teams and players are named once" {
-  expect ruling("H = Hawks; A = Owls; H8 = Late Arrival; H8 for H1; H8 2+") == "allowed"
-  expect ruling("H = Hawks; H = Owls") == "team H already has a name"
-  expect ruling("A7 = Twin") == "A7 is already on the roster"
+  expect ruling("{unnamed_opening}; H = Hawks; A = Owls; H8 = Late Arrival; H8 for H1; H8 2+")
+    == "allowed"
+  expect ruling("{unnamed_opening}; H = Hawks; H = Owls") == "team H already has a name"
+  expect ruling("{opening}; A7 = Twin") == "A7 is already on the roster"
 }
 
 test "only players on the roster take part" {
-  expect ruling(each("H9 2+", "H9 for H1", "H6 for H9", "five H1 H2 H3 H4 H9"))
-    == "H9 isn't on the roster"
+  entry = each("H9 2+", "H9 for H1", "H6 for H9", "five H1 H2 H3 H4 H9")
+  expect ruling("{opening}; {entry}") == "H9 isn't on the roster"
 }
 
 test "play waits for both starting fives" {
   play = each("H1 2+", "H1 foul", "H1 foul 2", "H6 tech", "H tech 1", "H to", "period 2")
-  expect ruling_from(rosters(), play) == "team H has no starting five"
-  expect ruling_from(rosters(), "five H1 H2 H3 H4 H5; {play}") == "team A has no starting five"
-  expect ruling_from(rosters(), "five A1 A2 A3 A4 A5; {play}") == "team H has no starting five"
+  expect ruling("{rosters}; {play}") == "team H has no starting five"
+  expect ruling("{rosters}; five H1 H2 H3 H4 H5; {play}") == "team A has no starting five"
+  expect ruling("{rosters}; five A1 A2 A3 A4 A5; {play}") == "team H has no starting five"
 }
 
 test "nobody shoots from the bench" {
-  expect ruling("H6 {each("2+", "2-", "3+", "3-")}") == "H6 is on the bench"
-  expect ruling("H6 for H1; H1 2+") == "H1 is on the bench"
+  expect ruling("{opening}; H6 {each("2+", "2-", "3+", "3-")}") == "H6 is on the bench"
+  expect ruling("{opening}; H6 for H1; H1 2+") == "H1 is on the bench"
 }
 
 test "a substitute comes off the bench for a player on court" {
-  expect ruling("H6 for H7") == "H7 is on the bench"
-  expect ruling(each("H2 for H1", "H2 for H2")) == "H2 is already on court"
+  expect ruling("{opening}; H6 for H7") == "H7 is on the bench"
+  expect ruling("{opening}; {each("H2 for H1", "H2 for H2")}") == "H2 is already on court"
 }
 
 test "every free throw needs a foul by the other team that awarded it" {
   before = each("", "A1 foul", "H2 foul 2", "A1 foul 1; H1 ft-", "A1 foul 2; H1 ft+; H1 ft+")
-  expect ruling("{before}; H1 {each("ft+", "ft-")}")
+  expect ruling("{opening}; {before}; H1 {each("ft+", "ft-")}")
     == "no personal foul has left team H a free throw to shoot"
 }
 
 test "nobody fouls or shoots a free throw from the bench" {
-  expect ruling("A6 foul") == "A6 is on the bench"
-  expect ruling("A1 foul 2; H6 for H1; H1 ft+") == "H1 is on the bench"
+  expect ruling("{opening}; A6 foul") == "A6 is on the bench"
+  expect ruling("{opening}; A1 foul 2; H6 for H1; H1 ft+") == "H1 is on the bench"
 }
 
 test "the shooter changes only if the first one has left" {
-  expect ruling("A1 foul 2; H1 ft+; H2 ft+")
+  expect ruling("{opening}; A1 foul 2; H1 ft+; H2 ft+")
     == "H1 is shooting these free throws, and is still on court"
-  expect ruling("A1 foul 2; H1 ft+; H6 for H1; H2 ft+") == "allowed"
+  expect ruling("{opening}; A1 foul 2; H1 ft+; H6 for H1; H2 ft+") == "allowed"
 }
 
 test "a teammate who has taken over keeps the free throws, even if the first shooter returns" {
   taken_over = "A1 foul 3; H1 ft+; H6 for H1; H6 ft+; H1 for H2"
-  expect ruling("{taken_over}; H6 ft+") == "allowed"
-  expect ruling("{taken_over}; H1 ft+") == "H6 is shooting these free throws, and is still on court"
+  expect ruling("{opening}; {taken_over}; H6 ft+") == "allowed"
+  expect ruling("{opening}; {taken_over}; H1 ft+")
+    == "H6 is shooting these free throws, and is still on court"
 }
 
 test "play waits for the free throws" {
-  expect ruling("A1 foul 2; H1 ft+; {each("A2 2+", "H to", "period 2")}")
-    == "a free throw is still owed for the foul on line 17"
+  expect ruling("{opening}; A1 foul 2; H1 ft+; {each("A2 2+", "H to", "period 2")}")
+    == "a free throw is still owed for the foul on line 19"
 }
 
 test "of several fouls that owe free throws, the earliest is named" {
-  expect ruling("A1 foul 2; H1 foul 1; H2 2+")
-    == "a free throw is still owed for the foul on line 17"
-  expect ruling("A1 foul 1; H1 foul 1; A tech 1; H1 ft+; H2 2+")
-    == "a free throw is still owed for the foul on line 18"
+  expect ruling("{opening}; A1 foul 2; H1 foul 1; H2 2+")
+    == "a free throw is still owed for the foul on line 19"
+  expect ruling("{opening}; A1 foul 1; H1 foul 1; A tech 1; H1 ft+; H2 2+")
+    == "a free throw is still owed for the foul on line 20"
 }
 
 test "a free throw has to match its foul's kind" {
-  expect ruling("A1 foul 2; H1 tf+") == "no technical foul has left team H a free throw to shoot"
-  expect ruling("A1 tech 1; H1 ft+") == "no personal foul has left team H a free throw to shoot"
+  expect ruling("{opening}; A1 foul 2; H1 tf+")
+    == "no technical foul has left team H a free throw to shoot"
+  expect ruling("{opening}; A1 tech 1; H1 ft+")
+    == "no personal foul has left team H a free throw to shoot"
 }
 
 test "the bench can be given a technical, and anyone on court may shoot it" {
-  expect ruling("{each("A", "A6")} tech 2; H1 tf+; H2 tf-") == "allowed"
-  expect ruling("A9 tech") == "A9 isn't on the roster"
-  expect ruling("A tech 1; H6 tf+") == "H6 is on the bench"
+  expect ruling("{opening}; {each("A", "A6")} tech 2; H1 tf+; H2 tf-") == "allowed"
+  expect ruling("{opening}; A9 tech") == "A9 isn't on the roster"
+  expect ruling("{opening}; A tech 1; H6 tf+") == "H6 is on the bench"
 }
 
 test "only a free throw that's owed can be forfeited" {
-  expect ruling("A1 foul 1; H ftx; H ftx")
+  expect ruling("{opening}; A1 foul 1; H ftx; H ftx")
     == "no personal foul has left team H a free throw to shoot"
-  expect ruling("A1 foul 1; H tfx") == "no technical foul has left team H a free throw to shoot"
+  expect ruling("{opening}; A1 foul 1; H tfx")
+    == "no technical foul has left team H a free throw to shoot"
 }
 
 test "a forfeit doesn't let the shooter change" {
-  expect ruling("A1 foul 3; H1 ft+; H ftx; H2 ft+")
+  expect ruling("{opening}; A1 foul 3; H1 ft+; H ftx; H2 ft+")
     == "H1 is shooting these free throws, and is still on court"
 }
 
 test "nobody assists, blocks, rebounds, steals or loses the ball from the bench" {
-  expect ruling(each("H1 2+ H6", "A1 2- H6", "A1 2-; H6 reb", "A1 to H6", "H6 to"))
-    == "H6 is on the bench"
+  entry = each("H1 2+ H6", "A1 2- H6", "A1 2-; H6 reb", "A1 to H6", "H6 to")
+  expect ruling("{opening}; {entry}") == "H6 is on the bench"
 }
 
 test "a rebound needs a miss that stays in play" {
@@ -119,55 +111,59 @@ test "a rebound needs a miss that stays in play" {
     "A tech 1; H1 tf-",
     "A1 foul 1; H ftx",
   )
-  expect ruling("{before}; H2 reb") == "a rebound has to come right after a miss that stays in play"
-  expect ruling("A1 foul 1+1; H1 ft-; H2 reb") == "allowed"
+  expect ruling("{opening}; {before}; H2 reb")
+    == "a rebound has to come right after a miss that stays in play"
+  expect ruling("{opening}; A1 foul 1+1; H1 ft-; H2 reb") == "allowed"
 }
 
 test "periods go up by one" {
-  expect ruling("period {each(0, 1, 3)}") == "the next period is 2"
-  expect ruling("period 2; period 2") == "the next period is 3"
+  expect ruling("{opening}; period {each(0, 1, 3)}") == "the next period is 2"
+  expect ruling("{opening}; period 2; period 2") == "the next period is 3"
 }
 
 test "the clock is set once, before any five" {
   clock = "clock 4 8:00 4:00"
-  expect ruling_from(rosters(), "{clock}; H8 = Late Arrival") == "allowed"
-  expect ruling_from(rosters(), "{clock}; {clock}") == "the clock is already set"
-  expect ruling_from(rosters(), "five {each("H1 H2 H3 H4 H5", "A1 A2 A3 A4 A5")}; {clock}")
+  expect ruling("{rosters}; {clock}; H8 = Late Arrival") == "allowed"
+  expect ruling("{rosters}; {clock}; {clock}") == "the clock is already set"
+  expect ruling("{rosters}; five {each("H1 H2 H3 H4 H5", "A1 A2 A3 A4 A5")}; {clock}")
     == "the clock has to be set before any five"
 }
 
 test "each overtime begins from a tie" {
-  expect timed_ruling("H1 2+; period 2; A1 2+; period 3; period 4; H1 2+") == "allowed"
-  expect timed_ruling("H1 3+; period 2; A1 2+; period 3")
+  expect ruling("{timed_opening}; H1 2+; period 2; A1 2+; period 3; period 4; H1 2+") == "allowed"
+  expect ruling("{timed_opening}; H1 3+; period 2; A1 2+; period 3")
     == "overtime needs a tie, but the score is H 3, A 2"
-  expect timed_ruling("period 2; period 3; A1 2+; period 4")
+  expect ruling("{timed_opening}; period 2; period 3; A1 2+; period 4")
     == "overtime needs a tie, but the score is H 0, A 2"
 }
 
 test "a time needs a clock and both fives" {
-  expect ruling("5:32 H1 2+") == "a time needs a clock entry, before the first five"
+  expect ruling("{opening}; 5:32 H1 2+") == "a time needs a clock entry, before the first five"
   home_only = "clock 2 8:00 4:00; five H1 H2 H3 H4 H5"
-  expect ruling_from(rosters(), "{home_only}; 8:00 {each("five A1 A2 A3 A4 A5", "H6 for H1")}")
+  expect ruling("{rosters}; {home_only}; 8:00 {each("five A1 A2 A3 A4 A5", "H6 for H1")}")
     == "team A has no starting five"
 }
 
 test "an entry with a time keeps its other rules" {
-  expect timed_ruling("5:32 H6 2+") == "H6 is on the bench"
-  expect timed_ruling("5:32 A1 foul 1; 5:32 H1 2+")
-    == "a free throw is still owed for the foul on line 18"
-  expect timed_ruling("5:32 H1 2-; 5:30 H2 reb") == "allowed"
+  expect ruling("{timed_opening}; 5:32 H6 2+") == "H6 is on the bench"
+  expect ruling("{timed_opening}; 5:32 A1 foul 1; 5:32 H1 2+")
+    == "a free throw is still owed for the foul on line 20"
+  expect ruling("{timed_opening}; 5:32 H1 2-; 5:30 H2 reb") == "allowed"
 }
 
 test "a time is within its period's length" {
-  expect timed_ruling("8:00 H1 2-; 0:00 H1 2-; period 2; 8:00 H1 2-; period 3; 4:00 H1 2-")
-    == "allowed"
-  expect timed_ruling("8:01 H1 2+") == "this period is only 8:00 long"
-  expect timed_ruling("period 2; period 3; 4:01 H1 2+") == "this period is only 4:00 long"
+  expect ruling(
+    "{timed_opening}; 8:00 H1 2-; 0:00 H1 2-; period 2; 8:00 H1 2-; period 3; 4:00 H1 2-"
+  ) == "allowed"
+  expect ruling("{timed_opening}; 8:01 H1 2+") == "this period is only 8:00 long"
+  expect ruling("{timed_opening}; period 2; period 3; 4:01 H1 2+")
+    == "this period is only 4:00 long"
 }
 
 test "the clock doesn't run backward" {
-  expect timed_ruling("7:05 H1 2+; H1 2+; 7:05 H1 2+") == "allowed"
-  expect timed_ruling("7:05 H1 2+; H1 2+; 7:06 H1 2+") == "the clock was already down to 7:05"
+  expect ruling("{timed_opening}; 7:05 H1 2+; H1 2+; 7:05 H1 2+") == "allowed"
+  expect ruling("{timed_opening}; 7:05 H1 2+; H1 2+; 7:06 H1 2+")
+    == "the clock was already down to 7:05"
 }
 
 test "the clock doesn't run from a foul until its last free throw" {
@@ -178,56 +174,57 @@ test "the clock doesn't run from a foul until its last free throw" {
     "4:15 A tech 1; A1 foul 1; H1 tf+",
   )
   entry = each("H1 ft+", "H ftx", "H7 for H3", "A2 foul", "H tech 1")
-  expect timed_ruling("{held}; 4:15 {entry}") == "allowed"
-  expect timed_ruling("{held}; 4:14 {entry}")
+  expect ruling("{timed_opening}; {held}; 4:15 {entry}") == "allowed"
+  expect ruling("{timed_opening}; {held}; 4:14 {entry}")
     == "the clock is stopped at 4:15 until no free throw is owed"
 }
 
 test "the clock runs again once no free throw is owed" {
   over = each("4:15 A1 foul", "4:15 A1 foul 1+1; H1 ft-", "4:15 A1 foul 1; 4:15 H ftx")
-  expect timed_ruling("{over}; {each("4:14 H1 2+", "A1 foul 1; 4:14 H1 ft+")}") == "allowed"
+  expect ruling("{timed_opening}; {over}; {each("4:14 H1 2+", "A1 foul 1; 4:14 H1 ft+")}")
+    == "allowed"
 }
 
 test "a lineup change needs a time after a play or a foul that had none" {
   play = each("H1 2+", "H1 3-", "A1 reb", "H to", "A1 foul", "A1 foul 2", "A tech")
   change = each("H6 for H1", "five A1 A2 A3 A4 A5")
-  expect timed_ruling("6:00 H1 2-; {play}; {change}")
+  expect ruling("{timed_opening}; 6:00 H1 2-; {play}; {change}")
     == "this lineup change needs a time, as the clock may have run since 6:00"
-  expect timed_ruling("6:00 H1 2-; {play}; 5:00 {change}; H7 for H2") == "allowed"
-  expect timed_ruling("6:00 H1 2-; 5:00 {play}; {change}") == "allowed"
+  expect ruling("{timed_opening}; 6:00 H1 2-; {play}; 5:00 {change}; H7 for H2") == "allowed"
+  expect ruling("{timed_opening}; 6:00 H1 2-; 5:00 {play}; {change}") == "allowed"
 }
 
 test "a lineup change needs no time after free throws, or at the start of a period" {
   before = each("", "H1 2+; period 2", "6:00 A1 foul 2; H1 ft+; H ftx", "6:00 A tech 1; H1 tf-")
-  expect timed_ruling("{before}; H8 = Late Arrival; H8 for H1") == "allowed"
+  expect ruling("{timed_opening}; {before}; H8 = Late Arrival; H8 for H1") == "allowed"
 }
 
 test "a foul with no time leaves the time unknown, even while the clock is held" {
-  expect timed_ruling("5:32 A1 foul 2; A tech 1; H6 for H1")
+  expect ruling("{timed_opening}; 5:32 A1 foul 2; A tech 1; H6 for H1")
     == "this lineup change needs a time, as the clock may have run since 5:32"
 }
 
 test "an end follows the rules for times, and waits for the free throws" {
-  expect timed_ruling("H1 2+; 2:10 A1 foul 1; H1 ft+; 2:09 end") == "allowed"
-  expect timed_ruling("2:10 A1 foul 1; 2:10 end")
-    == "a free throw is still owed for the foul on line 18"
-  expect timed_ruling("2:10 H1 2+; 2:11 end") == "the clock was already down to 2:10"
-  expect ruling("2:10 end") == "a time needs a clock entry, before the first five"
+  expect ruling("{timed_opening}; H1 2+; 2:10 A1 foul 1; H1 ft+; 2:09 end") == "allowed"
+  expect ruling("{timed_opening}; 2:10 A1 foul 1; 2:10 end")
+    == "a free throw is still owed for the foul on line 20"
+  expect ruling("{timed_opening}; 2:10 H1 2+; 2:11 end") == "the clock was already down to 2:10"
+  expect ruling("{opening}; 2:10 end") == "a time needs a clock entry, before the first five"
 }
 
 test "no entry follows an end" {
   entry =
     each("H1 2+", "2:10 A tech", "H6 for H1", "period 2", "H = Hawks", "H8 = Late", "2:10 end")
-  expect timed_ruling("2:10 end; {entry}") == "the game has ended"
-  expect timed_ruling("2:10 end; ; # The lights failed.") == "allowed"
+  expect ruling("{timed_opening}; 2:10 end; {entry}") == "the game has ended"
+  expect ruling("{timed_opening}; 2:10 end; ; # The lights failed.") == "allowed"
 }
 
 test "the limit is set once, before any five, with or without a clock" {
   clock = "clock 4 8:00 4:00"
-  expect ruling_from(rosters(), each("limit 5", "limit 5; {clock}", "{clock}; limit 5"))
-    == "allowed"
-  expect ruling_from(rosters(), "limit 5; limit {each(5, 6)}") == "the limit is already set"
-  expect ruling_from(rosters(), "five {each("H1 H2 H3 H4 H5", "A1 A2 A3 A4 A5")}; limit 5")
+  rules = each("limit 5", "limit 5; {clock}", "{clock}; limit 5")
+  expect ruling("{rosters}; {rules}") == "allowed"
+  expect ruling("{rosters}; limit 5; limit {each(5, 6)}") == "the limit is already set"
+  expect ruling("{rosters}; five {each("H1 H2 H3 H4 H5", "A1 A2 A3 A4 A5")}; limit 5")
     == "the limit has to be set before any five"
 }
 
@@ -248,100 +245,101 @@ test "a player who has fouled out takes no more part, whether or not they've bee
     "A1 foul",
     "A1 foul 1+1",
   )
-  expect ruling_without_a1("{each("", "A6 for A1", "A6 for A1; period 2")}; {entry}")
+  expect ruling("{a1_out}; {each("", "A6 for A1", "A6 for A1; period 2")}; {entry}")
     == "A1 has fouled out"
 }
 
 test "fouling out is the reason given, whatever else is wrong with the entry" {
   entry = each("A2 foul 1; A1 2+", "A1 reb", "A1 ft+", "five A9 A1 A2 A3 A4", "5:00 A1 to")
-  expect ruling_without_a1(entry) == "A1 has fouled out"
+  expect ruling("{a1_out}; {entry}") == "A1 has fouled out"
 }
 
 test "a player who has fouled out can be replaced, or given a technical" {
   change = each("A6 for A1", "five A2 A3 A4 A5 A6")
-  expect ruling_without_a1("A1 tech; {change}; A1 tech 1; H1 tf+; A6 2+") == "allowed"
+  expect ruling("{a1_out}; A1 tech; {change}; A1 tech 1; H1 tf+; A6 2+") == "allowed"
 }
 
 test "the opponent with the same number plays on" {
-  expect ruling_without_a1("A6 for A1; H1 2+; H2 2+ H1; A2 2- H1; H1 reb; A to H1; H1 foul")
+  expect ruling("{a1_out}; A6 for A1; H1 2+; H2 2+ H1; A2 2- H1; H1 reb; A to H1; H1 foul")
     == "allowed"
 }
 
 test "nobody makes a basket until a player who has fouled out is replaced" {
   basket = each("H1 2+", "A4 3+ A3")
-  expect ruling_without_a1("{each("", "A6 for A2", "period 2")}; {basket}")
+  expect ruling("{a1_out}; {each("", "A6 for A2", "period 2")}; {basket}")
     == "A1 has fouled out, and has to be replaced before play goes on"
-  expect ruling_without_a1("H2 foul; H2 foul; A6 for A1; {basket}")
+  expect ruling("{a1_out}; H2 foul; H2 foul; A6 for A1; {basket}")
     == "H2 has fouled out, and has to be replaced before play goes on"
 }
 
 test "free throws, changes, a period and the same period's fouls needn't wait for the replacement" {
   plays = "A3 foul 1; H1 ft+; A tech 1; H1 tf+; H6 for H5"
-  expect ruling_without_a1("{plays}; period 2") == "allowed"
-  expect timed_ruling_with_limit("5:00 A1 foul; {plays.replace("H6", "5:00 H6")}; 5:00 end")
+  expect ruling("{a1_out}; {plays}; period 2") == "allowed"
+  expect ruling("{a1_nearly_out}; 5:00 A1 foul; {plays.replace("H6", "5:00 H6")}; 5:00 end")
     == "allowed"
 }
 
 test "the clock doesn't run on from the foul until the player is replaced" {
   out = each("5:00 A1 foul", "A1 foul; H1 foul; 5:00 H2 tech", "A1 foul 1; 5:00 H1 ft+")
-  expect timed_ruling_with_limit(
-    "{out}; {each("4:59 A6 for A1", "4:59 H to", "4:59 end", "period 2")}"
+  expect ruling(
+    "{a1_nearly_out}; {out}; {each("4:59 A6 for A1", "4:59 H to", "4:59 end", "period 2")}"
   ) == "A1 has fouled out, and has to be replaced at 5:00"
-  expect timed_ruling_with_limit("{out}; {each("", "5:00")} A6 for A1; 4:59 H1 2+") == "allowed"
+  expect ruling("{a1_nearly_out}; {out}; {each("", "5:00")} A6 for A1; 4:59 H1 2+") == "allowed"
 }
 
 test "a player who fouls out at 0:00 is replaced by the start of the next period" {
   out = "{each("0:00 A1 foul", "A1 foul")}; period 2"
-  expect timed_ruling_with_limit("{out}; {each("", "8:00")} A6 for A1; 7:59 H1 2+") == "allowed"
-  expect timed_ruling_with_limit("{out}; {each("7:59 A6 for A1", "period 3")}")
+  expect ruling("{a1_nearly_out}; {out}; {each("", "8:00")} A6 for A1; 7:59 H1 2+") == "allowed"
+  expect ruling("{a1_nearly_out}; {out}; {each("7:59 A6 for A1", "period 3")}")
     == "A1 has fouled out, and has to be replaced at 8:00"
 }
 
 test "a later foul with no time doesn't let the clock run on from an earlier one" {
-  expect timed_ruling_with_limit("5:00 A1 foul; H1 foul; H1 foul; 4:00 H6 for H1")
+  expect ruling("{a1_nearly_out}; 5:00 A1 foul; H1 foul; H1 foul; 4:00 H6 for H1")
     == "A1 has fouled out, and has to be replaced at 5:00"
 }
 
 test "a teammate takes over the free throws of a player who has fouled out once they're replaced" {
   out = "H1 foul; A1 foul 2; H1 ft+; H1 foul"
-  expect ruling_from(with_limit(opening()), "{out}; H6 for H1; H2 ft+") == "allowed"
-  expect ruling_from(with_limit(opening()), "{out}; H2 ft+")
+  expect ruling("limit 2; {opening}; {out}; H6 for H1; H2 ft+") == "allowed"
+  expect ruling("limit 2; {opening}; {out}; H2 ft+")
     == "H1 is shooting these free throws, and is still on court"
 }
 
 test "play waits for the replacement, for both teams and with or without a clock" {
-  start = with_limit(each(opening(), timed_opening()))
+  start = "limit 2; {each(opening, timed_opening)}"
   out = each("A1", "H1")
   missed = "{out} foul; A2 foul 1; {out} foul; H2 ft-"
   play = each("_3 2+", "_3 2-", "_3 3+", "_3 3-", "_3 reb", "_ reb", "_3 to", "_ to")
-  expect ruling_from(start, "{missed}; {play.replace("_", each("H", "A"))}")
+  expect ruling("{start}; {missed}; {play.replace("_", each("H", "A"))}")
     == "{out} has fouled out, and has to be replaced before play goes on"
 }
 
 test "a foul waits for the replacement only in a later period than the foul-out" {
-  start = with_limit(each(opening(), timed_opening()))
+  start = "limit 2; {each(opening, timed_opening)}"
   foul = each("H3 foul", "A3 foul 2", "A3 foul 1+1", "H tech", "A tech 2", "A1 tech", "H7 tech 1")
   (before, next) = each(("", "period 2"), ("period 2", "period 3"))
   out = "{before}; A1 foul; A1 foul"
-  expect ruling_from(start, "{out}; {foul}") == "allowed"
-  expect ruling_from(start, "{out}; {next}; A6 for A1; H1 foul; H1 foul; {foul}") == "allowed"
-  expect ruling_from(start, "{out}; {next}; {foul}")
+  expect ruling("{start}; {out}; {foul}") == "allowed"
+  expect ruling("{start}; {out}; {next}; A6 for A1; H1 foul; H1 foul; {foul}") == "allowed"
+  expect ruling("{start}; {out}; {next}; {foul}")
     == "A1 has fouled out, and has to be replaced before this period's fouls"
 }
 
 test "the missing replacement is the reason given, even if the play is wrong in itself" {
-  expect ruling_without_a1(each("A2 foul 1; H1 2-", "H1 reb", "H6 to", "H9 3+"))
+  entry = each("A2 foul 1; H1 2-", "H1 reb", "H6 to", "H9 3+")
+  expect ruling("{a1_out}; {entry}")
     == "A1 has fouled out, and has to be replaced before play goes on"
 }
 
 test "a foul-out with no time is at the time that free throws hold the clock at" {
   held = each("5:00 A tech 1", "A tech 2; 5:00 H1 tf+", "A tech 1; 5:00 H6 for H5")
   out = "{held}; {each("A1 foul; H1 tf+", "A1 foul 1; H tfx; H1 ft+")}"
-  expect timed_ruling_with_limit("{out}; {each("4:59 A6 for A1", "4:59 end", "period 2")}")
+  expect ruling("{a1_nearly_out}; {out}; {each("4:59 A6 for A1", "4:59 end", "period 2")}")
     == "A1 has fouled out, and has to be replaced at 5:00"
-  expect timed_ruling_with_limit("{out}; A6 for A1")
+  expect ruling("{a1_nearly_out}; {out}; A6 for A1")
     == "this lineup change needs a time, as the clock may have run since 5:00"
-  expect timed_ruling_with_limit("{out}; 5:00 A6 for A1; 4:59 H1 2+") == "allowed"
+  expect ruling("{a1_nearly_out}; {out}; 5:00 A6 for A1; 4:59 H1 2+") == "allowed"
 }
 
 fn in_doubt_at(time: Str) -> Text {
@@ -351,21 +349,23 @@ fn in_doubt_at(time: Str) -> Text {
 
 test "a period can't come right after a change with no time, while the clock is above 0:00" {
   change = each("H6 for H1", "five A3 A4 A5 A6 A7", "five A1 A2 A3 A4 A5")
-  expect timed_ruling("{change}; period 2") == in_doubt_at("8:00")
-  expect timed_ruling("0:01 H7 for H2; {change}; ; # Break.; period 2") == in_doubt_at("0:01")
-  expect timed_ruling("period 2; period 3; {change}; period 4") == in_doubt_at("4:00")
-  expect timed_ruling("0:00 H2 2+; {change}; period 2") == "allowed"
-  expect timed_ruling("3:00 {change}; period 2") == "allowed"
-  expect timed_ruling("{change}; {each("H2 2-", "H8 = Late", "8:00 H7 for H2")}; period 2")
-    == "allowed"
-  expect ruling("{change}; period 2") == "allowed"
+  expect ruling("{timed_opening}; {change}; period 2") == in_doubt_at("8:00")
+  expect ruling("{timed_opening}; 0:01 H7 for H2; {change}; ; # Break.; period 2")
+    == in_doubt_at("0:01")
+  expect ruling("{timed_opening}; period 2; period 3; {change}; period 4") == in_doubt_at("4:00")
+  expect ruling("{timed_opening}; 0:00 H2 2+; {change}; period 2") == "allowed"
+  expect ruling("{timed_opening}; 3:00 {change}; period 2") == "allowed"
+  expect ruling(
+    "{timed_opening}; {change}; {each("H2 2-", "H8 = Late", "8:00 H7 for H2")}; period 2"
+  ) == "allowed"
+  expect ruling("{opening}; {change}; period 2") == "allowed"
 }
 
 test "a period may come right after a first five, or the replacement of a fouled-out player" {
-  expect timed_ruling("period 2") == "allowed"
+  expect ruling("{timed_opening}; period 2") == "allowed"
   replacement = each("A6 for A1", "five A2 A3 A4 A5 A6", "five A3 A4 A5 A6 A7")
   other = each("H6 for H1", "five A2 A3 A4 A5 A7")
-  expect timed_ruling_with_limit("5:00 A1 foul; H7 for H2; {replacement}; period 2") == "allowed"
-  expect timed_ruling_with_limit("5:00 A1 foul; {replacement}; {other}; period 2")
+  expect ruling("{a1_nearly_out}; 5:00 A1 foul; H7 for H2; {replacement}; period 2") == "allowed"
+  expect ruling("{a1_nearly_out}; 5:00 A1 foul; {replacement}; {other}; period 2")
     == in_doubt_at("5:00")
 }
