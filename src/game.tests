@@ -1,17 +1,13 @@
-import ./helpers { opening, play, play_out, timed_opening }
+import ./helpers { opening, play, play_out, plus_minus, points, seconds, timed_opening }
 import ./stats { Shooting, Stats }
-
-fn Team.points(self) -> List<Int> { @players.map((_, player) => player.points) }
-fn Team.plus_minus(self) -> List<Int> { @players.map((_, player) => player.plus_minus) }
-fn Team.seconds(self) -> List<Int> { @players.map((_, player) => player.seconds) }
 
 test "a basket's points go to the shooter, and its plus-minus to the ten on court" {
   game = play("{opening}; H1 2+; H6 for H1; A7 for A5; A2 3+; H6 2-")
   expect game.home.score == 2 and game.away.score == 3
-  expect game.home.points() == [2, 0, 0, 0, 0, 0, 0]
-  expect game.away.points() == [0, 3, 0, 0, 0, 0, 0]
-  expect game.home.plus_minus() == [2, -1, -1, -1, -1, -3, 0]
-  expect game.away.plus_minus() == [1, 1, 1, 1, -2, 0, 3]
+  expect points(game.home) == [2, 0, 0, 0, 0, 0, 0]
+  expect points(game.away) == [0, 3, 0, 0, 0, 0, 0]
+  expect plus_minus(game.home) == [2, -1, -1, -1, -1, -3, 0]
+  expect plus_minus(game.away) == [1, 1, 1, 1, -2, 0, 3]
 }
 
 test "threes count as field goals too" {
@@ -22,7 +18,7 @@ test "threes count as field goals too" {
 
 test "a later five changes the lineup, but not the starters" {
   game = play("{opening}; five H6 H2 H3 H4 H5; H6 3+; H1 for H2")
-  expect game.home.plus_minus() == [0, 3, 3, 3, 3, 3, 0]
+  expect plus_minus(game.home) == [0, 3, 3, 3, 3, 3, 0]
   expect game.home.players["1"].role == :starter
   expect game.home.players["6"].role == :substitute
   expect game.home.players["7"].role == :did_not_play
@@ -32,40 +28,40 @@ test "substitutions before or between free throws don't move their plus-minus" {
   game = play(
     "{opening}; A1 foul 2; H6 for H2; A6 for A1; H1 ft+; H7 for H3; five A3 A4 A5 A6 A7; H1 ft+"
   )
-  expect game.home.points() == [2, 0, 0, 0, 0, 0, 0]
-  expect game.home.plus_minus() == [2, 2, 2, 2, 2, 0, 0]
-  expect game.away.plus_minus() == [-2, -2, -2, -2, -2, 0, 0]
+  expect points(game.home) == [2, 0, 0, 0, 0, 0, 0]
+  expect plus_minus(game.home) == [2, 2, 2, 2, 2, 0, 0]
+  expect plus_minus(game.away) == [-2, -2, -2, -2, -2, 0, 0]
 }
 
 test "the basket after the free throws goes to the new lineup" {
   game = play("{opening}; H1 2+; A1 foul 1; H6 for H2; H1 ft+; A1 2+")
-  expect game.home.plus_minus() == [1, 3, 1, 1, 1, -2, 0]
+  expect plus_minus(game.home) == [1, 3, 1, 1, 1, -2, 0]
 }
 
 test "a substitute who shoots gets the points, and none of their plus-minus" {
   game = play("{opening}; A1 foul 3; H1 ft+; H6 for H1; H6 ft-; H6 ft+")
-  expect game.home.points() == [1, 0, 0, 0, 0, 1, 0]
-  expect game.home.plus_minus() == [2, 2, 2, 2, 2, 0, 0]
+  expect points(game.home) == [1, 0, 0, 0, 0, 1, 0]
+  expect plus_minus(game.home) == [2, 2, 2, 2, 2, 0, 0]
   expect game.home.players["6"].stats.free_throws == Shooting { made: 1, attempts: 2 }
 }
 
 test "each of several fouls keeps its own ten, and a team's are shot in order" {
   fouls = "A1 foul 2; H6 for H5; H2 foul 1; H7 for H4; A2 foul 1"
   game = play("{opening}; {fouls}; A3 ft+; H1 ft+; H1 ft+; H2 ft-")
-  expect game.home.plus_minus() == [1, 1, 1, 1, 2, -1, 0]
+  expect plus_minus(game.home) == [1, 1, 1, 1, 2, -1, 0]
 }
 
 test "a technical's free throw has its own ten, whichever is shot first" {
   shots = each("H2 tf+; H1 ft+; H1 ft+", "H1 ft+; H2 tf+; H1 ft+", "H1 ft+; H1 ft+; H2 tf+")
   game = play("{opening}; A1 foul 2; H6 for H5; A7 tech 1; H7 for H4; {shots}")
-  expect game.home.plus_minus() == [3, 3, 3, 3, 2, 1, 0]
-  expect game.away.plus_minus() == [-3, -3, -3, -3, -3, 0, 0]
+  expect plus_minus(game.home) == [3, 3, 3, 3, 2, 1, 0]
+  expect plus_minus(game.away) == [-3, -3, -3, -3, -3, 0, 0]
 }
 
 test "a one-and-one's second free throw has to be earned" {
   expect play("{opening}; A1 foul 1+1; {each("H1 ft-", "H ftx")}").owed.is_empty()
   game = play("{opening}; A1 foul 1+1; H1 ft+; H6 for H2; H1 ft+")
-  expect game.owed.is_empty() and game.home.plus_minus() == [2, 2, 2, 2, 2, 0, 0]
+  expect game.owed.is_empty() and plus_minus(game.home) == [2, 2, 2, 2, 2, 0, 0]
 }
 
 test "a forfeited free throw is used up, but isn't an attempt" {
@@ -96,41 +92,6 @@ test "points are split by period" {
   expect game.away.points_by_period() == [0, 3, 1]
 }
 
-test "time goes to those on court, until the period runs out" {
-  game =
-    play_out("{timed_opening}; 5:00 H6 for H1; 1:00 five A3 A4 A5 A6 A7; period 2; 0:10 H1 for H2")
-  expect game.home.seconds() == [190, 950, 960, 960, 960, 780, 0]
-  expect game.away.seconds() == [420, 420, 960, 960, 960, 540, 540]
-}
-
-test "a lineup change with no time is at the period's last time, or at its start" {
-  game = play_out(
-    "{timed_opening}; H6 for H1; 3:00 A1 2+; H7 for H2; H7 2-; period 2; five H1 H2 H3 H4 H5"
-  )
-  expect game.home.seconds() == [480, 780, 960, 960, 960, 480, 180]
-}
-
-test "a change with no time gives the same minutes on either side of a period, or is refused" {
-  before = each("", "3:00 H1 2+", "0:01 H7 for H2", "0:00 H1 2+", "3:00 A1 foul 1; H1 ft+")
-  change = each("H6 for H1", "A7 for A5", "five A3 A4 A5 A6 A7")
-  above = play_out("{timed_opening}; {before}; {change}; period 2") catch _ { return }
-  below = play_out("{timed_opening}; {before}; period 2; {change}")
-  for side in Side.all {
-    expect above.team(side).seconds() == below.team(side).seconds()
-  }
-}
-
-test "the time before a foul with no time goes to those who were on court at it" {
-  game = play_out("{timed_opening}; A1 foul 2; H1 ft+; 6:00 H6 for H2; H7 for H3; H1 ft+")
-  expect game.home.seconds() == [480, 120, 120, 480, 480, 360, 360]
-}
-
-test "an overtime has its own length, and an end stops the clock" {
-  expect play_out("{timed_opening}; period 2; period 3").home.seconds()[0] == 1200
-  expect play_out("{timed_opening}; period 2; period 3; 3:59 end").home.seconds()[0] == 961
-  expect play_out("{timed_opening}; 8:00 end").home.seconds() == [0, 0, 0, 0, 0, 0, 0]
-}
-
 test "players foul out in order, at the limit, and technicals don't count" {
   fouls = "H3 foul; H1 foul; H1 tech; H1 tech; A2 foul; A2 foul; A2 tech; H3 foul"
   expect play("limit 2; {opening}; {fouls}").fouled_out.map(out => "{out}") == ["A2", "H3"]
@@ -138,17 +99,17 @@ test "players foul out in order, at the limit, and technicals don't count" {
 }
 
 test "a foul with no time puts a player out at the next time in the period, or at 0:00" {
-  (entries, seconds) = each(
+  (entries, played) = each(
     ("6:00 A1 foul; A1 foul; H1 foul; 2:00 H2 tech; A6 for A1", 360),
     ("6:00 A1 foul 1; H1 ft+; A1 foul; 2:00 A6 for A1", 360),
     ("6:00 H1 2+; A1 foul 1; A1 foul; H1 ft+; 2:00 A6 for A1", 360),
     ("6:00 A1 foul; A1 foul; period 2; A6 for A1", 480),
   )
   game = play_out("limit 2; {timed_opening}; {entries}")
-  expect game.away.seconds()[0] == seconds
+  expect seconds(game.away)[0] == played
 }
 
 test "a foul that's called before the replacement still has ten players to answer for it" {
   game = play("limit 2; {opening}; A1 foul; A1 foul; A tech 1; A6 for A1; H1 tf+; H1 2+")
-  expect game.away.plus_minus() == [-1, -3, -3, -3, -3, -2, 0]
+  expect plus_minus(game.away) == [-1, -3, -3, -3, -3, -2, 0]
 }

@@ -4,6 +4,7 @@ import server/scenarios { CommandResult, run_command }
 import ./game { Game }
 import ./main { with_tool }
 import ./shorthand
+import ./team { Team }
 
 const home_players = "H1 = Ada; H2 = Bea; H3 = Cy; H4 = Di; H5 = Eve; H6 = Flo; H7 = Gia"
 const away_players = "A1 = Ivy; A2 = Jo; A3 = Kit; A4 = Lu; A5 = Mo; A6 = Nan; A7 = Oda"
@@ -41,6 +42,11 @@ pub fn play_out(sheet: Str) -> Game {
   game.finish()
   game
 }
+
+// Each of these has a figure for every player, in the roster's order.
+pub fn points(team: Team) -> List<Int> { team.players.map((_, player) => player.points) }
+pub fn plus_minus(team: Team) -> List<Int> { team.players.map((_, player) => player.plus_minus) }
+pub fn seconds(team: Team) -> List<Int> { team.players.map((_, player) => player.seconds) }
 
 // Returns the referee's reason for refusing an entry of the sheet, or "allowed".
 pub fn ruling(sheet: Str) -> Text {

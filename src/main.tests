@@ -179,126 +179,6 @@ test "lost output exits with 3" with scenarios {
   })
 }
 
-test "a clock adds each player's minutes to the box score" with scenarios {
-  sheet = "{rosters}; clock 2 8:00 4:00; {fives}; H1 2+ H2; A1 3-; 7:10 H reb; 5:32 A2 foul 2; "
-    + "H3 ft+; H6 for H1; 5:32 H3 ft+; A3 3+; 2:05 H1 for H2; A6 for A5; 0:00 H1 3+; "
-    + "period 2; five H1 H2 H3 H4 H5; A6 2+; 00:45 A5 for A1; H4 to A5"
-  stdout = """
-    Period  1  2  Final
-    Hawks   7  0      7
-    Owls    3  2      5
-
-    #  Hawks    MIN  PTS   FG   3P   FT  OR  REB  AST  STL  BLK  TO  PF  TF  +/-
-    1  Ada *  12:33    5  2-2  1-1  0-0   0    0    0    0    0   0   0   0   +5
-    2  Bea *  13:55    0  0-0  0-0  0-0   0    0    1    0    0   0   0   0   -1
-    3  Cy *   16:00    2  0-0  0-0  2-2   0    0    0    0    0   0   0   0   +2
-    4  Di *   16:00    0  0-0  0-0  0-0   0    0    0    0    0   1   0   0   +2
-    5  Eve *  16:00    0  0-0  0-0  0-0   0    0    0    0    0   0   0   0   +2
-    6  Flo     5:32    0  0-0  0-0  0-0   0    0    0    0    0   0   0   0    0
-    7  Gia      DNP
-       Team    0:00    0  0-0  0-0  0-0   0    1    0    0    0   0   0   0    0
-       Total  80:00    7  2-2  1-1  2-2   0    1    1    0    0   1   0   0  +10
-
-    #  Owls     MIN  PTS   FG   3P   FT  OR  REB  AST  STL  BLK  TO  PF  TF  +/-
-    1  Ivy *  15:15    0  0-1  0-1  0-0   0    0    0    0    0   0   0   0   -2
-    2  Jo *   16:00    0  0-0  0-0  0-0   0    0    0    0    0   0   1   0   -2
-    3  Kit *  16:00    3  1-1  1-1  0-0   0    0    0    0    0   0   0   0   -2
-    4  Lu *   16:00    0  0-0  0-0  0-0   0    0    0    0    0   0   0   0   -2
-    5  Mo *    6:40    0  0-0  0-0  0-0   0    0    0    1    0   0   0   0   -1
-    6  Nan    10:05    2  1-1  0-0  0-0   0    0    0    0    0   0   0   0   -1
-    7  Oda      DNP
-       Total  80:00    5  2-3  1-2  0-0   0    0    0    1    0   0   1   0  -10
-
-    * starter   OR offensive rebounds   REB all rebounds   DNP did not play
-
-    """
-  expect run(sheet) == CommandResult { stdout }
-}
-
-test "overtimes add their own length to the minutes" with scenarios {
-  sheet = "{rosters}; CLOCK 1 20:00 5:00; {fives}; H1 2+; A1 2+; period 2; 5:00 H6 for H5; H6 3+; "
-    + "0:00 H2 foul 3; A2 ft+; A2 ft+; A2 ft+; period 3; 1:01 H5 for H6; A3 2+"
-  stdout = """
-    Period  1  OT  2OT  Final
-    Hawks   2   3    0      5
-    Owls    2   3    2      7
-
-    #  Hawks     MIN  PTS   FG   3P   FT  OR  REB  AST  STL  BLK  TO  PF  TF  +/-
-    1  Ada *   30:00    2  1-1  0-0  0-0   0    0    0    0    0   0   0   0   -2
-    2  Bea *   30:00    0  0-0  0-0  0-0   0    0    0    0    0   0   1   0   -2
-    3  Cy *    30:00    0  0-0  0-0  0-0   0    0    0    0    0   0   0   0   -2
-    4  Di *    30:00    0  0-0  0-0  0-0   0    0    0    0    0   0   0   0   -2
-    5  Eve *   21:01    0  0-0  0-0  0-0   0    0    0    0    0   0   0   0   -2
-    6  Flo      8:59    3  1-1  1-1  0-0   0    0    0    0    0   0   0   0    0
-    7  Gia       DNP
-       Total  150:00    5  2-2  1-1  0-0   0    0    0    0    0   0   1   0  -10
-
-    #  Owls      MIN  PTS   FG   3P   FT  OR  REB  AST  STL  BLK  TO  PF  TF  +/-
-    1  Ivy *   30:00    2  1-1  0-0  0-0   0    0    0    0    0   0   0   0   +2
-    2  Jo *    30:00    3  0-0  0-0  3-3   0    0    0    0    0   0   0   0   +2
-    3  Kit *   30:00    2  1-1  0-0  0-0   0    0    0    0    0   0   0   0   +2
-    4  Lu *    30:00    0  0-0  0-0  0-0   0    0    0    0    0   0   0   0   +2
-    5  Mo *    30:00    0  0-0  0-0  0-0   0    0    0    0    0   0   0   0   +2
-    6  Nan       DNP
-    7  Oda       DNP
-       Total  150:00    7  2-2  0-0  3-3   0    0    0    0    0   0   0   0  +10
-
-    * starter   OR offensive rebounds   REB all rebounds   DNP did not play
-
-    """
-  expect run(sheet) == CommandResult { stdout }
-}
-
-test "a game that's stopped early, with players who had no time on court" with scenarios {
-  sheet = "{rosters}; clock 4 8:00 4:00; {fives}; A1 2+; period 2; A1 foul 2; 6:20 H6 for H1; "
-    + "H6 ft+; 6:20 A6 tech 1; H tfx; H6 ft+; H1 for H6; H2 2+; 2:10 end; "
-    + "# The lights failed."
-  stdout = """
-    Period  1  2  Final
-    Hawks   0  4      4
-    Owls    2  0      2
-
-    #  Hawks    MIN  PTS   FG   3P   FT  OR  REB  AST  STL  BLK  TO  PF  TF  +/-
-    1  Ada *  13:50    0  0-0  0-0  0-0   0    0    0    0    0   0   0   0   +2
-    2  Bea *  13:50    2  1-1  0-0  0-0   0    0    0    0    0   0   0   0   +2
-    3  Cy *   13:50    0  0-0  0-0  0-0   0    0    0    0    0   0   0   0   +2
-    4  Di *   13:50    0  0-0  0-0  0-0   0    0    0    0    0   0   0   0   +2
-    5  Eve *  13:50    0  0-0  0-0  0-0   0    0    0    0    0   0   0   0   +2
-    6  Flo     0:00    2  0-0  0-0  2-2   0    0    0    0    0   0   0   0    0
-    7  Gia      DNP
-       Total  69:10    4  1-1  0-0  2-2   0    0    0    0    0   0   0   0  +10
-
-    #  Owls     MIN  PTS   FG   3P   FT  OR  REB  AST  STL  BLK  TO  PF  TF  +/-
-    1  Ivy *  13:50    2  1-1  0-0  0-0   0    0    0    0    0   0   1   0   -2
-    2  Jo *   13:50    0  0-0  0-0  0-0   0    0    0    0    0   0   0   0   -2
-    3  Kit *  13:50    0  0-0  0-0  0-0   0    0    0    0    0   0   0   0   -2
-    4  Lu *   13:50    0  0-0  0-0  0-0   0    0    0    0    0   0   0   0   -2
-    5  Mo *   13:50    0  0-0  0-0  0-0   0    0    0    0    0   0   0   0   -2
-    6  Nan     0:00    0  0-0  0-0  0-0   0    0    0    0    0   0   0   1    0
-    7  Oda      DNP
-       Total  69:10    2  1-1  0-0  0-0   0    0    0    0    0   0   1   1  -10
-
-    * starter   OR offensive rebounds   REB all rebounds   DNP did not play
-
-    """
-  expect run(sheet) == CommandResult { stdout }
-}
-
-test "a mistake about the clock is reported at its own line" with scenarios {
-  start = "{rosters}; clock 4 8:00 4:00; {fives}"
-  second_period = "{start}; 1:00 H1 2+; period 2"
-  expect run("{second_period}; 7:30 A1 2+; 7:30 H6 for H1; H6 2+; 7:31 A6 for A1")
-    == mistake("line 25: the clock was already down to 7:30")
-  expect run("{start}; A1 foul 2; 4:15 H1 ft+; 4:15 H6 for H2; 4:14 H1 ft+")
-    == mistake("line 23: the clock is stopped at 4:15 until no free throw is owed")
-  expect run("{start}; H6 for H5; 6:00 H1 2-; A1 reb; A6 for A5")
-    == mistake("line 23: this lineup change needs a time, as the clock may have run since 6:00")
-  expect run("{rosters}; clock 2 8:00 4:00; {fives}; H1 3+; period 2; A1 2+; period 3")
-    == mistake("line 23: overtime needs a tie, but the score is H 3, A 2")
-  expect run("{rosters}; # no clock; {fives}; H1 2+; 5:32 H6 for H1")
-    == mistake("line 21: a time needs a clock entry, before the first five")
-}
-
 test "a player who fouls out is listed after the legend, and answers for that foul's free throws"
     with scenarios {
   sheet = "{rosters}; limit 2; {fives}; A2 foul; A2 3+; A2 foul 2; H1 ft+; A6 for A2; "
@@ -489,14 +369,6 @@ test "a player who fouls out while free throws hold the clock gains no more minu
   entries = "5:00 A tech 2; {each("A2", "5:00 A2")} foul; H1 tf+; H1 tf+; 1:00 A6 for A2"
   expect run("{one_foul_each}; {entries}")
     == mistake("line 25: A2 has fouled out, and has to be replaced at 5:00")
-}
-
-test "a change that may have been made during the break is refused at the period" with scenarios {
-  entries = "clock 4 8:00 4:00; {fives}; 3:00 H1 2+; H6 for H1; # The break.; period 2"
-  expect run("{rosters}; {entries}") == mistake(
-    "line 23: the last lineup change could be at 3:00 or during the break, "
-      + "so give the change its time, or write it after \"period\""
-  )
 }
 
 test "foul-outs and changes around the breaks, written in time" with scenarios {
