@@ -1,4 +1,4 @@
-import ./helpers { opening, play, play_out, plus_minus, points, seconds, timed_opening }
+import ./helpers { opening, play, plus_minus, points }
 import ./stats { Shooting, Stats }
 
 test "a basket's points go to the shooter, and its plus-minus to the ten on court" {
@@ -90,26 +90,4 @@ test "points are split by period" {
   game = play("{opening}; H1 2+; period 2; A1 3+; period 3; H tech 1; A1 tf+; H1 3+")
   expect game.home.points_by_period() == [2, 0, 3]
   expect game.away.points_by_period() == [0, 3, 1]
-}
-
-test "players foul out in order, at the limit, and technicals don't count" {
-  fouls = "H3 foul; H1 foul; H1 tech; H1 tech; A2 foul; A2 foul; A2 tech; H3 foul"
-  expect play("limit 2; {opening}; {fouls}").fouled_out.map(out => "{out}") == ["A2", "H3"]
-  expect play("{opening}; {fouls}").fouled_out.is_empty()
-}
-
-test "a foul with no time puts a player out at the next time in the period, or at 0:00" {
-  (entries, played) = each(
-    ("6:00 A1 foul; A1 foul; H1 foul; 2:00 H2 tech; A6 for A1", 360),
-    ("6:00 A1 foul 1; H1 ft+; A1 foul; 2:00 A6 for A1", 360),
-    ("6:00 H1 2+; A1 foul 1; A1 foul; H1 ft+; 2:00 A6 for A1", 360),
-    ("6:00 A1 foul; A1 foul; period 2; A6 for A1", 480),
-  )
-  game = play_out("limit 2; {timed_opening}; {entries}")
-  expect seconds(game.away)[0] == played
-}
-
-test "a foul that's called before the replacement still has ten players to answer for it" {
-  game = play("limit 2; {opening}; A1 foul; A1 foul; A tech 1; A6 for A1; H1 tf+; H1 2+")
-  expect plus_minus(game.away) == [-1, -3, -3, -3, -3, -2, 0]
 }

@@ -23,6 +23,9 @@ pub const timed_opening = "clock 2 8:00 4:00; {opening}"
 // The teams have no names.
 pub const unnamed_opening = "{home_players}; {away_players}; {fives}"
 
+// A1 has fouled out, and is still in the lineup. There's no clock.
+pub const a1_out = "limit 2; {opening}; A1 foul; A1 foul"
+
 fn to_file(sheet: Str) -> Text { sheet.replace("; ", "\n") }
 
 // Returns the game after the sheet's last entry, or fails as the referee does.

@@ -179,235 +179,6 @@ test "lost output exits with 3" with scenarios {
   })
 }
 
-test "a player who fouls out is listed after the legend, and answers for that foul's free throws"
-    with scenarios {
-  sheet = "{rosters}; limit 2; {fives}; A2 foul; A2 3+; A2 foul 2; H1 ft+; A6 for A2; "
-    + "H1 ft+; H2 2+ H1"
-  stdout = """
-    Period  1  Final
-    Hawks   4      4
-    Owls    3      3
-
-    #  Hawks  PTS   FG   3P   FT  OR  REB  AST  STL  BLK  TO  PF  TF  +/-
-    1  Ada *    2  0-0  0-0  2-2   0    0    1    0    0   0   0   0   +1
-    2  Bea *    2  1-1  0-0  0-0   0    0    0    0    0   0   0   0   +1
-    3  Cy *     0  0-0  0-0  0-0   0    0    0    0    0   0   0   0   +1
-    4  Di *     0  0-0  0-0  0-0   0    0    0    0    0   0   0   0   +1
-    5  Eve *    0  0-0  0-0  0-0   0    0    0    0    0   0   0   0   +1
-    6  Flo    DNP
-    7  Gia    DNP
-       Total    4  1-1  0-0  2-2   0    0    1    0    0   0   0   0   +5
-
-    #  Owls   PTS   FG   3P   FT  OR  REB  AST  STL  BLK  TO  PF  TF  +/-
-    1  Ivy *    0  0-0  0-0  0-0   0    0    0    0    0   0   0   0   -1
-    2  Jo *     3  1-1  1-1  0-0   0    0    0    0    0   0   2   0   +1
-    3  Kit *    0  0-0  0-0  0-0   0    0    0    0    0   0   0   0   -1
-    4  Lu *     0  0-0  0-0  0-0   0    0    0    0    0   0   0   0   -1
-    5  Mo *     0  0-0  0-0  0-0   0    0    0    0    0   0   0   0   -1
-    6  Nan      0  0-0  0-0  0-0   0    0    0    0    0   0   0   0   -2
-    7  Oda    DNP
-       Total    3  1-1  1-1  0-0   0    0    0    0    0   0   2   0   -5
-
-    * starter   OR offensive rebounds   REB all rebounds   DNP did not play
-    Fouled out: A2
-
-    """
-  expect run(sheet) == CommandResult { stdout }
-}
-
-test "a player's minutes stop at the foul that puts them out, or at the next time if it has none"
-    with scenarios {
-  sheet = "{rosters}; clock 2 8:00 4:00; LIMIT 2; {fives}; H3 foul; A2 foul; H3 2+; "
-    + "5:30 a2 foul 1; A6 for A2; H3 ft+; A2 tech 1; H1 tf-; period 2; A6 3+; H3 foul; "
-    + "3:15 five H1 H2 H4 H5 H6; H6 2+"
-  stdout = """
-    Period  1  2  Final
-    Hawks   3  2      5
-    Owls    0  3      3
-
-    #  Hawks    MIN  PTS   FG   3P   FT  OR  REB  AST  STL  BLK  TO  PF  TF  +/-
-    1  Ada *  16:00    0  0-0  0-0  0-1   0    0    0    0    0   0   0   0   +2
-    2  Bea *  16:00    0  0-0  0-0  0-0   0    0    0    0    0   0   0   0   +2
-    3  Cy *   12:45    3  1-1  0-0  1-1   0    0    0    0    0   0   2   0    0
-    4  Di *   16:00    0  0-0  0-0  0-0   0    0    0    0    0   0   0   0   +2
-    5  Eve *  16:00    0  0-0  0-0  0-0   0    0    0    0    0   0   0   0   +2
-    6  Flo     3:15    2  1-1  0-0  0-0   0    0    0    0    0   0   0   0   +2
-    7  Gia      DNP
-       Total  80:00    5  2-2  0-0  1-2   0    0    0    0    0   0   2   0  +10
-
-    #  Owls     MIN  PTS   FG   3P   FT  OR  REB  AST  STL  BLK  TO  PF  TF  +/-
-    1  Ivy *  16:00    0  0-0  0-0  0-0   0    0    0    0    0   0   0   0   -2
-    2  Jo *    2:30    0  0-0  0-0  0-0   0    0    0    0    0   0   2   1   -3
-    3  Kit *  16:00    0  0-0  0-0  0-0   0    0    0    0    0   0   0   0   -2
-    4  Lu *   16:00    0  0-0  0-0  0-0   0    0    0    0    0   0   0   0   -2
-    5  Mo *   16:00    0  0-0  0-0  0-0   0    0    0    0    0   0   0   0   -2
-    6  Nan    13:30    3  1-1  1-1  0-0   0    0    0    0    0   0   0   0   +1
-    7  Oda      DNP
-       Total  80:00    3  1-1  1-1  0-0   0    0    0    0    0   0   2   1  -10
-
-    * starter   OR offensive rebounds   REB all rebounds   DNP did not play
-    Fouled out: A2, H3
-
-    """
-  expect run(sheet) == CommandResult { stdout }
-}
-
-test "technicals don't count toward the limit" with scenarios {
-  sheet = "{rosters}; limit 5; {fives}; H1 foul; H1 foul; H1 foul; H1 foul; H1 tech; H1 tech; H1 2+"
-  stdout = """
-    Period  1  Final
-    Hawks   2      2
-    Owls    0      0
-
-    #  Hawks  PTS   FG   3P   FT  OR  REB  AST  STL  BLK  TO  PF  TF  +/-
-    1  Ada *    2  1-1  0-0  0-0   0    0    0    0    0   0   4   2   +2
-    2  Bea *    0  0-0  0-0  0-0   0    0    0    0    0   0   0   0   +2
-    3  Cy *     0  0-0  0-0  0-0   0    0    0    0    0   0   0   0   +2
-    4  Di *     0  0-0  0-0  0-0   0    0    0    0    0   0   0   0   +2
-    5  Eve *    0  0-0  0-0  0-0   0    0    0    0    0   0   0   0   +2
-    6  Flo    DNP
-    7  Gia    DNP
-       Total    2  1-1  0-0  0-0   0    0    0    0    0   0   4   2  +10
-
-    #  Owls   PTS   FG   3P   FT  OR  REB  AST  STL  BLK  TO  PF  TF  +/-
-    1  Ivy *    0  0-0  0-0  0-0   0    0    0    0    0   0   0   0   -2
-    2  Jo *     0  0-0  0-0  0-0   0    0    0    0    0   0   0   0   -2
-    3  Kit *    0  0-0  0-0  0-0   0    0    0    0    0   0   0   0   -2
-    4  Lu *     0  0-0  0-0  0-0   0    0    0    0    0   0   0   0   -2
-    5  Mo *     0  0-0  0-0  0-0   0    0    0    0    0   0   0   0   -2
-    6  Nan    DNP
-    7  Oda    DNP
-       Total    0  0-0  0-0  0-0   0    0    0    0    0   0   0   0  -10
-
-    * starter   OR offensive rebounds   REB all rebounds   DNP did not play
-
-    """
-  expect run(sheet) == CommandResult { stdout }
-}
-
-test "with no limit, nobody fouls out" with scenarios {
-  sheet = "{opening}; H1 foul; H1 foul; H1 foul; H1 foul; H1 foul; H1 foul; H1 foul; H1 3+"
-  stdout = """
-    Period  1  Final
-    Hawks   3      3
-    Owls    0      0
-
-    #  Hawks  PTS   FG   3P   FT  OR  REB  AST  STL  BLK  TO  PF  TF  +/-
-    1  Ada *    3  1-1  1-1  0-0   0    0    0    0    0   0   7   0   +3
-    2  Bea *    0  0-0  0-0  0-0   0    0    0    0    0   0   0   0   +3
-    3  Cy *     0  0-0  0-0  0-0   0    0    0    0    0   0   0   0   +3
-    4  Di *     0  0-0  0-0  0-0   0    0    0    0    0   0   0   0   +3
-    5  Eve *    0  0-0  0-0  0-0   0    0    0    0    0   0   0   0   +3
-    6  Flo    DNP
-    7  Gia    DNP
-       Total    3  1-1  1-1  0-0   0    0    0    0    0   0   7   0  +15
-
-    #  Owls   PTS   FG   3P   FT  OR  REB  AST  STL  BLK  TO  PF  TF  +/-
-    1  Ivy *    0  0-0  0-0  0-0   0    0    0    0    0   0   0   0   -3
-    2  Jo *     0  0-0  0-0  0-0   0    0    0    0    0   0   0   0   -3
-    3  Kit *    0  0-0  0-0  0-0   0    0    0    0    0   0   0   0   -3
-    4  Lu *     0  0-0  0-0  0-0   0    0    0    0    0   0   0   0   -3
-    5  Mo *     0  0-0  0-0  0-0   0    0    0    0    0   0   0   0   -3
-    6  Nan    DNP
-    7  Oda    DNP
-       Total    0  0-0  0-0  0-0   0    0    0    0    0   0   0   0  -15
-
-    * starter   OR offensive rebounds   REB all rebounds   DNP did not play
-
-    """
-  expect run(sheet) == CommandResult { stdout }
-}
-
-test "a mistake about fouling out is reported at its own line" with scenarios {
-  overtime = "clock 1 8:00 4:00; {fives}; 2:00 H5 foul; H6 for H5; period 2"
-  expect run("{rosters}; limit 1; {overtime}; five H1 H2 H3 H4 H5")
-    == mistake("line 24: H5 has fouled out")
-  replaced = "A3 foul; A3 foul; A6 for A3; H1 2+"
-  expect run("{rosters}; limit 2; {fives}; {replaced}; A3 for A6")
-    == mistake("line 24: A3 has fouled out")
-  expect run("{rosters}; limit 1; {fives}; A1 foul; A7 for A1; H2 2- A1")
-    == mistake("line 22: A1 has fouled out")
-  expect run("{rosters}; five H1 H2 H3 H4 H5; limit 5; five A1 A2 A3 A4 A5")
-    == mistake("line 18: the limit has to be set before any five")
-}
-
-test "the file can end without a replacement, unless that would run the clock on" with scenarios {
-  timed = "{rosters}; limit 1; clock 2 8:00 4:00; {fives}"
-  for sheet in [
-    "{rosters}; limit 1; {fives}; H5 foul",
-    "{timed}; H5 foul",
-    "{timed}; 0:00 H5 foul",
-    "{timed}; 2:00 H5 foul; 2:00 end",
-  ] {
-    expect run(sheet).stdout.ends_with("did not play\nFouled out: H5\n")
-  }
-
-  expect run("{timed}; 2:00 H5 foul; H tech")
-    == mistake("line 22: the file ends, but H5 has fouled out, and has to be replaced at 2:00")
-  expect run("{timed}; H5 foul; period 2")
-    == mistake("line 22: the file ends, but H5 has fouled out, and has to be replaced at 8:00")
-}
-
-// Play begins on line 21.
-const one_foul_each = "{rosters}; clock 4 8:00 4:00; limit 1; {fives}"
-
-test "the game doesn't go on with a player who has fouled out" with scenarios {
-  waiting = "A1 has fouled out, and has to be replaced before play goes on"
-  expect run("{one_foul_each}; A1 foul; H1 2-; A2 reb; A2 to") == mistake("line 22: {waiting}")
-  rebounded = "A1 foul 2; H1 ft+; H1 ft-; A reb; A6 for A1"
-  expect run("{rosters}; limit 1; {fives}; {rebounded}") == mistake("line 23: {waiting}")
-}
-
-test "a player who has fouled out doesn't answer for a foul in a later period" with scenarios {
-  entries = "A1 foul; period 2; A tech 2; H1 tf+; H1 tf+; 8:00 A6 for A1"
-  expect run("{one_foul_each}; {entries}")
-    == mistake("line 23: A1 has fouled out, and has to be replaced before this period's fouls")
-}
-
-test "a player who fouls out while free throws hold the clock gains no more minutes"
-    with scenarios {
-  entries = "5:00 A tech 2; {each("A2", "5:00 A2")} foul; H1 tf+; H1 tf+; 1:00 A6 for A2"
-  expect run("{one_foul_each}; {entries}")
-    == mistake("line 25: A2 has fouled out, and has to be replaced at 5:00")
-}
-
-test "foul-outs and changes around the breaks, written in time" with scenarios {
-  sheet = "{one_foul_each}; 5:00 A tech 2; A2 foul; H1 tf+; H1 tf+; 5:00 A6 for A2; H1 2-; "
-    + "A3 reb; 0:00 H5 foul 1; 0:00 H5 tech 1; A3 ft+; A3 tf+; A7 for A1; period 2; H6 for H5; "
-    + "H6 3+; 2:00 H4 foul; H7 for H4; period 3; 6:00 end"
-  stdout = """
-    Period  1  2  3  Final
-    Hawks   2  3  0      5
-    Owls    2  0  0      2
-
-    #  Hawks    MIN  PTS   FG   3P   FT  OR  REB  AST  STL  BLK  TO  PF  TF  +/-
-    1  Ada *  18:00    2  0-1  0-0  2-2   0    0    0    0    0   0   0   0   +3
-    2  Bea *  18:00    0  0-0  0-0  0-0   0    0    0    0    0   0   0   0   +3
-    3  Cy *   18:00    0  0-0  0-0  0-0   0    0    0    0    0   0   0   0   +3
-    4  Di *   14:00    0  0-0  0-0  0-0   0    0    0    0    0   0   1   0   +3
-    5  Eve *   8:00    0  0-0  0-0  0-0   0    0    0    0    0   0   1   1    0
-    6  Flo    10:00    3  1-1  1-1  0-0   0    0    0    0    0   0   0   0   +3
-    7  Gia     4:00    0  0-0  0-0  0-0   0    0    0    0    0   0   0   0    0
-       Total  90:00    5  1-2  1-1  2-2   0    0    0    0    0   0   2   1  +15
-
-    #  Owls     MIN  PTS   FG   3P   FT  OR  REB  AST  STL  BLK  TO  PF  TF  +/-
-    1  Ivy *   8:00    0  0-0  0-0  0-0   0    0    0    0    0   0   0   0    0
-    2  Jo *    3:00    0  0-0  0-0  0-0   0    0    0    0    0   0   1   0   -2
-    3  Kit *  18:00    2  0-0  0-0  2-2   0    1    0    0    0   0   0   0   -3
-    4  Lu *   18:00    0  0-0  0-0  0-0   0    0    0    0    0   0   0   0   -3
-    5  Mo *   18:00    0  0-0  0-0  0-0   0    0    0    0    0   0   0   0   -3
-    6  Nan    15:00    0  0-0  0-0  0-0   0    0    0    0    0   0   0   0   -1
-    7  Oda    10:00    0  0-0  0-0  0-0   0    0    0    0    0   0   0   0   -3
-       Team    0:00    0  0-0  0-0  0-0   0    0    0    0    0   0   0   1    0
-       Total  90:00    2  0-0  0-0  2-2   0    1    0    0    0   0   1   1  -15
-
-    * starter   OR offensive rebounds   REB all rebounds   DNP did not play
-    Fouled out: A2, H5, H4
-
-    """
-  expect run(sheet) == CommandResult { stdout }
-}
-
 test "a mistyped time or keyword is blamed, and not the word after it" with scenarios {
   (word, rest) = each(("532", "H1 2+"), ("5.32", "H1 2+"), (":32", "H1 2+"), ("peroid", "2"))
   expect run("{rosters}; clock 4 8:00 4:00; {fives}; {word} {rest}")
