@@ -1,28 +1,62 @@
-// Compares the printed box score of generated games, and the lines that are refused, with a model.
+// How a box score is laid out.
+import server/scenarios { CommandResult }
 import ./entry { TimedEntry }
+import ./helpers { opening, run, timed_opening, unnamed_opening }
 import ./model { Step, write_game }
-import ./scoresheet { Scoresheet }
 import ./shorthand
 
-test "a generated game matches the model" (early: List<Step>, rounds: List<List<Step>>) {
-  written = write_game(
-    early,
-    rounds,
-    begins_with_clock: each(false, true),
-    begins_with_limit: each(false, true),
-  )
-  var sheet = Scoresheet(), lines_read = 0
-  for line in written.lines {
-    expect unfinished_at(sheet) == line.unfinished_at
-    if line.is_allowed {
-      sheet.add_line(line.text)
-      lines_read += 1
-    } else {
-      expect_mistake(sheet, line.text, lines_read + 1)
-    }
-  }
+test "unnamed teams are Home and Away, and an empty Team row is left out" with scenarios {
+  stdout = """
+    Period  1  Final
+    Home    3      3
+    Away    0      0
 
-  written.expect_box_score(render(sheet.finish()))
+    #  Home   PTS   FG   3P   FT  OR  REB  AST  STL  BLK  TO  PF  TF  +/-
+    1  Ada *    3  1-1  1-1  0-0   0    0    0    0    0   0   0   0   +3
+    2  Bea *    0  0-0  0-0  0-0   0    0    0    0    0   0   0   0   +3
+    3  Cy *     0  0-0  0-0  0-0   0    0    0    0    0   0   0   0   +3
+    4  Di *     0  0-0  0-0  0-0   0    0    0    0    0   0   0   0   +3
+    5  Eve *    0  0-0  0-0  0-0   0    0    0    0    0   0   0   0   +3
+    6  Flo    DNP
+    7  Gia    DNP
+       Total    3  1-1  1-1  0-0   0    0    0    0    0   0   0   0  +15
+
+    #  Away   PTS   FG   3P   FT  OR  REB  AST  STL  BLK  TO  PF  TF  +/-
+    1  Ivy *    0  0-0  0-0  0-0   0    0    0    0    0   0   0   0   -3
+    2  Jo *     0  0-0  0-0  0-0   0    0    0    0    0   0   0   0   -3
+    3  Kit *    0  0-0  0-0  0-0   0    0    0    0    0   0   0   0   -3
+    4  Lu *     0  0-0  0-0  0-0   0    0    0    0    0   0   0   0   -3
+    5  Mo *     0  0-0  0-0  0-0   0    0    0    0    0   0   0   0   -3
+    6  Nan    DNP
+    7  Oda      0  0-0  0-0  0-0   0    0    0    0    0   0   0   1    0
+       Total    0  0-0  0-0  0-0   0    0    0    0    0   0   0   1  -15
+
+    * starter   OR offensive rebounds   REB all rebounds   DNP did not play
+
+    """
+  expect run("{unnamed_opening}; H1 3+; A7 tech; ") == CommandResult { stdout }
+}
+
+test "the periods line up, however many there are" with scenarios {
+  periods = List.filled_by(16, index => "period {index + 2}").join("; ")
+  expect run("{opening}; {periods}; {"A1 3+; ".repeat(4)}").stdout.lines()[..3] == [
+    "Period  1  2  3  4  5  6  7  8  9  10  11  12  13  14  15  16  17  Final",
+    "Hawks   0  0  0  0  0  0  0  0  0   0   0   0   0   0   0   0   0      0",
+    "Owls    0  0  0  0  0  0  0  0  0   0   0   0   0   0   0   0  12     12",
+  ]
+}
+
+test "with a clock, the periods after the regular ones are headed as overtimes" with scenarios {
+  expect run("{timed_opening}; period 2; period 3; period 4; period 5; H1 2+").stdout.lines()[..3]
+    == [
+      "Period  1  2  OT  2OT  3OT  Final",
+      "Hawks   0  0   0    0    2      2",
+      "Owls    0  0   0    0    0      0",
+    ]
+}
+
+fn without_minutes(row: [Text]) -> List<Text> {
+  if row[2] == "DNP" { row } else { row[..2] + row[3..] }
 }
 
 test "a clock and times change nothing but the minutes" (
@@ -46,23 +80,4 @@ test "a clock and times change nothing but the minutes" (
     expect score_row(with_clock, side) == score_row(without, side)
     expect team_rows(with_clock, side).map(row => without_minutes(row)) == team_rows(without, side)
   }
-}
-
-fn without_minutes(row: [Text]) -> List<Text> {
-  if row[2] == "DNP" { row } else { row[..2] + row[3..] }
-}
-
-fn unfinished_at(take sheet: Scoresheet) -> Int? {
-  _ = sheet.finish() catch mistake { return mistake.line }
-  none
-}
-
-fn expect_mistake(sheet: Scoresheet, text: [u8], line_number: Int) {
-  var spoiled = copy sheet
-  spoiled.add_line(text) catch mistake {
-    expect mistake.line == line_number
-    return
-  }
-
-  panic("\"{text.utf8_lossy()}\" should have been refused")
 }

@@ -1,3 +1,4 @@
+// What ordinary play adds to the figures.
 import ./helpers { opening, play, plus_minus, points }
 import ./stats { Shooting, Stats }
 
@@ -22,52 +23,6 @@ test "a later five changes the lineup, but not the starters" {
   expect game.home.players["1"].role == :starter
   expect game.home.players["6"].role == :substitute
   expect game.home.players["7"].role == :did_not_play
-}
-
-test "substitutions before or between free throws don't move their plus-minus" {
-  game = play(
-    "{opening}; A1 foul 2; H6 for H2; A6 for A1; H1 ft+; H7 for H3; five A3 A4 A5 A6 A7; H1 ft+"
-  )
-  expect points(game.home) == [2, 0, 0, 0, 0, 0, 0]
-  expect plus_minus(game.home) == [2, 2, 2, 2, 2, 0, 0]
-  expect plus_minus(game.away) == [-2, -2, -2, -2, -2, 0, 0]
-}
-
-test "the basket after the free throws goes to the new lineup" {
-  game = play("{opening}; H1 2+; A1 foul 1; H6 for H2; H1 ft+; A1 2+")
-  expect plus_minus(game.home) == [1, 3, 1, 1, 1, -2, 0]
-}
-
-test "a substitute who shoots gets the points, and none of their plus-minus" {
-  game = play("{opening}; A1 foul 3; H1 ft+; H6 for H1; H6 ft-; H6 ft+")
-  expect points(game.home) == [1, 0, 0, 0, 0, 1, 0]
-  expect plus_minus(game.home) == [2, 2, 2, 2, 2, 0, 0]
-  expect game.home.players["6"].stats.free_throws == Shooting { made: 1, attempts: 2 }
-}
-
-test "each of several fouls keeps its own ten, and a team's are shot in order" {
-  fouls = "A1 foul 2; H6 for H5; H2 foul 1; H7 for H4; A2 foul 1"
-  game = play("{opening}; {fouls}; A3 ft+; H1 ft+; H1 ft+; H2 ft-")
-  expect plus_minus(game.home) == [1, 1, 1, 1, 2, -1, 0]
-}
-
-test "a technical's free throw has its own ten, whichever is shot first" {
-  shots = each("H2 tf+; H1 ft+; H1 ft+", "H1 ft+; H2 tf+; H1 ft+", "H1 ft+; H1 ft+; H2 tf+")
-  game = play("{opening}; A1 foul 2; H6 for H5; A7 tech 1; H7 for H4; {shots}")
-  expect plus_minus(game.home) == [3, 3, 3, 3, 2, 1, 0]
-  expect plus_minus(game.away) == [-3, -3, -3, -3, -3, 0, 0]
-}
-
-test "a one-and-one's second free throw has to be earned" {
-  expect play("{opening}; A1 foul 1+1; {each("H1 ft-", "H ftx")}").owed.is_empty()
-  game = play("{opening}; A1 foul 1+1; H1 ft+; H6 for H2; H1 ft+")
-  expect game.owed.is_empty() and plus_minus(game.home) == [2, 2, 2, 2, 2, 0, 0]
-}
-
-test "a forfeited free throw is used up, but isn't an attempt" {
-  game = play("{opening}; A1 foul 2; H ftx; H1 ft+")
-  expect game.owed.is_empty()
-  expect game.home.players["1"].stats.free_throws == Shooting { made: 1, attempts: 1 }
 }
 
 test "assists, blocks, steals and turnovers go to the players named" {

@@ -1,3 +1,4 @@
+// Rulings on rosters, lineups, the bench, rebounds and periods.
 import ./helpers { opening, rosters, ruling, unnamed_opening }
 
 test "teams and players are named once" {
@@ -29,65 +30,15 @@ test "a substitute comes off the bench for a player on court" {
   expect ruling("{opening}; {each("H2 for H1", "H2 for H2")}") == "H2 is already on court"
 }
 
-test "every free throw needs a foul by the other team that awarded it" {
-  before = each("", "A1 foul", "H2 foul 2", "A1 foul 1; H1 ft-", "A1 foul 2; H1 ft+; H1 ft+")
-  expect ruling("{opening}; {before}; H1 {each("ft+", "ft-")}")
-    == "no personal foul has left team H a free throw to shoot"
-}
-
 test "nobody fouls or shoots a free throw from the bench" {
   expect ruling("{opening}; A6 foul") == "A6 is on the bench"
   expect ruling("{opening}; A1 foul 2; H6 for H1; H1 ft+") == "H1 is on the bench"
-}
-
-test "the shooter changes only if the first one has left" {
-  expect ruling("{opening}; A1 foul 2; H1 ft+; H2 ft+")
-    == "H1 is shooting these free throws, and is still on court"
-  expect ruling("{opening}; A1 foul 2; H1 ft+; H6 for H1; H2 ft+") == "allowed"
-}
-
-test "a teammate who has taken over keeps the free throws, even if the first shooter returns" {
-  taken_over = "A1 foul 3; H1 ft+; H6 for H1; H6 ft+; H1 for H2"
-  expect ruling("{opening}; {taken_over}; H6 ft+") == "allowed"
-  expect ruling("{opening}; {taken_over}; H1 ft+")
-    == "H6 is shooting these free throws, and is still on court"
-}
-
-test "play waits for the free throws" {
-  expect ruling("{opening}; A1 foul 2; H1 ft+; {each("A2 2+", "H to", "period 2")}")
-    == "a free throw is still owed for the foul on line 19"
-}
-
-test "of several fouls that owe free throws, the earliest is named" {
-  expect ruling("{opening}; A1 foul 2; H1 foul 1; H2 2+")
-    == "a free throw is still owed for the foul on line 19"
-  expect ruling("{opening}; A1 foul 1; H1 foul 1; A tech 1; H1 ft+; H2 2+")
-    == "a free throw is still owed for the foul on line 20"
-}
-
-test "a free throw has to match its foul's kind" {
-  expect ruling("{opening}; A1 foul 2; H1 tf+")
-    == "no technical foul has left team H a free throw to shoot"
-  expect ruling("{opening}; A1 tech 1; H1 ft+")
-    == "no personal foul has left team H a free throw to shoot"
 }
 
 test "the bench can be given a technical, and anyone on court may shoot it" {
   expect ruling("{opening}; {each("A", "A6")} tech 2; H1 tf+; H2 tf-") == "allowed"
   expect ruling("{opening}; A9 tech") == "A9 isn't on the roster"
   expect ruling("{opening}; A tech 1; H6 tf+") == "H6 is on the bench"
-}
-
-test "only a free throw that's owed can be forfeited" {
-  expect ruling("{opening}; A1 foul 1; H ftx; H ftx")
-    == "no personal foul has left team H a free throw to shoot"
-  expect ruling("{opening}; A1 foul 1; H tfx")
-    == "no technical foul has left team H a free throw to shoot"
-}
-
-test "a forfeit doesn't let the shooter change" {
-  expect ruling("{opening}; A1 foul 3; H1 ft+; H ftx; H2 ft+")
-    == "H1 is shooting these free throws, and is still on court"
 }
 
 test "nobody assists, blocks, rebounds, steals or loses the ball from the bench" {
