@@ -81,3 +81,38 @@ test "a clock and times change nothing but the minutes" (
     expect team_rows(with_clock, side).map(row => without_minutes(row)) == team_rows(without, side)
   }
 }
+
+test "jerseys are shown as written and in the roster's order, however the sheet is typed"
+    with scenarios {
+  typed = "\u{feff}H0 = Ada; H00 = Bea; H7 = Cy  Lee # captain; H07 = Di; H5 = Eve; A1 = Ivy; "
+    + "A2 = Jo; A3 = Kit; A4 = Lu; A5 = Mo; FIVE h0 h00 h7 h07 h5; five A1 A2 A3 A4 A5; ; "
+    + "h00\t3+\th0; A1 2- H07; A reb; A to H7; Period 02; A9 = Zoë; a9 FOR a5; A9 2+#layup; "
+  sheet = typed.replace("; ", "\r; ")
+  stdout = """
+    Period  1  2  Final
+    Home    3  0      3
+    Away    0  2      2
+
+     #  Home      PTS   FG   3P   FT  OR  REB  AST  STL  BLK  TO  PF  TF  +/-
+     0  Ada *       0  0-0  0-0  0-0   0    0    1    0    0   0   0   0   +1
+    00  Bea *       3  1-1  1-1  0-0   0    0    0    0    0   0   0   0   +1
+     7  Cy Lee *    0  0-0  0-0  0-0   0    0    0    1    0   0   0   0   +1
+    07  Di *        0  0-0  0-0  0-0   0    0    0    0    1   0   0   0   +1
+     5  Eve *       0  0-0  0-0  0-0   0    0    0    0    0   0   0   0   +1
+        Total       3  1-1  1-1  0-0   0    0    1    1    1   0   0   0   +5
+
+    #  Away   PTS   FG   3P   FT  OR  REB  AST  STL  BLK  TO  PF  TF  +/-
+    1  Ivy *    0  0-1  0-0  0-0   0    0    0    0    0   0   0   0   -1
+    2  Jo *     0  0-0  0-0  0-0   0    0    0    0    0   0   0   0   -1
+    3  Kit *    0  0-0  0-0  0-0   0    0    0    0    0   0   0   0   -1
+    4  Lu *     0  0-0  0-0  0-0   0    0    0    0    0   0   0   0   -1
+    5  Mo *     0  0-0  0-0  0-0   0    0    0    0    0   0   0   0   -3
+    9  Zoë      2  1-1  0-0  0-0   0    0    0    0    0   0   0   0   +2
+       Team     0  0-0  0-0  0-0   1    1    0    0    0   1   0   0    0
+       Total    2  1-2  0-0  0-0   1    1    0    0    0   1   0   0   -5
+
+    * starter   OR offensive rebounds   REB all rebounds   DNP did not play
+
+    """
+  expect run(sheet) == CommandResult { stdout }
+}

@@ -173,6 +173,42 @@ test "a player's minutes stop at the foul that puts them out, or at the next tim
   expect run(sheet) == CommandResult { stdout }
 }
 
+test "a foul-out that no time follows is at the end of its period, even the last" with scenarios {
+  sheet = "{rosters}; clock 4 8:00 4:00; limit 1; {fives}; 3:00 H1 2+; H6 for H1; H8 = Hal; "
+    + "period 2; 0:00 A2 3+; H7 for H2; period 3; A1 foul 1; H3 ft+; period 4; A6 for A1; H4 foul"
+  stdout = """
+    Period  1  2  3  4  Final
+    Hawks   2  0  1  0      3
+    Owls    0  3  0  0      3
+
+    #  Hawks     MIN  PTS   FG   3P   FT  OR  REB  AST  STL  BLK  TO  PF  TF  +/-
+    1  Ada *    5:00    2  1-1  0-0  0-0   0    0    0    0    0   0   0   0   +2
+    2  Bea *   16:00    0  0-0  0-0  0-0   0    0    0    0    0   0   0   0   -1
+    3  Cy *    32:00    1  0-0  0-0  1-1   0    0    0    0    0   0   0   0    0
+    4  Di *    32:00    0  0-0  0-0  0-0   0    0    0    0    0   0   1   0    0
+    5  Eve *   32:00    0  0-0  0-0  0-0   0    0    0    0    0   0   0   0    0
+    6  Flo     27:00    0  0-0  0-0  0-0   0    0    0    0    0   0   0   0   -2
+    7  Gia     16:00    0  0-0  0-0  0-0   0    0    0    0    0   0   0   0   +1
+    8  Hal       DNP
+       Total  160:00    3  1-1  0-0  1-1   0    0    0    0    0   0   1   0    0
+
+    #  Owls      MIN  PTS   FG   3P   FT  OR  REB  AST  STL  BLK  TO  PF  TF  +/-
+    1  Ivy *   24:00    0  0-0  0-0  0-0   0    0    0    0    0   0   1   0    0
+    2  Jo *    32:00    3  1-1  1-1  0-0   0    0    0    0    0   0   0   0    0
+    3  Kit *   32:00    0  0-0  0-0  0-0   0    0    0    0    0   0   0   0    0
+    4  Lu *    32:00    0  0-0  0-0  0-0   0    0    0    0    0   0   0   0    0
+    5  Mo *    32:00    0  0-0  0-0  0-0   0    0    0    0    0   0   0   0    0
+    6  Nan      8:00    0  0-0  0-0  0-0   0    0    0    0    0   0   0   0    0
+    7  Oda       DNP
+       Total  160:00    3  1-1  1-1  0-0   0    0    0    0    0   0   1   0    0
+
+    * starter   OR offensive rebounds   REB all rebounds   DNP did not play
+    Fouled out: A1, H4
+
+    """
+  expect run(sheet) == CommandResult { stdout }
+}
+
 // Taking no more part.
 
 test "a player who has fouled out takes no more part, whether or not they've been replaced" {

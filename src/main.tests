@@ -22,8 +22,11 @@ test "prints the box score of a file or of standard input" with scenarios {
 
 test "wrong arguments exit with 2" with scenarios {
   with_tool(() => {
-    expect run_command("x")
-      == CommandResult { exit_code: 2, stderr: "courtside: \"x\": no such file or folder\n" }
+    expect run_command("missing.txt") == CommandResult {
+      exit_code: 2,
+      stderr: "courtside: \"missing.txt\": no such file or folder\n",
+    }
+
     expect run_command("").exit_code == 2
   })
 }

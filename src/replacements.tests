@@ -42,6 +42,11 @@ test "the game doesn't go on with a player who has fouled out" with scenarios {
   expect run("{rosters}; limit 1; {fives}; {rebounded}") == mistake("line 23: {waiting}")
 }
 
+test "of several who wait to be replaced, the first to have fouled out is named" with scenarios {
+  expect run("{rosters}; limit 1; {fives}; A3 foul; H2 foul; A1 foul; A6 for A3; H7 2+")
+    == mistake("line 24: H2 has fouled out, and has to be replaced before play goes on")
+}
+
 // Fouls and free throws.
 
 test "free throws, changes, a period and the same period's fouls needn't wait for the replacement" {
@@ -134,6 +139,8 @@ test "the file can end without a replacement, unless that would run the clock on
     == mistake("line 22: the file ends, but H5 has fouled out, and has to be replaced at 2:00")
   expect run("{timed}; H5 foul; period 2")
     == mistake("line 22: the file ends, but H5 has fouled out, and has to be replaced at 8:00")
+  expect run("{one_foul_each}; 5:00 A tech 1; A2 foul; H1 tf+; # Nothing more.; ")
+    == mistake("line 24: the file ends, but A2 has fouled out, and has to be replaced at 5:00")
 }
 
 test "foul-outs and changes around the breaks, written in time" with scenarios {

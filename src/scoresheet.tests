@@ -31,6 +31,8 @@ test "a file can't end without both starting fives" with scenarios {
 test "a file that ends with a free throw owed is reported at the foul" with scenarios {
   expect run("{opening}; H1 2+; A1 foul 2; H1 ft+; ")
     == mistake("line 20: the file ends, but this foul still owes a free throw")
+  expect run("{opening}; A1 foul 1; H tech 2; A2 foul 2; H1 ft+; A1 tf+; ")
+    == mistake("line 20: the file ends, but this foul still owes a free throw")
   expect run("{opening}; A1 foul 2; H1 foul 1; ")
     == mistake("line 19: the file ends, but this foul still owes a free throw")
 }

@@ -1,5 +1,6 @@
 // Free throws: which are owed, who may shoot them, and who gets their plus-minus.
-import ./helpers { opening, play, plus_minus, points, ruling }
+import server/scenarios { CommandResult }
+import ./helpers { mistake, opening, play, plus_minus, points, ruling, run }
 import ./stats { Shooting }
 
 // What's owed.
@@ -63,6 +64,11 @@ test "a teammate who has taken over keeps the free throws, even if the first sho
     == "H6 is shooting these free throws, and is still on court"
 }
 
+test "a teammate takes over by missing a free throw too" with scenarios {
+  expect run("{opening}; A1 foul 3; H1 ft+; H6 for H1; H6 ft-; H1 for H2; H1 ft+")
+    == mistake("line 24: H6 is shooting these free throws, and is still on court")
+}
+
 test "a forfeit doesn't let the shooter change" {
   expect ruling("{opening}; A1 foul 3; H1 ft+; H ftx; H2 ft+")
     == "H1 is shooting these free throws, and is still on court"
@@ -102,4 +108,38 @@ test "a technical's free throw has its own ten, whichever is shot first" {
   game = play("{opening}; A1 foul 2; H6 for H5; A7 tech 1; H7 for H4; {shots}")
   expect plus_minus(game.home) == [3, 3, 3, 3, 2, 1, 0]
   expect plus_minus(game.away) == [-3, -3, -3, -3, -3, 0, 0]
+}
+
+test "a technical and changes of lineup, in the middle of a foul's free throws" with scenarios {
+  sheet = "{opening}; A1 foul 3; H1 ft+; H6 for H1; A7 tech 1; A6 for A1; H7 for H2; H7 tf+; "
+    + "H6 ft+; H ftx; H3 foul 1+1; A6 ft-; A2 reb; A2 2+"
+  stdout = """
+    Period  1  Final
+    Hawks   3      3
+    Owls    2      2
+
+    #  Hawks  PTS   FG   3P   FT  OR  REB  AST  STL  BLK  TO  PF  TF  +/-
+    1  Ada *    1  0-0  0-0  1-1   0    0    0    0    0   0   0   0   +2
+    2  Bea *    0  0-0  0-0  0-0   0    0    0    0    0   0   0   0   +3
+    3  Cy *     0  0-0  0-0  0-0   0    0    0    0    0   0   1   0   +1
+    4  Di *     0  0-0  0-0  0-0   0    0    0    0    0   0   0   0   +1
+    5  Eve *    0  0-0  0-0  0-0   0    0    0    0    0   0   0   0   +1
+    6  Flo      1  0-0  0-0  1-1   0    0    0    0    0   0   0   0   -1
+    7  Gia      1  0-0  0-0  1-1   0    0    0    0    0   0   0   0   -2
+       Total    3  0-0  0-0  3-3   0    0    0    0    0   0   1   0   +5
+
+    #  Owls   PTS   FG   3P   FT  OR  REB  AST  STL  BLK  TO  PF  TF  +/-
+    1  Ivy *    0  0-0  0-0  0-0   0    0    0    0    0   0   1   0   -3
+    2  Jo *     2  1-1  0-0  0-0   1    1    0    0    0   0   0   0   -1
+    3  Kit *    0  0-0  0-0  0-0   0    0    0    0    0   0   0   0   -1
+    4  Lu *     0  0-0  0-0  0-0   0    0    0    0    0   0   0   0   -1
+    5  Mo *     0  0-0  0-0  0-0   0    0    0    0    0   0   0   0   -1
+    6  Nan      0  0-0  0-0  0-1   0    0    0    0    0   0   0   0   +2
+    7  Oda      0  0-0  0-0  0-0   0    0    0    0    0   0   0   1    0
+       Total    2  1-1  0-0  0-1   1    1    0    0    0   0   1   1   -5
+
+    * starter   OR offensive rebounds   REB all rebounds   DNP did not play
+
+    """
+  expect run(sheet) == CommandResult { stdout }
 }
