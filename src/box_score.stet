@@ -31,8 +31,8 @@ pub fn render(game: Game) -> Text {
 fn fouled_out_line(game: Game) -> Text {
   claim expected_rows.is_fouled_out_line(result, game)
 
-  if game.fouled_out.is_empty() { return "" }
-  "Fouled out: {game.fouled_out.map(player => player.text()).join(", ")}\n"
+  if game.foul_outs.is_empty() { return "" }
+  "Fouled out: {game.foul_outs.in_order.map(out => out.player.text()).join(", ")}\n"
 }
 
 fn scoreboard_rows(game: Game) -> List<List<Text>> {

@@ -1,7 +1,7 @@
 // How a box score is laid out.
 import server/scenarios { CommandResult }
 import ./entry { TimedEntry }
-import ./helpers { opening, run, timed_opening, unnamed_opening }
+import ./helpers { fouled_out, opening, run, timed_opening, unnamed_opening }
 import ./model { Step, write_game }
 import ./shorthand
 
@@ -75,7 +75,7 @@ test "a clock and times change nothing but the minutes" (
   }
 
   with_clock.finish()
-  expect with_clock.fouled_out == without.fouled_out
+  expect fouled_out(with_clock) == fouled_out(without)
   for side in Side.all {
     expect score_row(with_clock, side) == score_row(without, side)
     expect team_rows(with_clock, side).map(row => without_minutes(row)) == team_rows(without, side)

@@ -1,6 +1,7 @@
 // What each entry should do to a game, stated for the claims on `Game.apply`. None of this runs,
 // and it shares no logic with the code that it checks.
 import ./entry { Award, Entry, Foul, FoulKind, FreeThrow, Jersey, PlayerId, Side, TimedEntry }
+import ./foul_outs { FoulOut }
 import ./game { Game }
 import ./game_clock { GameClock }
 import ./stats { Stats }
@@ -13,8 +14,7 @@ pub spec fn is_blank(game: Game) -> Bool {
     and game.missed_by is none
     and game.clock is none
     and game.limit is none
-    and game.fouled_out.size == 0
-    and game.earlier_foul_outs == 0
+    and game.foul_outs.in_order.size == 0
     and every side: Side {
       team = team_of(game, side)
       team.name is none
@@ -24,7 +24,7 @@ pub spec fn is_blank(game: Game) -> Bool {
     }
 }
 
-// Only the last two of these can see the entry's time.
+// Only the last three of these can see the entry's time.
 pub spec fn is_recorded(before: Game, timed: TimedEntry, line: Int, after: Game) -> Bool {
   entry = timed.entry
   are_points_right(before, entry, after)
@@ -36,8 +36,8 @@ pub spec fn is_recorded(before: Game, timed: TimedEntry, line: Int, after: Game)
     and are_roles_right(before, entry, after)
     and is_period_right(before, entry, after)
     and are_fouls_right(before, entry, after)
-    and are_foul_outs_right(before, entry, after)
     and is_miss_right(entry, after)
+    and are_foul_outs_right(before, timed, after)
     and is_clock_right(before, timed, after)
     and is_time_credited(before, time_passed(before, timed), after)
 }
@@ -54,15 +54,13 @@ pub spec fn has_clock_run(before: Game, seconds: Int, after: Game) -> Bool {
     and time_left(after) == time_left(before) - seconds
     and after.clock?.timing == before.clock?.timing
     and after.clock?.may_have_run == before.clock?.may_have_run
-    and after.clock?.timed_foul_outs == before.clock?.timed_foul_outs
     and after.clock?.follows_untimed_change == before.clock?.follows_untimed_change
     and is_held(after) == is_held(before)
     and has_ended(after) == has_ended(before)
     and identical(after.owed, before.owed)
     and after.missed_by == before.missed_by
     and after.limit == before.limit
-    and after.fouled_out == before.fouled_out
-    and after.earlier_foul_outs == before.earlier_foul_outs
+    and after.foul_outs == before.foul_outs
     and after.home.is_same_but_for_time(before.home)
     and after.away.is_same_but_for_time(before.away)
 }
@@ -100,12 +98,6 @@ pub spec fn is_clock_right(before: Game, timed: TimedEntry, after: Game) -> Bool
     and clock.is_held == (not is_nothing_owed(after.owed) and (is_held(before) or not is_untimed))
     and clock.has_ended == (entry is :end)
     and clock.follows_untimed_change == (is_untimed and is_optional_change(before, entry))
-    and clock.timed_foul_outs
-      == if is_untimed and not clock.is_held and entry is not :period(_) {
-        before.clock?.timed_foul_outs else 0
-      } else {
-        after.fouled_out.size
-      }
 }
 
 // A `for` or a `five` that isn't a team's first five, and takes off nobody who has fouled out.
@@ -113,8 +105,8 @@ pub spec fn is_optional_change(before: Game, entry: Entry) -> Bool {
   is_first_five = entry is :five(side, _) and team_of(before, side).court.size == 0
   (entry is :five(_, _) | :substitution(_))
     and not is_first_five
-    and every out in before.fouled_out {
-      if is_playing(before, out) { is_playing_after(before, entry, out) }
+    and every out in before.foul_outs.in_order {
+      if is_playing(before, out.player) { is_playing_after(before, entry, out.player) }
     }
 }
 
@@ -171,11 +163,9 @@ pub spec fn are_roles_right(before: Game, entry: Entry, after: Game) -> Bool {
   }
 }
 
-// Only a `period` finishes one, and it records each team's points since the one before, and how
-// many players have fouled out.
+// Only a `period` finishes one, and it records each team's points since the one before.
 pub spec fn is_period_right(before: Game, entry: Entry, after: Game) -> Bool {
-  foul_outs = if entry is :period(_) { before.fouled_out.size } else { before.earlier_foul_outs }
-  after.earlier_foul_outs == foul_outs and every side: Side {
+  every side: Side {
     team = team_of(before, side)
     team_of(after, side).finished_periods
       == if entry is :period(_) {
@@ -196,13 +186,27 @@ pub spec fn are_fouls_right(before: Game, entry: Entry, after: Game) -> Bool {
 }
 
 // The foul that takes a player to the limit adds them to the end of the list.
-pub spec fn are_foul_outs_right(before: Game, entry: Entry, after: Game) -> Bool {
+pub spec fn foul_outs_with(before: Game, entry: Entry) -> [FoulOut] {
   if fouler(entry) is some(player)
       and before.limit is some(limit)
       and fouls_of(before, player) + 1 == limit {
-    after.fouled_out == before.fouled_out + [player]
+    added = FoulOut { player, period: period_of(before), have_minutes_stopped: false }
+    before.foul_outs.in_order + [added]
   } else {
-    after.fouled_out == before.fouled_out
+    before.foul_outs.in_order
+  }
+}
+
+// The minutes of everyone on that list stop at a time or a `period`, or while free throws hold the
+// clock. Nothing else about a foul-out ever changes.
+spec fn are_foul_outs_right(before: Game, timed: TimedEntry, after: Game) -> Bool {
+  outs = foul_outs_with(before, timed.entry)
+  do_minutes_stop = after.clock is not none
+    and (timed.time is not none or timed.entry is :period(_) or is_held(after))
+  after.foul_outs.in_order.size == outs.size and every at, out in after.foul_outs.in_order {
+    out.player == outs[at].player
+      and out.period == outs[at].period
+      and out.have_minutes_stopped == (outs[at].have_minutes_stopped or do_minutes_stop)
   }
 }
 
@@ -231,19 +235,29 @@ pub spec fn is_held(game: Game) -> Bool { game.clock?.is_held == true }
 
 pub spec fn time_left(game: Game) -> Int { game.clock?.time_left else 0 }
 
+pub spec fn period_of(game: Game) -> Int { game.home.finished_periods.size + 1 }
+
+pub spec fn has_reached_limit(game: Game, player: PlayerId) -> Bool {
+  game.limit is some(limit) and fouls_of(game, player) >= limit
+}
+
+pub spec fn has_fouled_out(game: Game, player: PlayerId) -> Bool {
+  any out in game.foul_outs.in_order { out.player == player }
+}
+
 // Whether the player has fouled out, and the clock has reached that foul.
-pub spec fn is_out_for_minutes(game: Game, player: PlayerId) -> Bool {
-  any at, out in game.fouled_out { out == player and at < (game.clock?.timed_foul_outs else 0) }
+pub spec fn have_minutes_stopped(game: Game, player: PlayerId) -> Bool {
+  any out in game.foul_outs.in_order { out.player == player and out.have_minutes_stopped }
 }
 
 // Whether the player fouled out in an earlier period than the one that's being played.
 pub spec fn was_out_before_period(game: Game, player: PlayerId) -> Bool {
-  any at, out in game.fouled_out { out == player and at < game.earlier_foul_outs }
+  any out in game.foul_outs.in_order { out.player == player and out.period < period_of(game) }
 }
 
 pub spec fn are_earlier_outs_replaced(game: Game) -> Bool {
-  every at, player in game.fouled_out {
-    if at < game.earlier_foul_outs { not is_playing(game, player) }
+  every out in game.foul_outs.in_order {
+    if out.period < period_of(game) { not is_playing(game, out.player) }
   }
 }
 
@@ -364,7 +378,7 @@ pub spec fn must_be_accepted(game: Game, entry: Entry) -> Bool {
       and is_nothing_owed(game.owed)
       and is_playing(game, shot.shooter)
       and (shot.outcome is :made(none) | :missed(none))
-      and every out in game.fouled_out { not is_playing(game, out) }
+      and every out in game.foul_outs.in_order { not is_playing(game, out.player) }
     :foul(foul) => has_started
       and foul.by.jersey is some(jersey)
       and is_playing(game, PlayerId { side: foul.by.side, jersey })

@@ -133,9 +133,9 @@ spec fn is_team_name(cell: Str, game: Game, side: Side) -> Bool {
 
 // What follows the legend.
 pub spec fn is_fouled_out_line(line: Str, game: Game) -> Bool {
-  if game.fouled_out.size == 0 { return line == "" }
-  line
-    == "Fouled out: ".bytes + game.fouled_out.map(player => written(player)).join(", ") + "\n".bytes
+  outs = game.foul_outs.in_order
+  if outs.size == 0 { return line == "" }
+  line == "Fouled out: ".bytes + outs.map(out => written(out.player)).join(", ") + "\n".bytes
 }
 
 spec fn written(player: PlayerId) -> List<u8> {

@@ -1,7 +1,8 @@
 // Who fouls out and when, and what they may still do. Replacing them is in replacements.tests.
 import server/scenarios { CommandResult }
 import ./helpers {
-  a1_out, fives, mistake, opening, play, play_out, rosters, ruling, run, seconds, timed_opening,
+  a1_out, fives, fouled_out, mistake, opening, play, play_out, rosters, ruling, run, seconds,
+  timed_opening,
 }
 
 // Reaching the limit.
@@ -17,8 +18,8 @@ test "the limit is set once, before any five, with or without a clock" {
 
 test "players foul out in order, at the limit, and technicals don't count" {
   fouls = "H3 foul; H1 foul; H1 tech; H1 tech; A2 foul; A2 foul; A2 tech; H3 foul"
-  expect play("limit 2; {opening}; {fouls}").fouled_out.map(out => "{out}") == ["A2", "H3"]
-  expect play("{opening}; {fouls}").fouled_out.is_empty()
+  expect fouled_out(play("limit 2; {opening}; {fouls}")) == ["A2", "H3"]
+  expect fouled_out(play("{opening}; {fouls}")).is_empty()
 }
 
 test "technicals don't count toward the limit" with scenarios {

@@ -4,6 +4,7 @@ import ./entry {
   TimedEntry, Turnover,
 }
 import ./expected
+import ./foul_outs { FoulOuts }
 import ./game_clock { GameClock }
 import ./referee
 import ./rulebook
@@ -17,8 +18,7 @@ pub type Game {
   pub readonly missed_by: Side? = none,  // Whose miss the next entry may rebound.
   pub readonly clock: GameClock? = none,
   pub readonly limit: FoulLimit? = none,
-  pub readonly fouled_out: List<PlayerId> = [],  // In the order that it happened.
-  pub readonly earlier_foul_outs: Size = 0,      // How many of those were before this period.
+  pub readonly foul_outs: FoulOuts = FoulOuts(),
 }
   claim @home.total_plus_minus() == 5 * (@home.score - @away.score)
   claim @away.total_plus_minus() == 5 * (@away.score - @home.score)
@@ -43,18 +43,22 @@ pub type Game {
   // Those who have fouled out are exactly those whose PF has reached the limit, and each is there
   // once.
   claim every player: PlayerId {
-    @fouled_out.has(player) == (@limit is some(limit) and expected.fouls_of(self, player) >= limit)
+    expected.has_fouled_out(self, player) == expected.has_reached_limit(self, player)
   }
 
-  claim every at, player in @fouled_out { not @fouled_out[..at].has(player) }
+  claim every at, out in @foul_outs.in_order {
+    every earlier in 0..at { @foul_outs.in_order[earlier].player != out.player }
+  }
 
   // Nobody who fouled out in an earlier period answers for a free throw that's still owed.
-  claim @earlier_foul_outs <= @fouled_out.size
+  claim every out in @foul_outs.in_order { out.period <= expected.period_of(self) }
   claim every side: Side {
     every kind: FoulKind {
       every trip in expected.trips(@owed, side, kind) {
-        every at, player in @fouled_out {
-          if at < @earlier_foul_outs { not expected.is_among(trip.court_at_foul, player) }
+        every out in @foul_outs.in_order {
+          if out.period < expected.period_of(self) {
+            not expected.is_among(trip.court_at_foul, out.player)
+          }
         }
       }
     }
@@ -120,8 +124,9 @@ pub fn Game.apply(edit self, timed: TimedEntry, line: Int) {
 
   // A player who has fouled out stays out, never scores or comes back on, and has no share in a
   // basket.
-  claim every player in old @fouled_out {
-    @fouled_out.has(player)
+  claim every out in (old self).foul_outs.in_order {
+    player = out.player
+    expected.has_fouled_out(self, player)
       and expected.points_of(self, player) == expected.points_of(old self, player)
       and (if expected.is_playing(self, player) { expected.is_playing(old self, player) })
       and if timed.entry is not :free_throw(_) {
@@ -131,12 +136,12 @@ pub fn Game.apply(edit self, timed: TimedEntry, line: Int) {
 
   // Nobody takes a two or a three, rebounds or turns the ball over while they're in a lineup.
   claim if succeeds and timed.entry is :shot(_) | :rebound(_) | :turnover(_) {
-    every player in @fouled_out { not expected.is_playing(self, player) }
+    every out in @foul_outs.in_order { not expected.is_playing(self, out.player) }
   }
 
   // Their plus-minus stops for good at the end of the period in which they fouled out.
   claim if succeeds and timed.entry is :period(_) {
-    every player in @fouled_out { expected.was_out_before_period(self, player) }
+    every out in @foul_outs.in_order { expected.was_out_before_period(self, out.player) }
   }
 
   claim every player: PlayerId {
@@ -151,12 +156,12 @@ pub fn Game.apply(edit self, timed: TimedEntry, line: Int) {
   claim if succeeds
       and @clock is not none
       and (timed.time is not none or timed.entry is :period(_) or expected.is_held(self)) {
-    every player in @fouled_out { expected.is_out_for_minutes(self, player) }
+    every out in @foul_outs.in_order { expected.have_minutes_stopped(self, out.player) }
   }
 
   claim every player: PlayerId {
-    if expected.is_out_for_minutes(old self, player) {
-      expected.is_out_for_minutes(self, player)
+    if expected.have_minutes_stopped(old self, player) {
+      expected.have_minutes_stopped(self, player)
         and expected.seconds_of(self, player) == expected.seconds_of(old self, player)
     }
   }
@@ -166,14 +171,22 @@ pub fn Game.apply(edit self, timed: TimedEntry, line: Int) {
   }
 
   referee.check(self, timed)
-  is_optional_change = @is_optional_change(timed.entry)
   if timed.time is some(time) { @run_clock_to(time) }
   if timed.entry is :period(_) { @run_clock_to(0) }
+  @note_untimed_change(timed)  // This needs the lineup as it was before the entry.
   @record(timed.entry, line)
   @missed_by = @live_miss(timed.entry)
   if edit @clock is some(clock) {
-    clock.follow(timed, is_optional_change, not @owed.is_empty(), @fouled_out.size)
+    clock.note_entry(timed, @owed)
+    if clock.has_reached(timed) { @foul_outs.stop_minutes() }
   }
+}
+
+fn Game.note_untimed_change(edit self, timed: TimedEntry) {
+  proved require rulebook.allows(self, timed.entry)
+
+  is_untimed_change = timed.time is none and @is_optional_change(timed.entry)
+  if edit @clock is some(clock) { clock.follows_untimed_change = is_untimed_change }
 }
 
 // A team has to name its starters, and to take off anyone who has fouled out. Any other `for` or
@@ -184,11 +197,11 @@ fn Game.is_optional_change(self, entry: Entry) -> Bool {
 
   match entry {
     :substitution(change) =>
-      not @fouled_out.has(PlayerId { side: change.side, jersey: change.leaving })
+      not @foul_outs.has(PlayerId { side: change.side, jersey: change.leaving })
     :five(side, five) => {
       court = @team(side).court
       not court.is_empty()
-        and court.all(jersey => five.has(jersey) or not @fouled_out.has(PlayerId { side, jersey }))
+        and court.all(jersey => five.has(jersey) or not @foul_outs.has(PlayerId { side, jersey }))
     }
     else => false
   }
@@ -227,7 +240,7 @@ fn Game.record(edit self, entry: Entry, line: Int) {
   claim expected.are_roles_right(old self, entry, self)
   claim expected.is_period_right(old self, entry, self)
   claim expected.are_fouls_right(old self, entry, self)
-  claim expected.are_foul_outs_right(old self, entry, self)
+  claim @foul_outs.in_order == expected.foul_outs_with(old self, entry)
   claim match entry {
     :clock(timing) => @clock == GameClock { timing, time_left: timing.period_length }
     :period(_) if old @clock is some(was) => @clock is some(clock)
@@ -247,7 +260,6 @@ fn Game.record(edit self, entry: Entry, line: Int) {
     :period(number) => {
       @home.finish_period()
       @away.finish_period()
-      @earlier_foul_outs = @fouled_out.size
       if edit @clock is some(clock) { clock.start_period(number) }
     }
     :shot(shot) => @record_shot(shot)
@@ -328,7 +340,7 @@ fn Game.record_foul(edit self, foul: Foul, line: Int) {
   proved require rulebook.has_started(self) and expected.are_earlier_outs_replaced(self)
   claim expected.is_owed_after(old self, :foul(foul), line, @owed)
   claim expected.are_fouls_right(old self, :foul(foul), self)
-  claim expected.are_foul_outs_right(old self, :foul(foul), self)
+  claim @foul_outs.in_order == expected.foul_outs_with(old self, :foul(foul))
   claim @home.has_figures_of(old @home) and @away.has_figures_of(old @away)
 
   @count_foul(foul)
@@ -344,15 +356,16 @@ fn Game.record_foul(edit self, foul: Foul, line: Int) {
 fn Game.count_foul(edit self, foul: Foul) {
   proved require rulebook.has_started(self)
   claim expected.are_fouls_right(old self, :foul(foul), self)
-  claim expected.are_foul_outs_right(old self, :foul(foul), self)
+  claim @foul_outs.in_order == expected.foul_outs_with(old self, :foul(foul))
   claim @home.has_figures_of(old @home) and @away.has_figures_of(old @away)
 
+  period = @period()
   edit team = @editable_team(foul.by.side)
   team.add_foul(foul.by.jersey, foul.kind)
   if foul.kind == :technical { return }
   player = foul.by.player() else return
   fouls = team.players[player.jersey].stats.personal_fouls
-  if @limit == fouls { @fouled_out.push(player) }
+  if @limit == fouls { @foul_outs.add(player, period) }
 }
 
 fn Game.record_free_throw(edit self, attempt: FreeThrow) {

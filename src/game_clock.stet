@@ -1,5 +1,6 @@
 // The game clock, which a scoresheet has only if it has a `clock` entry.
 import ./entry { Entry, Length, Time, TimedEntry, Timing }
+import ./trip { Owed }
 
 pub data GameClock {
   timing: Timing,
@@ -7,9 +8,6 @@ pub data GameClock {
   may_have_run: Bool = false,  // Since then, there has been a play or a foul with no time.
   is_held: Bool = false,  // A time has been written for the free throws that are still owed.
   has_ended: Bool = false,  // An `end` has stopped the clock for good.
-  // How many players had fouled out when the clock was last known to show `time_left`. Any later
-  // foul is taken to be at the next time, so the clock may still run down to it.
-  timed_foul_outs: Size = 0,
   // The last entry was an optional lineup change with no time. If a `period` comes next, the change
   // could as well have been made during the break.
   follows_untimed_change: Bool = false,
@@ -29,18 +27,15 @@ pub fn GameClock.start_period(edit self, period: Int) {
 }
 
 // Notes what an entry that has just been recorded says about whether the clock is running.
-pub fn GameClock.follow(
-  edit self,
-  timed: TimedEntry,
-  is_optional_change: Bool,
-  are_free_throws_owed: Bool,
-  foul_outs: Size,
-) {
+pub fn GameClock.note_entry(edit self, timed: TimedEntry, owed: Owed) {
   has_time = timed.time is not none
   @may_have_run = not has_time and (@may_have_run or could_be_at_any_time(timed.entry))
-  @is_held = are_free_throws_owed and (@is_held or has_time)
-  @follows_untimed_change = is_optional_change and not has_time
-  if has_time or @is_held or timed.entry is :period(_) { @timed_foul_outs = foul_outs }
+  @is_held = not owed.is_empty() and (@is_held or has_time)
+}
+
+// Whether the clock is known to have reached the entry that has just been noted.
+pub fn GameClock.has_reached(self, timed: TimedEntry) -> Bool {
+  timed.time is not none or timed.entry is :period(_) or @is_held
 }
 
 fn could_be_at_any_time(entry: Entry) -> Bool {

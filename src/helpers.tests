@@ -51,6 +51,8 @@ pub fn points(team: Team) -> List<Int> { team.players.map((_, player) => player.
 pub fn plus_minus(team: Team) -> List<Int> { team.players.map((_, player) => player.plus_minus) }
 pub fn seconds(team: Team) -> List<Int> { team.players.map((_, player) => player.seconds) }
 
+pub fn fouled_out(game: Game) -> List<Text> { game.foul_outs.in_order.map(out => "{out.player}") }
+
 // Returns the referee's reason for refusing an entry of the sheet, or "allowed".
 pub fn ruling(sheet: Str) -> Text {
   _ = play(sheet) catch e { return e.message() }

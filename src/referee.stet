@@ -4,6 +4,7 @@ import ./entry {
   TimedEntry, Turnover,
 }
 import ./expected
+import ./foul_outs { FoulOut }
 import ./game { Game }
 import ./game_clock { format_time }
 import ./rulebook
@@ -82,7 +83,7 @@ pub fn check(game: Game, timed: TimedEntry) {
     fails reason and reason is :fouled_out(_)
   }
 
-  if not game.fouled_out.is_empty() { check_nobody_is_out(game, timed.entry) }
+  if not game.foul_outs.is_empty() { check_nobody_is_out(game, timed.entry) }
   if game.has_ended() { fail Impossible.game_has_ended }
   if timed.time is some(time) { check_time(game, time) }
   check_replacements(game, timed.entry)
@@ -101,7 +102,7 @@ pub fn check(game: Game, timed: TimedEntry) {
 fn check_nobody_is_out(game: Game, entry: Entry) {
   claim fails == rulebook.involves_anyone_out(game, entry)
   claim if fails reason {
-    reason is :fouled_out(player) and game.fouled_out.has(player)
+    reason is :fouled_out(player) and expected.has_fouled_out(game, player)
   }
 
   match entry {
@@ -128,7 +129,7 @@ fn check_nobody_is_out(game: Game, entry: Entry) {
 fn check_not_out(game: Game, side: Side, named: Jersey?) {
   jersey = named else return
   player = PlayerId { side, jersey }
-  if game.fouled_out.has(player) { fail Impossible.fouled_out(player) }
+  if game.foul_outs.has(player) { fail Impossible.fouled_out(player) }
 }
 
 // The game doesn't go on while a player who has fouled out is in a lineup. More fouls may be called
@@ -138,12 +139,12 @@ fn check_replacements(game: Game, entry: Entry) {
   claim if fails reason { rulebook.is_true_of(game, reason) }
 
   if entry is :shot(_) | :rebound(_) | :turnover(_)
-      and first_on_court(game, game.fouled_out) is some(player) {
+      and first_on_court(game, game.foul_outs.in_order) is some(player) {
     fail Impossible.play_before_replacement(player)
   }
 
   if entry is :foul(_)
-      and first_on_court(game, game.fouled_out[..game.earlier_foul_outs]) is some(player) {
+      and first_on_court(game, game.foul_outs.before_period(game.period())) is some(player) {
     fail Impossible.foul_before_replacement(player)
   }
 }
@@ -165,7 +166,7 @@ pub fn check_clock_can_run_to(game: Game, time: Time) {
 
   clock = game.clock else return
   if time < clock.time_left
-      and first_on_court(game, game.fouled_out[..clock.timed_foul_outs]) is some(player) {
+      and first_on_court(game, game.foul_outs.with_minutes_stopped()) is some(player) {
     fail Impossible.clock_runs_before_replacement(player, clock.time_left)
   }
 }
@@ -310,8 +311,8 @@ fn is_on_roster(game: Game, player: PlayerId) -> Bool {
   game.team(player.side).players.has(player.jersey)
 }
 
-fn first_on_court(game: Game, players: [PlayerId]) -> PlayerId? {
-  players.first_where(player => is_on_court(game, player))
+fn first_on_court(game: Game, outs: [FoulOut]) -> PlayerId? {
+  outs.first_where(out => is_on_court(game, out.player))?.player
 }
 
 fn is_on_court(game: Game, player: PlayerId) -> Bool {

@@ -3,7 +3,8 @@
 import ./entry { Entry, FreeThrow, Jersey, PlayerId, Shot, Side, TimedEntry }
 import ./expected {
   has_ended, is_earliest_foul, is_listed, is_nothing_owed, is_playing, next_trip, period_length,
-  team_of, time_left, time_passed, is_out_for_minutes, was_out_before_period,
+  team_of, time_left, time_passed, have_minutes_stopped, was_out_before_period, has_fouled_out,
+  period_of,
 }
 import ./game { Game }
 import ./referee { Impossible }
@@ -17,17 +18,17 @@ pub spec fn allows_timed(game: Game, timed: TimedEntry) -> Bool {
 }
 
 pub spec fn waits_for_replacement(game: Game, entry: Entry) -> Bool {
-  any player in game.fouled_out {
-    is_playing(game, player) and match entry {
+  any out in game.foul_outs.in_order {
+    is_playing(game, out.player) and match entry {
       :shot(_) | :rebound(_) | :turnover(_) => true
-      :foul(_) => was_out_before_period(game, player)
+      :foul(_) => out.period < period_of(game)
       else => false
     }
   }
 }
 
 pub spec fn involves_anyone_out(game: Game, entry: Entry) -> Bool {
-  any player in game.fouled_out { involves(entry, player) }
+  any out in game.foul_outs.in_order { involves(entry, out.player) }
 }
 
 // Whether the entry puts the player in a five, brings them on, or gives them anything but a
@@ -129,9 +130,7 @@ pub spec fn may_end(game: Game) -> Bool {
 
 // Whether running the clock would give minutes to someone who has stopped gaining them.
 pub spec fn is_replacement_due(game: Game) -> Bool {
-  any player in game.fouled_out {
-    is_out_for_minutes(game, player) and is_playing(game, player)
-  }
+  any out in game.foul_outs.in_order { out.have_minutes_stopped and is_playing(game, out.player) }
 }
 
 spec fn are_on_court_for_shot(game: Game, shot: Shot) -> Bool {
@@ -180,12 +179,12 @@ pub spec fn is_true_of(game: Game, reason: Impossible) -> Bool {
     :no_starters(side) => team_of(game, side).court.size == 0
     :on_bench(player) => is_listed(game, player) and not is_playing(game, player)
     :already_on_court(player) => is_playing(game, player)
-    :fouled_out(player) => game.fouled_out.has(player)
-    :play_before_replacement(player) => game.fouled_out.has(player) and is_playing(game, player)
+    :fouled_out(player) => has_fouled_out(game, player)
+    :play_before_replacement(player) => has_fouled_out(game, player) and is_playing(game, player)
     :foul_before_replacement(player) =>
       was_out_before_period(game, player) and is_playing(game, player)
     :clock_runs_before_replacement(player, from) =>
-      is_out_for_minutes(game, player) and is_playing(game, player) and from == time_left(game)
+      have_minutes_stopped(game, player) and is_playing(game, player) and from == time_left(game)
     :wrong_shooter(player) => is_playing(game, player)
       and next_trip(game, player.side, :personal) is some(trip)
       and trip.last_shooter == player.jersey

@@ -54,7 +54,7 @@ pub fn Scoresheet.finish(take self) -> Game {
   claim succeeds == rulebook.may_end(@game)
   claim if succeeds { expected.is_finished(old @game, result) }
   claim every player: PlayerId {
-    if succeeds and expected.is_out_for_minutes(old @game, player) {
+    if succeeds and expected.have_minutes_stopped(old @game, player) {
       expected.seconds_of(result, player) == expected.seconds_of(old @game, player)
     }
   }
