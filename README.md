@@ -64,11 +64,11 @@ the box score can't be written.
 ## What's proved
 These hold for any sequence of lines.
 
-**Reading a line** ([grammar.stet](src/grammar.stet))
+**Reading a line** ([grammar.stet](src/spec/grammar.stet))
 - A line is read as an entry if and only if SHORTHAND.md writes that entry that way. A blank line or
   a comment is skipped. Any other line is a mistake, as is one that isn't UTF-8.
 
-**Refusing an entry** ([rulebook.stet](src/rulebook.stet))
+**Refusing an entry** ([rulebook.stet](src/spec/rulebook.stet))
 - An entry is refused if and only if SHORTHAND.md rules it out at that point in the game. So a shot
   or a free throw from the bench is refused, and so is a free throw that no foul still owes. The
   same goes for a time that can't be right, a lineup change whose time isn't known, a `period` straight
@@ -78,7 +78,7 @@ These hold for any sequence of lines.
 - The reason for a refusal is true of the game. If it names a foul, that's the earliest that still
   owes a free throw.
 
-**Scoring** ([expected.stet](src/expected.stet))
+**Scoring** ([expected.stet](src/spec/expected.stet))
 - A made free throw changes the plus-minus of exactly the ten who were on court at its foul, and a
   basket changes that of the ten on court when it's made. Nothing else changes plus-minus.
 - A game begins in period 1, with no names, players, points, clock or limit.
@@ -88,7 +88,7 @@ These hold for any sequence of lines.
 - A lineup is five different players from the roster, and changes only as a `five` or a `for` says.
   A team's first five are its starters.
 
-**The clock** ([expected.stet](src/expected.stet), [game.stet](src/game.stet))
+**The clock** ([expected.stet](src/spec/expected.stet), [game.stet](src/game.stet))
 - Whenever the clock runs, each of the ten on court gains exactly that time, and nobody else gains any.
   It runs down to each time that's written, and to 0:00 at a `period` or at the end of a file that has
   no `end`.
@@ -99,7 +99,7 @@ These hold for any sequence of lines.
 - What an entry does to points and plus-minus doesn't depend on a clock or a time. Running the clock
   changes no other statistic. That an entry's other statistics ignore its time is only tested.
 
-**Fouling out** ([game.stet](src/game.stet), [expected.stet](src/expected.stet))
+**Fouling out** ([game.stet](src/game.stet), [expected.stet](src/spec/expected.stet))
 - A player's PF goes up by one for each of their personal fouls, and for nothing else.
 - Those who have fouled out are exactly those whose PF has reached the limit, each once, in the order
   that it happened. With no limit, there are none.
@@ -119,7 +119,7 @@ These hold for any sequence of lines.
   out would give no minutes to a player after they fouled out. If not, the mistake is on the line of
   the earliest foul that still owes a free throw, or else on the last line.
 
-**Printing** ([expected_rows.stet](src/expected_rows.stet))
+**Printing** ([expected_rows.stet](src/spec/expected_rows.stet))
 - The cells for MIN, PTS, +/-, the periods and the final score hold the figures above, under the right
   headings, and so does each player's PF. There's a MIN column if and only if there's a clock.
 - Each player has one row, where a star is added to the name of a starter and nobody else.

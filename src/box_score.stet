@@ -1,9 +1,9 @@
 // Lays out a game's box score. Names only appear in tables, which replace any control characters.
 import unicode
 import ./entry { Jersey, Side }
-import ./expected_rows
 import ./game { Game }
 import ./game_clock { format_time }
+import ./spec/expected_rows
 import ./stats { Shooting, Stats }
 import ./team { Player }
 

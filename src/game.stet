@@ -3,11 +3,12 @@ import ./entry {
   Entry, Foul, FoulKind, FoulLimit, FreeThrow, Jersey, Party, PlayerId, Shot, Side, Time,
   TimedEntry, Turnover,
 }
-import ./expected
 import ./foul_outs { FoulOuts }
 import ./game_clock { GameClock }
 import ./referee
-import ./rulebook
+import ./spec/expected
+import ./spec/rulebook
+import ./spec/terms
 import ./team { Team }
 import ./trip { Court, Owed, Trip }
 
@@ -22,19 +23,19 @@ pub type Game {
 }
   claim @home.total_plus_minus() == 5 * (@home.score - @away.score)
   claim @away.total_plus_minus() == 5 * (@away.score - @home.score)
-  claim @home.total_seconds() == 5 * expected.time_played(@clock, @home.finished_periods.size)
-  claim @away.total_seconds() == 5 * expected.time_played(@clock, @home.finished_periods.size)
+  claim @home.total_seconds() == 5 * terms.time_played(@clock, @home.finished_periods.size)
+  claim @away.total_seconds() == 5 * terms.time_played(@clock, @home.finished_periods.size)
   claim @home.finished_periods.size == @away.finished_periods.size
   claim every side: Side {
     every kind: FoulKind {
-      every trip in expected.trips(@owed, side, kind) {
-        expected.have_all_played(trip.court_at_foul, @home, @away)
+      every trip in terms.trips(@owed, side, kind) {
+        terms.have_all_played(trip.court_at_foul, @home, @away)
       }
     }
   }
 
   // Nothing is owed or missed, and no period is finished, until both teams have a five.
-  claim if not expected.is_nothing_owed(@owed) or @missed_by is not none {
+  claim if not terms.is_nothing_owed(@owed) or @missed_by is not none {
     @home.court.size == 5 and @away.court.size == 5
   }
 
@@ -43,7 +44,7 @@ pub type Game {
   // Those who have fouled out are exactly those whose PF has reached the limit, and each is there
   // once.
   claim every player: PlayerId {
-    expected.has_fouled_out(self, player) == expected.has_reached_limit(self, player)
+    terms.has_fouled_out(self, player) == terms.has_reached_limit(self, player)
   }
 
   claim every at, out in @foul_outs.in_order {
@@ -51,13 +52,13 @@ pub type Game {
   }
 
   // Nobody who fouled out in an earlier period answers for a free throw that's still owed.
-  claim every out in @foul_outs.in_order { out.period <= expected.period_of(self) }
+  claim every out in @foul_outs.in_order { out.period <= terms.period_of(self) }
   claim every side: Side {
     every kind: FoulKind {
-      every trip in expected.trips(@owed, side, kind) {
+      every trip in terms.trips(@owed, side, kind) {
         every out in @foul_outs.in_order {
-          if out.period < expected.period_of(self) {
-            not expected.is_among(trip.court_at_foul, out.player)
+          if out.period < terms.period_of(self) {
+            not terms.is_among(trip.court_at_foul, out.player)
           }
         }
       }
@@ -66,7 +67,7 @@ pub type Game {
 
   // The limit is set before any five, so nobody can already be over it.
   claim if @home.court.size == 0 {
-    every player: PlayerId { expected.fouls_of(self, player) == 0 }
+    every player: PlayerId { terms.fouls_of(self, player) == 0 }
   }
 
 pub fn Game.new() -> Game { Game { home: Team(), away: Team() } }
@@ -99,13 +100,12 @@ pub fn Game.apply(edit self, timed: TimedEntry, line: Int) {
 
   // Nobody shoots a free throw that no foul awarded.
   claim if timed.entry is :free_throw(attempt)
-      and expected.next_trip(old self, attempt.shooter.side, attempt.kind) is none {
+      and terms.next_trip(old self, attempt.shooter.side, attempt.kind) is none {
     fails
   }
 
   // Nobody shoots from the bench.
-  claim if expected.shooter(timed.entry) is some(shooter)
-      and not expected.is_playing(old self, shooter) {
+  claim if terms.shooter(timed.entry) is some(shooter) and not terms.is_playing(old self, shooter) {
     fails
   }
 
@@ -117,37 +117,37 @@ pub fn Game.apply(edit self, timed: TimedEntry, line: Int) {
 
   // The clock never runs backward, and stands still from the first time that's written for a foul
   // or its free throws until none is owed.
-  claim expected.game_time(self) >= expected.game_time(old self)
-  claim if expected.is_held(old self) and not expected.is_nothing_owed(old @owed) {
-    expected.game_time(self) == expected.game_time(old self)
+  claim terms.game_time(self) >= terms.game_time(old self)
+  claim if terms.is_held(old self) and not terms.is_nothing_owed(old @owed) {
+    terms.game_time(self) == terms.game_time(old self)
   }
 
   // A player who has fouled out stays out, never scores or comes back on, and has no share in a
   // basket.
   claim every out in (old self).foul_outs.in_order {
     player = out.player
-    expected.has_fouled_out(self, player)
-      and expected.points_of(self, player) == expected.points_of(old self, player)
-      and (if expected.is_playing(self, player) { expected.is_playing(old self, player) })
+    terms.has_fouled_out(self, player)
+      and terms.points_of(self, player) == terms.points_of(old self, player)
+      and (if terms.is_playing(self, player) { terms.is_playing(old self, player) })
       and if timed.entry is not :free_throw(_) {
-        expected.plus_minus_of(self, player) == expected.plus_minus_of(old self, player)
+        terms.plus_minus_of(self, player) == terms.plus_minus_of(old self, player)
       }
   }
 
   // Nobody takes a two or a three, rebounds or turns the ball over while they're in a lineup.
   claim if succeeds and timed.entry is :shot(_) | :rebound(_) | :turnover(_) {
-    every out in @foul_outs.in_order { not expected.is_playing(self, out.player) }
+    every out in @foul_outs.in_order { not terms.is_playing(self, out.player) }
   }
 
   // Their plus-minus stops for good at the end of the period in which they fouled out.
   claim if succeeds and timed.entry is :period(_) {
-    every out in @foul_outs.in_order { expected.was_out_before_period(self, out.player) }
+    every out in @foul_outs.in_order { terms.was_out_before_period(self, out.player) }
   }
 
   claim every player: PlayerId {
-    if expected.was_out_before_period(old self, player) {
-      expected.was_out_before_period(self, player)
-        and expected.plus_minus_of(self, player) == expected.plus_minus_of(old self, player)
+    if terms.was_out_before_period(old self, player) {
+      terms.was_out_before_period(self, player)
+        and terms.plus_minus_of(self, player) == terms.plus_minus_of(old self, player)
     }
   }
 
@@ -155,14 +155,14 @@ pub fn Game.apply(edit self, timed: TimedEntry, line: Int) {
   // free throws are holding the clock.
   claim if succeeds
       and @clock is not none
-      and (timed.time is not none or timed.entry is :period(_) or expected.is_held(self)) {
-    every out in @foul_outs.in_order { expected.have_minutes_stopped(self, out.player) }
+      and (timed.time is not none or timed.entry is :period(_) or terms.is_held(self)) {
+    every out in @foul_outs.in_order { terms.have_minutes_stopped(self, out.player) }
   }
 
   claim every player: PlayerId {
-    if expected.have_minutes_stopped(old self, player) {
-      expected.have_minutes_stopped(self, player)
-        and expected.seconds_of(self, player) == expected.seconds_of(old self, player)
+    if terms.have_minutes_stopped(old self, player) {
+      terms.have_minutes_stopped(self, player)
+        and terms.seconds_of(self, player) == terms.seconds_of(old self, player)
     }
   }
 
@@ -216,8 +216,8 @@ pub fn Game.finish(edit self) {
 }
 
 fn Game.run_clock_to(edit self, time: Time) {
-  proved require rulebook.has_started(self) and time <= expected.time_left(self)
-  claim expected.has_clock_run(old self, expected.time_left(old self) - time, self)
+  proved require rulebook.has_started(self) and time <= terms.time_left(self)
+  claim expected.has_clock_run(old self, terms.time_left(old self) - time, self)
 
   edit clock = @clock else return
   elapsed = clock.time_left - time
@@ -229,7 +229,7 @@ fn Game.run_clock_to(edit self, time: Time) {
 fn Game.record(edit self, entry: Entry, line: Int) {
   proved require rulebook.allows(self, entry) and not rulebook.involves_anyone_out(self, entry)
   proved require not rulebook.waits_for_replacement(self, entry)
-  proved require if entry is :period(_) { expected.time_left(self) == 0 }
+  proved require if entry is :period(_) { terms.time_left(self) == 0 }
   claim @home.has_minutes_of(old @home) and @away.has_minutes_of(old @away)
   claim expected.are_points_right(old self, entry, self)
   claim expected.is_plus_minus_right(old self, entry, self)
@@ -245,7 +245,7 @@ fn Game.record(edit self, entry: Entry, line: Int) {
     :clock(timing) => @clock == GameClock { timing, time_left: timing.period_length }
     :period(_) if old @clock is some(was) => @clock is some(clock)
       and clock == GameClock { ..was, time_left: clock.time_left, may_have_run: false }
-      and clock.time_left == expected.period_length(self)
+      and clock.time_left == terms.period_length(self)
     :end if old @clock is some(was) => @clock == GameClock { ..was, has_ended: true }
     else => @clock == old @clock
   }
@@ -283,7 +283,7 @@ fn Game.live_miss(self, entry: Entry) -> Side? {
 }
 
 fn Game.record_shot(edit self, shot: Shot) {
-  proved require expected.is_playing(self, shot.shooter)
+  proved require terms.is_playing(self, shot.shooter)
   claim expected.are_points_right(old self, :shot(shot), self)
   claim expected.is_plus_minus_right(old self, :shot(shot), self)
   claim @home.has_roster_of(old @home) and @away.has_roster_of(old @away)
@@ -369,7 +369,7 @@ fn Game.count_foul(edit self, foul: Foul) {
 }
 
 fn Game.record_free_throw(edit self, attempt: FreeThrow) {
-  proved require expected.is_playing(self, attempt.shooter)
+  proved require terms.is_playing(self, attempt.shooter)
   claim expected.are_points_right(old self, :free_throw(attempt), self)
   claim expected.is_plus_minus_right(old self, :free_throw(attempt), self)
   claim expected.is_owed_after_attempt(old self, attempt, @owed)
@@ -392,8 +392,8 @@ fn Game.use_free_throw(
   is_made: Bool,
   shooter: Jersey?,
 ) -> Court {
-  claim expected.next_trip(old self, side, kind) is some(used) and result == used.court_at_foul
-  claim expected.have_all_played(result, @home, @away)
+  claim terms.next_trip(old self, side, kind) is some(used) and result == used.court_at_foul
+  claim terms.have_all_played(result, @home, @away)
   claim expected.is_owed_after_free_throw(old self, side, kind, is_made, shooter, @owed)
 
   edit queue = @owed.queue(side, kind)
@@ -406,19 +406,19 @@ fn Game.court(self) -> Court { Court { home: @home.court, away: @away.court } }
 
 // Gives the points to the shooter, and their plus-minus to the ten players in `credited`.
 fn Game.score(edit self, shooter: PlayerId, points: Int, credited: Court) {
-  proved require expected.have_all_played(credited, @home, @away)
-  proved require expected.is_playing(self, shooter)
+  proved require terms.have_all_played(credited, @home, @away)
+  proved require terms.is_playing(self, shooter)
   claim @home.has_roster_of(old @home) and @away.has_roster_of(old @away)
   claim @home.has_minutes_of(old @home) and @away.has_minutes_of(old @away)
   claim @home.has_fouls_of(old @home) and @away.has_fouls_of(old @away)
   claim every player: PlayerId {
-    expected.points_of(self, player)
-      == expected.points_of(old self, player) + if player == shooter { points } else { 0 }
+    terms.points_of(self, player)
+      == terms.points_of(old self, player) + if player == shooter { points } else { 0 }
   }
 
   claim every player: PlayerId {
-    expected.plus_minus_of(self, player)
-      == expected.plus_minus_of(old self, player)
+    terms.plus_minus_of(self, player)
+      == terms.plus_minus_of(old self, player)
         + expected.swing(credited, shooter.side, points, player)
   }
 

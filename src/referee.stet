@@ -3,11 +3,11 @@ import ./entry {
   Entry, Foul, FoulKind, FreeThrow, Jersey, Party, PlayerId, Shot, Side, Substitution, Time,
   TimedEntry, Turnover,
 }
-import ./expected
 import ./foul_outs { FoulOut }
 import ./game { Game }
 import ./game_clock { format_time }
-import ./rulebook
+import ./spec/rulebook
+import ./spec/terms
 
 pub type Impossible =
   | clock_set_twice
@@ -102,7 +102,7 @@ pub fn check(game: Game, timed: TimedEntry) {
 fn check_nobody_is_out(game: Game, entry: Entry) {
   claim fails == rulebook.involves_anyone_out(game, entry)
   claim if fails reason {
-    reason is :fouled_out(player) and expected.has_fouled_out(game, player)
+    reason is :fouled_out(player) and terms.has_fouled_out(game, player)
   }
 
   match entry {
@@ -161,7 +161,7 @@ fn check_time(game: Game, time: Time) {
 
 // Five players share a team's minutes, and one who has fouled out gains no more.
 pub fn check_clock_can_run_to(game: Game, time: Time) {
-  claim fails == (time < expected.time_left(game) and rulebook.is_replacement_due(game))
+  claim fails == (time < terms.time_left(game) and rulebook.is_replacement_due(game))
   claim if fails reason { rulebook.is_true_of(game, reason) }
 
   clock = game.clock else return

@@ -1,10 +1,11 @@
 // Plays a scoresheet line by line, and says on which line it goes wrong.
 import ./entry { FoulKind, PlayerId, Side }
-import ./expected
 import ./game { Game }
 import ./referee
-import ./rulebook
 import ./shorthand
+import ./spec/expected
+import ./spec/rulebook
+import ./spec/terms
 
 pub data Mistake { line: Int, message: Text }
 
@@ -14,7 +15,7 @@ pub type Scoresheet { game: Game, pub readonly lines_read: Int = 0 }
   // Each queue is in the order of the file, so the earliest foul is at the front of one of them.
   claim every side: Side {
     every kind: FoulKind {
-      expected.are_in_file_order(expected.trips(@game.owed, side, kind), @lines_read)
+      terms.are_in_file_order(terms.trips(@game.owed, side, kind), @lines_read)
     }
   }
 
@@ -22,8 +23,8 @@ pub type Scoresheet { game: Game, pub readonly lines_read: Int = 0 }
   // to that as if before the foul, so the same ten have to be on court until then.
   claim if @game.clock is some(clock)
       and not clock.is_held
-      and not expected.is_nothing_owed(@game.owed) {
-        clock.may_have_run and expected.is_lineup_as_at_fouls(@game)
+      and not terms.is_nothing_owed(@game.owed) {
+        clock.may_have_run and terms.is_lineup_as_at_fouls(@game)
       }
 
 pub fn Scoresheet.new() -> Scoresheet {
@@ -54,14 +55,14 @@ pub fn Scoresheet.finish(take self) -> Game {
   claim succeeds == rulebook.may_end(@game)
   claim if succeeds { expected.is_finished(old @game, result) }
   claim every player: PlayerId {
-    if succeeds and expected.have_minutes_stopped(old @game, player) {
-      expected.seconds_of(result, player) == expected.seconds_of(old @game, player)
+    if succeeds and terms.have_minutes_stopped(old @game, player) {
+      terms.seconds_of(result, player) == terms.seconds_of(old @game, player)
     }
   }
 
   claim if fails mistake {
-    if rulebook.has_started(@game) and not expected.is_nothing_owed(@game.owed) {
-      expected.is_earliest_foul(@game, mistake.line)
+    if rulebook.has_started(@game) and not terms.is_nothing_owed(@game.owed) {
+      terms.is_earliest_foul(@game, mistake.line)
     } else {
       mistake.line == max(@lines_read, 1)
     }

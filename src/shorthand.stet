@@ -4,7 +4,7 @@ import ./entry {
   Award, Entry, FieldGoal, Five, Foul, FoulKind, FoulLimit, FreeThrow, Jersey, Length, Outcome,
   Party, PeriodCount, PlayerId, Shot, Side, Substitution, Time, TimedEntry, Timing, Turnover,
 }
-import ./grammar
+import ./spec/grammar
 
 // Why a line isn't shorthand.
 pub data Unreadable { message: Text }

@@ -1,6 +1,6 @@
 // How SHORTHAND.md writes each entry, stated for the claims on the parser. None of this runs, and
 // it shares no logic with the code that it checks.
-import ./entry {
+import ../entry {
   Award, Entry, Five, Foul, FoulLimit, FreeThrow, Jersey, Length, Party, PeriodCount, Shot, Side,
   Time, TimedEntry, Timing,
 }

@@ -1,13 +1,13 @@
 // Which entries SHORTHAND.md allows at each point in a game, stated for the claims on the referee.
 // None of this runs, and it shares no logic with the code that it checks.
-import ./entry { Entry, FreeThrow, Jersey, PlayerId, Shot, Side, TimedEntry }
-import ./expected {
-  has_ended, is_earliest_foul, is_listed, is_nothing_owed, is_playing, next_trip, period_length,
-  team_of, time_left, time_passed, have_minutes_stopped, was_out_before_period, has_fouled_out,
-  period_of,
+import ../entry { Entry, FreeThrow, Jersey, PlayerId, Shot, Side, TimedEntry }
+import ../game { Game }
+import ../referee { Impossible }
+import ./expected { time_passed }
+import ./terms {
+  has_ended, has_fouled_out, have_minutes_stopped, is_earliest_foul, is_listed, is_nothing_owed,
+  is_playing, next_trip, period_length, period_of, team_of, time_left, was_out_before_period,
 }
-import ./game { Game }
-import ./referee { Impossible }
 
 pub spec fn allows_timed(game: Game, timed: TimedEntry) -> Bool {
   not has_ended(game)

@@ -1,10 +1,10 @@
 // What the cells of a box score should say, stated for the claims in box_score.stet. None of this
 // runs, and it shares no logic with the code that it checks.
-import ./entry { Jersey, PlayerId, Side }
-import ./expected { game_time, team_of }
-import ./game { Game }
-import ./stats { Stats }
-import ./team { Player }
+import ../entry { Jersey, PlayerId, Side }
+import ../game { Game }
+import ../stats { Stats }
+import ../team { Player }
+import ./terms { game_time, team_of }
 
 pub spec fn is_period_heading_row(row: [Text], game: Game) -> Bool {
   periods = game.home.finished_periods.size + 1
