@@ -228,7 +228,7 @@ fn Game.run_clock_to(edit self, time: Time) {
 
 fn Game.record(edit self, entry: Entry, line: Int) {
   proved require rulebook.allows(self, entry) and not rulebook.involves_anyone_out(self, entry)
-  proved require not rulebook.waits_for_replacement(self, entry)
+  proved require not rulebook.entry_waits_for_replacement(self, entry)
   proved require if entry is :period(_) { terms.time_left(self) == 0 }
   claim @home.has_minutes_of(old @home) and @away.has_minutes_of(old @away)
   claim expected.are_points_right(old self, entry, self)
@@ -239,6 +239,7 @@ fn Game.record(edit self, entry: Entry, line: Int) {
   claim expected.are_rosters_right(old self, entry, self)
   claim expected.are_roles_right(old self, entry, self)
   claim expected.is_period_right(old self, entry, self)
+  claim expected.is_limit_right(old self, entry, self)
   claim expected.are_fouls_right(old self, entry, self)
   claim @foul_outs.in_order == expected.foul_outs_with(old self, entry)
   claim match entry {
@@ -337,9 +338,9 @@ fn Game.record_turnover(edit self, turnover: Turnover) {
 }
 
 fn Game.record_foul(edit self, foul: Foul, line: Int) {
-  proved require rulebook.has_started(self) and expected.are_earlier_outs_replaced(self)
+  proved require rulebook.has_started(self) and not rulebook.fouls_wait_for_replacement(self)
   claim expected.is_owed_after(old self, :foul(foul), line, @owed)
-  claim expected.are_fouls_right(old self, :foul(foul), self)
+  claim expected.are_fouls_right(old self, :foul(foul), self) and @limit == old @limit
   claim @foul_outs.in_order == expected.foul_outs_with(old self, :foul(foul))
   claim @home.has_figures_of(old @home) and @away.has_figures_of(old @away)
 
@@ -355,7 +356,7 @@ fn Game.record_foul(edit self, foul: Foul, line: Int) {
 
 fn Game.count_foul(edit self, foul: Foul) {
   proved require rulebook.has_started(self)
-  claim expected.are_fouls_right(old self, :foul(foul), self)
+  claim expected.are_fouls_right(old self, :foul(foul), self) and @limit == old @limit
   claim @foul_outs.in_order == expected.foul_outs_with(old self, :foul(foul))
   claim @home.has_figures_of(old @home) and @away.has_figures_of(old @away)
 

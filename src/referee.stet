@@ -135,7 +135,7 @@ fn check_not_out(game: Game, side: Side, named: Jersey?) {
 // The game doesn't go on while a player who has fouled out is in a lineup. More fouls may be called
 // at the same stoppage, but one in a later period would give that player its plus-minus.
 fn check_replacements(game: Game, entry: Entry) {
-  claim fails == rulebook.waits_for_replacement(game, entry)
+  claim fails == rulebook.entry_waits_for_replacement(game, entry)
   claim if fails reason { rulebook.is_true_of(game, reason) }
 
   if entry is :shot(_) | :rebound(_) | :turnover(_)
@@ -161,7 +161,7 @@ fn check_time(game: Game, time: Time) {
 
 // Five players share a team's minutes, and one who has fouled out gains no more.
 pub fn check_clock_can_run_to(game: Game, time: Time) {
-  claim fails == (time < terms.time_left(game) and rulebook.is_replacement_due(game))
+  claim fails == (time < terms.time_left(game) and rulebook.clock_waits_for_replacement(game))
   claim if fails reason { rulebook.is_true_of(game, reason) }
 
   clock = game.clock else return

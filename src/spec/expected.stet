@@ -6,8 +6,9 @@ import ../game { Game }
 import ../stats { Stats }
 import ../trip { Court, Owed, Trip }
 import ./terms {
-  fouls_of, has_ended, is_held, is_listed, is_nothing_owed, is_playing, next_trip, period_length,
-  period_of, plus_minus_of, points_of, seconds_of, shooter, team_of, time_left, trips,
+  fouls_of, has_ended, is_among, is_held, is_listed, is_nothing_owed, is_playing, next_trip, other,
+  period_length, period_of, plus_minus_of, points_of, seconds_of, shooter, team_of, time_left,
+  trips,
 }
 
 part expected/lineups, expected/scoring, expected/clock, expected/fouls, expected/free_throws
@@ -39,6 +40,7 @@ pub spec fn is_recorded(before: Game, timed: TimedEntry, line: Int, after: Game)
     and are_rosters_right(before, entry, after)
     and are_roles_right(before, entry, after)
     and is_period_right(before, entry, after)
+    and is_limit_right(before, entry, after)
     and are_fouls_right(before, entry, after)
     and is_miss_right(entry, after)
     and are_foul_outs_right(before, timed, after)
@@ -62,12 +64,6 @@ spec fn is_miss_right(entry: Entry, after: Game) -> Bool {
   after.missed_by == if is_live { shooter(entry)?.side } else { none }
 }
 
-pub spec fn are_earlier_outs_replaced(game: Game) -> Bool {
-  every out in game.foul_outs.in_order {
-    if out.period < period_of(game) { not is_playing(game, out.player) }
-  }
-}
-
 // The ordinary ways to score. Without this, refusing every entry would satisfy the other claims.
 pub spec fn must_be_accepted(game: Game, entry: Entry) -> Bool {
   has_started = game.home.court.size == 5 and game.away.court.size == 5
@@ -81,7 +77,9 @@ pub spec fn must_be_accepted(game: Game, entry: Entry) -> Bool {
     :foul(foul) => has_started
       and foul.by.jersey is some(jersey)
       and is_playing(game, PlayerId { side: foul.by.side, jersey })
-      and are_earlier_outs_replaced(game)
+      and every out in game.foul_outs.in_order {
+        if out.period < period_of(game) { not is_playing(game, out.player) }
+      }
     :free_throw(attempt) => {
       trip = next_trip(game, attempt.shooter.side, attempt.kind) else return false
       last_shooter = trip.last_shooter

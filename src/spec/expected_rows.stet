@@ -4,10 +4,10 @@ import ../entry { Jersey, PlayerId, Side }
 import ../game { Game }
 import ../stats { Stats }
 import ../team { Player }
-import ./terms { game_time, team_of }
+import ./terms { game_time, other, period_of, team_of }
 
 pub spec fn is_period_heading_row(row: [Text], game: Game) -> Bool {
-  periods = game.home.finished_periods.size + 1
+  periods = period_of(game)
   row.size == periods + 2
     and (every period in 1..=periods { is_period_heading(row[period], game, period) })
     and row[periods + 1] == "Final"
@@ -37,7 +37,7 @@ pub spec fn is_score_row(row: [Text], game: Game, side: Side) -> Bool {
 // and the Total row.
 pub spec fn is_team_table(rows: [List<Text>], game: Game, side: Side) -> Bool {
   team = team_of(game, side)
-  opponent = team_of(game, if side == :home { :away } else { :home })
+  opponent = team_of(game, other(side))
   has_clock = game.clock is not none
   has_team_row = team.own_stats != Stats {}
   rows.size == team.players.size + (if has_team_row { 3 } else { 2 })

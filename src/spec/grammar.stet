@@ -4,6 +4,7 @@ import ../entry {
   Award, Entry, Five, Foul, FoulLimit, FreeThrow, Jersey, Length, Party, PeriodCount, Shot, Side,
   Time, TimedEntry, Timing,
 }
+import ./terms { other }
 
 // The words of a line, up to any comment.
 pub spec fn words_of(line: [u8]) -> List<List<u8>> {
@@ -157,10 +158,6 @@ spec fn is_number(word: [u8], number: Int) -> Bool {
 }
 
 spec fn is_code(word: [u8], code: Str) -> Bool { word.lower_ascii() == code }
-
-spec fn other(side: Side) -> Side {
-  if side == :home { :away } else { :home }
-}
 
 // The claims on the parser cover every Entry, so its types mustn't leave out a jersey or a lineup.
 claim every digits: Text {

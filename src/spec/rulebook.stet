@@ -6,7 +6,7 @@ import ../referee { Impossible }
 import ./expected { time_passed }
 import ./terms {
   has_ended, has_fouled_out, have_minutes_stopped, is_earliest_foul, is_listed, is_nothing_owed,
-  is_playing, next_trip, period_length, period_of, team_of, time_left, was_out_before_period,
+  is_playing, next_trip, other, period_length, period_of, team_of, time_left, was_out_before_period,
 }
 
 pub spec fn allows_timed(game: Game, timed: TimedEntry) -> Bool {
@@ -14,17 +14,31 @@ pub spec fn allows_timed(game: Game, timed: TimedEntry) -> Bool {
     and allows(game, timed.entry)
     and is_timed_right(game, timed)
     and not involves_anyone_out(game, timed.entry)
-    and not waits_for_replacement(game, timed.entry)
+    and not entry_waits_for_replacement(game, timed.entry)
 }
 
-pub spec fn waits_for_replacement(game: Game, entry: Entry) -> Bool {
-  any out in game.foul_outs.in_order {
-    is_playing(game, out.player) and match entry {
-      :shot(_) | :rebound(_) | :turnover(_) => true
-      :foul(_) => out.period < period_of(game)
-      else => false
+// Whether the entry has to wait for a player who has fouled out to leave the lineup. Play waits for
+// anyone, but fouls and the clock only wait for some.
+pub spec fn entry_waits_for_replacement(game: Game, entry: Entry) -> Bool {
+  match entry {
+    :shot(_) | :rebound(_) | :turnover(_) => any out in game.foul_outs.in_order {
+      is_playing(game, out.player)
     }
+    :foul(_) => fouls_wait_for_replacement(game)
+    else => false
   }
+}
+
+// Whether a foul would give plus-minus to someone who fouled out in an earlier period.
+pub spec fn fouls_wait_for_replacement(game: Game) -> Bool {
+  any out in game.foul_outs.in_order {
+    out.period < period_of(game) and is_playing(game, out.player)
+  }
+}
+
+// Whether running the clock would give minutes to someone who has stopped gaining them.
+pub spec fn clock_waits_for_replacement(game: Game) -> Bool {
+  any out in game.foul_outs.in_order { out.have_minutes_stopped and is_playing(game, out.player) }
 }
 
 pub spec fn involves_anyone_out(game: Game, entry: Entry) -> Bool {
@@ -62,7 +76,7 @@ pub spec fn involves(entry: Entry, player: PlayerId) -> Bool {
 
 pub spec fn is_timed_right(game: Game, timed: TimedEntry) -> Bool {
   clock = game.clock else return timed.time is none
-  if time_passed(game, timed) > 0 and is_replacement_due(game) { return false }
+  if time_passed(game, timed) > 0 and clock_waits_for_replacement(game) { return false }
   if timed.entry is :period(_) and clock.time_left > 0 and clock.follows_untimed_change {
     return false
   }
@@ -90,7 +104,7 @@ pub spec fn allows(game: Game, entry: Entry) -> Bool {
       and not is_playing(game, PlayerId { side: change.side, jersey: change.entering })
       and is_playing(game, PlayerId { side: change.side, jersey: change.leaving })
     :period(number) => is_in_play(game)
-      and number == game.home.finished_periods.size + 2
+      and number == period_of(game) + 1
       and if is_overtime_next(game) { game.home.score == game.away.score }
     :shot(shot) => is_in_play(game) and are_on_court_for_shot(game, shot)
     :rebound(by) => has_started(game)
@@ -118,19 +132,15 @@ pub spec fn has_started(game: Game) -> Bool {
 spec fn has_any_five(game: Game) -> Bool { game.home.court.size == 5 or game.away.court.size == 5 }
 
 spec fn is_overtime_next(game: Game) -> Bool {
-  game.clock is some(clock) and game.home.finished_periods.size + 1 >= clock.timing.regular_periods
+  game.clock is some(clock) and period_of(game) >= clock.timing.regular_periods
 }
 
 // Whether there can be an entry from "Play".
 pub spec fn is_in_play(game: Game) -> Bool { has_started(game) and is_nothing_owed(game.owed) }
 
 pub spec fn may_end(game: Game) -> Bool {
-  is_in_play(game) and (has_ended(game) or time_left(game) == 0 or not is_replacement_due(game))
-}
-
-// Whether running the clock would give minutes to someone who has stopped gaining them.
-pub spec fn is_replacement_due(game: Game) -> Bool {
-  any out in game.foul_outs.in_order { out.have_minutes_stopped and is_playing(game, out.player) }
+  is_in_play(game)
+    and (has_ended(game) or time_left(game) == 0 or not clock_waits_for_replacement(game))
 }
 
 spec fn are_on_court_for_shot(game: Game, shot: Shot) -> Bool {
@@ -152,10 +162,6 @@ spec fn may_shoot(game: Game, attempt: FreeThrow) -> Bool {
 
 spec fn is_on_court_if_named(game: Game, side: Side, named: Jersey?) -> Bool {
   if named is some(jersey) { is_playing(game, PlayerId { side, jersey }) }
-}
-
-spec fn other(side: Side) -> Side {
-  if side == :home { :away } else { :home }
 }
 
 // Whether what a refusal tells the scorer about the game is so.
@@ -188,7 +194,7 @@ pub spec fn is_true_of(game: Game, reason: Impossible) -> Bool {
     :wrong_shooter(player) => is_playing(game, player)
       and next_trip(game, player.side, :personal) is some(trip)
       and trip.last_shooter == player.jersey
-    :wrong_period(next) => next == game.home.finished_periods.size + 2
+    :wrong_period(next) => next == period_of(game) + 1
     :not_tied(home, away) => is_overtime_next(game)
       and home == game.home.score
       and away == game.away.score

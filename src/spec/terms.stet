@@ -8,6 +8,10 @@ import ../trip { Court, Owed, Trip }
 
 // Teams and players.
 
+pub spec fn other(side: Side) -> Side {
+  if side == :home { :away } else { :home }
+}
+
 pub spec fn team_of(game: Game, side: Side) -> Team {
   if side == :home { game.home } else { game.away }
 }

@@ -1,13 +1,16 @@
 // What an entry does to PF, the limit and the foul-outs.
 part of expected
 
-// Only a personal foul adds to a player's PF, and only a `limit` sets the limit.
+pub spec fn is_limit_right(before: Game, entry: Entry, after: Game) -> Bool {
+  after.limit == if entry is :limit(fouls) { some(fouls) } else { before.limit }
+}
+
+// Only a personal foul adds to a player's PF.
 pub spec fn are_fouls_right(before: Game, entry: Entry, after: Game) -> Bool {
-  after.limit == (if entry is :limit(fouls) { some(fouls) } else { before.limit })
-    and every player: PlayerId {
-      fouls_of(after, player)
-        == fouls_of(before, player) + if fouler(entry) == player { 1 } else { 0 }
-    }
+  every player: PlayerId {
+    fouls_of(after, player)
+      == fouls_of(before, player) + if fouler(entry) == player { 1 } else { 0 }
+  }
 }
 
 // Who commits a personal foul, if the entry is one.

@@ -15,7 +15,7 @@ pub spec fn is_owed_after(before: Game, entry: Entry, line: Int, owed: Owed) -> 
 // A foul that awards free throws adds a trip for the other team, with the ten who are on court.
 spec fn is_owed_after_foul(before: Game, foul: Foul, line: Int, owed: Owed) -> Bool {
   if foul.award == :nothing { return identical(owed, before.owed) }
-  side: Side = if foul.by.side == :home { :away } else { :home }
+  side = other(foul.by.side)
   queue = trips(owed, side, foul.kind)
   added = queue.last() else return false
   queue == trips(before.owed, side, foul.kind) + [added]

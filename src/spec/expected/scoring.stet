@@ -43,8 +43,8 @@ spec fn plus_minus_gained(before: Game, entry: Entry, player: PlayerId) -> Int {
 
 // How a player's plus-minus changes when `scorer` scores, and the ten in `credited` answer for it.
 pub spec fn swing(credited: Court, scorer: Side, points: Int, player: PlayerId) -> Int {
-  five = if player.side == :home { credited.home } else { credited.away }
-  if not five.has(player.jersey) { 0 } else if player.side == scorer { points } else { -points }
+  if not is_among(credited, player) { return 0 }
+  if player.side == scorer { points } else { -points }
 }
 
 // Only a `period` finishes one, and it records each team's points since the one before.
