@@ -8,6 +8,7 @@ import ./game_clock { GameClock }
 import ./referee
 import ./spec/expected
 import ./spec/rulebook
+import ./spec/safeguards
 import ./spec/terms
 import ./team { Team }
 import ./trip { Court, Owed, Trip }
@@ -93,82 +94,25 @@ pub fn Game.overtime_number(self, period: Int) -> Int? {
 
 // Fails with a `referee.Impossible` if the entry couldn't have happened.
 pub fn Game.apply(edit self, timed: TimedEntry, line: Int) {
+  // The full contract: which entries are refused and why, and what the others do.
   claim succeeds == rulebook.allows_timed(old self, timed)
   claim if fails reason { rulebook.is_true_of(old self, reason) }
-  claim if succeeds { expected.is_recorded(old self, timed, line, self) }
-  claim if fails { identical(self, old self) }
-
-  // Nobody shoots a free throw that no foul awarded.
-  claim if timed.entry is :free_throw(attempt)
-      and terms.next_trip(old self, attempt.shooter.side, attempt.kind) is none {
-    fails
-  }
-
-  // Nobody shoots from the bench.
-  claim if terms.shooter(timed.entry) is some(shooter) and not terms.is_playing(old self, shooter) {
-    fails
-  }
-
-  claim if expected.must_be_accepted(old self, timed.entry)
-      and timed.time is none
-      and not rulebook.involves_anyone_out(old self, timed.entry) {
-    succeeds
-  }
-
-  // The clock never runs backward, and stands still from the first time that's written for a foul
-  // or its free throws until none is owed.
-  claim terms.game_time(self) >= terms.game_time(old self)
-  claim if terms.is_held(old self) and not terms.is_nothing_owed(old @owed) {
-    terms.game_time(self) == terms.game_time(old self)
-  }
-
-  // A player who has fouled out stays out, never scores or comes back on, and has no share in a
-  // basket.
-  claim every out in (old self).foul_outs.in_order {
-    player = out.player
-    terms.has_fouled_out(self, player)
-      and terms.points_of(self, player) == terms.points_of(old self, player)
-      and (if terms.is_playing(self, player) { terms.is_playing(old self, player) })
-      and if timed.entry is not :free_throw(_) {
-        terms.plus_minus_of(self, player) == terms.plus_minus_of(old self, player)
-      }
-  }
-
-  // Nobody takes a two or a three, rebounds or turns the ball over while they're in a lineup.
-  claim if succeeds and timed.entry is :shot(_) | :rebound(_) | :turnover(_) {
-    every out in @foul_outs.in_order { not terms.is_playing(self, out.player) }
-  }
-
-  // Their plus-minus stops for good at the end of the period in which they fouled out.
-  claim if succeeds and timed.entry is :period(_) {
-    every out in @foul_outs.in_order { terms.was_out_before_period(self, out.player) }
-  }
-
-  claim every player: PlayerId {
-    if terms.was_out_before_period(old self, player) {
-      terms.was_out_before_period(self, player)
-        and terms.plus_minus_of(self, player) == terms.plus_minus_of(old self, player)
-    }
-  }
-
-  // Their minutes stop for good at the first time or `period` from their foul on, or at once if
-  // free throws are holding the clock.
-  claim if succeeds
-      and @clock is not none
-      and (timed.time is not none or timed.entry is :period(_) or terms.is_held(self)) {
-    every out in @foul_outs.in_order { terms.have_minutes_stopped(self, out.player) }
-  }
-
-  claim every player: PlayerId {
-    if terms.have_minutes_stopped(old self, player) {
-      terms.have_minutes_stopped(self, player)
-        and terms.seconds_of(self, player) == terms.seconds_of(old self, player)
-    }
-  }
-
   claim if rulebook.involves_anyone_out(old self, timed.entry) {
     fails reason and reason is :fouled_out(_)
   }
+
+  claim if succeeds { expected.is_recorded(old self, timed, line, self) }
+  claim if fails { identical(self, old self) }
+
+  // A second check, which restates the rules that matter most.
+  claim if safeguards.must_be_accepted(old self, timed) { succeeds }
+  claim if safeguards.is_free_throw_without_foul(old self, timed.entry) { fails }
+  claim if safeguards.is_shot_from_bench(old self, timed.entry) { fails }
+  claim safeguards.clock_runs_forward_unless_held(old self, self)
+  claim safeguards.foul_out_is_final(old self, timed.entry, self)
+  claim if succeeds { safeguards.foul_out_stops_play(timed.entry, self) }
+  claim if succeeds { safeguards.foul_out_stops_figures(timed, self) }
+  claim safeguards.stopped_figures_stay(old self, self)
 
   referee.check(self, timed)
   if timed.time is some(time) { @run_clock_to(time) }

@@ -63,29 +63,3 @@ spec fn is_miss_right(entry: Entry, after: Game) -> Bool {
       and is_nothing_owed(after.owed))
   after.missed_by == if is_live { shooter(entry)?.side } else { none }
 }
-
-// The ordinary ways to score. Without this, refusing every entry would satisfy the other claims.
-pub spec fn must_be_accepted(game: Game, entry: Entry) -> Bool {
-  has_started = game.home.court.size == 5 and game.away.court.size == 5
-  if has_ended(game) { return false }
-  match entry {
-    :shot(shot) => has_started
-      and is_nothing_owed(game.owed)
-      and is_playing(game, shot.shooter)
-      and (shot.outcome is :made(none) | :missed(none))
-      and every out in game.foul_outs.in_order { not is_playing(game, out.player) }
-    :foul(foul) => has_started
-      and foul.by.jersey is some(jersey)
-      and is_playing(game, PlayerId { side: foul.by.side, jersey })
-      and every out in game.foul_outs.in_order {
-        if out.period < period_of(game) { not is_playing(game, out.player) }
-      }
-    :free_throw(attempt) => {
-      trip = next_trip(game, attempt.shooter.side, attempt.kind) else return false
-      last_shooter = trip.last_shooter
-      is_playing(game, attempt.shooter)
-        and (last_shooter is none or last_shooter == attempt.shooter.jersey)
-    }
-    else => false
-  }
-}
