@@ -52,8 +52,9 @@ pub type Game {
     every earlier in 0..at { @foul_outs.in_order[earlier].player != out.player }
   }
 
-  // Nobody who fouled out in an earlier period answers for a free throw that's still owed.
   claim every out in @foul_outs.in_order { out.period <= terms.period_of(self) }
+
+  // Nobody who fouled out in an earlier period answers for a free throw that's still owed.
   claim every side: Side {
     every kind: FoulKind {
       every trip in terms.trips(@owed, side, kind) {
@@ -174,26 +175,10 @@ fn Game.record(edit self, entry: Entry, line: Int) {
   proved require rulebook.allows(self, entry) and not rulebook.involves_anyone_out(self, entry)
   proved require not rulebook.entry_waits_for_replacement(self, entry)
   proved require if entry is :period(_) { terms.time_left(self) == 0 }
-  claim @home.has_minutes_of(old @home) and @away.has_minutes_of(old @away)
-  claim expected.are_points_right(old self, entry, self)
-  claim expected.is_plus_minus_right(old self, entry, self)
-  claim expected.are_lineups_right(old self, entry, self)
-  claim expected.are_lineups_kept(old self, entry, self)
-  claim expected.is_owed_after(old self, entry, line, @owed)
-  claim expected.are_rosters_right(old self, entry, self)
-  claim expected.are_roles_right(old self, entry, self)
-  claim expected.is_period_right(old self, entry, self)
-  claim expected.is_limit_right(old self, entry, self)
-  claim expected.are_fouls_right(old self, entry, self)
+  claim expected.keeps(old self, self, [:minutes])
+  claim expected.is_recorded_apart_from_time(old self, entry, line, self)
+  claim expected.is_clock_set_right(old self, entry, self)
   claim @foul_outs.in_order == expected.foul_outs_with(old self, entry)
-  claim match entry {
-    :clock(timing) => @clock == GameClock { timing, time_left: timing.period_length }
-    :period(_) if old @clock is some(was) => @clock is some(clock)
-      and clock == GameClock { ..was, time_left: clock.time_left, may_have_run: false }
-      and clock.time_left == terms.period_length(self)
-    :end if old @clock is some(was) => @clock == GameClock { ..was, has_ended: true }
-    else => @clock == old @clock
-  }
 
   match entry {
     :clock(timing) => @clock = GameClock(timing)
@@ -231,9 +216,7 @@ fn Game.record_shot(edit self, shot: Shot) {
   proved require terms.is_playing(self, shot.shooter)
   claim expected.are_points_right(old self, :shot(shot), self)
   claim expected.is_plus_minus_right(old self, :shot(shot), self)
-  claim @home.has_roster_of(old @home) and @away.has_roster_of(old @away)
-  claim @home.has_minutes_of(old @home) and @away.has_minutes_of(old @away)
-  claim @home.has_fouls_of(old @home) and @away.has_fouls_of(old @away)
+  claim expected.keeps(old self, self, [:rosters, :minutes, :fouls])
 
   @count_shot(shot)
   if shot.outcome is :made(_) {
@@ -242,8 +225,7 @@ fn Game.record_shot(edit self, shot: Shot) {
 }
 
 fn Game.count_shot(edit self, shot: Shot) {
-  claim @home.has_figures_of(old @home) and @away.has_figures_of(old @away)
-  claim @home.has_fouls_of(old @home) and @away.has_fouls_of(old @away)
+  claim expected.keeps(old self, self, [:rosters, :scoring, :minutes, :fouls])
 
   side = shot.shooter.side
   is_made = shot.outcome is :made(_)
@@ -261,8 +243,7 @@ fn Game.count_shot(edit self, shot: Shot) {
 }
 
 fn Game.record_rebound(edit self, by: Party) {
-  claim @home.has_figures_of(old @home) and @away.has_figures_of(old @away)
-  claim @home.has_fouls_of(old @home) and @away.has_fouls_of(old @away)
+  claim expected.keeps(old self, self, [:rosters, :scoring, :minutes, :fouls])
 
   is_offensive = @missed_by == by.side
   @editable_team(by.side).edit_stats(by.jersey, stats => {
@@ -271,8 +252,7 @@ fn Game.record_rebound(edit self, by: Party) {
 }
 
 fn Game.record_turnover(edit self, turnover: Turnover) {
-  claim @home.has_figures_of(old @home) and @away.has_figures_of(old @away)
-  claim @home.has_fouls_of(old @home) and @away.has_fouls_of(old @away)
+  claim expected.keeps(old self, self, [:rosters, :scoring, :minutes, :fouls])
 
   side = turnover.by.side
   @editable_team(side).edit_stats(turnover.by.jersey, stats => { stats.turnovers += 1 })
@@ -286,7 +266,7 @@ fn Game.record_foul(edit self, foul: Foul, line: Int) {
   claim expected.is_owed_after(old self, :foul(foul), line, @owed)
   claim expected.are_fouls_right(old self, :foul(foul), self) and @limit == old @limit
   claim @foul_outs.in_order == expected.foul_outs_with(old self, :foul(foul))
-  claim @home.has_figures_of(old @home) and @away.has_figures_of(old @away)
+  claim expected.keeps(old self, self, [:rosters, :scoring, :minutes])
 
   @count_foul(foul)
   if foul.award == :nothing { return }
@@ -302,7 +282,7 @@ fn Game.count_foul(edit self, foul: Foul) {
   proved require rulebook.has_started(self)
   claim expected.are_fouls_right(old self, :foul(foul), self) and @limit == old @limit
   claim @foul_outs.in_order == expected.foul_outs_with(old self, :foul(foul))
-  claim @home.has_figures_of(old @home) and @away.has_figures_of(old @away)
+  claim expected.keeps(old self, self, [:rosters, :scoring, :minutes])
 
   period = @period()
   edit team = @editable_team(foul.by.side)
@@ -318,9 +298,7 @@ fn Game.record_free_throw(edit self, attempt: FreeThrow) {
   claim expected.are_points_right(old self, :free_throw(attempt), self)
   claim expected.is_plus_minus_right(old self, :free_throw(attempt), self)
   claim expected.is_owed_after_attempt(old self, attempt, @owed)
-  claim @home.has_roster_of(old @home) and @away.has_roster_of(old @away)
-  claim @home.has_minutes_of(old @home) and @away.has_minutes_of(old @away)
-  claim @home.has_fouls_of(old @home) and @away.has_fouls_of(old @away)
+  claim expected.keeps(old self, self, [:rosters, :minutes, :fouls])
 
   shooter = attempt.shooter
   court_at_foul = @use_free_throw(shooter.side, attempt.kind, attempt.is_made, shooter.jersey)
@@ -353,9 +331,7 @@ fn Game.court(self) -> Court { Court { home: @home.court, away: @away.court } }
 fn Game.score(edit self, shooter: PlayerId, points: Int, credited: Court) {
   proved require terms.have_all_played(credited, @home, @away)
   proved require terms.is_playing(self, shooter)
-  claim @home.has_roster_of(old @home) and @away.has_roster_of(old @away)
-  claim @home.has_minutes_of(old @home) and @away.has_minutes_of(old @away)
-  claim @home.has_fouls_of(old @home) and @away.has_fouls_of(old @away)
+  claim expected.keeps(old self, self, [:rosters, :minutes, :fouls])
   claim every player: PlayerId {
     terms.points_of(self, player)
       == terms.points_of(old self, player) + if player == shooter { points } else { 0 }

@@ -83,11 +83,6 @@ pub spec fn Team.has_roster_of(self, before: Team) -> Bool {
   }
 }
 
-// Whether the roster, roles, points, plus-minus and minutes are the same as they were `before`.
-pub spec fn Team.has_figures_of(self, before: Team) -> Bool {
-  @has_roster_of(before) and @has_scoring_of(before) and @has_minutes_of(before)
-}
-
 pub spec fn Team.has_minutes_of(self, before: Team) -> Bool {
   @total_seconds() == before.total_seconds()
     and every jersey: Jersey { @seconds_of(jersey) == before.seconds_of(jersey) }
@@ -225,7 +220,7 @@ pub fn Team.add_plus_minus(edit self, five: Five, swing: Int) {
 
 // Charges a foul to a player, or to the team itself if there's no jersey.
 pub fn Team.add_foul(edit self, fouler: Jersey?, kind: FoulKind) {
-  claim @has_figures_of(old self)
+  claim @has_roster_of(old self) and @has_scoring_of(old self) and @has_minutes_of(old self)
   claim every jersey: Jersey {
     @fouls_of(jersey)
       == (old self).fouls_of(jersey) + if kind == :personal and fouler == jersey { 1 } else { 0 }
@@ -239,7 +234,7 @@ pub fn Team.add_foul(edit self, fouler: Jersey?, kind: FoulKind) {
 
 // Changes a player's statistics, or the team's own if there's no jersey.
 pub fn Team.edit_stats(edit self, jersey: Jersey?, change: fn(edit Stats)) {
-  claim @has_figures_of(old self)
+  claim @has_roster_of(old self) and @has_scoring_of(old self) and @has_minutes_of(old self)
 
   match jersey {
     some(number) => change(edit @players[number].stats)

@@ -3,7 +3,9 @@
 import ../entry { Award, Entry, Foul, FoulKind, FreeThrow, Jersey, PlayerId, Side, TimedEntry }
 import ../foul_outs { FoulOut }
 import ../game { Game }
+import ../game_clock { GameClock }
 import ../stats { Stats }
+import ../team { Team }
 import ../trip { Court, Owed, Trip }
 import ./terms {
   fouls_of, has_ended, is_among, is_held, is_listed, is_nothing_owed, is_playing, next_trip, other,
@@ -29,9 +31,21 @@ pub spec fn is_blank(game: Game) -> Bool {
     }
 }
 
-// Only the last three of these can see the entry's time.
 pub spec fn is_recorded(before: Game, timed: TimedEntry, line: Int, after: Game) -> Bool {
-  entry = timed.entry
+  is_recorded_apart_from_time(before, timed.entry, line, after)
+    and is_miss_right(timed.entry, after)
+    and are_foul_outs_right(before, timed, after)
+    and is_clock_right(before, timed, after)
+    and is_time_credited(before, time_passed(before, timed), after)
+}
+
+// None of these can see the entry's time.
+pub spec fn is_recorded_apart_from_time(
+  before: Game,
+  entry: Entry,
+  line: Int,
+  after: Game,
+) -> Bool {
   are_points_right(before, entry, after)
     and is_plus_minus_right(before, entry, after)
     and are_lineups_right(before, entry, after)
@@ -42,10 +56,6 @@ pub spec fn is_recorded(before: Game, timed: TimedEntry, line: Int, after: Game)
     and is_period_right(before, entry, after)
     and is_limit_right(before, entry, after)
     and are_fouls_right(before, entry, after)
-    and is_miss_right(entry, after)
-    and are_foul_outs_right(before, timed, after)
-    and is_clock_right(before, timed, after)
-    and is_time_credited(before, time_passed(before, timed), after)
 }
 
 // The end of the file runs the period out, unless the game was stopped, and changes nothing else.
@@ -62,4 +72,19 @@ spec fn is_miss_right(entry: Entry, after: Game) -> Bool {
       and not attempt.is_made
       and is_nothing_owed(after.owed))
   after.missed_by == if is_live { shooter(entry)?.side } else { none }
+}
+
+// Rosters include each player's role, and scoring is points and plus-minus.
+pub type Aspect = rosters | scoring | minutes | fouls
+
+// Whether each aspect in `kept` is as it was, for both teams.
+pub spec fn keeps(before: Game, after: Game, kept: [Aspect]) -> Bool {
+  team_keeps(before.home, after.home, kept) and team_keeps(before.away, after.away, kept)
+}
+
+spec fn team_keeps(before: Team, after: Team, kept: [Aspect]) -> Bool {
+  (if kept.has(:rosters) { after.has_roster_of(before) })
+    and (if kept.has(:scoring) { after.has_scoring_of(before) })
+    and (if kept.has(:minutes) { after.has_minutes_of(before) })
+    and (if kept.has(:fouls) { after.has_fouls_of(before) })
 }

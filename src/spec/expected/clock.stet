@@ -22,6 +22,18 @@ pub spec fn is_clock_right(before: Game, timed: TimedEntry, after: Game) -> Bool
     and clock.follows_untimed_change == (is_untimed and is_optional_change(before, entry))
 }
 
+// Before its time is noted, an entry only changes the clock by setting, restarting or ending it.
+pub spec fn is_clock_set_right(before: Game, entry: Entry, after: Game) -> Bool {
+  match entry {
+    :clock(timing) => after.clock == GameClock { timing, time_left: timing.period_length }
+    :period(_) if before.clock is some(was) => after.clock is some(clock)
+      and clock == GameClock { ..was, time_left: clock.time_left, may_have_run: false }
+      and clock.time_left == period_length(after)
+    :end if before.clock is some(was) => after.clock == GameClock { ..was, has_ended: true }
+    else => after.clock == before.clock
+  }
+}
+
 // How long the clock runs before an entry takes effect.
 pub spec fn time_passed(before: Game, timed: TimedEntry) -> Int {
   if timed.entry is :period(_) { return time_left(before) }
