@@ -1,8 +1,8 @@
 // Reads one line of the shorthand that SHORTHAND.md defines. Whether the entry could have happened
 // is for the game to decide.
 import ./entry {
-  Award, Entry, FieldGoal, Five, Foul, FoulKind, FoulLimit, FreeThrow, Jersey, Length, Outcome,
-  Party, PeriodCount, PlayerId, Shot, Side, Substitution, Time, TimedEntry, Timing, Turnover,
+  Award, Entry, FieldGoal, Five, Foul, FoulKind, FreeThrow, Jersey, Length, Outcome, Party,
+  PlayerId, Shot, Side, Substitution, Time, TimedEntry, Timing, Turnover,
 }
 import ./spec/grammar
 
@@ -57,12 +57,13 @@ fn parse_timed(words: [Str]) -> TimedEntry {
   }
 
   entry = parse_entry(words[1..])
-  if entry is :clock(_) | :team_name(_, _) | :player_name(_, _) | :period(_) {
-    fail Unreadable { message: "a name, a period or the clock entry takes no time" }
+  match entry {
+    :clock(_) | :team_name(_, _) | :player_name(_, _) | :period(_) => fail Unreadable {
+      message: "a name, a period or the clock entry takes no time",
+    }
+    :limit(_) => fail Unreadable { message: "the limit takes no time" }
+    else => TimedEntry { time, entry }
   }
-
-  if entry is :limit(_) { fail Unreadable { message: "the limit takes no time" } }
-  TimedEntry { time, entry }
 }
 
 fn parse_entry(words: [Str]) -> Entry {
@@ -78,7 +79,7 @@ fn parse_entry(words: [Str]) -> Entry {
   if first.equals_no_case_ascii("five") { return parse_five(words[1..]) }
   if first.equals_no_case_ascii("period") { return parse_period(words[1..]) }
   if first.equals_no_case_ascii("end") {
-    expect_end(words[1..])
+    expect_no_more(words[1..])
     return :end
   }
 
@@ -165,7 +166,7 @@ fn parse_clock(details: [Str]) -> Entry {
     message: "expected the number of periods and two lengths, as in \"clock 4 8:00 4:00\"",
   }
 
-  regular_periods = to_period_count(count)
+  regular_periods = to_count(count)
     else fail Unreadable { message: "expected 1 to 9 periods, not {quoted(count)}" }
 
   :clock(Timing {
@@ -180,13 +181,19 @@ fn parse_length(word: Str) -> Length {
 }
 
 fn parse_limit(details: [Str]) -> Entry {
-  word = optional_detail(details) else ""
-  :limit(to_foul_limit(word) else fail Unreadable { message: "expected a limit of 1 to 9 fouls" })
+  if optional_detail(details) is some(word) and to_count(word) is some(fouls) {
+    return :limit(fouls)
+  }
+
+  fail Unreadable { message: "expected a limit of 1 to 9 fouls" }
 }
 
 fn parse_period(details: [Str]) -> Entry {
-  word = optional_detail(details) else ""
-  :period(word.parse_digits(10) else fail Unreadable { message: "expected the period's number" })
+  if optional_detail(details) is some(word) and word.parse_digits(10) is some(number) {
+    return :period(number)
+  }
+
+  fail Unreadable { message: "expected the period's number" }
 }
 
 fn parse_substitution(subject: Str, details: [Str]) -> Entry {
@@ -209,7 +216,7 @@ fn parse_shot(subject: Str, kind: FieldGoal, is_made: Bool, details: [Str]) -> E
 
 fn parse_rebound(subject: Str, details: [Str]) -> Entry {
   by = parse_party(subject)
-  expect_end(details)
+  expect_no_more(details)
   :rebound(by)
 }
 
@@ -258,23 +265,23 @@ fn parse_award(kind: FoulKind, details: [Str]) -> Award {
 
 fn parse_free_throw(subject: Str, kind: FoulKind, is_made: Bool, details: [Str]) -> Entry {
   shooter = parse_player(subject)
-  expect_end(details)
+  expect_no_more(details)
   :free_throw(FreeThrow { shooter, kind, is_made })
 }
 
 fn parse_forfeit(subject: Str, kind: FoulKind, details: [Str]) -> Entry {
   side = to_side(subject) else fail Unreadable { message: "expected H or A, not {quoted(subject)}" }
-  expect_end(details)
+  expect_no_more(details)
   :forfeit(side, kind)
 }
 
 fn optional_detail(details: [Str]) -> Str? {
   [detail, ..] = details else return none
-  expect_end(details[1..])
+  expect_no_more(details[1..])
   detail
 }
 
-fn expect_end(words: [Str]) {
+fn expect_no_more(words: [Str]) {
   if words is [extra, ..] { fail Unreadable { message: "unexpected {quoted(extra)}" } }
 }
 
@@ -312,12 +319,11 @@ fn to_time(word: Str) -> Time? {
   if seconds < 60 { Time.of(minutes * 60 + seconds) } else { none }
 }
 
-fn to_period_count(word: Str) -> PeriodCount? {
-  if word.size == 1 { PeriodCount.of(try word.parse_digits(10)) } else { none }
-}
+// A number of periods or of fouls is written as one digit.
+type Count = Int where 1 <= it <= 9
 
-fn to_foul_limit(word: Str) -> FoulLimit? {
-  if word.size == 1 { FoulLimit.of(try word.parse_digits(10)) } else { none }
+fn to_count(word: Str) -> Count? {
+  if word.size == 1 { Count.of(try word.parse_digits(10)) } else { none }
 }
 
 fn to_player(word: Str) -> PlayerId? {
