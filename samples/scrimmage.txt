@@ -1,4 +1,4 @@
-# A short scrimmage that has no clock, and uses every other kind of entry.
+# A short scrimmage that uses every kind of entry but clock, end and limit.
 H = Harbor Hawks
 H4 = Ada Okafor
 H7 = Mei Tanaka

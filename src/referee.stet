@@ -83,7 +83,7 @@ pub fn check(game: Game, timed: TimedEntry) {
     fails reason and reason is :fouled_out(_)
   }
 
-  if not game.foul_outs.is_empty() { check_nobody_is_out(game, timed.entry) }
+  if not game.foul_outs.is_empty() { check_fouled_out_take_no_part(game, timed.entry) }
   if game.has_ended() { fail Impossible.game_has_ended }
   if timed.time is some(time) { check_time(game, time) }
   check_replacements(game, timed.entry)
@@ -99,34 +99,34 @@ pub fn check(game: Game, timed: TimedEntry) {
 }
 
 // A player who has fouled out can only be taken off, or given a technical.
-fn check_nobody_is_out(game: Game, entry: Entry) {
+fn check_fouled_out_take_no_part(game: Game, entry: Entry) {
   claim fails == rulebook.involves_anyone_out(game, entry)
   claim if fails reason {
     reason is :fouled_out(player) and terms.has_fouled_out(game, player)
   }
 
   match entry {
-    :five(side, five) => for jersey in five { check_not_out(game, side, jersey) }
-    :substitution(change) => check_not_out(game, change.side, change.entering)
+    :five(side, five) => for jersey in five { check_eligible(game, side, jersey) }
+    :substitution(change) => check_eligible(game, change.side, change.entering)
     :shot(Shot { shooter, outcome, .. }) => {
-      check_not_out(game, shooter.side, shooter.jersey)
+      check_eligible(game, shooter.side, shooter.jersey)
       match outcome {
-        :made(assist) => check_not_out(game, shooter.side, assist)
-        :missed(block) => check_not_out(game, shooter.side.opponent(), block)
+        :made(assist) => check_eligible(game, shooter.side, assist)
+        :missed(block) => check_eligible(game, shooter.side.opponent(), block)
       }
     }
     :rebound(by) | :foul(Foul { by, kind: :personal, .. }) =>
-      check_not_out(game, by.side, by.jersey)
+      check_eligible(game, by.side, by.jersey)
     :turnover(Turnover { by, steal }) => {
-      check_not_out(game, by.side, by.jersey)
-      check_not_out(game, by.side.opponent(), steal)
+      check_eligible(game, by.side, by.jersey)
+      check_eligible(game, by.side.opponent(), steal)
     }
-    :free_throw(FreeThrow { shooter, .. }) => check_not_out(game, shooter.side, shooter.jersey)
+    :free_throw(FreeThrow { shooter, .. }) => check_eligible(game, shooter.side, shooter.jersey)
     else => {}
   }
 }
 
-fn check_not_out(game: Game, side: Side, named: Jersey?) {
+fn check_eligible(game: Game, side: Side, named: Jersey?) {
   jersey = named else return
   player = PlayerId { side, jersey }
   if game.foul_outs.has(player) { fail Impossible.fouled_out(player) }
@@ -208,7 +208,7 @@ fn check_entry(game: Game, entry: Entry) {
     :forfeit(side, kind) => if game.owed.next_trip(side, kind) is none {
       fail Impossible.no_foul(side, kind)
     }
-    :end => check_play_can_go_on(game)
+    :end => check_started_and_nothing_owed(game)
   }
 }
 
@@ -230,7 +230,7 @@ fn check_substitution(game: Game, change: Substitution) {
 }
 
 fn check_period(game: Game, number: Int) {
-  check_play_can_go_on(game)
+  check_started_and_nothing_owed(game)
   next = game.period() + 1
   if number != next { fail Impossible.wrong_period(next) }
   if game.overtime_number(next) is not none and game.home.score != game.away.score {
@@ -240,7 +240,7 @@ fn check_period(game: Game, number: Int) {
 
 fn check_shot(game: Game, shot: Shot) {
   side = shot.shooter.side
-  check_play_can_go_on(game)
+  check_started_and_nothing_owed(game)
   check_on_court(game, shot.shooter)
   match shot.outcome {
     :made(some(jersey)) => check_on_court(game, PlayerId { side, jersey })
@@ -255,7 +255,7 @@ fn check_rebound(game: Game, by: Party) {
 }
 
 fn check_turnover(game: Game, turnover: Turnover) {
-  check_play_can_go_on(game)
+  check_started_and_nothing_owed(game)
   if turnover.by.player() is some(player) { check_on_court(game, player) }
   if turnover.steal is some(jersey) {
     check_on_court(game, PlayerId { side: turnover.by.side.opponent(), jersey })
@@ -284,7 +284,7 @@ fn check_free_throw(game: Game, attempt: FreeThrow) {
   }
 }
 
-fn check_play_can_go_on(game: Game) {
+fn check_started_and_nothing_owed(game: Game) {
   check_started(game)
   if game.owed.earliest_foul_line() is some(line) { fail Impossible.free_throws_owed(line) }
 }
