@@ -1,44 +1,83 @@
 # Courtside
 
-Turns a basketball scorer's shorthand into a box score. A free throw's point goes to the shooter,
-and its plus-minus goes to the ten players who were on court at the foul, whoever has come on since.
+Courtside turns the shorthand that a basketball scorer types during a game into a box score. That
+includes each player's plus-minus, which is the points that their team scored, less those that it
+allowed, while they were on court. A free throw's point goes to the shooter, and its plus-minus goes to
+the ten players who were on court at the foul, whoever has come on since.
 
-    stet build                          # builds tmp/main
-    tmp/main samples/scrimmage.txt      # or - for standard input
+## Running it
+Save this sheet as `game.txt`. [SHORTHAND.md](SHORTHAND.md) defines every entry, and there's a
+[longer sample](samples/scrimmage.txt) too.
 
-[SHORTHAND.md](SHORTHAND.md) defines the entries. These are from [the sample](samples/scrimmage.txt):
+```
+H = Hawks       # H is the home team, and A is the away team.
+H1 = Ada        # A player is a team's letter and a jersey number.
+H2 = Bea
+H3 = Cy
+H4 = Di
+H5 = Eve
+H6 = Flo
+A = Owls
+A1 = Ivy
+A2 = Jo
+A3 = Kit
+A4 = Lu
+A5 = Mo
+five H1 H2 H3 H4 H5
+five A1 A2 A3 A4 A5
+A2 3+ A1        # Jo makes a three, assisted by Ivy.
+A3 foul 2       # Kit's foul awards two free throws.
+H1 ft+
+H6 for H5       # Eve goes off, but still gets the plus-minus for the second one.
+H1 ft+
+H6 2+
+```
 
-    A44 2+ A1       # A44 makes a two, assisted by A1.
-    A10 foul 2      # A10's foul awards two free throws.
-    H7 ft+
-    H12 for H4      # H4 still gets the plus-minus for the second free throw.
-    H7 ft+
+Then build the program, and give it the file's name, or `-` for standard input:
 
-Its [box score](samples/scrimmage.out) begins:
+    stet build
+    tmp/main game.txt
 
-    Period        1  2  Final
-    Harbor Hawks  7  1      8
-    Ridge Owls    2  2      4
+It prints this box score. The Total row's +/- is the sum of its column, so it's five times the team's
+lead or deficit.
 
-     #  Harbor Hawks    PTS   FG   3P   FT  OR  REB  AST  STL  BLK  TO  PF  TF  +/-
-     4  Ada Okafor *      2  1-1  0-0  0-0   0    0    0    0    0   0   0   0   +2
-     7  Mei Tanaka *      5  1-1  1-1  2-2   0    0    0    0    0   0   0   0   +4
-    11  Zoë Laurent *     1  0-0  0-0  1-1   0    1    0    0    0   1   0   0   +4
-    23  Priya Nair *      0  0-0  0-0  0-0   0    0    0    0    0   0   1   0   +4
-    32  Jo Whitfield *    0  0-0  0-0  0-0   0    0    0    0    1   0   0   0   +4
-    12  Sam Rivera        0  0-0  0-0  0-0   0    0    1    0    0   0   0   0   +2
-    00  Lena Fischer    DNP
-        Team              0  0-0  0-0  0-0   0    1    0    0    0   0   0   1    0
-        Total             8  2-2  1-1  3-3   0    2    1    0    1   1   1   1  +20
+```
+Period  1  Final
+Hawks   4      4
+Owls    3      3
 
-The Total row's +/- is the sum of the column, so it's five times the team's lead or deficit.
+#  Hawks  PTS   FG   3P   FT  OR  REB  AST  STL  BLK  TO  PF  TF  +/-
+1  Ada *    2  0-0  0-0  2-2   0    0    0    0    0   0   0   0   +1
+2  Bea *    0  0-0  0-0  0-0   0    0    0    0    0   0   0   0   +1
+3  Cy *     0  0-0  0-0  0-0   0    0    0    0    0   0   0   0   +1
+4  Di *     0  0-0  0-0  0-0   0    0    0    0    0   0   0   0   +1
+5  Eve *    0  0-0  0-0  0-0   0    0    0    0    0   0   0   0   -1
+6  Flo      2  1-1  0-0  0-0   0    0    0    0    0   0   0   0   +2
+   Total    4  1-1  0-0  2-2   0    0    0    0    0   0   0   0   +5
 
-A sheet that has a [clock](SHORTHAND.md#the-clock) also gets a MIN column, with each player's time
-on court, and its overtimes are headed OT, 2OT and so on:
+#  Owls   PTS   FG   3P   FT  OR  REB  AST  STL  BLK  TO  PF  TF  +/-
+1  Ivy *    0  0-0  0-0  0-0   0    0    1    0    0   0   0   0   -1
+2  Jo *     3  1-1  1-1  0-0   0    0    0    0    0   0   0   0   -1
+3  Kit *    0  0-0  0-0  0-0   0    0    0    0    0   0   1   0   -1
+4  Lu *     0  0-0  0-0  0-0   0    0    0    0    0   0   0   0   -1
+5  Mo *     0  0-0  0-0  0-0   0    0    0    0    0   0   0   0   -1
+   Total    3  1-1  1-1  0-0   0    0    1    0    0   0   1   0   -5
 
-    clock 4 8:00 4:00   # Four periods of 8:00, and overtimes of 4:00. This goes before the fives.
-    5:32 H12 for H4     # With 5:32 left in the period.
-    2:10 end            # Only for a game that's stopped early.
+* starter   OR offensive rebounds   REB all rebounds   DNP did not play
+```
+
+The first impossible or unreadable entry is reported with its line number, and no box score is printed:
+
+    $ (cat game.txt; echo 'H5 2+') | tmp/main -
+    courtside: line 22: H5 is on the bench
+
+The exit code is 1 for such a mistake, 2 for wrong arguments or a file that can't be read, and 3 if
+the box score can't be written.
+
+## Minutes and fouling out
+To get each player's minutes, write a [clock](SHORTHAND.md#the-clock) before the fives. For example,
+`clock 4 8:00 4:00` means four periods of 8:00, and overtimes of 4:00. An entry can then begin with the
+time left in the period, as in `5:32 H6 for H5`.
 
 Write a change that's made during a break after its `period`. With the clock above 0:00, a `period`
 straight after a change with no time is refused, unless that change is a team's first five or takes
@@ -47,111 +86,41 @@ happens at the last time written in the period, or at its start. So if a change 
 written above `period` with another entry between them, it still moves minutes of the period before,
 with no warning.
 
-With a [limit](SHORTHAND.md#fouling-out), players foul out, and a last line such as
-`Fouled out: A2, H3` lists them. Each has to be replaced before the next two, three, rebound or
-turnover, before any foul in a later period, and before the clock runs on from their foul.
-
-    limit 5             # Out at the fifth personal foul. This goes before the fives too.
-
-The first impossible or unreadable entry is reported with its line number, and no box score is printed:
-
-    $ (cat samples/scrimmage.txt; echo 'H00 2+') | tmp/main -
-    courtside: line 47: H00 is on the bench
-
-The exit code is 1 for such a mistake, 2 for wrong arguments or a file that can't be read, and 3 if
-the box score can't be written.
+To have players [foul out](SHORTHAND.md#fouling-out) at their fifth personal foul, write `limit 5`
+before the fives. Each has to be replaced before play goes on, and the box score's last line lists them.
 
 ## What's proved
 These hold for any sequence of lines.
 
-**Reading a line** ([grammar.stet](src/spec/grammar.stet))
-- A line is read as an entry if and only if SHORTHAND.md writes that entry that way. A blank line or
-  a comment is skipped. Any other line is a mistake, as is one that isn't UTF-8.
+- A line is read as an entry exactly when the shorthand writes that entry that way
+  ([grammar.stet](src/spec/grammar.stet)).
+- An entry, or the end of the file, is refused exactly when the rules don't allow it there. The reason
+  for refusing an entry is true of the game ([rulebook.stet](src/spec/rulebook.stet)).
+- Each entry changes the lineups, points, plus-minus, minutes, personal fouls and free throws owed just
+  as the rules say ([expected.stet](src/spec/expected.stet)). So a free throw's plus-minus goes to the
+  ten who were on court at its foul.
+- Each team's plus-minus adds up to five times its lead or deficit, and its minutes to five times the
+  time played ([game.stet](src/game.stet)).
+- Players foul out exactly when they reach the limit, and then never score or come back on. The clock
+  never runs backward ([safeguards.stet](src/spec/safeguards.stet)).
+- The scoreboard, the MIN, PTS and +/- columns, each player's PF, the starters' stars and the
+  `Fouled out` line all show those figures ([expected_rows.stet](src/spec/expected_rows.stet)).
+- The first mistake is reported with its line number and exit code 1, and no box score is printed
+  ([main.stet](src/main.stet)).
 
-**Refusing an entry** ([rulebook.stet](src/spec/rulebook.stet))
-- An entry is refused if and only if SHORTHAND.md rules it out at that point in the game. So a shot
-  or a free throw from the bench is refused, and so is a free throw that no foul still owes. The
-  same goes for a time that can't be right, a lineup change whose time isn't known, a `period` straight
-  after a change that needed its time, an overtime without a tie, anything after an `end`, a play by
-  someone who has fouled out, and a two, a three, a rebound, a turnover, a foul in a later period or a
-  running clock before they're replaced.
-- The reason for a refusal is true of the game. If it names a foul, that's the earliest that still
-  owes a free throw.
-
-**Scoring** ([expected.stet](src/spec/expected.stet))
-- A made free throw changes the plus-minus of exactly the ten who were on court at its foul, and a
-  basket changes that of the ten on court when it's made. Nothing else changes plus-minus.
-- A game begins in period 1, with no names, players, points, clock or limit.
-- Points go to the shooter alone, in the period that's being played. A team's score is the sum of its
-  players' points, and of its periods'.
-- Each team's plus-minus figures add up to five times its lead or deficit.
-- A lineup is five different players from the roster, and changes only as a `five` or a `for` says.
-  A team's first five are its starters.
-
-**The clock** ([expected.stet](src/spec/expected.stet), [game.stet](src/game.stet))
-- Whenever the clock runs, each of the ten on court gains exactly that time, and nobody else gains any.
-  It runs down to each time that's written, and to 0:00 at a `period` or at the end of a file that has
-  no `end`.
-- Each team's minutes add up to five times the time played.
-- The clock never runs backward. Once a time is written on a foul or during its free throws, it stands
-  still until no free throw is owed. If the foul has no time, the clock runs down to the first time
-  written during its free throws, and those minutes go to the ten who were on court at the foul.
-- What an entry does to points and plus-minus doesn't depend on a clock or a time. Running the clock
-  changes no other statistic. That an entry's other statistics ignore its time is only tested.
-
-**Fouling out** ([game.stet](src/game.stet), [expected.stet](src/spec/expected.stet))
-- A player's PF goes up by one for each of their personal fouls, and for nothing else.
-- Those who have fouled out are exactly those whose PF has reached the limit, each once, in the order
-  that it happened. With no limit, there are none.
-- A player who has fouled out never scores again, never comes back on, and gets no plus-minus from a
-  basket. Until they're replaced, they still count as on court at a foul, and share the plus-minus of
-  its free throws. Their plus-minus never changes in a later period.
-- Their minutes stop for good at their foul's time. If it has none, they stop at the time at which
-  free throws are holding the clock, or else at the next time written or the end of the period.
-- Nobody takes a two or a three, rebounds or turns the ball over while such a player is in a lineup.
-- An entry that puts them on court, or gives them anything but a technical, is refused. If its line
-  can be read, the reason is that a player has fouled out.
-
-**Reporting a mistake** ([scoresheet.stet](src/scoresheet.stet), [main.stet](src/main.stet))
-- The first line that's a mistake ends the reading, and is reported with its own number. The exit
-  code is 1, and no box score is printed.
-- A file may end if and only if both teams have a five, no free throw is owed, and running the period
-  out would give no minutes to a player after they fouled out. If not, the mistake is on the line of
-  the earliest foul that still owes a free throw, or else on the last line.
-
-**Printing** ([expected_rows.stet](src/spec/expected_rows.stet))
-- The cells for MIN, PTS, +/-, the periods and the final score hold the figures above, under the right
-  headings, and so does each player's PF. There's a MIN column if and only if there's a clock.
-- Each player has one row, where a star is added to the name of a starter and nobody else.
-- A player who is shown as DNP was never on court, and has no minutes, points or plus-minus.
-- The Team row is there if and only if it isn't empty, and an unnamed team is Home or Away.
-- The `Fouled out` line names exactly the players who have fouled out, in order, and is left out if
-  there are none.
-- The tables of those cells, the legend and that line are what's written to standard output.
-
-## Where the proofs stop
-- They begin once the file has been split into lines. Opening it, splitting it and handing each line
-  on are only tested.
-- They end at the box score's cells. Lining those up in columns is a library's job, and is only tested.
-- In a printed mistake, just the line number is proved. That the message gives the reason for the
-  refusal, and that this reason is the entry's own fault and names the right player, is only tested.
-- They say nothing about a run that crashes. That a total fits in 64 bits, and that a few lookups find
-  their player or foul, are checked at run time.
-- They use the rules as grammar.stet, rulebook.stet, expected.stet and expected_rows.stet state them.
-  Whether those match SHORTHAND.md is for a reader to judge. The model below is a second check.
+The proofs take the rules from [src/spec](src/spec), and whether those match SHORTHAND.md is for a
+reader to judge. They say nothing about a run that crashes. That a total fits in 64 bits, and that a few
+lookups find their player or foul, are checked at run time.
 
 ## What's only tested
-Besides the gaps above:
-- the statistics other than MIN, PTS, +/- and each player's PF
-- the players' names, and their order on the roster
-- that a player who never came on and has no technical is shown as DNP
-- the wording of messages, including which word is blamed, and the code point that's given for a
-  character outside ASCII
-- exit codes 0, 2 and 3, and speed
+- The proofs begin with a file's lines, and end at the box score's cells. Opening the file, splitting
+  it, handing each line on and lining up the columns are only tested.
+- So are all the other statistics, and that an entry's time doesn't change them.
+- So are the players' names and order, and that someone who never came on is shown as DNP.
+- In a printed mistake, just the line number is proved. Its wording, and that it blames the right fault,
+  player or word, are only tested.
+- Exit codes 0, 2 and 3 are only tested, and so is speed, by [scripts](test) that run games of a million
+  lines.
 
-There are examples of each, and a separate [model](src/model.tests) writes whole files: rosters in any
-order, with and without a clock or a limit, early and impossible entries and times, and blank, comment
-and unreadable lines. The program has to give the model's box score word for word, or its line number.
-Its timed games are also played without their clock and times, and only the minutes may differ.
-Scripts run a timed and an untimed game of a million lines, another after 210 players have fouled out,
-and games in which 100,000 fouls owe free throws at once.
+Besides examples of each, a separate [model](src/model.tests) of the rules writes random sheets, with
+and without mistakes. The program has to give the model's box score word for word, or its line number.

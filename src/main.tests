@@ -4,6 +4,7 @@ import server/scenarios { CommandResult, run_command, start_command }
 import ./helpers { mistake, opening, run, unnamed_opening }
 import ./model { Line, Step, write_game }
 
+const readme: Str = embed "../README.md"
 const sample: Str = embed "../samples/scrimmage.txt"
 const sample_box_score: Str = embed "../samples/scrimmage.out"
 
@@ -18,6 +19,13 @@ test "prints the box score of a file or of standard input" with scenarios {
     expect run_command("game.txt") == CommandResult { stdout: sample_box_score }
     expect run_command("-", input: sample) == CommandResult { stdout: sample_box_score }
   })
+}
+
+test "the README's sheet runs as shown" with scenarios {
+  [_, sheet, _, stdout, _] =
+    readme.split_text("```\n").list() else panic("it has two fenced blocks")
+  expect run(sheet) == CommandResult { stdout }
+  expect run("{sheet}H5 2+") == mistake("line 22: H5 is on the bench")
 }
 
 test "wrong arguments exit with 2" with scenarios {
