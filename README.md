@@ -100,9 +100,9 @@ These hold for any sequence of lines.
   as the rules say ([expected.stet](src/spec/expected.stet)). So a free throw's plus-minus goes to the
   ten who were on court at its foul.
 - Each team's plus-minus adds up to five times its lead or deficit, and its minutes to five times the
-  time played ([game.stet](src/game.stet)).
-- Players foul out exactly when they reach the limit, and then never score or come back on. The clock
-  never runs backward ([safeguards.stet](src/spec/safeguards.stet)).
+  time played. Players foul out exactly when they reach the limit ([game.stet](src/game.stet)).
+- A player who has fouled out never scores again or comes back on, and the clock never runs backward
+  ([safeguards.stet](src/spec/safeguards.stet)).
 - The scoreboard, the MIN, PTS and +/- columns, each player's PF, the starters' stars and the
   `Fouled out` line all show those figures ([expected_rows.stet](src/spec/expected_rows.stet)).
 - The first mistake is reported with its line number and exit code 1, and no box score is printed
@@ -116,7 +116,8 @@ lookups find their player or foul, are checked at run time.
 - The proofs begin with a file's lines, and end at the box score's cells. Opening the file, splitting
   it, handing each line on and lining up the columns are only tested.
 - So are all the other statistics, and that an entry's time doesn't change them.
-- So are the players' names and order, and that someone who never came on is shown as DNP.
+- So are the players' names and order, and that someone who never came on and has no technical is shown
+  as DNP.
 - In a printed mistake, just the line number is proved. Its wording, and that it blames the right fault,
   player or word, are only tested.
 - Exit codes 0, 2 and 3 are only tested, and so is speed, by [scripts](test) that run games of a million

@@ -75,7 +75,7 @@ spec fn is_miss_right(entry: Entry, after: Game) -> Bool {
 }
 
 // Rosters include each player's role, and scoring is points and plus-minus.
-pub type Aspect = rosters | scoring | minutes | fouls
+pub spec type Aspect = rosters | scoring | minutes | fouls
 
 // Whether each aspect in `kept` is as it was, for both teams.
 pub spec fn keeps(before: Game, after: Game, kept: [Aspect]) -> Bool {

@@ -1,6 +1,5 @@
-// The rules that a scorer relies on most, restated as a second check on `Game.apply`. They follow
-// from rulebook.stet and expected.stet, so a slip that's made both there and in the code breaks
-// one.
+// The rules that a scorer relies on most, restated as a second check on `Game.apply`, in case
+// rulebook.stet or expected.stet shares a slip with the code. None of this runs.
 import ../entry { Entry, PlayerId, TimedEntry }
 import ../game { Game }
 import ./rulebook { involves_anyone_out }
