@@ -24,6 +24,8 @@ pub fn FoulOuts.is_empty(self) -> Bool { @in_order.is_empty() }
 pub fn FoulOuts.has(self, player: PlayerId) -> Bool { @in_order.any(out => out.player == player) }
 
 pub fn FoulOuts.before_period(self, period: Int) -> [FoulOut] {
+  // Every foul asks this, and the answer is usually nobody, so that case skips the search.
+  if @in_order.first() is some(first) and first.period >= period { return [] }
   @in_order[..@in_order.partition_point(out => out.period < period)]
 }
 
